@@ -1,0 +1,42 @@
+// Rigid motions of the plane.
+
+import math { tau }
+import vectors { vec2 }
+
+pub type Vector = vectors.Vec2<F64>
+
+// Flips the plane over the x axis if `is_mirrored`, then turns it about the origin, and then shifts
+// it. `turn` is the cosine and sine of the angle, which unlike the angle are exact at quarter
+// turns.
+pub data Motion { is_mirrored: Bool, turn: Vector, shift: Vector }
+
+pub fn Motion.identity() -> Motion {
+  Motion { is_mirrored: false, turn: vec2(1.0, 0.0), shift: vec2(0.0, 0.0) }
+}
+
+// The motion with the given flip and turn that takes `from` to `to`.
+pub fn carrying(from: Vector, to: Vector, is_mirrored: Bool, turn: Vector) -> Motion {
+  Motion { is_mirrored, turn, shift: to - flip_if(is_mirrored, from).rotate(turn) }
+}
+
+pub fn Motion.apply(self, position: Vector) -> Vector {
+  flip_if(@is_mirrored, position).rotate(@turn) + @shift
+}
+
+// For a rotation, how far it turns, from 0 up to 2π. For a mirrored motion, the direction of its
+// mirror line, from 0 up to π. Both are in radians, from the x axis toward the y axis.
+pub fn Motion.angle(self) -> F64 {
+  turned = angle_of(@turn).floor_mod(tau)
+  if @is_mirrored { turned / 2.0 } else { turned }
+}
+
+pub fn flip_if(is_mirrored: Bool, vector: Vector) -> Vector {
+  if is_mirrored { vec2(vector.x, -vector.y) } else { vector }
+}
+
+pub fn turn_by(angle: F64) -> Vector { vec2(angle.cos(), angle.sin()) }
+
+pub fn angle_of(vector: Vector) -> F64 { vector.y.atan2(vector.x) }
+
+// This uses hypot because the squares of very large or small coordinates don't fit in a float.
+pub fn distance(a: Vector, b: Vector) -> F64 { (a.x - b.x).hypot(a.y - b.y) }

@@ -1,0 +1,55 @@
+// Labeled point sets and polygons.
+
+import vectors { vec2 }
+import ./motion { Vector }
+
+// Beyond this, moving a point could overflow a float.
+pub const max_coordinate = 1e307
+
+// A point is only ever matched with one that has the same label.
+pub data Point { x: F64, y: F64, label: Text = "" }
+
+pub fn Point.new(x: F64, y: F64, label: Str = "") -> Point { Point { x, y, label } }
+
+pub fn Point.position(self) -> Vector { vec2(@x, @y) }
+
+// `bad_coordinate` holds the index of the point.
+pub type Problem = no_points | bad_coordinate(Int) | bad_tolerance
+
+Problem is Shown {
+  fn text(self) -> Text {
+    match self {
+      :no_points => "a shape needs at least one point"
+      :bad_coordinate(index) => "point {index} needs coordinates within ±{max_coordinate}"
+      :bad_tolerance => "the tolerance has to be a finite number, 0 or more"
+    }
+  }
+}
+
+pub type Kind = point_set | polygon
+
+pub type Shape { pub readonly kind: Kind, pub readonly points: List<Point> } where points.size > 0
+
+pub Shape is Equal
+
+// Loose points, whose order means nothing.
+pub fn Shape.point_set(points: [Point]) -> Shape fails Problem { Shape.new(:point_set, points) }
+
+// The vertices of a closed outline, in either direction. Don't repeat the first at the end.
+pub fn Shape.polygon(vertices: [Point]) -> Shape fails Problem { Shape.new(:polygon, vertices) }
+
+pub fn Shape.new(kind: Kind, points: [Point]) -> Shape fails Problem {
+  claim succeeds == (points.size > 0 and points.all(is_in_range))
+  claim if succeeds { result.kind == kind and identical(result.points, points) }
+
+  if points.is_empty() { fail :no_points }
+  if points.find_where(point => not is_in_range(point)) is some(index) {
+    fail :bad_coordinate(index)
+  }
+
+  Shape { kind, points }
+}
+
+fn is_in_range(point: Point) -> Bool {
+  point.x.abs() <= max_coordinate and point.y.abs() <= max_coordinate
+}
