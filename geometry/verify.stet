@@ -1,0 +1,113 @@
+// What it means for two shapes to match, and the check that every candidate has to pass. Only this
+// module can make a Match, so a mistake in the search can lose one but can't invent one.
+
+import ./motion { Motion, distance }
+import ./shape { Point, Shape }
+
+// `motion` takes point i of one shape to point `partners[i]` of the other, or of the same shape if
+// this is a symmetry. `error` is the farthest that any point lands from its partner.
+pub type Match {
+  pub readonly motion: Motion,
+  pub readonly partners: List<Int>,
+  pub readonly error: F64,
+}
+
+pub Match is Equal
+
+pub spec fn Match.holds(self, source: Shape, target: Shape, tolerance: F64) -> Bool {
+  source.kind == target.kind
+    and source.points.size == @partners.size
+    and target.points.size == @partners.size
+    and is_one_to_one(@partners)
+    and (source.kind != :polygon or keeps_edges(@partners))
+    and every i, partner in @partners {
+      lands_on(@motion, source.points[i], target.points[partner], tolerance)
+    }
+}
+
+spec fn is_one_to_one(partners: [Int]) -> Bool {
+  every i in 0..partners.size { is_fresh(partners, i) }
+}
+
+// The partner of point i exists, and no earlier point has it.
+spec fn is_fresh(partners: [Int], i: Int) -> Bool {
+  0 <= partners[i] < partners.size and every earlier in 0..i { partners[earlier] != partners[i] }
+}
+
+// Each vertex and the next one have partners that are next to each other too.
+spec fn keeps_edges(partners: [Int]) -> Bool {
+  every i, partner in partners {
+    gap = (partner - partners[if i + 1 == partners.size { 0 } else { i + 1 }]).abs()
+    gap == 1 or gap == partners.size - 1
+  }
+}
+
+spec fn lands_on(motion: Motion, point: Point, partner: Point, tolerance: F64) -> Bool {
+  point.label == partner.label
+    and distance(motion.apply(point.position()), partner.position()) <= tolerance
+}
+
+// Returns the candidate as a Match, or none if it isn't one.
+pub fn check(
+  source: Shape,
+  target: Shape,
+  tolerance: F64,
+  motion: Motion,
+  partners: [Int],
+) -> Match? {
+  claim if result is some(found) {
+    found.holds(source, target, tolerance)
+      and identical(found.motion, motion)
+      and found.partners == partners
+  }
+
+  claim if Match { motion, partners, error: 0.0 }.holds(source, target, tolerance) {
+    result is not none
+  }
+
+  if source.kind != target.kind { return none }
+  if source.points.size != partners.size or target.points.size != partners.size { return none }
+  if not uses_each_once(partners) { return none }
+  if source.kind == :polygon and not follows_outline(partners) { return none }
+
+  var error = 0.0
+  for i, partner in partners {
+    invariant every done in 0..i {
+      lands_on(motion, source.points[done], target.points[partners[done]], tolerance)
+    }
+
+    miss = distance(motion.apply(source.points[i].position()), target.points[partner].position())
+    if source.points[i].label != target.points[partner].label { return none }
+    if not (miss <= tolerance) { return none }  // Unlike `>`, this refuses a NaN too.
+    error = max(error, miss)
+  }
+
+  Match { motion, partners, error }
+}
+
+fn uses_each_once(partners: [Int]) -> Bool {
+  claim result == is_one_to_one(partners)
+
+  var is_used = List.filled(partners.size, false)
+  for i, partner in partners {
+    invariant every done in 0..i { is_fresh(partners, done) }
+    invariant every index in 0..partners.size { is_used[index] == partners[..i].has(index) }
+
+    if partner < 0 or partner >= partners.size or is_used[partner] { return false }
+    is_used[partner] = true
+  }
+
+  true
+}
+
+fn follows_outline(partners: [Int]) -> Bool {
+  claim result == keeps_edges(partners)
+
+  for i, partner in partners {
+    next = partners.get(i + 1) else partners[0]
+    gap = (partner - next).abs()
+    if gap != 1 and gap != partners.size - 1 { return false }
+  }
+
+  true
+}
