@@ -5,6 +5,8 @@ pub module
 
 import ./geometry/motion
 import ./geometry/shape as shapes
+import ./geometry/verify
+import ./search/search { Search }
 
 pub type Point = shapes.Point
 pub type Shape = shapes.Shape
@@ -12,3 +14,29 @@ pub type Kind = shapes.Kind
 pub type Problem = shapes.Problem
 pub type Vector = motion.Vector
 pub type Motion = motion.Motion
+pub type Match = verify.Match
+
+// Returns a motion and a pairing that take `source` onto `target`, or none if the shapes aren't
+// congruent. The motion is mirrored only if no rotation fits. If several fit, it's one of them,
+// and not always the closest.
+pub fn congruence(source: Shape, target: Shape, tolerance: F64, allow_mirror: Bool = true) -> Match?
+    fails Problem {
+  claim succeeds == (tolerance.is_finite() and tolerance >= 0.0)
+  claim if succeeds and result is some(found) {
+    found.holds(source, target, tolerance) and (allow_mirror or not found.motion.is_mirrored)
+  }
+
+  check_tolerance(tolerance)
+  if source.kind != target.kind or source.points.size != target.points.size { return none }
+
+  var rotations = Search(source, target, tolerance, false)
+  if rotations.next() is some(found) { return found }
+  if not allow_mirror { return none }
+
+  var mirrors = Search(source, target, tolerance, true)
+  mirrors.next()
+}
+
+fn check_tolerance(tolerance: F64) fails Problem {
+  if not tolerance.is_finite() or tolerance < 0.0 { fail :bad_tolerance }
+}

@@ -1,0 +1,56 @@
+// A shape described as a circular sequence of distances and angles around its center.
+
+import math
+import vectors { vec2 }
+import ./motion { Vector, angle_of, flip_if }
+import ./shape { Shape }
+
+// Lengths in a ring that differ by less than this may differ only by rounding.
+pub const rounding = 64.0 * F64.epsilon()
+
+// The line from the center to the shape's point `index`. Its lengths are in the ring's unit.
+pub data Spoke { index: Int, label: Str, offset: Vector, radius: F64, angle: F64 }
+
+// A polygon's spokes follow its outline, and a point set's are in order of angle. `anchor` is the
+// position of the longest, whose direction is the least disturbed by noise.
+pub data Ring { center: Vector, unit: F64, spokes: List<Spoke>, anchor: Int }
+
+// A length near the shape's largest coordinate. Measuring in it keeps squares from overflowing or
+// vanishing, and loses nothing, since it's a power of two.
+pub fn unit_for(shape: Shape) -> F64 {
+  var largest = 0.0
+  for point in shape.points { largest = max(largest, point.position().max_abs_component()) }
+
+  (_, exponent) = largest.frexp()
+  F64(1).ldexp(exponent)
+}
+
+pub fn Ring.new(shape: Shape, unit: F64) -> Ring {
+  center = center_of(shape, unit)
+  var spokes = List<Spoke>()
+  for index, point in shape.points {
+    offset = (point.position() - center) / unit
+    radius = offset.length()
+    spokes.push(Spoke { index, label: point.label, offset, radius, angle: angle_of(offset) })
+  }
+
+  if shape.kind == :point_set { spokes.sort_by(spoke => spoke.angle) }
+  anchor = spokes.find_max_by(spoke => spoke.radius) else panic("a shape has a point")
+  Ring { center, unit, spokes, anchor }
+}
+
+// Flips the spokes over the x axis. They keep their positions, so they now run the other way round.
+pub fn Ring.flip(edit self) {
+  for edit spoke in @spokes {
+    spoke.offset = flip_if(true, spoke.offset)
+    spoke.angle = -spoke.angle
+  }
+}
+
+// The mean of the points. It's measured from the first one, so that it's exact if they coincide.
+fn center_of(shape: Shape, unit: F64) -> Vector {
+  first = shape.points[0].position()
+  x = math.exact_sum(shape.points.map(point => (point.x - first.x) / unit))
+  y = math.exact_sum(shape.points.map(point => (point.y - first.y) / unit))
+  first + vec2(x, y) / F64(shape.points.size) * unit
+}

@@ -1,0 +1,56 @@
+// Two shapes' rings side by side, and the motion that suits a pairing of their spokes.
+
+import vectors { vec2 }
+import ../geometry/motion { Vector }
+import ../geometry/ring { Ring }
+import ../geometry/shape { Shape }
+import ../geometry/verify { Match }
+
+// `from` is the source's ring, already flipped if `is_mirrored`, so only a turn is left to find.
+pub data Comparison {
+  source: read Shape,
+  target: read Shape,
+  tolerance: F64,
+  is_mirrored: Bool,
+  from: Ring,
+  to: Ring,
+}
+
+pub fn Comparison.new(
+  source: Shape,
+  target: Shape,
+  tolerance: F64,
+  is_mirrored: Bool,
+) -> Comparison {
+  unit = max(ring.unit_for(source), ring.unit_for(target))
+  var from = Ring(source, unit)
+  if is_mirrored { from.flip() }
+  Comparison { source, target, tolerance, is_mirrored, from, to: Ring(target, unit) }
+}
+
+// The tolerance in the rings' unit.
+pub fn Comparison.reach(self) -> F64 { @tolerance / @from.unit }
+
+// Fits a motion to a pairing, and verifies the two. A pairing gives, for each position in `from`,
+// a position in `to`.
+pub fn Comparison.fit(self, pairing: [Int]) -> Match? {
+  var partners = List.filled(pairing.size, 0)
+  for at, spoke in @from.spokes { partners[spoke.index] = @to.spokes[pairing[at]].index }
+
+  @check(@least_squares_turn(pairing), partners)
+}
+
+fn Comparison.check(self, turn: Vector, partners: [Int]) -> Match? {
+  candidate = motion.carrying(@from.center, @to.center, @is_mirrored, turn)
+  verify.check(@source, @target, @tolerance, candidate, partners)
+}
+
+fn Comparison.least_squares_turn(self, pairing: [Int]) -> Vector {
+  var total = vec2(0.0, 0.0)
+  for at, spoke in @from.spokes {
+    partner = @to.spokes[pairing[at]].offset
+    total += vec2(spoke.offset.dot(partner), spoke.offset.cross(partner))
+  }
+
+  total.normalize() else vec2(1.0, 0.0)  // With a total of zero, every turn fits equally well.
+}

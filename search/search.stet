@@ -1,0 +1,88 @@
+// Looks for the shifts and reversals of one ring that match another.
+//
+// Any match lands the source's anchor on a spoke with the same label and about the same length, so
+// there's a candidate for each such spoke.
+
+import math { pi, tau }
+import ../geometry/motion { turn_by }
+import ../geometry/ring { rounding }
+import ../geometry/shape { Shape }
+import ../geometry/verify { Match }
+import ./arcs { Arc }
+import ./comparison { Comparison }
+
+// Pairs the anchor with the spoke at `landing`, and goes round from there by `step`, which is -1
+// for a reversal. `window` has the turns that keep the anchor near enough.
+type Shift { landing: Int, step: Int, window: Arc }
+
+// Yields the matches from one shape to another. Two of them may have nearly the same motion.
+pub type Search {
+  comparison: Comparison,
+  shifts: List<Shift>,  // These haven't been tried yet. The likeliest is last.
+
+  // The spoke that ruled out the last shift. Looking at it first keeps one flaw in a very regular
+  // shape from costing a walk round the ring for every shift.
+  suspect: Int = 0,
+}
+
+pub fn Search.new(source: Shape, target: Shape, tolerance: F64, is_mirrored: Bool) -> Search {
+  require source.kind == target.kind, source.points.size == target.points.size
+
+  comparison = Comparison(source, target, tolerance, is_mirrored)
+  shifts = shifts_for(comparison).reversed()
+  Search { comparison, shifts }
+}
+
+pub Search is Iterator {
+  fn next(edit self) -> Match? {
+    while @shifts.pop() is some(shift) {
+      if @match_in_order(shift) is some(found) { return found }
+    }
+
+    none
+  }
+}
+
+// The shifts that could match, with the closest lengths first, and then the smallest turns.
+fn shifts_for(comparison: Comparison) -> List<Shift> {
+  anchor = comparison.from.spokes[comparison.from.anchor]
+  var shifts = List<Shift>()
+  for landing, spoke in comparison.to.spokes {
+    window = arcs.between(anchor, spoke, comparison.reach() + rounding) else continue
+
+    // An outline may be listed in either direction, or cross itself, so both are tried.
+    for step in [1, -1] { shifts.push(Shift { landing, step, window }) }
+  }
+
+  shifts.sort_by(shift => {
+    gap = (comparison.to.spokes[shift.landing].radius - anchor.radius).abs()
+    (max(gap, rounding), ((shift.window.middle + pi).floor_mod(tau) - pi).abs())
+  })
+
+  shifts
+}
+
+// Pairs the spokes in the order of the rings. It stops early at a pair that no turn in the window
+// could bring together.
+fn Search.match_in_order(edit self, shift: Shift) -> Match? {
+  from = @comparison.from
+  size = from.spokes.size
+  first_partner = shift.landing - shift.step * from.anchor
+  turn = turn_by(shift.window.middle)
+  reach = @comparison.reach() + rounding
+
+  for count in 0..size {
+    at = (@suspect + count) % size
+    spoke = from.spokes[at]
+    partner = @comparison.to.spokes[(first_partner + shift.step * at).floor_mod(size)]
+    miss = (spoke.offset.rotate(turn) - partner.offset).length()
+    if miss > reach + spoke.radius * shift.window.half_width
+        or (spoke.radius - partner.radius).abs() > reach
+        or spoke.label != partner.label {
+      @suspect = at
+      return none
+    }
+  }
+
+  @comparison.fit(List.filled_by(size, at => (first_partner + shift.step * at).floor_mod(size)))
+}

@@ -1,0 +1,63 @@
+import math { tau }
+import random
+import symmetry { Point, Shape, congruence }
+import ./figures { expect_real, flipped, jittered, letter_l, moved, relisted, scatter, square }
+
+test "a moved copy is congruent, by the motion that moved it" {
+  turned = moved(letter_l, 1.0, 5.0, -3.0)
+  duplicate = Shape.polygon(turned[2..] + turned[..2])
+  found = congruence(Shape.polygon(letter_l), duplicate, 1e-9) else panic("no match")
+  expect found.partners == [4, 5, 0, 1, 2, 3]
+  expect not found.motion.is_mirrored and found.motion.angle().is_near(1.0, 1e-12)
+  expect found.motion.shift.x.is_near(5.0, 1e-12) and found.motion.shift.y.is_near(-3.0, 1e-12)
+}
+
+test "a mirror image is congruent unless mirrors are ruled out" {
+  left = Shape.polygon(letter_l)
+  right = Shape.polygon(flipped(letter_l))
+  expect congruence(left, right, 1e-9)?.motion.is_mirrored == true
+  expect congruence(left, right, 1e-9, allow_mirror: false) is none
+}
+
+test "an outline that's listed backward needs no mirror" {
+  backward = Shape.polygon(letter_l.reversed())
+  found = congruence(Shape.polygon(letter_l), backward, 1e-9, allow_mirror: false)
+  expect found?.partners == [5, 4, 3, 2, 1, 0]
+}
+
+test "a symmetric shape that was only shifted isn't turned" {
+  shifted = Shape.polygon(moved(square, 0.0, 0.1, 7.3).reversed())
+  expect congruence(Shape.polygon(square), shifted, 1e-9)?.partners == [3, 2, 1, 0]
+}
+
+test "shapes that differ in size, count, label, edges or kind aren't congruent" {
+  other = each(
+    Shape.polygon(square.map(p => Point(p.x * 1.1, p.y * 1.1))),
+    Shape.polygon(square[..3]),
+    Shape.polygon(square[..3] + [Point(0, 2, "pin")]),
+    Shape.polygon([square[0], square[2], square[1], square[3]]),
+    Shape.point_set(square),
+  )
+
+  expect congruence(Shape.polygon(square), other, 0.01) is none
+  expect congruence(other, Shape.polygon(square), 0.01) is none
+}
+
+test "a tolerance that's negative or not finite is refused" {
+  shape = Shape.polygon(square)
+  expect congruence(shape, shape, each(-0.1, F64.nan(), F64.infinity())) fails :bad_tolerance
+}
+
+test "a noisy copy is found wherever it lies and however it's listed" (seed: u32) {
+  var rng = random.new(seed)
+  tolerance = each(1e-6, 0.01, 0.3)
+  source = Shape.polygon(scatter(edit rng, 1 + rng.below(30)))
+
+  is_mirrored = rng.chance(0.5)
+  points = if is_mirrored { flipped(source.points) } else { source.points }
+  noisy = jittered(edit rng, moved(points, tau * rng.float(), 40.0, -7.0), tolerance / 5.0)
+  target = relisted(edit rng, Shape(source.kind, noisy))
+
+  found = congruence(source, target, tolerance, is_mirrored) else panic("no match")
+  expect_real(found, source, target, tolerance)
+}

@@ -1,0 +1,70 @@
+// Figures to test with, and a plain check of a match that shares no arithmetic with the package.
+
+import math { tau }
+import random { Rng }
+import symmetry { Match, Point, Shape }
+
+pub const square = [Point(0, 0), Point(2, 0), Point(2, 2), Point(0, 2)]
+
+// This has no symmetry, so it differs from its mirror image.
+pub const letter_l = [Point(0, 0), Point(2, 0), Point(2, 1), Point(1, 1), Point(1, 3), Point(0, 3)]
+
+pub fn polar(radius: F64, angle: F64, label: Str = "") -> Point {
+  Point(radius * angle.cos(), radius * angle.sin(), label)
+}
+
+pub fn regular(count: Int) -> List<Point> {
+  List.filled_by(count, i => polar(1.0, tau * F64(i) / F64(count)))
+}
+
+// Random points in the unit square, with two labels.
+pub fn scatter(edit rng: Rng, count: Int) -> List<Point> {
+  List.filled_by(
+    count,
+    _ => Point(rng.float(), rng.float(), if rng.chance(0.2) { "pin" } else { "" }),
+  )
+}
+
+pub fn moved(points: [Point], angle: F64, x: F64, y: F64) -> List<Point> {
+  (cos, sin) = (angle.cos(), angle.sin())
+  points.map(p => Point(p.x * cos - p.y * sin + x, p.x * sin + p.y * cos + y, p.label))
+}
+
+pub fn flipped(points: [Point]) -> List<Point> { points.map(p => Point(p.x, -p.y, p.label)) }
+
+// Moves each point by up to `noise`.
+pub fn jittered(edit rng: Rng, points: [Point], noise: F64) -> List<Point> {
+  points.map(point => {
+    nudge = polar(noise * rng.float(), tau * rng.float())
+    Point(point.x + nudge.x, point.y + nudge.y, point.label)
+  })
+}
+
+// The same shape, with its points listed in another order.
+pub fn relisted(edit rng: Rng, shape: Shape) -> Shape {
+  start = rng.below(shape.points.size)
+  var points = shape.points[start..] + shape.points[..start]
+  if rng.chance(0.5) { points.reverse() }
+  if shape.kind == :point_set { rng.shuffle(edit points) }
+  Shape(shape.kind, points)
+}
+
+pub fn apart(a: Point, b: Point) -> F64 { (a.x - b.x).hypot(a.y - b.y) }
+
+pub fn expect_real(found: Match, source: Shape, target: Shape, tolerance: F64) {
+  size = source.points.size
+  expect found.partners.sorted() == List.filled_by(size, i => i)
+
+  var farthest = 0.0
+  for i, partner in found.partners {
+    landed = found.motion.apply(source.points[i].position())
+    farthest = max(farthest, apart(Point(landed.x, landed.y), target.points[partner]))
+    expect source.points[i].label == target.points[partner].label
+
+    next = found.partners[(i + 1) % size]
+    expect source.kind == :point_set or next == (partner + 1) % size or partner == (next + 1) % size
+  }
+
+  expect found.error == farthest and farthest <= tolerance
+  expect found.motion.turn.length().is_near(1.0, 1e-15)
+}
