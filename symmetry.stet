@@ -4,8 +4,10 @@
 pub module
 
 import ./geometry/motion
+import ./geometry/ring { Ring }
 import ./geometry/shape as shapes
 import ./geometry/verify
+import ./search/repeats
 import ./search/search { Search }
 
 pub type Point = shapes.Point
@@ -15,6 +17,47 @@ pub type Problem = shapes.Problem
 pub type Vector = motion.Vector
 pub type Motion = motion.Motion
 pub type Match = verify.Match
+
+pub data Symmetries {
+  center: Vector,  // Every rotation is about this point, and every mirror line passes through it.
+  rotations: List<Match>,  // These are in order of angle, and the first is the identity.
+  mirrors: List<Match>,  // These are in order of angle too.
+
+  // The points all coincide, so every rotation and mirror line fits. Only the identity is listed.
+  has_every_rotation: Bool,
+}
+
+// Finds the rotations and mirror lines that land each point within `tolerance` of a partner.
+pub fn find(shape: Shape, tolerance: F64) -> Symmetries fails Problem {
+  claim succeeds == (tolerance.is_finite() and tolerance >= 0.0)
+  claim if succeeds {
+    result.rotations.size > 0 and result.rotations[0].is_identity()
+  }
+
+  claim if succeeds {
+    every found in result.rotations {
+      found.holds(shape, shape, tolerance) and not found.motion.is_mirrored
+    }
+  }
+
+  claim if succeeds {
+    every found in result.mirrors {
+      found.holds(shape, shape, tolerance) and found.motion.is_mirrored
+    }
+  }
+
+  check_tolerance(tolerance)
+  around = Ring(shape, ring.unit_for(shape))
+  center = around.center
+  identity = verify.identity(shape, tolerance)
+  if around.is_one_place(tolerance) {
+    return Symmetries { center, rotations: [identity], mirrors: [], has_every_rotation: true }
+  }
+
+  turns = repeats.distinct(search.self_matches(shape, tolerance, false), [identity], around)
+  mirrors = repeats.distinct(search.self_matches(shape, tolerance, true), [], around)
+  Symmetries { center, rotations: [identity] + turns, mirrors, has_every_rotation: false }
+}
 
 // Returns a motion and a pairing that take `source` onto `target`, or none if the shapes aren't
 // congruent. The motion is mirrored only if no rotation fits. If several fit, it's one of them,

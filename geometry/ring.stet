@@ -39,6 +39,12 @@ pub fn Ring.new(shape: Shape, unit: F64) -> Ring {
   Ring { center, unit, spokes, anchor }
 }
 
+// The length of the longest spoke.
+pub fn Ring.radius(self) -> F64 { @spokes[@anchor].radius }
+
+// Whether the points are so near the center that even a half turn keeps them within the tolerance.
+pub fn Ring.is_one_place(self, tolerance: F64) -> Bool { 2.0 * @radius() <= tolerance / @unit }
+
 // Flips the spokes over the x axis. They keep their positions, so they now run the other way round.
 pub fn Ring.flip(edit self) {
   for edit spoke in @spokes {

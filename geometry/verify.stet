@@ -25,6 +25,10 @@ pub spec fn Match.holds(self, source: Shape, target: Shape, tolerance: F64) -> B
     }
 }
 
+pub spec fn Match.is_identity(self) -> Bool {
+  @motion == Motion.identity() and every i, partner in @partners { partner == i }
+}
+
 spec fn is_one_to_one(partners: [Int]) -> Bool {
   every i in 0..partners.size { is_fresh(partners, i) }
 }
@@ -83,6 +87,17 @@ pub fn check(
   }
 
   Match { motion, partners, error }
+}
+
+// The symmetry that leaves every point where it is.
+pub fn identity(shape: Shape, tolerance: F64) -> Match {
+  require tolerance >= 0.0
+  claim result.holds(shape, shape, tolerance) and result.is_identity()
+  claim not result.motion.is_mirrored
+
+  themselves = List.filled_by(shape.points.size, i => i)
+  check(shape, shape, tolerance, Motion.identity(), themselves)
+    else panic("the identity moves no point")
 }
 
 fn uses_each_once(partners: [Int]) -> Bool {

@@ -5,6 +5,7 @@ import ../geometry/motion { Vector }
 import ../geometry/ring { Ring }
 import ../geometry/shape { Shape }
 import ../geometry/verify { Match }
+import ./arcs { Arc }
 
 // `from` is the source's ring, already flipped if `is_mirrored`, so only a turn is left to find.
 pub data Comparison {
@@ -37,7 +38,9 @@ pub fn Comparison.fit(self, pairing: [Int]) -> Match? {
   var partners = List.filled(pairing.size, 0)
   for at, spoke in @from.spokes { partners[spoke.index] = @to.spokes[pairing[at]].index }
 
+  // Least squares can leave one point outside the tolerance when another turn would fit them all.
   @check(@least_squares_turn(pairing), partners)
+    else @check(try @turn_within_reach(pairing), partners)
 }
 
 fn Comparison.check(self, turn: Vector, partners: [Int]) -> Match? {
@@ -53,4 +56,13 @@ fn Comparison.least_squares_turn(self, pairing: [Int]) -> Vector {
   }
 
   total.normalize() else vec2(1.0, 0.0)  // With a total of zero, every turn fits equally well.
+}
+
+fn Comparison.turn_within_reach(self, pairing: [Int]) -> Vector? {
+  var allowed = List<Arc>()
+  for at, spoke in @from.spokes {
+    allowed.push(try arcs.between(spoke, @to.spokes[pairing[at]], @reach()))
+  }
+
+  motion.turn_by(try arcs.common_angle(allowed))
 }

@@ -43,6 +43,11 @@ pub Search is Iterator {
   }
 }
 
+// Every match that the search finds from a shape to itself.
+pub fn self_matches(shape: Shape, tolerance: F64, is_mirrored: Bool) -> List<Match> {
+  Search(shape, shape, tolerance, is_mirrored).list()
+}
+
 // The shifts that could match, with the closest lengths first, and then the smallest turns.
 fn shifts_for(comparison: Comparison) -> List<Shift> {
   anchor = comparison.from.spokes[comparison.from.anchor]

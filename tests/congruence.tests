@@ -1,7 +1,9 @@
 import math { tau }
 import random
 import symmetry { Point, Shape, congruence }
-import ./figures { expect_real, flipped, jittered, letter_l, moved, relisted, scatter, square }
+import ./figures {
+  expect_real, flipped, jittered, letter_l, moved, polar, regular, relisted, scatter, square,
+}
 
 test "a moved copy is congruent, by the motion that moved it" {
   turned = moved(letter_l, 1.0, 5.0, -3.0)
@@ -60,4 +62,16 @@ test "a noisy copy is found wherever it lies and however it's listed" (seed: u32
 
   found = congruence(source, target, tolerance, is_mirrored) else panic("no match")
   expect_real(found, source, target, tolerance)
+}
+
+test "a match is found where least squares would leave points outside the tolerance" {
+  // Two of eight vertices are turned by 0.02, so turning by 0.01 leaves every vertex 0.01 off.
+  var bent = regular(8)
+  bent[0] = polar(1.0, 0.02)
+  bent[4] = polar(-1.0, 0.02)
+
+  source = Shape.polygon(regular(8))
+  target = Shape.polygon(bent)
+  expect congruence(source, target, 0.0101) is some(found) and found.error.is_near(0.01, 1e-6)
+  expect congruence(source, target, 0.0099) is none
 }

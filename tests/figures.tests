@@ -25,6 +25,23 @@ pub fn scatter(edit rng: Rng, count: Int) -> List<Point> {
   )
 }
 
+// Repeats a random motif around the origin, along with its mirror image if `has_mirrors`. The motif
+// has no symmetry of its own, and no two points are within 0.01 for an order up to 12.
+pub fn rosette(edit rng: Rng, order: Int, has_mirrors: Bool) -> List<Point> {
+  wedge = tau / F64(order)
+  var motif = List.filled_by(3 + rng.below(3), i => {
+    angle = wedge * (0.1 + 0.2 * F64(i % 2) + 0.1 * rng.float())
+    polar(
+      1.0 + F64(i) + 0.5 * rng.float(),
+      angle,
+      if i == 0 { "pin" } else if i == 1 { "hole" } else { "" },
+    )
+  })
+
+  if has_mirrors { motif += flipped(motif).reversed() }
+  List.filled_by(order, i => wedge * F64(i)).flat_map(angle => moved(motif, angle, 0.0, 0.0))
+}
+
 pub fn moved(points: [Point], angle: F64, x: F64, y: F64) -> List<Point> {
   (cos, sin) = (angle.cos(), angle.sin())
   points.map(p => Point(p.x * cos - p.y * sin + x, p.x * sin + p.y * cos + y, p.label))
