@@ -10,6 +10,7 @@ import ../geometry/shape { Shape }
 import ../geometry/verify { Match }
 import ./arcs { Arc }
 import ./comparison { Comparison }
+import ./matcher { Matcher }
 
 // Pairs the anchor with the spoke at `landing`, and goes round from there by `step`, which is -1
 // for a reversal. `window` has the turns that keep the anchor near enough.
@@ -23,6 +24,12 @@ pub type Search {
   // The spoke that ruled out the last shift. Looking at it first keeps one flaw in a very regular
   // shape from costing a walk round the ring for every shift.
   suspect: Int = 0,
+
+  matcher: Matcher? = none,  // A polygon has none, since its vertices have to stay in order.
+
+  // Some point of a point set could have two partners in reach. Going by the rings' order might
+  // then pair it with the farther one.
+  is_ambiguous: Bool = false,
 }
 
 pub fn Search.new(source: Shape, target: Shape, tolerance: F64, is_mirrored: Bool) -> Search {
@@ -30,13 +37,18 @@ pub fn Search.new(source: Shape, target: Shape, tolerance: F64, is_mirrored: Boo
 
   comparison = Comparison(source, target, tolerance, is_mirrored)
   shifts = shifts_for(comparison).reversed()
-  Search { comparison, shifts }
+  if source.kind == :polygon { return Search { comparison, shifts } }
+
+  var matcher = Matcher(comparison.to.spokes)
+  is_ambiguous = matcher.has_neighbors(comparison.to.spokes, 2.0 * comparison.reach() + rounding)
+  Search { comparison, shifts, matcher, is_ambiguous }
 }
 
 pub Search is Iterator {
   fn next(edit self) -> Match? {
     while @shifts.pop() is some(shift) {
-      if @match_in_order(shift) is some(found) { return found }
+      if not @is_ambiguous and @match_in_order(shift) is some(found) { return found }
+      if @match_by_nearness(shift.window) is some(found) { return found }
     }
 
     none
@@ -50,13 +62,16 @@ pub fn self_matches(shape: Shape, tolerance: F64, is_mirrored: Bool) -> List<Mat
 
 // The shifts that could match, with the closest lengths first, and then the smallest turns.
 fn shifts_for(comparison: Comparison) -> List<Shift> {
+  steps: List<Int> = match comparison.source.kind {
+    :polygon => [1, -1]  // An outline may be listed in either direction, or cross itself.
+    :point_set => [if comparison.is_mirrored { -1 } else { 1 }]
+  }
+
   anchor = comparison.from.spokes[comparison.from.anchor]
   var shifts = List<Shift>()
   for landing, spoke in comparison.to.spokes {
     window = arcs.between(anchor, spoke, comparison.reach() + rounding) else continue
-
-    // An outline may be listed in either direction, or cross itself, so both are tried.
-    for step in [1, -1] { shifts.push(Shift { landing, step, window }) }
+    for step in steps { shifts.push(Shift { landing, step, window }) }
   }
 
   shifts.sort_by(shift => {
@@ -90,4 +105,11 @@ fn Search.match_in_order(edit self, shift: Shift) -> Match? {
   }
 
   @comparison.fit(List.filled_by(size, at => (first_partner + shift.step * at).floor_mod(size)))
+}
+
+fn Search.match_by_nearness(edit self, window: Arc) -> Match? {
+  edit matcher = @matcher else return none
+  reach = @comparison.reach() + rounding
+  :paired(pairing) = matcher.pair_at(@comparison.from.spokes, window.middle, reach) else return none
+  @comparison.fit(pairing)
 }

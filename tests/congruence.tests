@@ -2,7 +2,8 @@ import math { tau }
 import random
 import symmetry { Point, Shape, congruence }
 import ./figures {
-  expect_real, flipped, jittered, letter_l, moved, polar, regular, relisted, scatter, square,
+  either_kind, expect_real, flipped, jittered, letter_l, moved, polar, regular, relisted, scatter,
+  square,
 }
 
 test "a moved copy is congruent, by the motion that moved it" {
@@ -53,7 +54,7 @@ test "a tolerance that's negative or not finite is refused" {
 test "a noisy copy is found wherever it lies and however it's listed" (seed: u32) {
   var rng = random.new(seed)
   tolerance = each(1e-6, 0.01, 0.3)
-  source = Shape.polygon(scatter(edit rng, 1 + rng.below(30)))
+  source = either_kind(scatter(edit rng, 1 + rng.below(30)))
 
   is_mirrored = rng.chance(0.5)
   points = if is_mirrored { flipped(source.points) } else { source.points }
@@ -74,4 +75,19 @@ test "a match is found where least squares would leave points outside the tolera
   target = Shape.polygon(bent)
   expect congruence(source, target, 0.0101) is some(found) and found.error.is_near(0.01, 1e-6)
   expect congruence(source, target, 0.0099) is none
+}
+
+test "a point gives up its nearest partner to one that has no other" {
+  ends = [Point(-100, 0, "left"), Point(100, 0, "right")]
+  source = Shape.point_set([-1.0, -2.0, 1.0, 2.0].map(y => Point(0, y)) + ends)
+  target = Shape.point_set([-1.75, -2.75, 1.75, 2.75].map(y => Point(0, y)) + ends)
+  backward = Shape.point_set(source.points.reversed())
+  expect congruence(source, target, 0.8)?.partners == [0, 1, 2, 3, 4, 5]
+  expect congruence(backward, target, 0.8)?.partners == [5, 4, 3, 2, 1, 0]
+}
+
+test "it matters how many points are at each place" {
+  source = Shape.point_set([-2.0, -2.0, -1.0, 1.0, 2.0, 2.0].map(x => Point(x, 0)))
+  target = Shape.point_set([-2.0, -1.0, -1.0, 1.0, 1.0, 2.0].map(x => Point(x, 0)))
+  expect congruence(source, target, 0.1) is none
 }

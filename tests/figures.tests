@@ -9,6 +9,13 @@ pub const square = [Point(0, 0), Point(2, 0), Point(2, 2), Point(0, 2)]
 // This has no symmetry, so it differs from its mirror image.
 pub const letter_l = [Point(0, 0), Point(2, 0), Point(2, 1), Point(1, 1), Point(1, 3), Point(0, 3)]
 
+// Runs the calling test twice, with a polygon and with a point set.
+pub fn either_kind(points: [Point]) -> Shape { Shape(each(:polygon, :point_set), points) }
+
+pub fn grid(side: Int) -> List<Point> {
+  List.filled_by(side * side, i => Point(F64(i % side), F64(i / side)))
+}
+
 pub fn polar(radius: F64, angle: F64, label: Str = "") -> Point {
   Point(radius * angle.cos(), radius * angle.sin(), label)
 }

@@ -1,7 +1,9 @@
 import math { tau }
 import random
 import symmetry { Match, Point, Shape, find }
-import ./figures { expect_real, jittered, letter_l, moved, regular, relisted, rosette, square }
+import ./figures {
+  either_kind, expect_real, grid, jittered, letter_l, moved, regular, relisted, rosette, square,
+}
 
 // Counts the rotations and the mirrors, and checks each of them.
 fn counts(shape: Shape, tolerance: F64) -> (Int, Int) {
@@ -17,7 +19,7 @@ fn degrees(matches: [Match]) -> List<F64> {
 }
 
 test "a square has four rotations and four mirror lines" {
-  found = find(Shape.polygon(square), 1e-9)
+  found = find(either_kind(square), 1e-9)
   expect (found.center.x, found.center.y) == (1.0, 1.0)
   expect degrees(found.rotations) == [0.0, 90.0, 180.0, 270.0]
   expect degrees(found.mirrors) == [0.0, 45.0, 90.0, 135.0]
@@ -26,7 +28,7 @@ test "a square has four rotations and four mirror lines" {
 }
 
 test "a shape with no symmetry still has the identity" {
-  expect counts(Shape.polygon(letter_l), 0.01) == (1, 0)
+  expect counts(either_kind(letter_l), 0.01) == (1, 0)
 }
 
 test "labels rule symmetries out" {
@@ -37,23 +39,24 @@ test "labels rule symmetries out" {
   )
 
   corners = List.filled_by(4, i => Point(square[i].x, square[i].y, labels[i]))
-  expect counts(Shape.polygon(corners), 0.01) == expected
+  expect counts(either_kind(corners), 0.01) == expected
 }
 
 test "edges rule symmetries out" {
   bow_tie = [square[0], square[2], square[1], square[3]]
   expect counts(Shape.polygon(bow_tie), 0.01) == (2, 2)
+  expect counts(Shape.point_set(bow_tie), 0.01) == (4, 4)
 }
 
 test "the tolerance decides whether a near square is a square" {
-  oblong = Shape.polygon(square.map(p => Point(p.x * 1.01, p.y)))
+  oblong = either_kind(square.map(p => Point(p.x * 1.01, p.y)))
   expect counts(oblong, 0.0141) == (2, 2)
   expect counts(oblong, 0.0142) == (4, 4)
 }
 
 test "a flat shape is its own mirror image" {
-  expect counts(Shape.polygon([Point(0, 0), Point(3, 1)]), 0.01) == (2, 2)
-  expect counts(Shape.polygon([Point(0, 0), Point(3, 1), Point(9, 3)]), 0.01) == (1, 1)
+  expect counts(either_kind([Point(0, 0), Point(3, 1)]), 0.01) == (2, 2)
+  expect counts(either_kind([Point(0, 0), Point(3, 1), Point(9, 3)]), 0.01) == (1, 1)
 }
 
 test "points that coincide have every rotation" (x: F64, y: F64, count: u8) {
@@ -65,7 +68,7 @@ test "points that coincide have every rotation" (x: F64, y: F64, count: u8) {
 }
 
 test "points coincide if a half turn keeps them within the tolerance" {
-  pair = Shape.polygon([Point(5, 5, "pin"), Point(6, 5, "hole")])
+  pair = either_kind([Point(5, 5, "pin"), Point(6, 5, "hole")])
   expect find(pair, 1.0).has_every_rotation
   expect counts(pair, 0.999) == (1, 1)
 }
@@ -73,17 +76,17 @@ test "points coincide if a half turn keeps them within the tolerance" {
 test "a symmetry isn't repeated when points are doubled" (seed: u32) {
   var rng = random.new(seed)
   twice_round = jittered(edit rng, square[..] + square, each(0.0, 0.001))
-  expect counts(Shape.polygon(twice_round), 0.01) == (4, 4)
+  expect counts(either_kind(twice_round), 0.01) == (4, 4)
 }
 
 test "symmetries that are closer together than the tolerance are all kept" {
-  expect counts(Shape.polygon(regular(100)), 0.2) == (100, 100)
+  expect counts(either_kind(regular(100)), 0.2) == (100, 100)
 }
 
 test "size makes no difference" {
   scale = each(1e-300, 1e-20, 1e20, 1e307)
   hexagon = regular(6).map(p => Point(p.x * scale, p.y * scale))
-  expect counts(Shape.polygon(hexagon), scale * 1e-12) == (6, 6)
+  expect counts(either_kind(hexagon), scale * 1e-12) == (6, 6)
 }
 
 test "a noisy rosette has just the symmetries that it was made with" (
@@ -93,6 +96,20 @@ test "a noisy rosette has just the symmetries that it was made with" (
   var rng = random.new(seed)
   order = 1 + rng.below(12)
   points = moved(rosette(edit rng, order, has_mirrors), tau * rng.float(), -300.0, 1e4)
-  shape = relisted(edit rng, Shape.polygon(jittered(edit rng, points, 0.00025)))
+  shape = relisted(edit rng, either_kind(jittered(edit rng, points, 0.00025)))
   expect counts(shape, 0.001) == (order, if has_mirrors { order } else { 0 })
+}
+
+test "points on one ray, and at the center, are paired whatever order noise puts them in" (
+  seed: u32,
+) {
+  var rng = random.new(seed)
+  expect counts(Shape.point_set(jittered(edit rng, grid(7), 0.01)), 0.04) == (4, 4)
+}
+
+test "an exact symmetry gets its exact pairing, though other pairings are within the tolerance" {
+  pairs = regular(5).flat_map(p => [p, Point(p.x * 1.01, p.y * 1.01)])
+  found = find(Shape.point_set(pairs), 0.1)
+  expect found.rotations.size == 5 and found.mirrors.size == 5
+  expect (found.rotations + found.mirrors).all(one => one.error < 1e-14)
 }

@@ -1,0 +1,107 @@
+// Pairs two point sets by nearness. Noise can reorder spokes that have nearly the same angle, and
+// then no shift of one ring lines up with the other.
+
+import ../geometry/motion { Vector, turn_by }
+import ../geometry/ring { Spoke }
+import ./pool { Pool }
+
+// Spokes are named by their positions in the rings. Both pools hold the target's spokes, and are
+// full between calls. They're kept so that ruling out a turn needn't cost a pass over the ring.
+pub type Matcher {
+  unpaired: Pool,
+  unvisited: Pool,
+  partner_of: List<Int>,  // This is by source, and only means anything for one that's paired.
+  source_of: List<Int>,   // This is its inverse.
+  suspect: Int = 0,       // The source that couldn't be paired last time, which is tried first.
+}
+
+// A source that's reached while making room for another. The one at `asked_by` in the same list
+// could use this one's partner.
+type Visit { source: Int, asked_by: Int? }
+
+// `crowded` has sources that between them have too few targets in reach.
+pub type Outcome = paired(List<Int>) | crowded(Crowd)
+
+pub type Crowd { sources: List<Int>, targets: List<Int> }
+
+pub fn Matcher.new(targets: [Spoke]) -> Matcher {
+  full = Pool(targets)
+  blank = List.filled(targets.size, 0)
+  Matcher { unpaired: full, unvisited: full, partner_of: blank, source_of: blank }
+}
+
+// Whether any two targets with the same label are less than `reach` apart.
+pub fn Matcher.has_neighbors(edit self, targets: [Spoke], reach: F64) -> Bool {
+  for at, spoke in targets {
+    @unpaired.take_out(at)
+    neighbor = @unpaired.nearest(spoke.label, spoke.offset, reach)
+    @unpaired.put_back(at)
+    if neighbor is not none { return true }
+  }
+
+  false
+}
+
+// Gives each source, turned by `angle`, its own target in reach, if there's any way to.
+pub fn Matcher.pair_at(edit self, sources: [Spoke], angle: F64, reach: F64) -> Outcome {
+  turn = turn_by(angle)
+  for count in 0..sources.size {
+    source = (@suspect + count) % sources.size
+    if @add(source, sources, turn, reach) is some(crowd) {
+      @release(count)
+      @suspect = source
+      return :crowded(crowd)
+    }
+  }
+
+  @release(sources.size)
+  :paired(@partner_of)
+}
+
+// Frees the partners of the first `count` sources, counting from the suspect.
+fn Matcher.release(edit self, count: Int) {
+  for done in 0..count {
+    @unpaired.put_back(@partner_of[(@suspect + done) % @partner_of.size])
+  }
+}
+
+// Pairs one more source with the nearest unpaired target. If none is in reach, it searches breadth
+// first for a chain of sources that can make room, and returns the crowd if there's no such chain.
+fn Matcher.add(edit self, source: Int, sources: [Spoke], turn: Vector, reach: F64) -> Crowd? {
+  var visits: List<Visit> = [Visit { source, asked_by: none }], targets = List<Int>(), next = 0
+  while next < visits.size {
+    spoke = sources[visits[next].source]
+    place = spoke.offset.rotate(turn)
+    if @unpaired.nearest(spoke.label, place, reach) is some(target) {
+      @hand_back(visits, next, target)
+      break
+    }
+
+    for target in @unvisited.all_near(spoke.label, place, reach) {
+      @unvisited.take_out(target)
+      targets.push(target)
+      visits.push(Visit { source: @source_of[target], asked_by: next })
+    }
+
+    next += 1
+  }
+
+  for target in targets { @unvisited.put_back(target) }
+
+  if next < visits.size { return none }
+  Crowd { sources: visits.map(visit => visit.source), targets }
+}
+
+// Gives the last source of a chain an unpaired target. Each one's old partner goes to the source
+// that asked for it.
+fn Matcher.hand_back(edit self, visits: [Visit], last: Int, unpaired_target: Int) {
+  @unpaired.take_out(unpaired_target)
+
+  var target = unpaired_target, link: Int? = last
+  while link is some(at) {
+    source = visits[at].source
+    @source_of[target] = source
+    target = replace(edit @partner_of[source], target)
+    link = visits[at].asked_by
+  }
+}
