@@ -2,7 +2,8 @@
 // then no shift of one ring lines up with the other.
 
 import ../geometry/motion { Vector, turn_by }
-import ../geometry/ring { Spoke }
+import ../geometry/ring { Spoke, rounding }
+import ./arcs { Arc }
 import ./pool { Pool }
 
 // Spokes are named by their positions in the rings. Both pools hold the target's spokes, and are
@@ -19,10 +20,10 @@ pub type Matcher {
 // could use this one's partner.
 type Visit { source: Int, asked_by: Int? }
 
-// `crowded` has sources that between them have too few targets in reach.
-pub type Outcome = paired(List<Int>) | crowded(Crowd)
+type Outcome = paired(List<Int>) | crowded(Crowd)
 
-pub type Crowd { sources: List<Int>, targets: List<Int> }
+// Some sources, and all the targets in their reach, which are too few to go round.
+type Crowd { sources: List<Int>, targets: List<Int> }
 
 pub fn Matcher.new(targets: [Spoke]) -> Matcher {
   full = Pool(targets)
@@ -42,8 +43,62 @@ pub fn Matcher.has_neighbors(edit self, targets: [Spoke], reach: F64) -> Bool {
   false
 }
 
+// Finds a pairing at some turn in the window, if there is one with every source within `reach` of
+// its partner. To be sure of that, it accepts pairs that are beyond reach by a rounding error.
+pub fn Matcher.pair(
+  edit self,
+  sources: [Spoke],
+  targets: [Spoke],
+  window: Arc,
+  reach: F64,
+) -> List<Int>? {
+  if @pair_at(sources, window.middle, reach + rounding) is :paired(pairing) { return pairing }
+
+  var swept = 0.0
+  while swept <= window.width() {
+    match take @pair_at(sources, window.start() + swept, reach + rounding) {
+      :paired(pairing) => return pairing
+      :crowded(crowd) => {
+        // No turn can work until one of the crowd comes in reach of a new target.
+        for target in crowd.targets { @unvisited.take_out(target) }
+        openings =
+          crowd.sources.map(at => @next_opening(sources[at], targets, window, swept, reach))
+        for target in crowd.targets { @unvisited.put_back(target) }
+
+        swept = openings.min() else panic("a crowd has a source")
+      }
+    }
+  }
+
+  none
+}
+
+// How far into the window, beyond `swept`, the source first comes in reach of an unvisited target.
+// It's past the window's end if that never happens.
+fn Matcher.next_opening(
+  self,
+  source: Spoke,
+  targets: [Spoke],
+  window: Arc,
+  swept: F64,
+  reach: F64,
+) -> F64 {
+  half_left = (window.width() - swept) / 2.0
+  halfway = source.offset.rotate(turn_by(window.start() + swept + half_left))
+  range = reach + rounding + source.radius * half_left
+
+  var first = F64.infinity()
+  for target in @unvisited.all_near(source.label, halfway, range) {
+    arc = arcs.between(source, targets[target], reach) else continue
+    opening = arc.start_past(window)
+    if opening > swept { first = min(first, opening) }
+  }
+
+  first
+}
+
 // Gives each source, turned by `angle`, its own target in reach, if there's any way to.
-pub fn Matcher.pair_at(edit self, sources: [Spoke], angle: F64, reach: F64) -> Outcome {
+fn Matcher.pair_at(edit self, sources: [Spoke], angle: F64, reach: F64) -> Outcome {
   turn = turn_by(angle)
   for count in 0..sources.size {
     source = (@suspect + count) % sources.size

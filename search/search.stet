@@ -109,7 +109,15 @@ fn Search.match_in_order(edit self, shift: Shift) -> Match? {
 
 fn Search.match_by_nearness(edit self, window: Arc) -> Match? {
   edit matcher = @matcher else return none
-  reach = @comparison.reach() + rounding
-  :paired(pairing) = matcher.pair_at(@comparison.from.spokes, window.middle, reach) else return none
-  @comparison.fit(pairing)
+
+  // A pairing at the very edge of the tolerance may fail verification and hide one that's safely
+  // inside it, so the second try stays clear of the edge.
+  for reach in [@comparison.reach() + rounding, @comparison.reach() - 2.0 * rounding] {
+    if reach < 0.0 { break }
+
+    pairing = try matcher.pair(@comparison.from.spokes, @comparison.to.spokes, window, reach)
+    if @comparison.fit(pairing) is some(found) { return found }
+  }
+
+  none
 }

@@ -91,3 +91,12 @@ test "it matters how many points are at each place" {
   target = Shape.point_set([-2.0, -1.0, -1.0, 1.0, 1.0, 2.0].map(x => Point(x, 0)))
   expect congruence(source, target, 0.1) is none
 }
+
+test "a pairing that's a hair outside the tolerance doesn't hide one that's inside" {
+  // The points at ±3 take the nearer ones at ±3.25, which leaves those at ±3.5 exactly 1 from
+  // theirs.
+  ends = [Point(-100, 0, "left"), Point(100, 0, "right")]
+  source = Shape.point_set([3.0, 3.5, -3.0, -3.5].map(x => Point(x, 0)) + ends)
+  target = Shape.point_set([2.5, 3.25, -2.5, -3.25].map(x => Point(x, 0)) + ends)
+  expect congruence(source, target, 1.0 - 1e-14)?.partners == [0, 1, 2, 3, 4, 5]
+}
