@@ -2,7 +2,7 @@
 
 import vectors { vec2 }
 import ../geometry/motion { Vector }
-import ../geometry/ring { Ring }
+import ../geometry/ring { Ring, rounding }
 import ../geometry/shape { Shape }
 import ../geometry/verify { Match }
 import ./arcs { Arc }
@@ -38,14 +38,29 @@ pub fn Comparison.fit(self, pairing: [Int]) -> Match? {
   var partners = List.filled(pairing.size, 0)
   for at, spoke in @from.spokes { partners[spoke.index] = @to.spokes[pairing[at]].index }
 
+  turn = @least_squares_turn(pairing)
+  if @exact_match(turn, partners) is some(exact) { return exact }
+
   // Least squares can leave one point outside the tolerance when another turn would fit them all.
-  @check(@least_squares_turn(pairing), partners)
-    else @check(try @turn_within_reach(pairing), partners)
+  @check(turn, partners) else @check(try @turn_within_reach(pairing), partners)
 }
 
 fn Comparison.check(self, turn: Vector, partners: [Int]) -> Match? {
   candidate = motion.carrying(@from.center, @to.center, @is_mirrored, turn)
   verify.check(@source, @target, @tolerance, candidate, partners)
+}
+
+// Shapes that are drawn on a grid can match with no error at all, by a multiple of a quarter turn.
+// Their centers may not be exact in floats, so the motion is pinned to a point instead.
+fn Comparison.exact_match(self, turn: Vector, partners: [Int]) -> Match? {
+  square_turn = vec2(turn.x.round(), turn.y.round())
+  if (turn - square_turn).length_squared() > rounding { return none }
+
+  from = @source.points[0].position()
+  to = @target.points[partners[0]].position()
+  candidate = motion.carrying(from, to, @is_mirrored, square_turn)
+  found = try verify.check(@source, @target, @tolerance, candidate, partners)
+  if found.error == 0.0 { found } else { none }
 }
 
 fn Comparison.least_squares_turn(self, pairing: [Int]) -> Vector {

@@ -113,3 +113,14 @@ test "an exact symmetry gets its exact pairing, though other pairings are within
   expect found.rotations.size == 5 and found.mirrors.size == 5
   expect (found.rotations + found.mirrors).all(one => one.error < 1e-14)
 }
+
+test "symmetries of whole numbers are found with a tolerance of 0" (x: i32, y: i32) {
+  (points, expected) = each(
+    ([Point(0, 0), Point(1, 1), Point(2, 2)], (2, 2)),
+    ([Point(0, 0), Point(1, 0), Point(0, 1)], (1, 1)),
+    ([Point(0, 0), Point(6, 0), Point(3, 7)], (1, 1)),
+  )
+
+  expect counts(either_kind(moved(points, 0.0, F64(x), F64(y))), 0.0) == expected
+  expect counts(either_kind(moved(square, 0.0, F64(x), F64(y))), 0.0) == (4, 4)
+}
