@@ -3,6 +3,8 @@
 
 pub module
 
+import ./averaging/groups
+import ./averaging/symmetrized
 import ./geometry/motion
 import ./geometry/ring { Ring }
 import ./geometry/shape as shapes
@@ -17,6 +19,8 @@ pub type Problem = shapes.Problem
 pub type Vector = motion.Vector
 pub type Motion = motion.Motion
 pub type Match = verify.Match
+pub type Group = symmetrized.Group
+pub type Symmetrized = symmetrized.Symmetrized
 
 pub data Symmetries {
   center: Vector,  // Every rotation is about this point, and every mirror line passes through it.
@@ -50,7 +54,7 @@ pub fn find(shape: Shape, tolerance: F64) -> Symmetries fails Problem {
   around = Ring(shape, ring.unit_for(shape))
   center = around.center
   identity = verify.identity(shape, tolerance)
-  if around.is_one_place(tolerance) {
+  if ring.coincides_at(shape, center, tolerance) {
     return Symmetries { center, rotations: [identity], mirrors: [], has_every_rotation: true }
   }
 
@@ -78,6 +82,16 @@ pub fn congruence(source: Shape, target: Shape, tolerance: F64, allow_mirror: Bo
 
   var mirrors = Search(source, target, tolerance, true)
   mirrors.next()
+}
+
+// Averages matched points, so that the shape's near symmetries become exact. It makes the shape as
+// symmetric as it can without moving any point by more than `tolerance`.
+pub fn symmetrize(shape: Shape, tolerance: F64) -> Symmetrized fails Problem {
+  claim succeeds == (tolerance.is_finite() and tolerance >= 0.0)
+  claim if succeeds { result.is_near(shape, tolerance) }
+
+  check_tolerance(tolerance)
+  groups.most_symmetric(shape, tolerance)
 }
 
 fn check_tolerance(tolerance: F64) fails Problem {

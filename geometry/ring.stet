@@ -42,15 +42,17 @@ pub fn Ring.new(shape: Shape, unit: F64) -> Ring {
 // The length of the longest spoke.
 pub fn Ring.radius(self) -> F64 { @spokes[@anchor].radius }
 
-// Whether the points are so near the center that even a half turn keeps them within the tolerance.
-pub fn Ring.is_one_place(self, tolerance: F64) -> Bool { 2.0 * @radius() <= tolerance / @unit }
-
 // Flips the spokes over the x axis. They keep their positions, so they now run the other way round.
 pub fn Ring.flip(edit self) {
   for edit spoke in @spokes {
     spoke.offset = flip_if(true, spoke.offset)
     spoke.angle = -spoke.angle
   }
+}
+
+// Whether the points are so near the center that even a half turn keeps them within the tolerance.
+pub fn coincides_at(shape: Shape, center: Vector, tolerance: F64) -> Bool {
+  shape.points.all(point => 2.0 * motion.distance(point.position(), center) <= tolerance)
 }
 
 // The mean of the points. It's measured from the first one, so that it's exact if they coincide.

@@ -1,0 +1,109 @@
+// Chooses the group to average a shape over.
+//
+// Near symmetries needn't form a group, since the errors of two can add up to more than the
+// tolerance. So this tries the groups that a rotation and a mirror generate, largest first.
+
+import math { tau }
+import ../geometry/motion { Vector }
+import ../geometry/ring { Ring, rounding }
+import ../geometry/shape { Shape }
+import ../geometry/verify { Match }
+import ../search/search
+import ./orbits { Action, Element, Generator }
+import ./symmetrized { Group, Symmetrized }
+
+// `offsets` has the points in the shape's order, measured from the center in the ring's unit.
+type Averager { shape: read Shape, tolerance: F64, around: Ring, offsets: List<Vector> }
+
+// Averages over the largest group that moves no point too far. Of two that are the same size, it
+// takes the one that moves the points less.
+pub fn most_symmetric(shape: Shape, tolerance: F64) -> Symmetrized {
+  require tolerance >= 0.0
+
+  claim result.is_near(shape, tolerance)
+
+  around = Ring(shape, ring.unit_for(shape))
+  if ring.coincides_at(shape, around.center, tolerance) {
+    centers = List.filled(shape.points.size, around.center)
+    return symmetrized.check(shape, centers, :every_rotation, tolerance)
+      else panic("points that coincide are near their center")
+  }
+
+  places = shape.points.map(point => point.position())
+  offsets = places.map(place => (place - around.center) / around.unit)
+  averager = Averager { shape, tolerance, around, offsets }
+  cyclic_actions = averager.cyclic_actions()
+  var mirrors = search.self_matches(shape, tolerance, true)
+  mirrors.sort_by(mirror => mirror.error)
+
+  var best = symmetrized.check(shape, places, :cyclic(1), tolerance) else panic("no point moved")
+  for action in cyclic_actions {
+    if 2 * action.order < size_of(best.group) { break }
+
+    cyclic = averager.average(action, :cyclic(action.order)) else continue
+    made = averager.average_with_mirror(action, mirrors) else cyclic
+    if (size_of(made.group), -made.largest_move) > (size_of(best.group), -best.largest_move) {
+      best = made
+    }
+  }
+
+  best
+}
+
+fn size_of(group: Group) -> Int {
+  match group {
+    :cyclic(order) => order
+    :dihedral(order) => 2 * order
+    :every_rotation => Int.max_value()
+  }
+}
+
+// An action for each order that some rotation suggests, from the largest down to 1.
+fn Averager.cyclic_actions(self) -> List<Action> {
+  var by_order = Map<Int, Match>()
+  for rotation in take search.self_matches(@shape, @tolerance, false) {
+    order = (tau / rotation.motion.angle()).round().to_int(2, max(2, @offsets.size)) else continue
+    if by_order.get(order) is some(rival) and slip(rival, order) <= slip(rotation, order) {
+      continue
+    }
+
+    by_order[order] = rotation
+  }
+
+  var actions = by_order.map((order, rotation) => {
+    element = Element { steps: 1, is_mirrored: false }
+    Action { order, generators: [Generator { element, partners: rotation.partners }] }
+  })
+
+  actions.push(Action { order: 1, generators: [] })
+  actions.sort_by(action => -action.order)
+  actions
+}
+
+// How far a rotation's angle is from the smallest one in a group of this order.
+fn slip(rotation: Match, order: Int) -> F64 { (rotation.motion.angle() - tau / F64(order)).abs() }
+
+// Adds the first mirror that works to a cyclic action.
+fn Averager.average_with_mirror(self, cyclic: Action, mirrors: [Match]) -> Symmetrized? {
+  for mirror in mirrors {
+    element = Element { steps: 0, is_mirrored: true }
+    generators = cyclic.generators + [Generator { element, partners: mirror.partners }]
+    action = Action { order: cyclic.order, generators, mirror_turn: mirror.motion.turn }
+    if @average(action, :dihedral(action.order)) is some(made) { return made }
+  }
+
+  none
+}
+
+fn Averager.average(self, action: Action, group: Group) -> Symmetrized? {
+  var places = List<Vector>()
+  for i, offset in action.average(@offsets) {
+    // A point that's off only by rounding stays put, so a symmetric shape comes back unchanged.
+    is_in_place = (offset - @offsets[i]).length() <= rounding
+    places.push(
+      if is_in_place { @shape.points[i].position() } else { @around.center + offset * @around.unit }
+    )
+  }
+
+  symmetrized.check(@shape, places, group, @tolerance)
+}

@@ -1,0 +1,76 @@
+import math { tau }
+import random
+import symmetry { Group, Point, Shape, find, symmetrize }
+import ./figures {
+  apart, either_kind, jittered, letter_l, moved, regular, relisted, rosette, scatter, square,
+}
+
+// The group that the shape is given, once the result has been checked against it.
+fn group_of(shape: Shape, tolerance: F64) -> Group {
+  made = symmetrize(shape, tolerance)
+  moves = List.filled_by(shape.points.size, i => apart(shape.points[i], made.shape.points[i]))
+  expect moves.max() == made.largest_move and made.largest_move <= tolerance
+  expect made.shape.points.map(point => point.label) == shape.points.map(point => point.label)
+
+  // Averaging can bring more symmetry than was asked of it, as when it puts all the points in line.
+  exact = find(made.shape, 1e-10)
+  (rotations, mirrors) = (exact.rotations.size, exact.mirrors.size)
+  expect exact.has_every_rotation or match made.group {
+    :cyclic(order) => rotations % order == 0
+    :dihedral(order) => rotations % order == 0 and mirrors == rotations
+    :every_rotation => false
+  }
+
+  made.group
+}
+
+test "a near square becomes the square between its sides" {
+  oblong = [Point(0, 0), Point(2.2, 0), Point(2.2, 1.8), Point(0, 1.8)]
+  made = symmetrize(either_kind(oblong), 0.3)
+  expect made.group == :dihedral(4)
+  for i, corner in moved(square, 0.0, 0.1, -0.1) {
+    expect apart(made.shape.points[i], corner) < 1e-14
+  }
+}
+
+test "a shape that's already symmetric, or far from it, comes back unchanged" {
+  shape = either_kind(each(copy letter_l[..], moved(regular(7), 1.0, 20.0, 30.0)))
+  expect symmetrize(shape, 0.01).shape == shape
+}
+
+test "the group says what a shape that's unchanged has" {
+  expect group_of(either_kind(letter_l), 0.01) == :cyclic(1)
+  expect group_of(either_kind(square), 0.0) == :dihedral(4)
+}
+
+test "points that nearly coincide are brought together" {
+  made = symmetrize(either_kind([Point(1, 2, "pin"), Point(1.5, 2)]), 0.5)
+  expect made.group == :every_rotation
+  expect made.shape.points == [Point(1.25, 2, "pin"), Point(1.25, 2)]
+}
+
+test "near symmetries that don't form a group give way to some that do" {
+  // Turning this oval by one vertex is within the tolerance, but making it round isn't.
+  oval = either_kind(regular(36).map(p => Point(p.x * 1.1, p.y)))
+  expect find(oval, 0.02).rotations.size == 6
+  expect group_of(oval, 0.02) == :dihedral(2)
+}
+
+test "a bad tolerance is refused" {
+  bad = each(-0.1, F64.nan(), F64.infinity())
+  expect symmetrize(Shape.polygon(square), bad) fails :bad_tolerance
+  expect find(Shape.polygon(square), bad) fails :bad_tolerance
+}
+
+test "a noisy rosette gets back the group that it was made with" (seed: u32, has_mirrors: Bool) {
+  var rng = random.new(seed)
+  order = 1 + rng.below(12)
+  points = moved(rosette(edit rng, order, has_mirrors), tau * rng.float(), -30.0, 10.0)
+  shape = relisted(edit rng, either_kind(jittered(edit rng, points, 0.00025)))
+  expect group_of(shape, 0.001) == if has_mirrors { :dihedral(order) } else { :cyclic(order) }
+}
+
+test "any shape ends up with the group that's reported, at any tolerance" (seed: u32) {
+  var rng = random.new(seed)
+  _ = group_of(either_kind(scatter(edit rng, 1 + rng.below(12))), 1.5 * rng.float())
+}
