@@ -68,9 +68,15 @@ fn shifts_for(comparison: Comparison) -> List<Shift> {
   }
 
   anchor = comparison.from.spokes[comparison.from.anchor]
-  var shifts = List<Shift>()
+  var shifts = List<Shift>(), places = Set<(u64, u64)>()
   for landing, spoke in comparison.to.spokes {
     window = arcs.between(anchor, spoke, comparison.reach() + rounding) else continue
+
+    // In a point set, points at the same place are interchangeable, so one of them is enough.
+    place = (spoke.offset.x.bits(), spoke.offset.y.bits())
+    if comparison.source.kind == :point_set and places.has(place) { continue }
+    places.add(place)
+
     for step in steps { shifts.push(Shift { landing, step, window }) }
   }
 

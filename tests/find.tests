@@ -124,3 +124,8 @@ test "symmetries of whole numbers are found with a tolerance of 0" (x: i32, y: i
   expect counts(either_kind(moved(points, 0.0, F64(x), F64(y))), 0.0) == expected
   expect counts(either_kind(moved(square, 0.0, F64(x), F64(y))), 0.0) == (4, 4)
 }
+
+test "stacked points don't each cost a search" {
+  stacks = Shape.point_set(List.filled_by(20_000, i => square[i % 4]))
+  expect counts(stacks, 0.01) == (4, 4)
+}
