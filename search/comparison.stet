@@ -1,5 +1,6 @@
 // Two shapes' rings side by side, and the motion that suits a pairing of their spokes.
 
+import math
 import vectors { vec2 }
 import ../geometry/motion { Vector }
 import ../geometry/ring { Ring, rounding }
@@ -64,12 +65,15 @@ fn Comparison.exact_match(self, turn: Vector, partners: [Int]) -> Match? {
 }
 
 fn Comparison.least_squares_turn(self, pairing: [Int]) -> Vector {
-  var total = vec2(0.0, 0.0)
+  // Plain sums would tilt the turn by more than `rounding` on a large shape.
+  var along = math.ExactSum(), across = math.ExactSum()
   for at, spoke in @from.spokes {
     partner = @to.spokes[pairing[at]].offset
-    total += vec2(spoke.offset.dot(partner), spoke.offset.cross(partner))
+    along.add(spoke.offset.dot(partner))
+    across.add(spoke.offset.cross(partner))
   }
 
+  total = vec2(along.value(), across.value())
   total.normalize() else vec2(1.0, 0.0)  // With a total of zero, every turn fits equally well.
 }
 

@@ -74,3 +74,10 @@ test "any shape ends up with the group that's reported, at any tolerance" (seed:
   var rng = random.new(seed)
   _ = group_of(either_kind(scatter(edit rng, 1 + rng.below(12))), 1.5 * rng.float())
 }
+
+test "a large symmetric shape isn't disturbed by rounding" {
+  var points = regular(200_000)
+  points[777].label = "pin"
+  made = symmetrize(Shape.polygon(points), 1e-7)
+  expect made.group == :dihedral(1) and made.largest_move == 0.0
+}
