@@ -6,14 +6,19 @@ import ../geometry/ring { Spoke, rounding }
 import ./arcs { Arc }
 import ./pool { Pool }
 
-// Spokes are named by their positions in the rings. Both pools hold the target's spokes, and are
-// full between calls. They're kept so that ruling out a turn needn't cost a pass over the ring.
+// Spokes are named by their positions in the rings. The state is kept between calls, so that ruling
+// out a turn needn't cost a pass over the ring.
 pub type Matcher {
-  unpaired: Pool,
-  unvisited: Pool,
+  // Each source is in one of these. The last that's waiting is the one that most recently couldn't
+  // be paired, which is the likeliest to rule out the next turn too.
+  waiting: List<Int>,
+  paired: List<Int> = [],
+
   partner_of: List<Int>,  // This is by source, and only means anything for one that's paired.
   source_of: List<Int>,   // This is its inverse.
-  suspect: Int = 0,       // The source that couldn't be paired last time, which is tried first.
+
+  unpaired: Pool,   // The targets that no source has.
+  unvisited: Pool,  // All the targets, except while a search is under way.
 }
 
 // A source that's reached while making room for another. The one at `asked_by` in the same list
@@ -28,7 +33,8 @@ type Crowd { sources: List<Int>, targets: List<Int> }
 pub fn Matcher.new(targets: [Spoke]) -> Matcher {
   full = Pool(targets)
   blank = List.filled(targets.size, 0)
-  Matcher { unpaired: full, unvisited: full, partner_of: blank, source_of: blank }
+  waiting = List.filled_by(targets.size, at => at)
+  Matcher { waiting, partner_of: blank, source_of: blank, unpaired: full, unvisited: full }
 }
 
 // Whether any two targets with the same label are less than `reach` apart.
@@ -52,11 +58,14 @@ pub fn Matcher.pair(
   window: Arc,
   reach: F64,
 ) -> List<Int>? {
-  if @pair_at(sources, window.middle, reach + rounding) is :paired(pairing) { return pairing }
+  @part_where((_, _) => true)  // Starting afresh lets each source have its nearest target.
+  if @pair_at(sources, targets, window.middle, reach + rounding) is :paired(pairing) {
+    return pairing
+  }
 
   var swept = 0.0
   while swept <= window.width() {
-    match take @pair_at(sources, window.start() + swept, reach + rounding) {
+    match take @pair_at(sources, targets, window.start() + swept, reach + rounding) {
       :paired(pairing) => return pairing
       :crowded(crowd) => {
         // No turn can work until one of the crowd comes in reach of a new target.
@@ -97,27 +106,41 @@ fn Matcher.next_opening(
   first
 }
 
-// Gives each source, turned by `angle`, its own target in reach, if there's any way to.
-fn Matcher.pair_at(edit self, sources: [Spoke], angle: F64, reach: F64) -> Outcome {
+// Gives each source, turned by `angle`, its own target in reach, if there's any way to. It starts
+// from the pairs that are still in reach.
+fn Matcher.pair_at(
+  edit self,
+  sources: [Spoke],
+  targets: [Spoke],
+  angle: F64,
+  reach: F64,
+) -> Outcome {
   turn = turn_by(angle)
-  for count in 0..sources.size {
-    source = (@suspect + count) % sources.size
-    if @add(source, sources, turn, reach) is some(crowd) {
-      @release(count)
-      @suspect = source
-      return :crowded(crowd)
-    }
+  @part_where((source, target) => {
+    (sources[source].offset.rotate(turn) - targets[target].offset).length() >= reach
+  })
+
+  while @waiting.last() is some(source) {
+    if @add(source, sources, turn, reach) is some(crowd) { return :crowded(crowd) }
+    @paired.push(source)
+    _ = @waiting.pop()
   }
 
-  @release(sources.size)
   :paired(@partner_of)
 }
 
-// Frees the partners of the first `count` sources, counting from the suspect.
-fn Matcher.release(edit self, count: Int) {
-  for done in 0..count {
-    @unpaired.put_back(@partner_of[(@suspect + done) % @partner_of.size])
+fn Matcher.part_where(edit self, should_part: fn(Int, Int) -> Bool) {
+  suspect = @waiting.pop()
+  for source in replace(edit @paired, []) {
+    if should_part(source, @partner_of[source]) {
+      @unpaired.put_back(@partner_of[source])
+      @waiting.push(source)
+    } else {
+      @paired.push(source)
+    }
   }
+
+  if suspect is some(source) { @waiting.push(source) }
 }
 
 // Pairs one more source with the nearest unpaired target. If none is in reach, it searches breadth
