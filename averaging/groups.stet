@@ -11,6 +11,7 @@ import ../geometry/verify { Match }
 import ../search/search
 import ./orbits { Action, Element, Generator }
 import ./symmetrized { Group, Symmetrized }
+import ./untangle
 
 // `offsets` has the points in the shape's order, measured from the center in the ring's unit.
 type Averager { shape: read Shape, tolerance: F64, around: Ring, offsets: List<Vector> }
@@ -60,7 +61,7 @@ fn size_of(group: Group) -> Int {
 
 // An action for each order that some rotation suggests, from the largest down to 1.
 fn Averager.cyclic_actions(self) -> List<Action> {
-  var by_order = Map<Int, Match>()
+  var by_order = Map.of_pairs([(1, verify.identity(@shape, @tolerance))])
   for rotation in take search.self_matches(@shape, @tolerance, false) {
     order = (tau / rotation.motion.angle()).round().to_int(2, max(2, @offsets.size)) else continue
     if by_order.get(order) is some(rival) and slip(rival, order) <= slip(rotation, order) {
@@ -71,11 +72,15 @@ fn Averager.cyclic_actions(self) -> List<Action> {
   }
 
   var actions = by_order.map((order, rotation) => {
+    partners = match @shape.kind {
+      :polygon => rotation.partners
+      :point_set => untangle.rotation_partners(rotation, order, @offsets)
+    }
+
     element = Element { steps: 1, is_mirrored: false }
-    Action { order, generators: [Generator { element, partners: rotation.partners }] }
+    Action { order, generators: [Generator { element, partners }] }
   })
 
-  actions.push(Action { order: 1, generators: [] })
   actions.sort_by(action => -action.order)
   actions
 }
@@ -85,9 +90,15 @@ fn slip(rotation: Match, order: Int) -> F64 { (rotation.motion.angle() - tau / F
 
 // Adds the first mirror that works to a cyclic action.
 fn Averager.average_with_mirror(self, cyclic: Action, mirrors: [Match]) -> Symmetrized? {
+  turned = cyclic.generators[0].partners
   for mirror in mirrors {
+    partners = match @shape.kind {
+      :polygon => mirror.partners
+      :point_set => untangle.mirror_partners(mirror, turned, @offsets) else continue
+    }
+
     element = Element { steps: 0, is_mirrored: true }
-    generators = cyclic.generators + [Generator { element, partners: mirror.partners }]
+    generators = cyclic.generators + [Generator { element, partners }]
     action = Action { order: cyclic.order, generators, mirror_turn: mirror.motion.turn }
     if @average(action, :dihedral(action.order)) is some(made) { return made }
   }

@@ -81,3 +81,16 @@ test "a large symmetric shape isn't disturbed by rounding" {
   made = symmetrize(Shape.polygon(points), 1e-7)
   expect made.group == :dihedral(1) and made.largest_move == 0.0
 }
+
+test "a crowded shape that has a mirror line is never left without symmetry" (seed: u32) {
+  var rng = random.new(seed)
+  shape = Shape.point_set(scatter(edit rng, 2 + rng.below(40)))
+  tolerance = 0.2 + 0.4 * rng.float()
+  expect find(shape, tolerance).mirrors.is_empty() or group_of(shape, tolerance) != :cyclic(1)
+}
+
+test "clusters that are tighter than the tolerance keep their whole group" (seed: u32) {
+  var rng = random.new(seed)
+  clusters = jittered(edit rng, regular(5).flat_map(point => List.filled(7, point)), 0.01)
+  expect group_of(Shape.point_set(clusters), 0.04) == :dihedral(5)
+}
