@@ -3,14 +3,15 @@
 // Near symmetries needn't form a group, since the errors of two can add up to more than the
 // tolerance. So this tries the groups that a rotation and a mirror generate, largest first.
 
-import math { tau }
-import ../geometry/motion { Vector }
+import math { pi, tau }
+import ../geometry/motion { Vector, turn_by }
 import ../geometry/ring { Ring, rounding }
 import ../geometry/shape { Shape }
 import ../geometry/verify { Match }
 import ../search/search
 import ./orbits { Action, Element, Generator }
 import ./symmetrized { Group, Symmetrized }
+import ./tighten
 import ./untangle
 
 // `offsets` has the points in the shape's order, measured from the center in the ring's unit.
@@ -61,32 +62,70 @@ fn size_of(group: Group) -> Int {
 
 // An action for each order that some rotation suggests, from the largest down to 1.
 fn Averager.cyclic_actions(self) -> List<Action> {
-  var by_order = Map.of_pairs([(1, verify.identity(@shape, @tolerance))])
+  var by_order = Map<Int, List<Match>>()
+  by_order[1] = [verify.identity(@shape, @tolerance)]
   for rotation in take search.self_matches(@shape, @tolerance, false) {
-    order = (tau / rotation.motion.angle()).round().to_int(2, max(2, @offsets.size)) else continue
-    if by_order.get(order) is some(rival) and slip(rival, order) <= slip(rotation, order) {
-      continue
-    }
-
-    by_order[order] = rotation
+    if @order_of(rotation) is some(order) { by_order.get_or_insert(order, []).push(rotation) }
   }
 
-  var actions = by_order.map((order, rotation) => {
-    partners = match @shape.kind {
-      :polygon => rotation.partners
-      :point_set => untangle.rotation_partners(rotation, order, @offsets)
-    }
-
-    element = Element { steps: 1, is_mirrored: false }
-    Action { order, generators: [Generator { element, partners }] }
-  })
-
+  var actions = by_order.map((order, rotations) => @cyclic_action(order, rotations))
   actions.sort_by(action => -action.order)
   actions
 }
 
-// How far a rotation's angle is from the smallest one in a group of this order.
-fn slip(rotation: Match, order: Int) -> F64 { (rotation.motion.angle() - tau / F64(order)).abs() }
+// The order of the group in which this could be the smallest rotation.
+fn Averager.order_of(self, rotation: Match) -> Int? {
+  order = try (tau / rotation.motion.angle()).round().to_int(2, max(2, @offsets.size))
+  gap = (rotation.motion.turn - turn_by(tau / F64(order))).length() * @around.radius()
+  if gap <= @leeway() { order } else { none }
+}
+
+// A point may land the tolerance from its partner, and then each may move by as much again.
+fn Averager.leeway(self) -> F64 { 3.0 * @tolerance / @around.unit + rounding }
+
+fn Averager.cyclic_action(self, order: Int, rotations: [Match]) -> Action {
+  turn = turn_by(tau / F64(order))
+  best = rotations.min_by(rotation => @drift(rotation.partners, turn))
+    else panic("an order has a rotation")
+  partners = match @shape.kind {
+    :polygon => best.partners
+    :point_set => {
+      slides = @drift(best.partners, turn) > pi
+      start = if slides { @ring_shift(order, turn) else best.partners } else { best.partners }
+      untangle.rotation_partners(tighten.partners_for(turn, start, @around), order, @offsets)
+    }
+  }
+
+  element = Element { steps: 1, is_mirrored: false }
+  Action { order, generators: [Generator { element, partners }] }
+}
+
+// The total angle by which the partners lead or trail the turned points. On a dense stroke, a
+// pairing can slide along by a few places, and then repeating it never brings a point home.
+fn Averager.drift(self, partners: [Int], turn: Vector) -> F64 {
+  var total = 0.0
+  for point, partner in partners {
+    turned = @offsets[point].rotate(turn)
+    total += turned.cross(@offsets[partner]).atan2(turned.dot(@offsets[partner]))
+  }
+
+  total.abs()
+}
+
+// Shifts each label's points round the ring by a share of their number, which can't drift. It's
+// none if that leaves a point far from its partner.
+fn Averager.ring_shift(self, order: Int, turn: Vector) -> List<Int>? {
+  var partners = List.filled(@offsets.size, 0)
+  for _, spokes in @around.spokes.group_by(spoke => copy spoke.label) {
+    for at, spoke in spokes {
+      partner = spokes[(at + spokes.size / order) % spokes.size]
+      if (spoke.offset.rotate(turn) - partner.offset).length() > @leeway() { return none }
+      partners[spoke.index] = partner.index
+    }
+  }
+
+  partners
+}
 
 // Adds the first mirror that works to a cyclic action.
 fn Averager.average_with_mirror(self, cyclic: Action, mirrors: [Match]) -> Symmetrized? {

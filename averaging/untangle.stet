@@ -7,9 +7,9 @@ import graph
 import ../geometry/motion { Vector, flip_if }
 import ../geometry/verify { Match }
 
-// A pairing like the rotation's whose cycles each have `order` points, or one for the center.
-pub fn rotation_partners(rotation: Match, order: Int, offsets: [Vector]) -> List<Int> {
-  shorten_cycles(rotation.partners, order, point => offsets[point].length())
+// A pairing like a rotation's whose cycles each have `order` points, or one for the center.
+pub fn rotation_partners(partners: [Int], order: Int, offsets: [Vector]) -> List<Int> {
+  shorten_cycles(partners, order, point => offsets[point].length())
 }
 
 // A pairing like the mirror's that's its own inverse, and takes whole cycles of `turned` to whole

@@ -24,6 +24,13 @@ pub fn regular(count: Int) -> List<Point> {
   List.filled_by(count, i => polar(1.0, tau * F64(i) / F64(count)))
 }
 
+// An outline with five petals. `count` should be a multiple of 5.
+pub fn flower(count: Int) -> List<Point> {
+  List
+    .filled_by(count, i => tau * F64(i) / F64(count))
+    .map(angle => polar(1.0 + 0.3 * (5.0 * angle).cos(), angle))
+}
+
 // Random points in the unit square, with two labels.
 pub fn scatter(edit rng: Rng, count: Int) -> List<Point> {
   List.filled_by(

@@ -2,7 +2,8 @@ import math { tau }
 import random
 import symmetry { Group, Point, Shape, find, symmetrize }
 import ./figures {
-  apart, either_kind, jittered, letter_l, moved, regular, relisted, rosette, scatter, square,
+  apart, either_kind, flower, jittered, letter_l, moved, regular, relisted, rosette, scatter,
+  square,
 }
 
 // The group that the shape is given, once the result has been checked against it.
@@ -93,4 +94,9 @@ test "clusters that are tighter than the tolerance keep their whole group" (seed
   var rng = random.new(seed)
   clusters = jittered(edit rng, regular(5).flat_map(point => List.filled(7, point)), 0.01)
   expect group_of(Shape.point_set(clusters), 0.04) == :dihedral(5)
+}
+
+test "a dense stroke keeps its group, though noise has shuffled its points" {
+  var rng = random.new(each(0..5))
+  expect group_of(either_kind(jittered(edit rng, flower(1000), 0.01)), 0.04) == :dihedral(5)
 }
