@@ -50,6 +50,12 @@ pub fn find(shape: Shape, tolerance: F64) -> Symmetries fails Problem {
     }
   }
 
+  claim if succeeds {
+    result.has_every_rotation == every point in shape.points {
+      2.0 * motion.distance(point.position(), result.center) <= tolerance
+    }
+  }
+
   check_tolerance(tolerance)
   around = Ring(shape, ring.unit_for(shape))
   center = around.center

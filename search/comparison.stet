@@ -30,12 +30,18 @@ pub fn Comparison.new(
   Comparison { source, target, tolerance, is_mirrored, from, to: Ring(target, unit) }
 }
 
+pub spec fn Comparison.is_met_by(self, found: Match) -> Bool {
+  found.holds(@source, @target, @tolerance) and found.motion.is_mirrored == @is_mirrored
+}
+
 // The tolerance in the rings' unit.
 pub fn Comparison.reach(self) -> F64 { @tolerance / @from.unit }
 
 // Fits a motion to a pairing, and verifies the two. A pairing gives, for each position in `from`,
 // a position in `to`.
 pub fn Comparison.fit(self, pairing: [Int]) -> Match? {
+  claim if result is some(found) { @is_met_by(found) }
+
   var partners = List.filled(pairing.size, 0)
   for at, spoke in @from.spokes { partners[spoke.index] = @to.spokes[pairing[at]].index }
 

@@ -48,6 +48,8 @@ fn Pool.link(edit self, edit members: [Int], parent: Int?) -> Int {
 
   root = members[half]
   var node = Node { place: @nodes[root].place, parent, low, high, present_count: members.size }
+
+  // allow(may-not-terminate): Each half is smaller than the whole.
   if half > 0 { node.children[0] = @link(edit members[..half], root) }
   if half + 1 < members.size { node.children[1] = @link(edit members[half + 1..], root) }
   @nodes[root] = node
@@ -87,6 +89,7 @@ fn Pool.improve(self, at: Int, place: Vector, edit best: Nearest) {
   nearer = if bounds[1] < bounds[0] { 1 } else { 0 }
   for side in [nearer, 1 - nearer] {
     if bounds[side] < best.distance_squared and node.children[side] is some(child) {
+      // allow(may-not-terminate): It goes down a balanced tree.
       @improve(child, place, edit best)
     }
   }

@@ -7,6 +7,10 @@ import ../geometry/verify { Match }
 // The candidates that repeat neither a closer one nor one that's `known`, in order of angle. They
 // have to be all rotations or all mirrors.
 pub fn distinct(take candidates: List<Match>, known: [Match], around: Ring) -> List<Match> {
+  claim every one in result {
+    any candidate in old candidates { identical(one, candidate) }
+  }
+
   candidates.sort_by(candidate => candidate.error)
 
   var kept = List<Match>()

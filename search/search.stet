@@ -46,6 +46,9 @@ pub fn Search.new(source: Shape, target: Shape, tolerance: F64, is_mirrored: Boo
 
 pub Search is Iterator {
   fn next(edit self) -> Match? {
+    claim identical(@comparison, old @comparison)
+    claim if result is some(found) { @comparison.is_met_by(found) }
+
     while @shifts.pop() is some(shift) {
       if not @is_ambiguous and @match_in_order(shift) is some(found) { return found }
       if @match_by_nearness(shift.window) is some(found) { return found }
@@ -57,7 +60,20 @@ pub Search is Iterator {
 
 // Every match that the search finds from a shape to itself.
 pub fn self_matches(shape: Shape, tolerance: F64, is_mirrored: Bool) -> List<Match> {
-  Search(shape, shape, tolerance, is_mirrored).list()
+  claim every found in result {
+    found.holds(shape, shape, tolerance) and found.motion.is_mirrored == is_mirrored
+  }
+
+  var search = Search(shape, shape, tolerance, is_mirrored), matches = List<Match>()
+  spec comparison = search.comparison
+  while search.next() is some(found) {
+    invariant identical(search.comparison, comparison)
+    invariant every earlier in matches { comparison.is_met_by(earlier) }
+
+    matches.push(found)
+  }
+
+  matches
 }
 
 // The shifts that could match, with the closest lengths first, and then the smallest turns.
