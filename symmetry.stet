@@ -84,6 +84,7 @@ pub fn congruence(source: Shape, target: Shape, tolerance: F64, allow_mirror: Bo
 
   var rotations = Search(source, target, tolerance, false)
   if rotations.next() is some(found) { return found }
+  if search.match_in_place(source, target, tolerance) is some(found) { return found }
   if not allow_mirror { return none }
 
   var mirrors = Search(source, target, tolerance, true)

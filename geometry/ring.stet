@@ -55,10 +55,13 @@ pub fn coincides_at(shape: Shape, center: Vector, tolerance: F64) -> Bool {
   shape.points.all(point => 2.0 * motion.distance(point.position(), center) <= tolerance)
 }
 
-// The mean of the points. It's measured from the first one, so that it's exact if they coincide.
+// The mean of the points. It's measured from a corner of the box around them, so that it's exact if
+// they coincide, and doesn't depend on their order.
 fn center_of(shape: Shape, unit: F64) -> Vector {
-  first = shape.points[0].position()
-  x = math.exact_sum(shape.points.map(point => (point.x - first.x) / unit))
-  y = math.exact_sum(shape.points.map(point => (point.y - first.y) / unit))
-  first + vec2(x, y) / F64(shape.points.size) * unit
+  var corner = shape.points[0].position()
+  for point in shape.points { corner = corner.min(point.position()) }
+
+  x = math.exact_sum(shape.points.map(point => (point.x - corner.x) / unit))
+  y = math.exact_sum(shape.points.map(point => (point.y - corner.y) / unit))
+  corner + vec2(x, y) / F64(shape.points.size) * unit
 }

@@ -4,7 +4,7 @@
 // there's a candidate for each such spoke.
 
 import math { pi, tau }
-import ../geometry/motion { turn_by }
+import ../geometry/motion { Motion, turn_by }
 import ../geometry/ring { rounding }
 import ../geometry/shape { Shape }
 import ../geometry/verify { Match }
@@ -74,6 +74,24 @@ pub fn self_matches(shape: Shape, tolerance: F64, is_mirrored: Bool) -> List<Mat
   }
 
   matches
+}
+
+// Matches two listings of the very same points. A Search can miss that if the tolerance is finer
+// than rounding, since a ring doesn't tell apart points that are so close.
+pub fn match_in_place(source: Shape, target: Shape, tolerance: F64) -> Match? {
+  require source.points.size == target.points.size
+
+  ranked = in_sorted_order(target)
+  var partners = List.filled(ranked.size, 0)
+  for rank, index in in_sorted_order(source) { partners[index] = ranked[rank] }
+
+  verify.check(source, target, tolerance, Motion.identity(), partners)
+}
+
+fn in_sorted_order(shape: Shape) -> List<Int> {
+  List.filled_by(shape.points.size, index => index).sorted_by(index => {
+    (shape.points[index].x, shape.points[index].y, shape.points[index].label[..])
+  })
 }
 
 // The shifts that could match, with the closest lengths first, and then the smallest turns.

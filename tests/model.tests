@@ -2,8 +2,10 @@
 // just above the best error that that finds, which is where a search is likeliest to miss a match.
 
 import random
-import symmetry { Kind, Point, Shape, congruence }
-import ./figures { apart, either_kind, expect_real, flipped, jittered, moved, relisted, scatter }
+import symmetry { Kind, Point, Shape, congruence, find }
+import ./figures {
+  apart, either_kind, expect_real, flipped, jittered, moved, regular, relisted, scatter,
+}
 
 fn centered(points: [Point]) -> List<Point> {
   var x = 0.0, y = 0.0
@@ -54,4 +56,26 @@ test "whatever match the exhaustive search finds is found" (seed: u32, is_mirror
   tolerance = best_error(source.kind, source.points, noisy) + 1e-9
   found = congruence(source, target, tolerance, is_mirrored) else panic("no match")
   expect_real(found, source, target, tolerance)
+}
+
+test "every motion that fits is listed, or is a repeat of one that is" (
+  seed: u32,
+  is_mirrored: Bool,
+) {
+  var rng = random.new(seed), chosen = List<Int>()
+  tolerance = each(0.04, 0.5)
+  shape = either_kind(jittered(edit rng, regular(2 + rng.below(7)), tolerance))
+  found = find(shape, tolerance)
+  listed = if is_mirrored { found.mirrors } else { found.rotations }
+
+  points = centered(shape.points)
+  radius = points.map(point => point.position().length()).max() else panic("there are points")
+  for degrees in 0..360 {
+    angle = F64(degrees).to_radians()
+    turned = moved(if is_mirrored { flipped(points) } else { points }, angle, 0.0, 0.0)
+    if best_pairing(shape.kind, turned, points, edit chosen, tolerance) < tolerance {
+      turn = Point(angle.cos(), angle.sin()).position()
+      expect listed.any(one => (one.motion.turn - turn).length() * radius <= 4.0 * tolerance)
+    }
+  }
 }

@@ -1,0 +1,36 @@
+// Input that's legal but unlike any drawing. Each call has to end, and give an answer that's real.
+
+import symmetry { Point, Shape, congruence, find, symmetrize }
+import ./figures { either_kind, expect_real }
+
+type Digit = Int where 0 <= it <= 4
+
+fn expect_sound(shape: Shape, tolerance: F64) {
+  found = find(shape, tolerance)
+  for one in found.rotations + found.mirrors { expect_real(one, shape, shape, tolerance) }
+
+  backward = Shape(shape.kind, shape.points.reversed())
+  same = congruence(shape, backward, tolerance) else panic("a shape is congruent to itself")
+  expect_real(same, shape, backward, tolerance)
+  expect symmetrize(shape, tolerance).largest_move <= tolerance
+}
+
+test "any floats at all" (places: List<(F64, F64)>, tolerance: F64) {
+  shape = either_kind(places.map(((x, y)) => Point(x, y))) catch _ { return }
+  if tolerance.is_finite() { expect_sound(shape, tolerance.abs()) }
+}
+
+test "ties and duplicates, at every scale" (places: List<(Digit, Digit)>, tolerance: Digit) {
+  scale = each(5e-324, 0.1, 1.0, 2.5e306)
+  points = places.map(((x, y)) => Point(F64(x) * scale, F64(y) * scale))
+  expect_sound(either_kind(points + [Point(0, 0)]), F64(tolerance) * scale)
+}
+
+test "a shape is congruent to itself when its points differ by less than rounding" {
+  expect_sound(either_kind([Point(0, 0), Point(0, 0), Point(0, -1), Point(0, -1e-63)]), 0.0)
+}
+
+test "a shape is congruent to itself when its center is badly rounded" {
+  tiny = 5e-324
+  expect_sound(either_kind([Point(tiny, tiny), Point(0, 0), Point(tiny, 0), Point(0, 0)]), 0.0)
+}
