@@ -3,7 +3,7 @@
 // Near symmetries needn't form a group, since the errors of two can add up to more than the
 // tolerance. So this tries the groups that a rotation and a mirror generate, largest first.
 
-import math { pi, tau }
+import math { tau }
 import ../geometry/motion { Vector, turn_by }
 import ../geometry/ring { Ring, rounding }
 import ../geometry/shape { Shape }
@@ -85,12 +85,12 @@ fn Averager.leeway(self) -> F64 { 3.0 * @tolerance / @around.unit + rounding }
 
 fn Averager.cyclic_action(self, order: Int, rotations: [Match]) -> Action {
   turn = turn_by(tau / F64(order))
-  best = rotations.min_by(rotation => @drift(rotation.partners, turn))
+  best = rotations.min_by(rotation => (@drift(rotation.partners, turn), rotation.error))
     else panic("an order has a rotation")
   partners = match @shape.kind {
     :polygon => best.partners
     :point_set => {
-      slides = @drift(best.partners, turn) > pi
+      slides = @drift(best.partners, turn) > 0.0
       start = if slides { @ring_shift(order, turn) else best.partners } else { best.partners }
       untangle.rotation_partners(tighten.partners_for(turn, start, @around), order, @offsets)
     }
@@ -100,8 +100,8 @@ fn Averager.cyclic_action(self, order: Int, rotations: [Match]) -> Action {
   Action { order, generators: [Generator { element, partners }] }
 }
 
-// The total angle by which the partners lead or trail the turned points. On a dense stroke, a
-// pairing can slide along by a few places, and then repeating it never brings a point home.
+// How many places a pairing slides round the center, beyond what `turn` accounts for. That can
+// happen on a dense stroke, and then repeating the pairing never brings a point home.
 fn Averager.drift(self, partners: [Int], turn: Vector) -> F64 {
   var total = 0.0
   for point, partner in partners {
@@ -109,7 +109,7 @@ fn Averager.drift(self, partners: [Int], turn: Vector) -> F64 {
     total += turned.cross(@offsets[partner]).atan2(turned.dot(@offsets[partner]))
   }
 
-  total.abs()
+  (total / tau).abs().round()
 }
 
 // Shifts each label's points round the ring by a share of their number, which can't drift. It's

@@ -100,3 +100,10 @@ test "a dense stroke keeps its group, though noise has shuffled its points" {
   var rng = random.new(each(0..5))
   expect group_of(either_kind(jittered(edit rng, flower(1000), 0.01)), 0.04) == :dihedral(5)
 }
+
+test "a crowded shape that's exactly symmetric isn't disturbed" {
+  var rng = random.new(each(0..20))
+  blade = scatter(edit rng, 60) + [Point(1, 0, "tip"), Point(0, 1, "root")]
+  fan = Shape.point_set([0.0, 1.0, 2.0].flat_map(i => moved(blade, tau * i / 3.0, 0.0, 0.0)))
+  expect symmetrize(fan, 0.2).shape == fan
+}
