@@ -1,0 +1,45 @@
+// Runs each call on large shapes, including some that a careless search would take quadratic time
+// over, and logs how long they take.
+
+import math { tau }
+import random
+import symmetry { Point, Shape }
+
+fn polar(radius: F64, angle: F64) -> Point { Point(radius * angle.cos(), radius * angle.sin()) }
+
+fn flower(count: Int, petal: F64) -> List<Point> {
+  List.filled_by(count, i => {
+    angle = tau * F64(i) / F64(count)
+    polar(1.0 + petal * (5.0 * angle).cos(), angle)
+  })
+}
+
+// The shape should have `order` rotations, and as many mirror lines.
+fn run(name: Str, shape: Shape, tolerance: F64, order: Int) {
+  start = Clock.monotonic()
+  found = symmetry.find(shape, tolerance)
+  if found.rotations.size != order or found.mirrors.size != order { panic("wrong symmetries") }
+
+  made = symmetry.symmetrize(shape, tolerance)
+  if made.group != :dihedral(order) { panic("wrong group") }
+  if symmetry.congruence(shape, made.shape, tolerance) is none { panic("not congruent") }
+
+  Log.line("{name}, with {shape.points.size} points, took {Clock.monotonic() - start}")
+}
+
+fn main() {
+  var rng = random.new(1)
+  grid = List.filled_by(400 * 400, i => {
+    Point(F64(i % 400) + 0.01 * rng.float(), F64(i / 400) + 0.01 * rng.float())
+  })
+
+  var marked_circle = flower(200_000, 0.0)
+  marked_circle[777].label = "mark"
+
+  run("an outline", Shape.polygon(flower(1_000_000, 0.3)), 1e-9, 5)
+  run("a stroke", Shape.point_set(flower(200_000, 0.3)), 1e-9, 5)
+  run("a noisy grid", Shape.point_set(grid), 0.04, 4)
+  run("a marked circle", Shape.point_set(marked_circle), 1e-7, 1)
+  run("a line", Shape.point_set(List.filled_by(200_000, i => Point(F64(i), 0))), 0.04, 2)
+  run("a regular polygon", Shape.polygon(flower(2_000, 0.0)), 1e-6, 2_000)
+}
