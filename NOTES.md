@@ -18,3 +18,16 @@
 5. A shape that was made symmetric really has the symmetry that I'm told it has.
 6. Making my shape symmetric keeps its points' order and labels, and moves none of them by more
    than my tolerance.
+
+## Other rules
+- Rule 4 holds up to rounding. A match whose error is that near the tolerance may be missed.
+- Two symmetries count as one if their motions place no point farther apart than twice the larger
+  of their errors. The one with the smaller error is listed.
+- Polygons are matched vertex to vertex, so an extra vertex partway along an edge counts. A polygon
+  may cross itself, and may have just one or two vertices.
+- A polygon is never congruent to a point set.
+- `congruence` is mirrored only if no rotation fits. If several motions fit, it gives one of them,
+  and not always the closest. A mirrored one may also slide along its mirror line.
+- Of two groups with as many motions, `symmetrize` takes the one that moves the points less. Points
+  that coincide are moved to their center, and a point that's off only by rounding isn't moved.
+- The group from `symmetrize` is a lower bound, since averaging can happen to add more symmetry.
