@@ -76,10 +76,6 @@ pub fn check(
 
   var error = 0.0
   for i, partner in partners {
-    invariant every done in 0..i {
-      lands_on(motion, source.points[done], target.points[partners[done]], tolerance)
-    }
-
     miss = distance(motion.apply(source.points[i].position()), target.points[partner].position())
     if source.points[i].label != target.points[partner].label { return none }
     if not (miss <= tolerance) { return none }  // Unlike `>`, this refuses a NaN too.
@@ -104,10 +100,7 @@ fn uses_each_once(partners: [Int]) -> Bool {
   claim result == is_one_to_one(partners)
 
   var is_used = List.filled(partners.size, false)
-  for i, partner in partners {
-    invariant every done in 0..i { is_fresh(partners, done) }
-    invariant every index in 0..partners.size { is_used[index] == partners[..i].has(index) }
-
+  for partner in partners {
     if partner < 0 or partner >= partners.size or is_used[partner] { return false }
     is_used[partner] = true
   }

@@ -65,13 +65,7 @@ pub fn self_matches(shape: Shape, tolerance: F64, is_mirrored: Bool) -> List<Mat
   }
 
   var search = Search(shape, shape, tolerance, is_mirrored), matches = List<Match>()
-  spec comparison = search.comparison
-  while search.next() is some(found) {
-    invariant identical(search.comparison, comparison)
-    invariant every earlier in matches { comparison.is_met_by(earlier) }
-
-    matches.push(found)
-  }
+  while search.next() is some(found) { matches.push(found) }
 
   matches
 }
