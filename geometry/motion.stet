@@ -23,6 +23,11 @@ pub fn Motion.apply(self, position: Vector) -> Vector {
   flip_if(@is_mirrored, position).rotate(@turn) + @shift
 }
 
+// Whether `turn` has a length of 1, up to rounding. Otherwise the motion scales the plane too.
+pub fn Motion.is_rigid(self) -> Bool {
+  (@turn.x * @turn.x + @turn.y * @turn.y - 1.0).abs() <= 2e-15
+}
+
 // For a rotation, how far it turns, from 0 up to 2π. For a mirrored motion, the direction of its
 // mirror line, from 0 up to π. Both are in radians, from the x axis toward the y axis.
 pub fn Motion.angle(self) -> F64 {

@@ -11,6 +11,10 @@ test "a motion carries one place to another" {
   expect distance(motion.apply(vec2(3.0, 4.0)), vec2(-1.0, 7.0)) < 1e-14
 }
 
+test "a turn by any angle is rigid" (fraction: u32) {
+  expect Motion { ..Motion.identity(), turn: turn_by(F64(fraction) * 1e-8) }.is_rigid()
+}
+
 test "the angle is a rotation's turn, or the direction of a mirror line" {
   clockwise = Motion { ..Motion.identity(), turn: vec2(0.0, -1.0) }
   expect clockwise.angle() == 1.5 * pi

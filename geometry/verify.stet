@@ -15,7 +15,8 @@ pub type Match {
 pub Match is Equal
 
 pub spec fn Match.holds(self, source: Shape, target: Shape, tolerance: F64) -> Bool {
-  source.kind == target.kind
+  @motion.is_rigid()
+    and source.kind == target.kind
     and source.points.size == @partners.size
     and target.points.size == @partners.size
     and is_one_to_one(@partners)
@@ -69,7 +70,7 @@ pub fn check(
     result is not none
   }
 
-  if source.kind != target.kind { return none }
+  if not motion.is_rigid() or source.kind != target.kind { return none }
   if source.points.size != partners.size or target.points.size != partners.size { return none }
   if not uses_each_once(partners) { return none }
   if source.kind == :polygon and not follows_outline(partners) { return none }

@@ -21,6 +21,13 @@ test "a motion that isn't a number is refused" {
   expect check(square, square, 100.0, broken, [1, 2, 3, 0]) is none
 }
 
+test "a motion that scales is refused, though it lands every point on its partner" {
+  scale = each(0.0, 0.5, 1.0 - 1e-14, 1.0 + 1e-14, 2.0)
+  scaled = Shape.polygon(corners.map(p => Point(p.x * scale, p.y * scale)))
+  scaling = Motion { ..quarter_turn, turn: vec2(0.0, scale) }
+  expect check(Shape.polygon(corners), scaled, 100.0, scaling, [1, 2, 3, 0]) is none
+}
+
 test "a pairing has to use each point once" {
   square = Shape.point_set(corners)
   expect accepts_pairing(square, square, [2, 0, 3, 1])

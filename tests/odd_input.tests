@@ -34,3 +34,11 @@ test "a shape is congruent to itself when its center is badly rounded" {
   tiny = 5e-324
   expect_sound(either_kind([Point(tiny, tiny), Point(0, 0), Point(tiny, 0), Point(0, 0)]), 0.0)
 }
+
+test "a shape that's tiny beside its coordinates is turned, and not scaled" {
+  size = each(1e-78, 1e-80, 1e-81, 1e-120)
+  source = either_kind([0.0, 1.0, 3.0].map(at => Point(1, at * size)))
+  target = Shape(source.kind, [0.0, 1.0, 3.0].map(at => Point(0.6 * at * size, 0.8 * at * size)))
+  same = congruence(source, target, 1e-9) else panic("no match")
+  expect_real(same, source, target, 1e-9)
+}
