@@ -28,6 +28,24 @@ pub fn Motion.is_rigid(self) -> Bool {
   (@turn.x * @turn.x + @turn.y * @turn.y - 1.0).abs() <= 2e-15
 }
 
+// A rigid motion doesn't stretch or shrink a shape. The prover needs ranges to follow rounding, and
+// these cover any motion that keeps a point within ±1. Other sizes differ by a power of two.
+pub proof fn rigid_keeps_distances(motion: Motion, a: Vector, b: Vector) {
+  require motion.is_rigid(), is_within(a, 1.0), is_within(b, 1.0), is_within(motion.shift, 3.0)
+
+  claim (squared_distance(motion.apply(a), motion.apply(b)) - squared_distance(a, b)).abs() <= 1e-13
+
+  prove is_within(motion.turn, 1.1)
+}
+
+spec fn is_within(vector: Vector, limit: F64) -> Bool {
+  vector.x.abs() <= limit and vector.y.abs() <= limit
+}
+
+spec fn squared_distance(a: Vector, b: Vector) -> F64 {
+  (a.x - b.x) * (a.x - b.x) + (a.y - b.y) * (a.y - b.y)
+}
+
 // For a rotation, how far it turns, from 0 up to 2π. For a mirrored motion, the direction of its
 // mirror line, from 0 up to π. Both are in radians, from the x axis toward the y axis.
 pub fn Motion.angle(self) -> F64 {

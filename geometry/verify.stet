@@ -15,14 +15,25 @@ pub type Match {
 pub Match is Equal
 
 pub spec fn Match.holds(self, source: Shape, target: Shape, tolerance: F64) -> Bool {
-  @motion.is_rigid()
+  is_match(source, target, tolerance, @motion, @partners)
+    and is_largest_miss(@error, source, target, @motion, @partners)
+}
+
+spec fn is_match(
+  source: Shape,
+  target: Shape,
+  tolerance: F64,
+  motion: Motion,
+  partners: [Int],
+) -> Bool {
+  motion.is_rigid()
     and source.kind == target.kind
-    and source.points.size == @partners.size
-    and target.points.size == @partners.size
-    and is_one_to_one(@partners)
-    and (source.kind != :polygon or keeps_edges(@partners))
-    and every i, partner in @partners {
-      lands_on(@motion, source.points[i], target.points[partner], tolerance)
+    and source.points.size == partners.size
+    and target.points.size == partners.size
+    and is_one_to_one(partners)
+    and (source.kind != :polygon or keeps_edges(partners))
+    and every i, partner in partners {
+      lands_on(motion, source.points[i], target.points[partner], tolerance)
     }
 }
 
@@ -48,8 +59,27 @@ spec fn keeps_edges(partners: [Int]) -> Bool {
 }
 
 spec fn lands_on(motion: Motion, point: Point, partner: Point, tolerance: F64) -> Bool {
-  point.label == partner.label
-    and distance(motion.apply(point.position()), partner.position()) <= tolerance
+  point.label == partner.label and miss_of(motion, point, partner) <= tolerance
+}
+
+spec fn miss_of(motion: Motion, point: Point, partner: Point) -> F64 {
+  distance(motion.apply(point.position()), partner.position())
+}
+
+spec fn is_largest_miss(
+  error: F64,
+  source: Shape,
+  target: Shape,
+  motion: Motion,
+  partners: [Int],
+) -> Bool {
+  error >= 0.0
+    and (every i, partner in partners {
+      miss_of(motion, source.points[i], target.points[partner]) <= error
+    })
+    and (error == 0.0 or any i, partner in partners {
+      miss_of(motion, source.points[i], target.points[partner]) == error
+    })
 }
 
 // Returns the candidate as a Match, or none if it isn't one.
@@ -66,9 +96,7 @@ pub fn check(
       and found.partners == partners
   }
 
-  claim if Match { motion, partners, error: 0.0 }.holds(source, target, tolerance) {
-    result is not none
-  }
+  claim if is_match(source, target, tolerance, motion, partners) { result is not none }
 
   if not motion.is_rigid() or source.kind != target.kind { return none }
   if source.points.size != partners.size or target.points.size != partners.size { return none }
@@ -77,6 +105,15 @@ pub fn check(
 
   var error = 0.0
   for i, partner in partners {
+    invariant error >= 0.0
+    invariant every done in 0..i {
+      miss_of(motion, source.points[done], target.points[partners[done]]) <= error
+    }
+
+    invariant error == 0.0 or any done in 0..i {
+      miss_of(motion, source.points[done], target.points[partners[done]]) == error
+    }
+
     miss = distance(motion.apply(source.points[i].position()), target.points[partner].position())
     if source.points[i].label != target.points[partner].label { return none }
     if not (miss <= tolerance) { return none }  // Unlike `>`, this refuses a NaN too.
