@@ -56,6 +56,11 @@ pub fn find(shape: Shape, tolerance: F64) -> Symmetries fails Problem {
     }
   }
 
+  // Points at the very same place have every rotation, however fine the tolerance is.
+  claim if succeeds and shape.is_dot() {
+    result.has_every_rotation and shape.is_all_at(result.center)
+  }
+
   check_tolerance(tolerance)
   around = Ring(shape, ring.unit_for(shape))
   center = around.center

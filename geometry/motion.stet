@@ -62,4 +62,9 @@ pub fn turn_by(angle: F64) -> Vector { vec2(angle.cos(), angle.sin()) }
 pub fn angle_of(vector: Vector) -> F64 { vector.y.atan2(vector.x) }
 
 // This uses hypot because the squares of very large or small coordinates don't fit in a float.
-pub fn distance(a: Vector, b: Vector) -> F64 { (a.x - b.x).hypot(a.y - b.y) }
+// The prover can't follow hypot, so the case that proofs rely on is spelled out.
+pub fn distance(a: Vector, b: Vector) -> F64 {
+  claim if a == b { result == 0.0 }
+
+  if a == b { 0.0 } else { (a.x - b.x).hypot(a.y - b.y) }
+}

@@ -26,6 +26,8 @@ pub fn unit_for(shape: Shape) -> F64 {
 }
 
 pub fn Ring.new(shape: Shape, unit: F64) -> Ring {
+  claim if shape.is_dot() { shape.is_all_at(result.center) }
+
   center = center_of(shape, unit)
   var spokes = List<Spoke>()
   for index, point in shape.points {
@@ -55,10 +57,14 @@ pub fn coincides_at(shape: Shape, center: Vector, tolerance: F64) -> Bool {
   shape.points.all(point => 2.0 * motion.distance(point.position(), center) <= tolerance)
 }
 
-// The mean of the points. It's measured from a corner of the box around them, so that it's exact if
-// they coincide, and doesn't depend on their order.
+// The mean of the points. It's measured from a corner of the box around them, so that it doesn't
+// depend on their order, and loses little if they're far from the origin.
 fn center_of(shape: Shape, unit: F64) -> Vector {
+  claim if shape.is_dot() { shape.is_all_at(result) }
+
   var corner = shape.points[0].position()
+  if shape.points.all(point => point.position() == corner) { return corner }
+
   for point in shape.points { corner = corner.min(point.position()) }
 
   x = math.exact_sum(shape.points.map(point => (point.x - corner.x) / unit))

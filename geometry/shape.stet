@@ -29,8 +29,16 @@ Problem is Shown {
 pub type Kind = point_set | polygon
 
 pub type Shape { pub readonly kind: Kind, pub readonly points: List<Point> } where points.size > 0
+  claim every point in @points { is_in_range(point) }
 
 pub Shape is Equal
+
+pub spec fn Shape.is_all_at(self, place: Vector) -> Bool {
+  every point in @points { point.position() == place }
+}
+
+// The points are all at the very same place.
+pub spec fn Shape.is_dot(self) -> Bool { @is_all_at(@points[0].position()) }
 
 // Loose points, whose order means nothing.
 pub fn Shape.point_set(points: [Point]) -> Shape fails Problem { Shape.new(:point_set, points) }

@@ -38,7 +38,7 @@ spec fn is_match(
 }
 
 pub spec fn Match.is_identity(self) -> Bool {
-  @motion == Motion.identity() and every i, partner in @partners { partner == i }
+  @motion == Motion.identity() and @error == 0.0 and every i, partner in @partners { partner == i }
 }
 
 spec fn is_one_to_one(partners: [Int]) -> Bool {
@@ -128,8 +128,17 @@ pub fn identity(shape: Shape, tolerance: F64) -> Match {
   require tolerance >= 0.0
   claim result.holds(shape, shape, tolerance) and result.is_identity()
   claim not result.motion.is_mirrored
+  claim never panics
 
   themselves = List.filled_by(shape.points.size, i => i)
+  prove every point in shape.points { miss_of(Motion.identity(), point, point) == 0.0 } by {
+    prove Motion.identity().apply(point.position()) == point.position()
+  }
+
+  prove is_one_to_one(themselves)
+  prove keeps_edges(themselves)
+  prove Motion.identity().is_rigid()
+  prove is_match(shape, shape, tolerance, Motion.identity(), themselves)
   check(shape, shape, tolerance, Motion.identity(), themselves)
     else panic("the identity moves no point")
 }

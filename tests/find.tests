@@ -2,7 +2,8 @@ import math { tau }
 import random
 import symmetry { Match, Point, Shape, find }
 import ./figures {
-  either_kind, expect_real, grid, jittered, letter_l, moved, regular, relisted, rosette, square,
+  apart, either_kind, expect_real, grid, jittered, letter_l, moved, regular, relisted, rosette,
+  scatter, square,
 }
 
 // Counts the rotations and the mirrors, and checks each of them.
@@ -71,6 +72,34 @@ test "points coincide if a half turn keeps them within the tolerance" {
   pair = either_kind([Point(5, 5, "pin"), Point(6, 5, "hole")])
   expect find(pair, 1.0).has_every_rotation
   expect counts(pair, 0.999) == (1, 1)
+}
+
+// Sums of whole numbers are exact, so this shares no rounding with the package.
+test "the center is the mean of the points, however they're listed" (
+  places: List<(i16, i16)>,
+  shift: i32,
+  seed: u32,
+) {
+  var rng = random.new(seed)
+  scale = F64(1).ldexp(each(-1000, 0, 980))
+  whole = (places + [(0, 0)]).map(((x, y)) => (Int(x) + shift, Int(y)))
+  shape = either_kind(whole.map(((x, y)) => Point(F64(x) * scale, F64(y) * scale)))
+  center = find(shape, 0.0).center
+  expect find(relisted(edit rng, shape), 0.0).center == center
+
+  (x, y) = (F64(whole.sum(place => place.0)), F64(whole.sum(place => place.1)))
+  slack = 1e-15 * (F64(shift).abs() + 32_768.0)
+  expect (center.x / scale).is_near(x / F64(whole.size), slack)
+  expect (center.y / scale).is_near(y / F64(whole.size), slack)
+}
+
+test "a shape with every rotation has no two points farther apart than the tolerance" (seed: u32) {
+  var rng = random.new(seed)
+  points = scatter(edit rng, 1 + rng.below(6))
+  width = points.flat_map(a => points.map(b => apart(a, b))).max() else panic("there are points")
+  shape = either_kind(moved(points, 0.0, -30.0, 10.0))
+  expect find(shape, 2.0 * width).has_every_rotation
+  expect points.size == 1 or not find(shape, width - 1e-12).has_every_rotation
 }
 
 test "a symmetry isn't repeated when points are doubled" (seed: u32) {
