@@ -51,6 +51,15 @@ pub fn find(shape: Shape, tolerance: F64) -> Symmetries fails Problem {
   }
 
   claim if succeeds {
+    repeats.is_in_order(result.rotations[1..]) and repeats.is_in_order(result.mirrors)
+  }
+
+  claim if succeeds {
+    repeats.has_no_repeats(result.rotations, Ring(shape, ring.unit_for(shape)))
+      and repeats.has_no_repeats(result.mirrors, Ring(shape, ring.unit_for(shape)))
+  }
+
+  claim if succeeds {
     result.has_every_rotation == every point in shape.points {
       2.0 * motion.distance(point.position(), result.center) <= tolerance
     }

@@ -14,6 +14,7 @@ pub data Spoke { index: Int, label: Str, offset: Vector, radius: F64, angle: F64
 // A polygon's spokes follow its outline, and a point set's are in order of angle. `anchor` is the
 // position of the longest, whose direction is the least disturbed by noise.
 pub data Ring { center: Vector, unit: F64, spokes: List<Spoke>, anchor: Int }
+  where 0 <= anchor < spokes.size
 
 // A length near the shape's largest coordinate. Measuring in it keeps squares from overflowing or
 // vanishing, and loses nothing, since it's a power of two.

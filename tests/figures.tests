@@ -2,7 +2,7 @@
 
 import math { tau }
 import random { Rng }
-import symmetry { Match, Point, Shape }
+import symmetry { Match, Motion, Point, Shape, Symmetries }
 
 pub const square = [Point(0, 0), Point(2, 0), Point(2, 2), Point(0, 2)]
 
@@ -98,4 +98,36 @@ pub fn expect_real(found: Match, source: Shape, target: Shape, tolerance: F64) {
 
   expect found.error == farthest and farthest <= tolerance
   expect found.motion.turn.length().is_near(1.0, 1e-15)
+}
+
+// How far apart two motions put a point, at the most.
+pub fn gap_between(a: Motion, b: Motion, points: [Point]) -> F64 {
+  var farthest = 0.0
+  for point in points {
+    gap = a.apply(point.position()) - b.apply(point.position())
+    farthest = max(farthest, gap.x.hypot(gap.y))
+  }
+
+  farthest
+}
+
+// Checks each symmetry, and that the lists are in order and free of repeats.
+pub fn expect_well_listed(found: Symmetries, shape: Shape, tolerance: F64) {
+  var rounding = 2e-323
+  for point in shape.points {
+    rounding = max(rounding, 1e-14 * max(point.x.abs(), point.y.abs()))
+  }
+
+  for listed in [found.rotations, found.mirrors] {
+    for at, one in listed {
+      expect_real(one, shape, shape, tolerance)
+      expect (one.motion.apply(found.center) - found.center).max_abs_component() <= rounding
+
+      for earlier in listed[..at] {
+        expect earlier.motion.angle() < one.motion.angle() and earlier.partners != one.partners
+        blur = 2.0 * max(earlier.error, one.error)
+        expect gap_between(earlier.motion, one.motion, shape.points) > blur - rounding
+      }
+    }
+  }
 }

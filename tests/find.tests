@@ -2,14 +2,14 @@ import math { tau }
 import random
 import symmetry { Match, Point, Shape, find }
 import ./figures {
-  apart, either_kind, expect_real, grid, jittered, letter_l, moved, regular, relisted, rosette,
-  scatter, square,
+  apart, either_kind, expect_well_listed, grid, jittered, letter_l, moved, regular, relisted,
+  rosette, scatter, square,
 }
 
 // Counts the rotations and the mirrors, and checks each of them.
 fn counts(shape: Shape, tolerance: F64) -> (Int, Int) {
   found = find(shape, tolerance)
-  for one in found.rotations + found.mirrors { expect_real(one, shape, shape, tolerance) }
+  expect_well_listed(found, shape, tolerance)
   expect found.rotations[0].partners.is_sorted() and found.rotations[0].error == 0.0
   expect not found.has_every_rotation
   (found.rotations.size, found.mirrors.size)

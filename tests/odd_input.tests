@@ -1,13 +1,13 @@
 // Input that's legal but unlike any drawing. Each call has to end, and give an answer that's real.
 
 import symmetry { Point, Shape, congruence, find, symmetrize }
-import ./figures { either_kind, expect_real }
+import ./figures { either_kind, expect_real, expect_well_listed }
 
 type Digit = Int where 0 <= it <= 4
 
 fn expect_sound(shape: Shape, tolerance: F64) {
   found = find(shape, tolerance)
-  for one in found.rotations + found.mirrors { expect_real(one, shape, shape, tolerance) }
+  expect_well_listed(found, shape, tolerance)
 
   backward = Shape(shape.kind, shape.points.reversed())
   same = congruence(shape, backward, tolerance) else panic("a shape is congruent to itself")
