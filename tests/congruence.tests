@@ -2,8 +2,8 @@ import math { tau }
 import random
 import symmetry { Point, Shape, congruence }
 import ./figures {
-  either_kind, expect_real, flipped, jittered, letter_l, moved, polar, regular, relisted, scatter,
-  square,
+  either_kind, expect_real, flipped, jittered, letter_l, moved, polar, regular, relisted, rosette,
+  scatter, square,
 }
 
 test "a moved copy is congruent, by the motion that moved it" {
@@ -20,6 +20,14 @@ test "a mirror image is congruent unless mirrors are ruled out" {
   right = Shape.polygon(flipped(letter_l))
   expect congruence(left, right, 1e-9)?.motion.is_mirrored == true
   expect congruence(left, right, 1e-9, allow_mirror: false) is none
+}
+
+test "a mirror image isn't matched by a mirror if a rotation fits too" (seed: u32) {
+  var rng = random.new(seed)
+  source = either_kind(rosette(edit rng, 1 + rng.below(6), true))
+  image = jittered(edit rng, moved(flipped(source.points), tau * rng.float(), 4.0, -7.0), 0.0002)
+  target = relisted(edit rng, Shape(source.kind, image))
+  expect congruence(source, target, 0.001)?.motion.is_mirrored == false
 }
 
 test "an outline that's listed backward needs no mirror" {

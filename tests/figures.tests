@@ -61,6 +61,16 @@ pub fn moved(points: [Point], angle: F64, x: F64, y: F64) -> List<Point> {
   points.map(p => Point(p.x * cos - p.y * sin + x, p.x * sin + p.y * cos + y, p.label))
 }
 
+pub fn centered(points: [Point]) -> List<Point> {
+  var x = 0.0, y = 0.0
+  for point in points {
+    x += point.x / F64(points.size)
+    y += point.y / F64(points.size)
+  }
+
+  moved(points, 0.0, -x, -y)
+}
+
 pub fn flipped(points: [Point]) -> List<Point> { points.map(p => Point(p.x, -p.y, p.label)) }
 
 // Moves each point by up to `noise`.

@@ -143,6 +143,18 @@ test "an exact symmetry gets its exact pairing, though other pairings are within
   expect (found.rotations + found.mirrors).all(one => one.error < 1e-14)
 }
 
+test "every exact symmetry is listed, however wide the tolerance" (seed: u32, has_mirrors: Bool) {
+  var rng = random.new(seed)
+  order = 2 + rng.below(7)
+  points = moved(rosette(edit rng, order, has_mirrors), tau * rng.float(), -30.0, 10.0)
+  shape = relisted(edit rng, either_kind(points))
+  tolerance = 0.001 + 5.0 * rng.float().powi(2)
+  found = find(shape, tolerance)
+  expect_well_listed(found, shape, tolerance)
+  expect found.rotations.count(one => one.error < 1e-12) == order
+  expect found.mirrors.count(one => one.error < 1e-12) == if has_mirrors { order } else { 0 }
+}
+
 test "symmetries of whole numbers are found with a tolerance of 0" (x: i32, y: i32) {
   (points, expected) = each(
     ([Point(0, 0), Point(1, 1), Point(2, 2)], (2, 2)),

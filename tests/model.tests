@@ -4,17 +4,7 @@
 import random
 import symmetry { Kind, Point, Shape, congruence, find }
 import ./figures {
-  apart, either_kind, expect_real, flipped, jittered, moved, regular, relisted, scatter,
-}
-
-fn centered(points: [Point]) -> List<Point> {
-  var x = 0.0, y = 0.0
-  for point in points {
-    x += point.x / F64(points.size)
-    y += point.y / F64(points.size)
-  }
-
-  moved(points, 0.0, -x, -y)
+  apart, centered, either_kind, expect_real, flipped, jittered, moved, regular, relisted, scatter,
 }
 
 // The least error of any pairing that begins with `chosen`, or `bound` if none is less than that.
