@@ -37,16 +37,17 @@ pub fn Matcher.new(targets: [Spoke]) -> Matcher {
   Matcher { waiting, partner_of: blank, source_of: blank, unpaired: full, unvisited: full }
 }
 
-// Whether any two targets with the same label are less than `reach` apart.
-pub fn Matcher.has_neighbors(edit self, targets: [Spoke], reach: F64) -> Bool {
+// The least distance between two targets with the same label, or `limit` if that's less.
+pub fn Matcher.spacing(edit self, targets: [Spoke], limit: F64) -> F64 {
+  var least = limit
   for at, spoke in targets {
     @unpaired.take_out(at)
-    neighbor = @unpaired.nearest(spoke.label, spoke.offset, reach)
+    neighbor = @unpaired.nearest(spoke.label, spoke.offset, least)
     @unpaired.put_back(at)
-    if neighbor is not none { return true }
+    if neighbor is some(other) { least = (targets[other].offset - spoke.offset).length() }
   }
 
-  false
+  least
 }
 
 // Finds a pairing at some turn in the window, if there is one with every source within `reach` of

@@ -27,9 +27,8 @@ pub type Search {
 
   matcher: Matcher? = none,  // A polygon has none, since its vertices have to stay in order.
 
-  // Some point of a point set could have two partners in reach. Going by the rings' order might
-  // then pair it with the farther one.
-  is_ambiguous: Bool = false,
+  // No two of a point set's targets are closer than this, unless their labels differ.
+  spacing: F64 = F64.infinity(),
 }
 
 pub fn Search.new(source: Shape, target: Shape, tolerance: F64, is_mirrored: Bool) -> Search {
@@ -40,8 +39,8 @@ pub fn Search.new(source: Shape, target: Shape, tolerance: F64, is_mirrored: Boo
   if source.kind == :polygon { return Search { comparison, shifts } }
 
   var matcher = Matcher(comparison.to.spokes)
-  is_ambiguous = matcher.has_neighbors(comparison.to.spokes, 2.0 * comparison.reach() + rounding)
-  Search { comparison, shifts, matcher, is_ambiguous }
+  spacing = matcher.spacing(comparison.to.spokes, 4.0 * comparison.reach() + rounding)
+  Search { comparison, shifts, matcher, spacing }
 }
 
 pub Search is Iterator {
@@ -50,8 +49,7 @@ pub Search is Iterator {
     claim if result is some(found) { @comparison.is_met_by(found) }
 
     while @shifts.pop() is some(shift) {
-      if not @is_ambiguous and @match_in_order(shift) is some(found) { return found }
-      if @match_by_nearness(shift.window) is some(found) { return found }
+      if @match_at(shift) is some(found) { return found }
     }
 
     none
@@ -114,6 +112,20 @@ fn shifts_for(comparison: Comparison) -> List<Shift> {
   })
 
   shifts
+}
+
+// Going by the rings' order is fast, but it may pair a point with the farther of two partners.
+fn Search.match_at(edit self, shift: Shift) -> Match? {
+  has_two_in_reach = @spacing < 2.0 * @comparison.reach() + rounding
+  in_order = if has_two_in_reach { none } else { @match_in_order(shift) }
+  found = in_order else return @match_by_nearness(shift.window)
+
+  // At another turn in the window, there can only be a closer pairing if two targets are within
+  // four times this error of each other.
+  if 4.0 * found.error / @comparison.from.unit <= @spacing { return found }
+
+  rival = @match_by_nearness(shift.window) else return found
+  if rival.error < found.error { rival } else { found }
 }
 
 // Pairs the spokes in the order of the rings. It stops early at a pair that no turn in the window

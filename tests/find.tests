@@ -2,7 +2,7 @@ import math { tau }
 import random
 import symmetry { Match, Point, Shape, find }
 import ./figures {
-  apart, either_kind, expect_well_listed, grid, jittered, letter_l, moved, regular, relisted,
+  apart, either_kind, expect_well_listed, grid, jittered, letter_l, moved, polar, regular, relisted,
   rosette, scatter, square,
 }
 
@@ -141,6 +141,16 @@ test "an exact symmetry gets its exact pairing, though other pairings are within
   found = find(Shape.point_set(pairs), 0.1)
   expect found.rotations.size == 5 and found.mirrors.size == 5
   expect (found.rotations + found.mirrors).all(one => one.error < 1e-14)
+}
+
+test "a close mirror isn't hidden by a loose one that follows the order of the angles" {
+  // Each mark is just past a point. The mirror that swaps the points on either side fits too.
+  step = tau / 24.0
+  dial = Shape.point_set(
+    regular(24) + [polar(1.01, 0.1 * step, "pin"), polar(-1.01, 0.1 * step, "hole")]
+  )
+  found = find(dial, each(0.25, 0.45, 0.6) * step)
+  expect found.mirrors.map(mirror => mirror.partners[0]) == [0]
 }
 
 test "every exact symmetry is listed, however wide the tolerance" (seed: u32, has_mirrors: Bool) {
