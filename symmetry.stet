@@ -109,7 +109,8 @@ pub fn congruence(source: Shape, target: Shape, tolerance: F64, allow_mirror: Bo
 // symmetric as it can without moving any point by more than `tolerance`.
 pub fn symmetrize(shape: Shape, tolerance: F64) -> Symmetrized fails Problem {
   claim succeeds == (tolerance.is_finite() and tolerance >= 0.0)
-  claim if succeeds { result.is_near(shape, tolerance) }
+  claim if succeeds { result.is_near(shape, tolerance) and result.has_group(shape) }
+  claim if succeeds and shape.is_dot() { result.group is :every_rotation }
 
   check_tolerance(tolerance)
   groups.most_symmetric(shape, tolerance)

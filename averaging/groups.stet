@@ -10,7 +10,7 @@ import ../geometry/shape { Shape }
 import ../geometry/verify { Match }
 import ../search/search
 import ./orbits { Action, Element, Generator }
-import ./symmetrized { Group, Symmetrized }
+import ./symmetrized { Evidence, Group, Symmetrized }
 import ./tighten
 import ./untangle
 
@@ -22,12 +22,14 @@ type Averager { shape: read Shape, tolerance: F64, around: Ring, offsets: List<V
 pub fn most_symmetric(shape: Shape, tolerance: F64) -> Symmetrized {
   require tolerance >= 0.0
 
-  claim result.is_near(shape, tolerance)
+  claim result.is_near(shape, tolerance) and result.has_group(shape)
+  claim if shape.is_dot() { result.group is :every_rotation }
 
   around = Ring(shape, ring.unit_for(shape))
+  no_pairings = Evidence { center: around.center }
   if ring.coincides_at(shape, around.center, tolerance) {
     centers = List.filled(shape.points.size, around.center)
-    return symmetrized.check(shape, centers, :every_rotation, tolerance)
+    return symmetrized.check(shape, centers, :every_rotation, no_pairings, tolerance)
       else panic("points that coincide are near their center")
   }
 
@@ -38,7 +40,8 @@ pub fn most_symmetric(shape: Shape, tolerance: F64) -> Symmetrized {
   var mirrors = search.self_matches(shape, tolerance, true)
   mirrors.sort_by(mirror => mirror.error)
 
-  var best = symmetrized.check(shape, places, :cyclic(1), tolerance) else panic("no point moved")
+  var best = symmetrized.check(shape, places, :cyclic(1), no_pairings, tolerance)
+    else panic("no point moved")
   for action in cyclic_actions {
     if 2 * action.order < size_of(best.group) { break }
 
@@ -155,5 +158,12 @@ fn Averager.average(self, action: Action, group: Group) -> Symmetrized? {
     )
   }
 
-  symmetrized.check(@shape, places, group, @tolerance)
+  evidence = Evidence {
+    center: @around.center,
+    rotated: action.generators[0].partners,
+    mirrored: action.generators.get(1)?.partners else [],
+    mirror_turn: action.mirror_turn,
+  }
+
+  symmetrized.check(@shape, places, group, evidence, @tolerance)
 }

@@ -1,7 +1,10 @@
-// A shape that was made symmetric, and the check that it's still near the original.
+// A shape that was made symmetric, and the check that it has its group and is still near the
+// original. Only this module can make one, so a mistake in averaging can't report a false group.
 
-import ../geometry/motion { Vector, distance }
+import math { tau }
+import ../geometry/motion { Vector, distance, turn_by }
 import ../geometry/shape { Point, Shape }
+import ../geometry/verify { Match }
 
 // `cyclic(n)` has n rotations, counting the identity, and `dihedral(n)` has n mirror lines as well.
 pub type Group = cyclic(Int) | dihedral(Int) | every_rotation
@@ -11,6 +14,43 @@ pub type Symmetrized {
   pub readonly shape: Shape,
   pub readonly group: Group,
   pub readonly largest_move: F64,
+}
+
+// How a group is meant to pair a shape's points: by its smallest rotation about `center`, and by a
+// mirror whose Motion has the turn `mirror_turn`. A group that has no such motion ignores those.
+pub data Evidence {
+  center: Vector,
+  rotated: [Int] = [],
+  mirrored: [Int] = [],
+  mirror_turn: Vector = turn_by(0.0),
+}
+
+// The rest of a group's motions are these two, repeated and combined.
+pub spec fn Symmetrized.has_group(self, original: Shape) -> Bool {
+  is_symmetric(@shape, @group, slack_for(original))
+}
+
+spec fn is_symmetric(shape: Shape, group: Group, slack: F64) -> Bool {
+  match group {
+    :cyclic(order) => has_rotation(shape, order, slack)
+    :dihedral(order) => has_rotation(shape, order, slack) and has_mirror(shape, slack)
+    :every_rotation => shape.is_dot()
+  }
+}
+
+spec fn has_rotation(shape: Shape, order: Int, slack: F64) -> Bool {
+  order == 1
+    or (order > 1 and any found: Match {
+      found.holds(shape, shape, slack)
+        and not found.motion.is_mirrored
+        and identical(found.motion.turn, turn_by(tau / F64(order)))
+    })
+}
+
+spec fn has_mirror(shape: Shape, slack: F64) -> Bool {
+  any found: Match {
+    found.holds(shape, shape, slack) and found.motion.is_mirrored
+  }
 }
 
 pub spec fn Symmetrized.is_near(self, original: Shape, tolerance: F64) -> Bool {
@@ -34,11 +74,19 @@ spec fn is_largest_move(largest: F64, before: [Point], after: [Point]) -> Bool {
     and (largest == 0.0 or any i, point in after { move_of(before[i], point) == largest })
 }
 
-// Moves each point to its new place, or returns none if one would move too far.
-pub fn check(original: Shape, places: [Vector], group: Group, tolerance: F64) -> Symmetrized? {
+// Moves each point to its new place, or returns none if one would move too far, or the result
+// doesn't have the group.
+pub fn check(
+  original: Shape,
+  places: [Vector],
+  group: Group,
+  evidence: Evidence,
+  tolerance: F64,
+) -> Symmetrized? {
   require places.size == original.points.size
 
   claim if result is some(made) { made.is_near(original, tolerance) }
+  claim if result is some(made) { made.group == group and made.has_group(original) }
 
   var points = List<Point>(), largest_move = 0.0
   for i, before in original.points {
@@ -56,5 +104,42 @@ pub fn check(original: Shape, places: [Vector], group: Group, tolerance: F64) ->
 
   // At the edge of the range of coordinates, even a small move is too far.
   shape = Shape(original.kind, points) catch _ { return none }
+  if not evidence.shows(shape, group, slack_for(original)) { return none }
   Symmetrized { shape, group, largest_move }
+}
+
+// How far rounding may leave a point from its partner. Near zero, floats are 5e-324 apart.
+fn slack_for(shape: Shape) -> F64 {
+  claim any point in shape.points {
+    identical(result, 1e-13 * max(point.x.abs(), point.y.abs()) + 1e-322)
+  }
+
+  farthest = shape.points.max_by(point => max(point.x.abs(), point.y.abs()))
+    else panic("a shape has a point")
+  1e-13 * max(farthest.x.abs(), farthest.y.abs()) + 1e-322
+}
+
+fn Evidence.shows(self, shape: Shape, group: Group, slack: F64) -> Bool {
+  claim if result { is_symmetric(shape, group, slack) }
+
+  match group {
+    :cyclic(order) => @shows_rotation(shape, order, slack)
+    :dihedral(order) => @shows_rotation(shape, order, slack) and @shows_mirror(shape, slack)
+    :every_rotation => shape.points.all(point => point.position() == shape.points[0].position())
+  }
+}
+
+fn Evidence.shows_rotation(self, shape: Shape, order: Int, slack: F64) -> Bool {
+  claim if result { has_rotation(shape, order, slack) }
+
+  if order <= 1 { return order == 1 }
+  rotation = motion.carrying(@center, @center, false, turn_by(tau / F64(order)))
+  verify.check(shape, shape, slack, rotation, @rotated) is not none
+}
+
+fn Evidence.shows_mirror(self, shape: Shape, slack: F64) -> Bool {
+  claim if result { has_mirror(shape, slack) }
+
+  mirror = motion.carrying(@center, @center, true, @mirror_turn)
+  verify.check(shape, shape, slack, mirror, @mirrored) is not none
 }

@@ -55,6 +55,8 @@ pub fn Ring.flip(edit self) {
 
 // Whether the points are so near the center that even a half turn keeps them within the tolerance.
 pub fn coincides_at(shape: Shape, center: Vector, tolerance: F64) -> Bool {
+  claim if shape.is_all_at(center) and tolerance >= 0.0 { result }
+
   shape.points.all(point => 2.0 * motion.distance(point.position(), center) <= tolerance)
 }
 
