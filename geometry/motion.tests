@@ -22,6 +22,12 @@ test "the angle is a rotation's turn, or the direction of a mirror line" {
   expect Motion { ..clockwise, turn: vec2(1.0, -1e-30) }.angle() == 0.0
 }
 
+test "a distance agrees with Pythagoras" (x: i16, y: i16, across: i16, up: i16) {
+  from = vec2(F64(x), F64(y))
+  expected = F64(Int(across) * Int(across) + Int(up) * Int(up)).sqrt()
+  expect distance(from, from + vec2(F64(across), F64(up))).is_near(expected, 1e-15 * expected)
+}
+
 test "distances are right at every scale" {
   scale = each(1e-300, 1.0, 1e300)
   expect (distance(vec2(1.0, 2.0) * scale, vec2(4.0, -2.0) * scale) / scale).is_near(5.0, 1e-14)

@@ -5,6 +5,7 @@ import ./figures {
   apart, either_kind, flower, jittered, letter_l, moved, regular, relisted, rosette, scatter,
   square,
 }
+import ./group_model { has_group }
 
 // The group that the shape is given, once the result has been checked against it.
 fn group_of(shape: Shape, tolerance: F64) -> Group {
@@ -12,6 +13,7 @@ fn group_of(shape: Shape, tolerance: F64) -> Group {
   moves = List.filled_by(shape.points.size, i => apart(shape.points[i], made.shape.points[i]))
   expect moves.max() == made.largest_move and made.largest_move <= tolerance
   expect made.shape.points.map(point => point.label) == shape.points.map(point => point.label)
+  expect has_group(made.shape, made.group, 1e-11)
 
   // Averaging can bring more symmetry than was asked of it, as when it puts all the points in line.
   exact = find(made.shape, 1e-10)
@@ -69,6 +71,25 @@ test "a noisy rosette gets back the group that it was made with" (seed: u32, has
   points = moved(rosette(edit rng, order, has_mirrors), tau * rng.float(), -30.0, 10.0)
   shape = relisted(edit rng, either_kind(jittered(edit rng, points, 0.00025)))
   expect group_of(shape, 0.001) == if has_mirrors { :dihedral(order) } else { :cyclic(order) }
+}
+
+// The check of the group allows for rounding. If it allowed too little, groups would shrink.
+test "a noisy rosette gets its group at any size, and far from the origin" (seed: u32) {
+  var rng = random.new(seed)
+  (scale, shift) = each((1e-310, 0.0), (1e-150, 7.0), (1.0, 1e8), (1e306, -3.0))
+  order = 2 + rng.below(11)
+  points = moved(rosette(edit rng, order, true), tau * rng.float(), shift, -shift)
+  noisy = jittered(edit rng, points, 0.00025).map(p => Point(p.x * scale, p.y * scale, p.label))
+  made = symmetrize(either_kind(noisy), 0.001 * scale)
+  expect made.group == :dihedral(order)
+  expect has_group(made.shape, made.group, (1e-11 + 1e-13 * shift.abs()) * scale)
+}
+
+test "rounding doesn't add up over a group's many rotations" {
+  var rng = random.new(1)
+  circle = either_kind(jittered(edit rng, regular(200), 0.001))
+  made = symmetrize(circle, 0.004)
+  expect made.group == :dihedral(200) and has_group(made.shape, made.group, 1e-13)
 }
 
 test "any shape ends up with the group that's reported, at any tolerance" (seed: u32) {
