@@ -59,6 +59,28 @@ test "near symmetries that don't form a group give way to some that do" {
   expect group_of(oval, 0.02) == :dihedral(2)
 }
 
+test "of a half turn and a mirror, the one that moves the points less is taken" {
+  (places, tolerance, expected) = each(
+    ([(3, 4), (0, 3), (6, 2), (2, 9), (3, 5)], 3.1, Group.dihedral(1)),
+    ([(0, 0), (7, 0), (2, 8), (8, 6), (5, 4)], 5.1, Group.cyclic(2)),
+  )
+
+  shape = Shape.polygon(places.map(((x, y)) => Point(F64(x), F64(y))))
+  found = find(shape, tolerance)
+  expect found.rotations.size > 1 and found.mirrors.size > 0
+  expect group_of(shape, tolerance) == expected
+}
+
+test "of two mirrors, the one that moves the points less is taken" {
+  // The sides are 10, 10.2 and 10.6, so the two that meet at the first vertex are the most alike.
+  // The tolerance lets in the next best mirror, but not a third of a turn.
+  triangle = either_kind([Point(0, 0), Point(10, 0), Point(4.584, 9.112)])
+  expect find(triangle, 0.31).mirrors.size == 2 and group_of(triangle, 0.31) == :dihedral(1)
+
+  made = symmetrize(triangle, 0.31).shape.points
+  expect apart(made[0], made[1]).is_near(apart(made[0], made[2]), 1e-12)
+}
+
 test "a bad tolerance is refused" {
   bad = each(-0.1, F64.nan(), F64.infinity())
   expect symmetrize(Shape.polygon(square), bad) fails :bad_tolerance
