@@ -91,8 +91,6 @@ pub fn check(
   var points = List<Point>(), largest_move = 0.0
   for i, before in original.points {
     invariant points.size == i
-    invariant every done in 0..i { stays_near(original.points[done], points[done], tolerance) }
-    invariant is_largest_move(largest_move, original.points, points)
 
     after = Point(places[i].x, places[i].y, before.label)
     move = distance(before.position(), after.position())

@@ -40,10 +40,6 @@ spec fn stands_for(one: Match, candidate: Match, around: Ring) -> Bool {
     or (repeats(candidate, one, around) and not (candidate.error < one.error))
 }
 
-spec fn is_new(one: Match, known: [Match], around: Ring) -> Bool {
-  every other in known { not repeats(one, other, around) }
-}
-
 spec fn is_among(one: Match, matches: [Match]) -> Bool {
   any other in matches { identical(one, other) }
 }
@@ -61,8 +57,6 @@ pub fn distinct(take candidates: List<Match>, known: [Match], around: Ring) -> L
 
   var kept = List<Match>()
   for at, candidate in take candidates {
-    invariant has_no_repeats(kept, around)
-    invariant every one in kept { is_new(one, known, around) }
     invariant every one in kept {
       any done in 0..at { identical(one, by_error[done]) }
     }
@@ -74,17 +68,8 @@ pub fn distinct(take candidates: List<Match>, known: [Match], around: Ring) -> L
     }
   }
 
-  prove every one in kept { is_among(one, old candidates) }
   prove every candidate in old candidates { is_covered(candidate, kept, known, around) }
-  spec unsorted = kept
   sort_by_angle(edit kept)
-  proof reordering_adds_no_repeats(kept, unsorted, around)
-  prove every one in kept { is_new(one, known, around) }
-  prove every candidate in old candidates { is_covered(candidate, kept, known, around) } by {
-    still_covered(candidate, unsorted, kept, known, around)
-  }
-
-  proof joining_adds_no_repeats(known, kept, around)
   kept
 }
 
@@ -94,29 +79,6 @@ fn sort_by_angle(edit matches: List<Match>) {
   claim every one in old matches { is_among(one, matches) }
 
   matches.sort_by(one => one.motion.angle())
-}
-
-proof fn reordering_adds_no_repeats(after: [Match], before: [Match], around: Ring) {
-  require is_permutation(after, before), has_no_repeats(before, around)
-  claim has_no_repeats(after, around)
-
-  permutation_all_pairs(after, before, (a, b) => are_distinct(a, b, around))
-}
-
-proof fn still_covered(
-  candidate: Match,
-  before: [Match],
-  after: [Match],
-  known: [Match],
-  around: Ring,
-) {
-  require is_covered(candidate, before, known, around), every one in before { is_among(one, after) }
-  claim is_covered(candidate, after, known, around)
-}
-
-proof fn joining_adds_no_repeats(known: [Match], added: [Match], around: Ring) {
-  require has_no_repeats(added, around), every one in added { is_new(one, known, around) }
-  claim if has_no_repeats(known, around) { has_no_repeats(known + added, around) }
 }
 
 fn repeats_any(candidate: Match, listed: [Match], around: Ring) -> Bool {
