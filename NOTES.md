@@ -1,6 +1,13 @@
 # Notes
 
 ## Open questions
+- **Should `find` list every loose motion at a wide tolerance?** Rule 4 asks for that, and `find`
+  falls short once the tolerance is over a quarter of the distance between points with the same
+  label. Many pairings then fit. It tries one motion for each pairing of a polygon, and one pairing
+  for each place that a point set's farthest point can land. So another motion may fit, and be closer
+  than the listed ones or too far from them to count as one. In trials on small shapes, such a motion
+  was up to about five errors from a listed one, where a repeat is within two. It's never one whose
+  least-squares error is under an eighth of that distance. Listing them all needs a slower search.
 - **Which center?** SPEC.md doesn't say. It's the mean of the points, for a polygon too, and every
   motion takes center to center. So a match that only fits by moving the center is missed. That
   can't happen to one that fits within half the tolerance.
@@ -9,8 +16,9 @@
 - **Is a mirror image congruent?** Yes, unless the caller says otherwise.
 
 ## Rules that must always hold
-1. A symmetry or congruence that I'm given is real. It pairs the points one to one, keeps their
-   labels and a polygon's edges, and lands each point within my tolerance of its partner.
+1. A symmetry or congruence that I'm given is real. Its motion is rigid. It pairs the points one to
+   one, keeps their labels and a polygon's edges, and lands each point within my tolerance of its
+   partner.
 2. The identity is always among my shape's symmetries.
 3. If all my points coincide, I'm told that the shape has every rotation.
 4. No symmetry or congruence about the center is missed, wherever my shape lies and however its
@@ -21,6 +29,7 @@
 
 ## Other rules
 - Rule 4 holds up to rounding. A match whose error is that near the tolerance may be missed.
+- Rule 5 holds up to rounding too, which is 1e-13 of the original's largest coordinate, plus 1e-322.
 - Two symmetries count as one if their motions place no point farther apart than twice the larger
   of their errors. The one with the smaller error is listed.
 - Polygons are matched vertex to vertex, so an extra vertex partway along an edge counts. A polygon

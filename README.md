@@ -54,9 +54,10 @@ The tolerance is a distance, in the units of your coordinates.
 - **Stay above rounding,** which is about 1e-13 of the largest coordinate. A tolerance of 0 asks for
   exact floats, which suits quarter turns and mirrors of whole numbers, and little else.
 - **If you can, stay under a quarter of the distance between points** with the same label. Above
-  that, answers are still valid, but a pairing may not be the closest one, `find` may list motions
-  that slide points onto their neighbors, and `symmetrize` may merge near points or settle for a
-  smaller group than is possible.
+  that, answers are still valid, but a pairing may not be the closest one, `find` may list some
+  motions that slide points onto their neighbors and leave out others, and `symmetrize` may merge
+  near points or settle for a smaller group than is possible. A symmetry whose `error` is under an
+  eighth of that distance is listed however wide the tolerance is.
 
 Time and memory grow with the number of points times the number of motions that fit. `find` takes
 about half a second on a five-petaled outline of a million vertices or a regular 3,000-gon, and 7
@@ -64,21 +65,49 @@ seconds on a noisy grid of a million points. A tolerance of several times the sp
 at up to 5 seconds for a cloud of 1,000 points.
 
 ## What's proved
-Each candidate is checked on every call, and those checks are proved against the rules below.
-Distances are as floats compute them.
+Distances and angles are as floats compute them. Except for the identity's check, the proofs say
+nothing about a call that panics or doesn't end.
 
-- Every symmetry or congruence that's returned pairs the points one to one, keeps their labels and a
-  polygon's edges, and lands each point within the tolerance of its partner.
+**Checked on every call.** The search and the averaging aren't proved. What they propose goes through
+a check, and it's proved that nothing is returned unless it meets these rules.
+
+- Every symmetry or congruence pairs the points one to one, keeps their labels and a polygon's edges,
+  and lands each point within the tolerance of its partner. Its `error` is the largest miss.
+- Its motion is rigid: the turn's squared length is within 2e-15 of 1. For points within ±1 and a
+  shift within ±3, such a motion is proved to change no squared distance by more than 1e-13.
+- `symmetrize` keeps the points' order and labels, and moves none by more than the tolerance. Its
+  `largest_move` is the largest.
+- A symmetrized shape has its group's smallest rotation, and a mirror if the group is dihedral, to
+  within 1e-13 of the original's largest coordinate, plus 1e-322. If its group is `every_rotation`,
+  its points are at the very same place.
+
+**Proved outright.**
+
+- The first rotation is the identity, with an error of 0, and it always passes the check.
 - Mirrors and rotations are listed apart, and `allow_mirror: false` never gives a mirrored motion.
-- The first rotation is the identity. That it passes the check is confirmed on every call.
-- A shape has every rotation exactly when all its points are within half the tolerance of the
-  center that's reported. Finding that center is only tested.
-- `symmetrize` keeps the points' order and labels, and moves none by more than the tolerance.
+- The mirrors, and the rotations after the identity, are in order of angle.
+- No two motions in a list are repeats, which means that their turns differ, at the shape's radius,
+  by no more than twice the larger error plus rounding. The step that drops repeats only drops one
+  in favor of the identity, or of a listed motion whose error is no larger.
+- Points at the very same place get every rotation at any tolerance, from `find` and `symmetrize`,
+  and `find` gives that place as their center.
+- `find` reports every rotation exactly when all the points are within half the tolerance of the
+  center that it reports.
 - A shape or a tolerance is refused only for the reasons above.
 
 ## What's only tested
-- That no match is missed or repeated, against an exhaustive search of small shapes, and on noisy
-  shapes whose symmetries are known.
-- That motions are rigid, and that applying one, distances, `error` and `largest_move` are right.
-- That a symmetrized shape has the group that's reported, up to rounding.
+- That `find` misses nothing. Shapes of up to seven points are compared with a list of all their
+  pairings. Under a quarter of the spacing, each pairing that fits has to be listed. Above it, the
+  close ones do, a polygon's others have to be repeats, and any motion that fits has to be within
+  four tolerances of a listed one. NOTES.md says what that leaves open. Larger shapes are tested
+  where their symmetries are known.
+- That `congruence` misses nothing, against an exhaustive search of small shapes, and that it prefers
+  a rotation to a mirror.
+- That the center is the mean of the points, and that each symmetry leaves it in place.
+- The measures that the proofs share with the code: the distance between two different places, a
+  motion's angle, a shape's radius, and that `apply` turns and shifts the right way.
+- That a symmetrized shape has the rest of its group's motions, without rounding adding up. The test
+  tries each one, and doesn't use the package's search.
+- That `symmetrize` finds a large group, and of two that are the same size, the one that moves the
+  points less. Reporting `cyclic(1)` for any shape whose points differ would satisfy the proofs.
 - That calls end without a panic, on extreme floats, ties, duplicates and large shapes.
