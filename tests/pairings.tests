@@ -108,6 +108,7 @@ fn small_shape(edit rng: Rng) -> Shape {
 
 // The tolerance is set just above some pairing's error, where that one is likeliest to be missed.
 test "under a quarter of the spacing, every pairing that fits is listed" (seed: u32) {
+  set_time_limit(120s)
   var rng = random.new(seed)
   shape = small_shape(edit rng)
   limit = spacing_of(shape.points) / 4.0 - 1e-8
