@@ -4,10 +4,11 @@
 - **Should `find` list every loose motion at a wide tolerance?** Rule 4 asks for that, and `find`
   falls short once the tolerance is over a quarter of the distance between points with the same
   label. Many pairings then fit. It tries one motion for each pairing of a polygon, and one pairing
-  for each place that a point set's farthest point can land. So another motion may fit, and be closer
-  than the listed ones or too far from them to count as one. In trials on small shapes, such a motion
-  was up to about five errors from a listed one, where a repeat is within two. It's never one whose
-  least-squares error is under an eighth of that distance. Listing them all needs a slower search.
+  for each place that a point set's farthest point can land. So another motion may fit, and be
+  closer than the listed ones or too far from them to count as one. In trials on small shapes, such
+  a motion was up to about five errors from a listed one, where a repeat is within two. It's never
+  one whose least-squares error is under an eighth of that distance. Listing them all needs a slower
+  search.
 - **Which center?** SPEC.md doesn't say. It's the mean of the points, for a polygon too, and every
   motion takes center to center. So a match that only fits by moving the center is missed. That
   can't happen to one that fits within half the tolerance.

@@ -57,7 +57,7 @@ The tolerance is a distance, in the units of your coordinates.
   that, answers are still valid, but a pairing may not be the closest one, `find` may list some
   motions that slide points onto their neighbors and leave out others, and `symmetrize` may merge
   near points or settle for a smaller group than is possible. A symmetry whose `error` is under an
-  eighth of that distance is listed however wide the tolerance is.
+  eighth of that distance is still listed, unless the shape has every rotation.
 
 Time and memory grow with the number of points times the number of motions that fit. `find` takes
 about half a second on a five-petaled outline of a million vertices or a regular 3,000-gon, and 7
@@ -68,11 +68,11 @@ at up to 5 seconds for a cloud of 1,000 points.
 Distances and angles are as floats compute them. Except for the identity's check, the proofs say
 nothing about a call that panics or doesn't end.
 
-**Checked on every call.** The search and the averaging aren't proved. What they propose goes through
-a check, and it's proved that nothing is returned unless it meets these rules.
+**Checked on every call.** The search and the averaging aren't proved. What they propose goes
+through a check, and it's proved that nothing is returned unless it meets these rules.
 
-- Every symmetry or congruence pairs the points one to one, keeps their labels and a polygon's edges,
-  and lands each point within the tolerance of its partner. Its `error` is the largest miss.
+- Every symmetry or congruence pairs the points one to one, keeps their labels and a polygon's
+  edges, and lands each point within the tolerance of its partner. Its `error` is the largest miss.
 - Its motion is rigid: the turn's squared length is within 2e-15 of 1. For points within ±1 and a
   shift within ±3, such a motion is proved to change no squared distance by more than 1e-13.
 - `symmetrize` keeps the points' order and labels, and moves none by more than the tolerance. Its
@@ -101,8 +101,8 @@ a check, and it's proved that nothing is returned unless it meets these rules.
   close ones do, a polygon's others have to be repeats, and any motion that fits has to be within
   four tolerances of a listed one. NOTES.md says what that leaves open. Larger shapes are tested
   where their symmetries are known.
-- That `congruence` misses nothing, against an exhaustive search of small shapes, and that it prefers
-  a rotation to a mirror.
+- That `congruence` misses nothing, against an exhaustive search of small shapes, and that it
+  prefers a rotation to a mirror.
 - That the center is the mean of the points, and that each symmetry leaves it in place.
 - The measures that the proofs share with the code: the distance between two different places, a
   motion's angle, a shape's radius, and that `apply` turns and shifts the right way.
