@@ -150,3 +150,8 @@ test "a crowded shape that's exactly symmetric isn't disturbed" {
   fan = Shape.point_set([0.0, 1.0, 2.0].flat_map(i => moved(blade, tau * i / 3.0, 0.0, 0.0)))
   expect symmetrize(fan, 0.2).shape == fan
 }
+
+test "a pentagon keeps its mirrors when points are stacked at its center" {
+  wheel = Shape.point_set(regular(5) + List.filled(each(1..=12), Point(0, 0)))
+  expect group_of(wheel, 0.01) == :dihedral(5)
+}
