@@ -155,3 +155,22 @@ test "a pentagon keeps its mirrors when points are stacked at its center" {
   wheel = Shape.point_set(regular(5) + List.filled(each(1..=12), Point(0, 0)))
   expect group_of(wheel, 0.01) == :dihedral(5)
 }
+
+// A group treats three kinds of place differently: the center, a mirror line and anywhere else.
+test "stacking points doesn't cost a shape any of its group, wherever they're stacked" (
+  seed: u32,
+  has_mirrors: Bool,
+) {
+  var rng = random.new(seed)
+  order = 1 + rng.below(8)
+  var points = List.filled(rng.below(3 * order), Point(0, 0))
+  for _ in 0..rng.below(4) { points += regular(order) }
+  off_lines = rosette(edit rng, order, has_mirrors)
+  for _ in 0..=rng.below(2) { points += off_lines }
+
+  noise = each(0.0, 0.00025)
+  noisy = jittered(edit rng, moved(points, tau * rng.float(), -30.0, 10.0), noise)
+  shape = relisted(edit rng, Shape.point_set(noisy))
+  expect group_of(shape, 0.001) == if has_mirrors { :dihedral(order) } else { :cyclic(order) }
+  expect noise > 0.0 or symmetrize(shape, 0.001).shape == shape
+}
