@@ -136,7 +136,7 @@ fn Averager.average_with_mirror(self, cyclic: Action, mirrors: [Match]) -> Symme
   for mirror in mirrors {
     partners = match @shape.kind {
       :polygon => mirror.partners
-      :point_set => untangle.mirror_partners(mirror, turned, @offsets) else continue
+      :point_set => untangle.mirror_partners(mirror, turned, @offsets)
     }
 
     element = Element { steps: 0, is_mirrored: true }

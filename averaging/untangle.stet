@@ -14,10 +14,10 @@ pub fn rotation_partners(partners: [Int], order: Int, offsets: [Vector]) -> List
 
 // A pairing like the mirror's that's its own inverse, and takes whole cycles of `turned` to whole
 // cycles. `turned` is a pairing from `rotation_partners`.
-pub fn mirror_partners(mirror: Match, turned: [Int], offsets: [Vector]) -> List<Int>? {
+pub fn mirror_partners(mirror: Match, turned: [Int], offsets: [Vector]) -> List<Int> {
   images = offsets.map(offset => flip_if(true, offset).rotate(mirror.motion.turn))
   cycles = cycles_of(turned)
-  opposites = shorten_cycles(try match_cycles(cycles, mirror.partners), 2, at => {
+  opposites = shorten_cycles(match_cycles(cycles, mirror.partners), 2, at => {
     nearest_in(cycles[at], images[cycles[at][0]], offsets).1
   })
 
@@ -41,7 +41,8 @@ fn nearest_in(cycle: [Int], place: Vector, offsets: [Vector]) -> (Int, F64) {
 }
 
 // Gives each cycle its own cycle of the same size, which holds the partner of one of its points.
-fn match_cycles(cycles: [List<Int>], partners: [Int]) -> List<Int>? {
+// Near the center, a partner may be in a cycle of another size. Its own partner then stands in.
+fn match_cycles(cycles: [List<Int>], partners: [Int]) -> List<Int> {
   var cycle_of = List.filled(partners.size, 0)
   for at, cycle in cycles {
     for point in cycle { cycle_of[point] = at }
@@ -49,18 +50,18 @@ fn match_cycles(cycles: [List<Int>], partners: [Int]) -> List<Int>? {
 
   // Each cycle has two nodes, one as a source and one as a target.
   var edges = List<(Int, Int)>()
-  for point, partner in partners {
-    (from, to) = (cycle_of[point], cycle_of[partner])
-    if cycles[from].size == cycles[to].size { edges.push((from, cycles.size + to)) }
+  for point, from in cycle_of {
+    var partner = partners[point]
+    while cycles[cycle_of[partner]].size != cycles[from].size { partner = partners[partner] }
+    edges.push((from, cycles.size + cycle_of[partner]))
   }
 
   network =
     graph.Network.undirected(2 * cycles.size, edges) else panic("too many points for a graph")
   mates = network.maximum_matching()
-  var matched = List<Int>()
-  for mate in mates[..cycles.size] { matched.push(Int(try mate) - cycles.size) }
 
-  matched
+  // Nodes that are joined have as many edges as each other, so by Hall's theorem none is left over.
+  mates[..cycles.size].map(mate => Int(mate else panic("each cycle has a mate")) - cycles.size)
 }
 
 // Cuts each cycle of a permutation into cycles of `length`. Any members that are left over map to
