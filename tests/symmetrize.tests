@@ -174,3 +174,11 @@ test "stacking points doesn't cost a shape any of its group, wherever they're st
   expect group_of(shape, 0.001) == if has_mirrors { :dihedral(order) } else { :cyclic(order) }
   expect noise > 0.0 or symmetrize(shape, 0.001).shape == shape
 }
+
+test "a rough heptagon is made regular, though its smallest rotation is nearer an eighth" {
+  places = [(21, -2), (13, 16), (-5, 19), (-18, 8), (-19, -10), (-5, -18), (11, -14)]
+  shape = either_kind(places.map(((x, y)) => Point(F64(x), F64(y))))
+  found = find(shape, 3.5)
+  expect found.rotations.size == 7 and found.mirrors.size == 7
+  expect group_of(shape, 3.5) == :dihedral(7)
+}
