@@ -92,6 +92,18 @@ pub fn relisted(edit rng: Rng, shape: Shape) -> Shape {
 
 pub fn apart(a: Point, b: Point) -> F64 { (a.x - b.x).hypot(a.y - b.y) }
 
+// The least distance between two points with the same label, or 2 if that's less.
+pub fn spacing_of(points: [Point]) -> F64 {
+  var spacing = 2.0
+  for at, point in points {
+    for earlier in points[..at] {
+      if earlier.label == point.label { spacing = min(spacing, apart(earlier, point)) }
+    }
+  }
+
+  spacing
+}
+
 pub fn expect_real(found: Match, source: Shape, target: Shape, tolerance: F64) {
   size = source.points.size
   expect found.partners.sorted() == List.filled_by(size, i => i)

@@ -6,7 +6,7 @@ import random { Rng }
 import symmetry { Match, Point, Shape, Symmetries, find }
 import ./figures {
   apart, centered, either_kind, expect_well_listed, flipped, jittered, moved, polar, regular,
-  relisted,
+  relisted, spacing_of,
 }
 
 // A pairing, the angle that fits it by least squares, and the error at that angle.
@@ -78,18 +78,6 @@ fn Fit.rivals(self, found: Symmetries) -> [Match] {
 
 fn Fit.is_listed(self, found: Symmetries) -> Bool {
   @rivals(found).any(one => one.partners == @partners)
-}
-
-// The least distance between two points with the same label, or 2 if that's less.
-fn spacing_of(points: [Point]) -> F64 {
-  var spacing = 2.0
-  for at, point in points {
-    for earlier in points[..at] {
-      if earlier.label == point.label { spacing = min(spacing, apart(earlier, point)) }
-    }
-  }
-
-  spacing
 }
 
 // A noisy shape of up to seven points, with a radius of about 1, that's far from the origin.
