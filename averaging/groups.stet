@@ -9,6 +9,7 @@ import ../geometry/ring { Ring, rounding }
 import ../geometry/shape { Shape }
 import ../geometry/verify { Match }
 import ../search/search
+import ./cycles { Step }
 import ./orbits { Action, Element, Generator }
 import ./symmetrized { Evidence, Group, Symmetrized }
 import ./tighten
@@ -65,36 +66,55 @@ fn size_of(group: Group) -> Int {
 
 // An action for each order that some rotation suggests, from the largest down to 1.
 fn Averager.cyclic_actions(self) -> List<Action> {
-  var by_order = Map<Int, List<Match>>()
-  by_order[1] = [verify.identity(@shape, @tolerance)]
+  var by_order = Map<Int, List<List<Int>>>()
+  by_order[1] = [List.filled_by(@offsets.size, point => point)]
   for rotation in take search.self_matches(@shape, @tolerance, false) {
-    if @order_of(rotation) is some(order) { by_order.get_or_insert(order, []).push(rotation) }
+    for step in take @steps_from(rotation) {
+      by_order.get_or_insert(step.order, []).push_unique(step.partners)
+    }
   }
 
-  var actions = by_order.map((order, rotations) => @cyclic_action(order, rotations))
+  var actions = by_order.map((order, pairings) => @cyclic_action(order, pairings))
   actions.sort_by(action => -action.order)
   actions
 }
 
-// The order of the group in which this could be the smallest rotation.
-fn Averager.order_of(self, rotation: Match) -> Int? {
-  order = try (tau / rotation.motion.angle()).round().to_int(2, max(2, @offsets.size))
-  gap = (rotation.motion.turn - turn_by(tau / F64(order))).length() * @around.radius()
-  if gap <= @leeway() { order } else { none }
+// A rotation suggests an order by its cycles, and another by its angle. That one is for a crowded
+// shape, whose cycles may be tangled.
+fn Averager.steps_from(self, rotation: Match) -> List<Step> {
+  var steps: List<Step> = [cycles.smallest_step(rotation, @around.spokes[@around.anchor].index)]
+  if (tau / rotation.motion.angle()).round().to_int(2, max(2, @offsets.size)) is some(order) {
+    steps.push(Step { order, partners: rotation.partners })
+  }
+
+  steps.retain(step => {
+    step.order > 1 and @largest_miss(step.partners, turn_by(tau / F64(step.order))) <= @leeway()
+  })
+
+  steps
 }
 
 // A point may land the tolerance from its partner, and then each may move by as much again.
 fn Averager.leeway(self) -> F64 { 3.0 * @tolerance / @around.unit + rounding }
 
-fn Averager.cyclic_action(self, order: Int, rotations: [Match]) -> Action {
+fn Averager.largest_miss(self, partners: [Int], turn: Vector) -> F64 {
+  var largest = 0.0
+  for point, partner in partners {
+    largest = max(largest, (@offsets[point].rotate(turn) - @offsets[partner]).length())
+  }
+
+  largest
+}
+
+fn Averager.cyclic_action(self, order: Int, pairings: [List<Int>]) -> Action {
   turn = turn_by(tau / F64(order))
-  best = rotations.min_by(rotation => (@drift(rotation.partners, turn), rotation.error))
-    else panic("an order has a rotation")
+  best = pairings.min_by(pairing => (@drift(pairing, turn), @largest_miss(pairing, turn)))
+    else panic("an order has a pairing")
   partners = match @shape.kind {
-    :polygon => best.partners
+    :polygon => best
     :point_set => {
-      slides = @drift(best.partners, turn) > 0.0
-      start = if slides { @ring_shift(order, turn) else best.partners } else { best.partners }
+      slides = @drift(best, turn) > 0.0
+      start = if slides { @ring_shift(order, turn) else best } else { best }
       untangle.rotation_partners(tighten.partners_for(turn, start, @around), order, @offsets)
     }
   }

@@ -6,6 +6,7 @@
 import graph
 import ../geometry/motion { Vector, flip_if }
 import ../geometry/verify { Match }
+import ./cycles { cycles_of }
 
 // A pairing like a rotation's whose cycles each have `order` points, or one for the center.
 pub fn rotation_partners(partners: [Int], order: Int, offsets: [Vector]) -> List<Int> {
@@ -77,20 +78,4 @@ fn shorten_cycles(next: [Int], length: Int, cost_alone: fn(Int) -> F64) -> List<
   }
 
   shortened
-}
-
-fn cycles_of(next: [Int]) -> List<List<Int>> {
-  var cycles = List<List<Int>>(), is_seen = List.filled(next.size, false)
-  for first in 0..next.size {
-    var cycle = List<Int>(), member = first
-    while not is_seen[member] {
-      is_seen[member] = true
-      cycle.push(member)
-      member = next[member]
-    }
-
-    if not cycle.is_empty() { cycles.push(cycle) }
-  }
-
-  cycles
 }

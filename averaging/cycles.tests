@@ -1,0 +1,1 @@
+expect cycles_of([2, 1, 3, 0]) == [[0, 2, 3], [1]]
