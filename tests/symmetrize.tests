@@ -182,3 +182,10 @@ test "a rough heptagon is made regular, though its smallest rotation is nearer a
   expect found.rotations.size == 7 and found.mirrors.size == 7
   expect group_of(shape, 3.5) == :dihedral(7)
 }
+
+test "points at its center don't get an exact pinwheel bent out of true" {
+  arms = [(1, 3), (5, 1), (2, 4)].flat_map(((x, y)) => [(x, y), (-y, x), (-x, -y), (y, -x)])
+  points = (arms + List.filled(6, (0, 0))).map(((x, y)) => Point(F64(x) + 0.1, F64(y) + 0.7))
+  made = symmetrize(Shape.point_set(points), 2.0)
+  expect has_group(made.shape, :cyclic(4), 1e-11)
+}
