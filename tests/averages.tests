@@ -3,8 +3,9 @@
 
 import math { tau }
 import random { Rng }
-import symmetry { Group, Match, Point, Shape, find, symmetrize }
+import symmetry { Match, Point, Shape, find, symmetrize }
 import ./figures { apart, centered, either_kind, jittered, moved, regular, relisted, spacing_of }
+import ./group_model { size_of }
 
 // The mean of each point's places in several versions of a shape.
 fn mean_of(versions: [List<Point>]) -> List<Point> {
@@ -30,14 +31,6 @@ fn turned_back(points: [Point], rotation: Match) -> List<List<Point>> {
 
 fn largest_move(before: [Point], after: [Point]) -> F64 {
   List.filled_by(before.size, i => apart(before[i], after[i])).max() else panic("there are points")
-}
-
-fn size_of(group: Group) -> Int {
-  match group {
-    :cyclic(order) => order
-    :dihedral(order) => 2 * order
-    :every_rotation => panic("the points are far apart")
-  }
 }
 
 // A regular polygon or a star, with so much noise that only some of its symmetries still fit.

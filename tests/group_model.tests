@@ -43,6 +43,14 @@ fn fits_each_turn(
   })
 }
 
+pub fn size_of(group: Group) -> Int {
+  match group {
+    :cyclic(order) => order
+    :dihedral(order) => 2 * order
+    :every_rotation => Int.max_value()
+  }
+}
+
 pub fn has_group(shape: Shape, group: Group, slack: F64) -> Bool {
   points = centered(shape.points)
   match group {

@@ -2,10 +2,10 @@ import math { tau }
 import random
 import symmetry { Group, Point, Shape, find, symmetrize }
 import ./figures {
-  apart, either_kind, flower, jittered, letter_l, moved, regular, relisted, rosette, scatter,
-  square,
+  apart, either_kind, flipped, flower, jittered, letter_l, moved, regular, relisted, rosette,
+  scatter, square,
 }
-import ./group_model { has_group }
+import ./group_model { has_group, size_of }
 
 // The group that the shape is given, once the result has been checked against it.
 fn group_of(shape: Shape, tolerance: F64) -> Group {
@@ -188,4 +188,18 @@ test "points at its center don't get an exact pinwheel bent out of true" {
   points = (arms + List.filled(6, (0, 0))).map(((x, y)) => Point(F64(x) + 0.1, F64(y) + 0.7))
   made = symmetrize(Shape.point_set(points), 2.0)
   expect has_group(made.shape, :cyclic(4), 1e-11)
+}
+
+test "an exact shape is only ever moved to give it a larger group" (seed: u32, has_mirrors: Bool) {
+  var rng = random.new(seed)
+  order = 2 + rng.below(5)
+  var blade = scatter(edit rng, 2 + rng.below(5))
+  if has_mirrors { blade += flipped(blade).reversed() }
+  blade += List.filled(rng.below(3), Point(0, 0))
+
+  angles = List.filled_by(order, step => 1.0 + tau * F64(step) / F64(order))
+  shape = Shape.point_set(angles.flat_map(angle => moved(blade, angle, 0.1, 0.7)))
+  made = symmetrize(shape, each(0.1, 0.2, 0.3, 0.5))
+  size = if has_mirrors { 2 * order } else { order }
+  expect size_of(made.group) > size or (size_of(made.group) == size and made.shape == shape)
 }
