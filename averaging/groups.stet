@@ -94,8 +94,11 @@ fn Averager.steps_from(self, rotation: Match) -> List<Step> {
   steps
 }
 
+// The tolerance in the ring's unit.
+fn Averager.reach(self) -> F64 { @tolerance / @around.unit }
+
 // A point may land the tolerance from its partner, and then each may move by as much again.
-fn Averager.leeway(self) -> F64 { 3.0 * @tolerance / @around.unit + rounding }
+fn Averager.leeway(self) -> F64 { 3.0 * @reach() + rounding }
 
 fn Averager.largest_miss(self, partners: [Int], turn: Vector) -> F64 {
   var largest = 0.0
@@ -128,6 +131,9 @@ fn Averager.cyclic_action(self, order: Int, pairings: [List<Int>]) -> Action {
 fn Averager.drift(self, partners: [Int], turn: Vector) -> F64 {
   var total = 0.0
   for point, partner in partners {
+    // A point that every turn leaves within the tolerance has no direction to speak of.
+    if 2.0 * @offsets[point].length() <= @reach() + rounding { continue }
+
     turned = @offsets[point].rotate(turn)
     total += turned.cross(@offsets[partner]).atan2(turned.dot(@offsets[partner]))
   }
