@@ -81,6 +81,13 @@ test "of two mirrors, the one that moves the points less is taken" {
   expect apart(made[0], made[1]).is_near(apart(made[0], made[2]), 1e-12)
 }
 
+test "of mirrors through a hexagon's corners or its sides, those that move it less are taken" {
+  places = [(21, -1), (12, 16), (-10, 18), (-17, -1), (-9, -20), (9, -19)]
+  made = symmetrize(either_kind(places.map(((x, y)) => Point(F64(x), F64(y)))), 3.0)
+  expect made.group == :dihedral(3)
+  expect made.largest_move < 1.5
+}
+
 test "a bad tolerance is refused" {
   bad = each(-0.1, F64.nan(), F64.infinity())
   expect symmetrize(Shape.polygon(square), bad) fails :bad_tolerance
