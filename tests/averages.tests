@@ -3,8 +3,10 @@
 
 import math { tau }
 import random { Rng }
-import symmetry { Match, Point, Shape, find, symmetrize }
-import ./figures { apart, centered, either_kind, jittered, moved, regular, relisted, spacing_of }
+import symmetry { Match, Point, Shape, Symmetrized, find, symmetrize }
+import ./figures {
+  apart, centered, either_kind, flipped, jittered, moved, regular, relisted, spacing_of,
+}
 import ./group_model { size_of }
 
 // The mean of each point's places in several versions of a shape.
@@ -27,6 +29,17 @@ fn turned_back(points: [Point], rotation: Match) -> List<List<Point>> {
   smallest = tau / F64(versions.size)
   angle = smallest * (rotation.motion.angle() / smallest).round()
   List.filled_by(versions.size, times => moved(versions[times], -angle * F64(times), 0.0, 0.0))
+}
+
+// Every point's partner, reflected in the mirror's line.
+fn reflected(points: [Point], mirror: Match) -> List<Point> {
+  partners = mirror.partners.map(partner => points[partner])
+  moved(flipped(partners), 2.0 * mirror.motion.angle(), 0.0, 0.0)
+}
+
+fn expect_no_worse(made: Symmetrized, size: Int, move: F64) {
+  expect size_of(made.group) >= size
+  expect size_of(made.group) > size or made.largest_move <= move + 1e-9
 }
 
 fn largest_move(before: [Point], after: [Point]) -> F64 {
@@ -53,7 +66,13 @@ test "no group of the listed symmetries is better than the one that's chosen" (s
   made = symmetrize(shape, tolerance)
   for rotation in found.rotations {
     versions = turned_back(points, rotation)
-    move = largest_move(points, mean_of(versions))
-    expect move > tolerance - 1e-9 or size_of(made.group) >= versions.size
+    cyclic = mean_of(versions)
+    if largest_move(points, cyclic) > tolerance - 1e-9 { continue }
+    expect_no_worse(made, versions.size, largest_move(points, cyclic))
+
+    for mirror in found.mirrors {
+      move = largest_move(points, mean_of([cyclic, reflected(cyclic, mirror)]))
+      if move <= tolerance - 1e-9 { expect_no_worse(made, 2 * versions.size, move) }
+    }
   }
 }
