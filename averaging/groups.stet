@@ -38,8 +38,7 @@ pub fn most_symmetric(shape: Shape, tolerance: F64) -> Symmetrized {
   offsets = places.map(place => (place - around.center) / around.unit)
   averager = Averager { shape, tolerance, around, offsets }
   cyclic_actions = averager.cyclic_actions()
-  var mirrors = search.self_matches(shape, tolerance, true)
-  mirrors.sort_by(mirror => mirror.error)
+  mirrors = search.self_matches(shape, tolerance, true)
 
   var best = symmetrized.check(shape, places, :cyclic(1), no_pairings, tolerance)
     else panic("no point moved")
@@ -156,9 +155,10 @@ fn Averager.ring_shift(self, order: Int, turn: Vector) -> List<Int>? {
   partners
 }
 
-// Adds the first mirror that works to a cyclic action.
+// Adds a mirror to a cyclic action. Of those that work, it takes the one that moves points least.
 fn Averager.average_with_mirror(self, cyclic: Action, mirrors: [Match]) -> Symmetrized? {
   turned = cyclic.generators[0].partners
+  var best: Symmetrized? = none
   for mirror in mirrors {
     partners = match @shape.kind {
       :polygon => mirror.partners
@@ -168,10 +168,12 @@ fn Averager.average_with_mirror(self, cyclic: Action, mirrors: [Match]) -> Symme
     element = Element { steps: 0, is_mirrored: true }
     generators = cyclic.generators + [Generator { element, partners }]
     action = Action { order: cyclic.order, generators, mirror_turn: mirror.motion.turn }
-    if @average(action, :dihedral(action.order)) is some(made) { return made }
+    made = @average(action, :dihedral(action.order)) else continue
+    if made.largest_move == 0.0 { return made }
+    if made.largest_move < (best?.largest_move else F64.infinity()) { best = made }
   }
 
-  none
+  best
 }
 
 fn Averager.average(self, action: Action, group: Group) -> Symmetrized? {
