@@ -1,0 +1,17 @@
+// Large shapes that few motions fit. A search that takes quadratic time can't finish these.
+
+import symmetry { Shape, congruence, find }
+import ./figures { either_kind, regular }
+
+test "a circle is quickly told from a marked one" {
+  circle = either_kind(regular(60_000))
+  var marked = copy circle.points
+  marked[7].label = "mark"
+  expect congruence(circle, Shape(circle.kind, marked), 1e-7) is none
+}
+
+test "a dial with two gaps doesn't cost a search for each tick" {
+  ticks = regular(60_000)
+  found = find(Shape.point_set(ticks[1..30_000] + ticks[30_001..]), 1e-7)
+  expect found.rotations.size == 2 and found.mirrors.size == 2
+}
