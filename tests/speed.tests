@@ -11,7 +11,8 @@ test "a circle is quickly told from a marked one" {
 }
 
 test "a dial with two gaps doesn't cost a search for each tick" {
-  ticks = regular(60_000)
-  found = find(Shape.point_set(ticks[1..30_000] + ticks[30_001..]), 1e-7)
+  half = each(30_000, 32_000)  // Rounding puts the anchor in a different place for each.
+  ticks = regular(2 * half)
+  found = find(Shape.point_set(ticks[1..half] + ticks[half + 1..]), 1e-7)
   expect found.rotations.size == 2 and found.mirrors.size == 2
 }
