@@ -9,10 +9,14 @@ import ./pool { Pool }
 // Spokes are named by their positions in the rings. The state is kept between calls, so that ruling
 // out a turn needn't cost a pass over the ring.
 pub type Matcher {
-  // Each source is in one of these. The last that's waiting is the one that most recently couldn't
-  // be paired, which is the likeliest to rule out the next turn too.
+  // Every source that isn't paired is waiting, and those likeliest to rule out a turn are last,
+  // such as the one that ruled out the turn before. A source is moved up by listing it again.
   waiting: List<Int>,
   paired: List<Int> = [],
+  is_paired: List<Bool>,
+
+  shortages: List<Shortage> = [],  // These are from the latest window.
+  all_sources: Pool,
 
   partner_of: List<Int>,  // This is by source, and only means anything for one that's paired.
   source_of: List<Int>,   // This is its inverse.
@@ -20,6 +24,9 @@ pub type Matcher {
   unpaired: Pool,   // The targets that no source has.
   unvisited: Pool,  // All the targets, except while a search is under way.
 }
+
+// A place where a source found no target to spare.
+type Shortage { label: Text, place: Vector }
 
 // A source that's reached while making room for another. The one at `asked_by` in the same list
 // could use this one's partner.
@@ -30,11 +37,19 @@ type Outcome = paired(List<Int>) | crowded(Crowd)
 // Some sources, and all the targets in their reach, which are too few to go round.
 type Crowd { sources: List<Int>, targets: List<Int> }
 
-pub fn Matcher.new(targets: [Spoke]) -> Matcher {
+pub fn Matcher.new(sources: [Spoke], targets: [Spoke]) -> Matcher {
   full = Pool(targets)
   blank = List.filled(targets.size, 0)
   waiting = List.filled_by(targets.size, at => at)
-  Matcher { waiting, partner_of: blank, source_of: blank, unpaired: full, unvisited: full }
+  Matcher {
+    waiting,
+    is_paired: List.filled(sources.size, false),
+    all_sources: Pool(sources),
+    partner_of: blank,
+    source_of: blank,
+    unpaired: full,
+    unvisited: full,
+  }
 }
 
 // The least distance between two targets with the same label, or `limit` if that's less.
@@ -60,6 +75,7 @@ pub fn Matcher.pair(
   reach: F64,
 ) -> List<Int>? {
   @part_where((_, _) => true)  // Starting afresh lets each source have its nearest target.
+  @revisit_shortages(window, reach)
   if @pair_at(sources, targets, window.middle, reach + rounding) is :paired(pairing) {
     return pairing
   }
@@ -81,6 +97,16 @@ pub fn Matcher.pair(
   }
 
   none
+}
+
+// Moves up the sources that this window brings to the last one's shortages. A flaw among the
+// targets rules out each window by a different source, but always at the same place.
+fn Matcher.revisit_shortages(edit self, window: Arc, reach: F64) {
+  back = turn_by(-window.middle)
+  for shortage in replace(edit @shortages, []) {
+    range = reach + shortage.place.length() * window.half_width
+    @waiting.append(@all_sources.all_near(shortage.label, shortage.place.rotate(back), range))
+  }
 }
 
 // How far into the window, beyond `swept`, the source first comes in reach of an unvisited target.
@@ -122,8 +148,17 @@ fn Matcher.pair_at(
   })
 
   while @waiting.last() is some(source) {
-    if @add(source, sources, turn, reach) is some(crowd) { return :crowded(crowd) }
-    @paired.push(source)
+    if not @is_paired[source] {
+      if @add(source, sources, turn, reach) is some(crowd) {
+        spoke = sources[source]
+        @shortages.push(Shortage { label: spoke.label, place: spoke.offset.rotate(turn) })
+        return :crowded(crowd)
+      }
+
+      @paired.push(source)
+      @is_paired[source] = true
+    }
+
     _ = @waiting.pop()
   }
 
@@ -135,6 +170,7 @@ fn Matcher.part_where(edit self, should_part: fn(Int, Int) -> Bool) {
   for source in replace(edit @paired, []) {
     if should_part(source, @partner_of[source]) {
       @unpaired.put_back(@partner_of[source])
+      @is_paired[source] = false
       @waiting.push(source)
     } else {
       @paired.push(source)

@@ -4,7 +4,7 @@
 // there's a candidate for each such spoke.
 
 import math { pi, tau }
-import ../geometry/motion { Motion, turn_by }
+import ../geometry/motion { Motion, Vector, turn_by }
 import ../geometry/ring { rounding }
 import ../geometry/shape { Shape }
 import ../geometry/verify { Match }
@@ -21,9 +21,10 @@ pub type Search {
   comparison: Comparison,
   shifts: List<Shift>,  // These haven't been tried yet. The likeliest is last.
 
-  // The spoke that ruled out the last shift. Looking at it first keeps one flaw in a very regular
-  // shape from costing a walk round the ring for every shift.
-  suspect: Int = 0,
+  // The two spokes that ended the last walk round the rings. Looking at them first keeps one flaw
+  // in either of two very regular shapes from costing such a walk for every shift.
+  source_suspect: Int = 0,
+  target_suspect: Int = 0,
 
   matcher: Matcher? = none,  // A polygon has none, since its vertices have to stay in order.
 
@@ -38,7 +39,7 @@ pub fn Search.new(source: Shape, target: Shape, tolerance: F64, is_mirrored: Boo
   shifts = shifts_for(comparison).reversed()
   if source.kind == :polygon { return Search { comparison, shifts } }
 
-  var matcher = Matcher(comparison.to.spokes)
+  var matcher = Matcher(comparison.from.spokes, comparison.to.spokes)
   spacing = matcher.spacing(comparison.to.spokes, 4.0 * comparison.reach() + rounding)
   Search { comparison, shifts, matcher, spacing }
 }
@@ -131,26 +132,38 @@ fn Search.match_at(edit self, shift: Shift) -> Match? {
 // Pairs the spokes in the order of the rings. It stops early at a pair that no turn in the window
 // could bring together.
 fn Search.match_in_order(edit self, shift: Shift) -> Match? {
-  from = @comparison.from
-  size = from.spokes.size
-  first_partner = shift.landing - shift.step * from.anchor
+  size = @comparison.from.spokes.size
+  first_partner = shift.landing - shift.step * @comparison.from.anchor
   turn = turn_by(shift.window.middle)
-  reach = @comparison.reach() + rounding
 
+  onto_suspect = (shift.step * (@target_suspect - first_partner)).floor_mod(size)
+  if @rules_out(onto_suspect, @target_suspect, turn, shift.window) { return none }
+
+  // A flaw that spoils a run of pairs spoils nearly the same run at the next shift, so the walk
+  // goes out from the suspect in both directions.
   for count in 0..size {
-    at = (@suspect + count) % size
-    spoke = from.spokes[at]
-    partner = @comparison.to.spokes[(first_partner + shift.step * at).floor_mod(size)]
-    miss = (spoke.offset.rotate(turn) - partner.offset).length()
-    if miss > reach + spoke.radius * shift.window.half_width
-        or (spoke.radius - partner.radius).abs() > reach
-        or spoke.label != partner.label {
-      @suspect = at
+    away = if count % 2 == 0 { count / 2 } else { size - (count + 1) / 2 }
+    at = (@source_suspect + away) % size
+    partner = (first_partner + shift.step * at).floor_mod(size)
+    if @rules_out(at, partner, turn, shift.window) {
+      if count > 0 { @target_suspect = partner }
+      @source_suspect = at
       return none
     }
   }
 
   @comparison.fit(List.filled_by(size, at => (first_partner + shift.step * at).floor_mod(size)))
+}
+
+// `turn` is the middle of the window.
+fn Search.rules_out(self, source: Int, target: Int, turn: Vector, window: Arc) -> Bool {
+  spoke = @comparison.from.spokes[source]
+  partner = @comparison.to.spokes[target]
+  reach = @comparison.reach() + rounding
+  miss = (spoke.offset.rotate(turn) - partner.offset).length()
+  miss > reach + spoke.radius * window.half_width
+    or (spoke.radius - partner.radius).abs() > reach
+    or spoke.label != partner.label
 }
 
 fn Search.match_by_nearness(edit self, window: Arc) -> Match? {
