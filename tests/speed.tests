@@ -1,6 +1,6 @@
 // Large shapes that few motions fit. A search that takes quadratic time can't finish these.
 
-import symmetry { Shape, congruence, find }
+import symmetry { Shape, congruence, find, symmetrize }
 import ./figures { either_kind, regular }
 
 test "a circle is quickly told from a marked one" {
@@ -15,4 +15,9 @@ test "a dial with two gaps doesn't cost a search for each tick" {
   ticks = regular(2 * half)
   found = find(Shape.point_set(ticks[1..half] + ticks[half + 1..]), 1e-7)
   expect found.rotations.size == 2 and found.mirrors.size == 2
+}
+
+test "averaging doesn't compare each stacked point with the rest of its stack" {
+  stacks = Shape.point_set(regular(5).flat_map(corner => List.filled(20_000, corner)))
+  expect symmetrize(stacks, 0.01).group == :dihedral(5)
 }
