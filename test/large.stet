@@ -27,6 +27,18 @@ fn run(name: Str, shape: Shape, tolerance: F64, order: Int) {
   Log.line("{name}, with {shape.points.size} points, took {Clock.monotonic() - start}")
 }
 
+// Each corner is nudged before it's stacked, so a stack's points are at the very same place.
+fn run_stacked(edit rng: random.Rng, noise: F64) {
+  corners = flower(5, 0.0).map(p => Point(p.x + noise * rng.float(), p.y + noise * rng.float()))
+  shape = Shape.point_set((corners + [Point(0, 0)]).flat_map(point => List.filled(40_000, point)))
+
+  start = Clock.monotonic()
+  _ = symmetry.find(shape, 0.01)
+  search_time = Clock.monotonic() - start
+  run("a stacked wheel", shape, 0.01, 5)
+  if Clock.monotonic() - start > search_time * 30 { panic("too slow") }
+}
+
 fn main() {
   var rng = random.new(1)
   grid = List.filled_by(400 * 400, i => {
@@ -42,4 +54,5 @@ fn main() {
   run("a marked circle", Shape.point_set(marked_circle), 1e-7, 1)
   run("a line", Shape.point_set(List.filled_by(200_000, i => Point(F64(i), 0))), 0.04, 2)
   run("a regular polygon", Shape.polygon(flower(2_000, 0.0)), 1e-6, 2_000)
+  for noise in [0.0, 0.001] { run_stacked(edit rng, noise) }
 }
