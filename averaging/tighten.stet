@@ -19,7 +19,9 @@ pub fn partners_for(turn: Vector, take partners: List<Int>, around: Ring) -> Lis
   while pending.pop() is some(source) {
     own = partners[source]
     miss = (images[source] - spokes[own].offset).length()
-    nearer = targets.all_near(spokes[source].label, images[source], miss)
+
+    // Without the margin, rounding could let in every point that's stacked on its own partner.
+    nearer = targets.all_near(spokes[source].label, images[source], max(miss - ring.rounding, 0.0))
 
     // This is half of what a swap would take off the sum.
     gains = nearer.map(target => {
