@@ -11,7 +11,11 @@ pub data Point { x: F64, y: F64, label: Text = "" }
 
 pub fn Point.new(x: F64, y: F64, label: Str = "") -> Point { Point { x, y, label } }
 
-pub fn Point.position(self) -> Vector { vec2(@x, @y) }
+pub fn Point.position(self) -> Vector {
+  claim identical(result.x, @x) and identical(result.y, @y)
+
+  vec2(@x, @y)
+}
 
 // `bad_coordinate` holds the index of the point.
 pub type Problem = no_points | bad_coordinate(Int) | bad_tolerance
@@ -29,9 +33,14 @@ Problem is Shown {
 pub type Kind = point_set | polygon
 
 pub type Shape { pub readonly kind: Kind, pub readonly points: List<Point> } where points.size > 0
-  claim every point in @points { is_in_range(point) }
+  claim every point in @points { is_allowed(point) }
 
 pub Shape is Equal
+
+// The range that README.md promises. It's spelled out so that a slip in the code can't change it.
+spec fn is_allowed(point: Point) -> Bool {
+  -1e307 <= point.x <= 1e307 and -1e307 <= point.y <= 1e307
+}
 
 pub spec fn Shape.is_all_at(self, place: Vector) -> Bool {
   every point in @points { point.position() == place }
@@ -47,7 +56,7 @@ pub fn Shape.point_set(points: [Point]) -> Shape fails Problem { Shape.new(:poin
 pub fn Shape.polygon(vertices: [Point]) -> Shape fails Problem { Shape.new(:polygon, vertices) }
 
 pub fn Shape.new(kind: Kind, points: [Point]) -> Shape fails Problem {
-  claim succeeds == (points.size > 0 and points.all(is_in_range))
+  claim succeeds == (points.size > 0 and every point in points { is_allowed(point) })
   claim if succeeds { result.kind == kind and identical(result.points, points) }
 
   if points.is_empty() { fail :no_points }
