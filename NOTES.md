@@ -9,9 +9,19 @@
   a motion was up to about five errors from a listed one, where a repeat is within two. It's never
   one whose least-squares error is under an eighth of that distance. Listing them all needs a slower
   search.
-- **Which center?** SPEC.md doesn't say. It's the mean of the points, for a polygon too, and every
-  motion takes center to center. So a match that only fits by moving the center is missed. That
-  can't happen to one that fits within half the tolerance.
+- **Do dense point sets matter?** At a tolerance of several spacings, a point set takes about cubic
+  time (README.md has figures), and its pairings are loose. A noisy five-petaled stroke of 4,000
+  points can then get six mirrors, and a noisy circle of 2,000 can be made just `dihedral(50)`. Each
+  answer is valid. Polygons have neither trouble. Mending it needs another way to pair points.
+- **Which center?** SPEC.md doesn't say. It's the mean of the points, for a polygon too, and the
+  search takes center to center. So a match that only fits by moving the center is missed. That
+  can't happen to one that fits within half the tolerance. `congruence` also tries leaving the shape
+  where it is, so such a match can depend on position. At a tolerance of 1, points at 0, 10 and 30
+  on a line match those at 0.9, 10.9 and 29.1, but not a shifted copy of them. The alternative is to
+  search over shifts as well as turns.
+- **Should `symmetrize` use symmetries that `find` refuses?** It starts from one rotation and one
+  mirror that fit within the tolerance. So at 0.2, an oblong of 2.2 by 1.8 stays an oblong, though
+  moves of 0.15 would square it. The alternative is to search at twice the tolerance.
 - **When do points "all coincide"?** When each is within half the tolerance of the center, since
   then no rotation moves any of them by more than the tolerance.
 - **Is a mirror image congruent?** Yes, unless the caller says otherwise.
@@ -38,6 +48,8 @@
 - A polygon is never congruent to a point set.
 - `congruence` is mirrored only if no rotation fits. If several motions fit, it gives one of them,
   and not always the closest. A mirrored one may also slide along its mirror line.
+- `symmetrize` only adds a mirror to rotations that can be made exact within the tolerance by
+  themselves.
 - Of two groups with as many motions, `symmetrize` takes the one that moves the points less. Points
   that coincide are moved to their center, and a point that's off only by rounding isn't moved.
 - The group from `symmetrize` is a lower bound, since averaging can happen to add more symmetry.

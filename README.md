@@ -50,9 +50,10 @@ tolerance is negative or isn't finite.
 The tolerance is a distance, in the units of your coordinates.
 
 - **Allow about four times your noise.** A point and its partner may both be off, and so may the
-  center, which is the mean of the points. Motions take center to center.
+  center, which is the mean of the points. The search only tries motions that take center to center.
 - **Stay above rounding,** which is about 1e-13 of the largest coordinate. A tolerance of 0 asks for
-  exact floats, which suits quarter turns and mirrors of whole numbers, and little else.
+  exact floats. That suits whole numbers with quarter turns and mirror lines at multiples of 45°,
+  and little else.
 - **If you can, stay under a quarter of the distance between points** with the same label. Above
   that, answers are still valid, but a pairing may not be the closest one, `find` may list some
   motions that slide points onto their neighbors and leave out others, and `symmetrize` may merge
@@ -61,8 +62,12 @@ The tolerance is a distance, in the units of your coordinates.
 
 Time and memory grow with the number of points times the number of motions that fit. `find` takes
 about half a second on a five-petaled outline of a million vertices or a regular 3,000-gon, and 7
-seconds on a noisy grid of a million points. A tolerance of several times the spacing is far slower,
-at up to 5 seconds for a cloud of 1,000 points.
+seconds on a noisy grid of a million points. `symmetrize` takes a second on a noisy 2,000-gon.
+
+**A point set is far slower at a tolerance of several times its spacing,** where time can grow with
+the cube of the number of points. A cloud of 1,000 takes up to 5 seconds. A stroke of 8,000 takes 8
+seconds at 1% of its radius, and a cloud of 32,000 takes over four minutes at 2% of its width. So
+pass a closed stroke as a polygon, which takes a thirtieth of a second, and thin a cloud out first.
 
 ## What's proved
 Distances and angles are as floats compute them. Except for the identity's check, the proofs say
@@ -101,13 +106,17 @@ through a check, and it's proved that nothing is returned unless it meets these 
   close ones do, a polygon's others have to be repeats, and any motion that fits has to be within
   four tolerances of a listed one. NOTES.md says what that leaves open. Larger shapes are tested
   where their symmetries are known.
-- That `congruence` misses nothing, against an exhaustive search of small shapes, and that it
-  prefers a rotation to a mirror.
+- That `congruence` misses nothing that takes center to center, against an exhaustive search of
+  small shapes, and that it prefers a rotation to a mirror.
 - That the center is the mean of the points, and that each symmetry leaves it in place.
 - The measures that the proofs share with the code: the distance between two different places, a
   motion's angle, a shape's radius, and that `apply` turns and shifts the right way.
 - That a symmetrized shape has the rest of its group's motions, without rounding adding up. The test
   tries each one, and doesn't use the package's search.
 - That `symmetrize` finds a large group, and of two that are the same size, the one that moves the
-  points less. Reporting `cyclic(1)` for any shape whose points differ would satisfy the proofs.
+  points less. Under a quarter of the spacing, it's compared with a plain average by each listed
+  rotation and mirror. Above that, exact and stacked shapes have to get a group as large as their
+  own. Reporting `cyclic(1)` for any shape whose points differ would satisfy the proofs.
 - That calls end without a panic, on extreme floats, ties, duplicates and large shapes.
+- That a flaw in a very regular shape, or a stack of points, doesn't make a call take quadratic
+  time.

@@ -83,9 +83,9 @@ pub fn find(shape: Shape, tolerance: F64) -> Symmetries fails Problem {
   Symmetries { center, rotations: [identity] + turns, mirrors, has_every_rotation: false }
 }
 
-// Returns a motion and a pairing that take `source` onto `target`, or none if the shapes aren't
-// congruent. The motion is mirrored only if no rotation fits. If several fit, it's one of them,
-// and not always the closest.
+// Returns a motion and a pairing that take `source` onto `target`. None means that no motion fits
+// that takes center to center. The motion is mirrored only if no such rotation fits. If several
+// fit, it's one of them, and not always the closest.
 pub fn congruence(source: Shape, target: Shape, tolerance: F64, allow_mirror: Bool = true) -> Match?
     fails Problem {
   claim succeeds == (tolerance.is_finite() and tolerance >= 0.0)
@@ -105,8 +105,9 @@ pub fn congruence(source: Shape, target: Shape, tolerance: F64, allow_mirror: Bo
   mirrors.next()
 }
 
-// Averages matched points, so that the shape's near symmetries become exact. It makes the shape as
-// symmetric as it can without moving any point by more than `tolerance`.
+// Averages matched points, so that the shape's near symmetries become exact. Of the groups that
+// they generate, it takes the largest that it can without moving any point by more than
+// `tolerance`.
 pub fn symmetrize(shape: Shape, tolerance: F64) -> Symmetrized fails Problem {
   claim succeeds == (tolerance.is_finite() and tolerance >= 0.0)
   claim if succeeds { result.is_near(shape, tolerance) and result.has_group(shape) }

@@ -15,6 +15,7 @@ pub fn smallest_step(rotation: Match, leader: Int) -> Step {
     (F64(length) * rotation.motion.angle() / tau).round().to_int() else panic("an angle is finite")
   order = length / laps.gcd(length)
 
+  // The rotation is laps/length of a circle. Up to `order` repeats of it come to 1/order.
   var times = 1
   while (times * laps - length / order) % length != 0 { times += 1 }
 
