@@ -51,6 +51,8 @@ The tolerance is a distance, in the units of your coordinates.
 
 - **Allow about four times your noise.** A point and its partner may both be off, and so may the
   center, which is the mean of the points. The search only tries motions that take center to center.
+  So a congruence that fits within half the tolerance is found wherever the shapes lie, and a looser
+  one may not be.
 - **Stay above rounding,** which is about 1e-13 of the largest coordinate. A tolerance of 0 asks for
   exact floats. That suits whole numbers with quarter turns and mirror lines at multiples of 45°,
   and little else.
@@ -104,8 +106,7 @@ through a check, and it's proved that nothing is returned unless it meets these 
 - That `find` misses nothing. Shapes of up to seven points are compared with a list of all their
   pairings. Under a quarter of the spacing, each pairing that fits has to be listed. Above it, the
   close ones do, a polygon's others have to be repeats, and any motion that fits has to be within
-  four tolerances of a listed one. NOTES.md says what that leaves open. Larger shapes are tested
-  where their symmetries are known.
+  four tolerances of a listed one. Larger shapes are tested where their symmetries are known.
 - That `congruence` misses nothing that takes center to center, against an exhaustive search of
   small shapes, and that it prefers a rotation to a mirror.
 - That the center is the mean of the points, and that each symmetry leaves it in place.

@@ -108,3 +108,24 @@ test "a pairing that's a hair outside the tolerance doesn't hide one that's insi
   target = Shape.point_set([2.5, 3.25, -2.5, -3.25].map(x => Point(x, 0)) + ends)
   expect congruence(source, target, 1.0 - 1e-14)?.partners == [0, 1, 2, 3, 4, 5]
 }
+
+test "three points on a line are found in a rough copy that's far away" {
+  source = Shape.point_set([0.0, 10.0, 30.0].map(x => Point(x, 0)))
+  (xs, partners) = each(([500.4, 510.4, 529.6], [0, 1, 2]), ([529.6, 500.4, 510.4], [1, 2, 0]))
+  expect congruence(source, Shape.point_set(xs.map(x => Point(x, 70))), 1.0)?.partners == partners
+}
+
+test "a copy that fits within half the tolerance is found, however far its center is off" (
+  seed: u32,
+) {
+  var rng = random.new(seed)
+  tolerance = each(0.001, 0.3)
+  source = either_kind(scatter(edit rng, 2 + rng.below(30)))
+
+  // The worst case has one point off in one direction, and all the rest in the other.
+  nudge = polar(0.499 * tolerance, tau * rng.float())
+  bent = moved(source.points[..1], 0.0, nudge.x, nudge.y)
+    + moved(source.points[1..], 0.0, -nudge.x, -nudge.y)
+  target = relisted(edit rng, Shape(source.kind, moved(bent, tau * rng.float(), 500.0, 70.0)))
+  expect congruence(source, target, tolerance, allow_mirror: false) is not none
+}
