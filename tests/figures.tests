@@ -31,6 +31,11 @@ pub fn flower(count: Int) -> List<Point> {
     .map(angle => polar(1.0 + 0.3 * (5.0 * angle).cos(), angle))
 }
 
+// Points at even steps of a parameter that runs from 0 up to 2π.
+pub fn traced(count: Int, point_at: fn(F64) -> Point) -> List<Point> {
+  List.filled_by(count, i => point_at(tau * F64(i) / F64(count)))
+}
+
 // Random points in the unit square, with two labels.
 pub fn scatter(edit rng: Rng, count: Int) -> List<Point> {
   List.filled_by(

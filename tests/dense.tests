@@ -1,0 +1,72 @@
+// Point sets that lie along curves, at a tolerance of several times their spacing.
+
+import math { pi, tau }
+import random { Rng }
+import symmetry { Match, Point, Shape, find }
+import ./figures { expect_well_listed, moved, polar, relisted, traced }
+
+const noise = 0.5
+const tolerance = 2.0
+
+fn rough(points: [Point]) -> List<Point> {
+  List.filled_by(points.size, i => {
+    nudge = polar(noise, F64(i * i))
+    Point(points[i].x + nudge.x, points[i].y + nudge.y)
+  })
+}
+
+fn flower(count: Int, petals: Int = 5) -> List<Point> {
+  traced(count, t => polar(80.0 + 20.0 * (F64(petals) * t).cos(), t))
+}
+
+fn ring(count: Int, radius: F64 = 100.0) -> List<Point> { traced(count, t => polar(radius, t)) }
+
+// Runs the calling test twice, with the points in order and shuffled.
+fn in_any_order(points: [Point]) -> Shape {
+  var rng = random.new(1)
+  shape = Shape.point_set(points)
+  if each(false, true) { relisted(edit rng, shape) } else { shape }
+}
+
+// Whether an angle is within 0.2° of a multiple of `period`.
+fn is_multiple(angle: F64, period: F64) -> Bool {
+  (angle - period * (angle / period).round()).abs().to_degrees() <= 0.2
+}
+
+fn expect_evenly_spaced(listed: [Match], count: Int, first: F64, period: F64) {
+  expect listed.size == count
+  for at in 0..count {
+    angle = first + period * F64(at) / F64(count)
+    expect listed.any(one => is_multiple(one.motion.angle() - angle, period))
+  }
+}
+
+// The shape should have `order` rotations, and as many mirror lines if one is at `mirror`.
+fn expect_just(shape: Shape, order: Int, mirror: F64?) {
+  found = find(shape, tolerance)
+  expect_well_listed(found, shape, tolerance)
+  expect_evenly_spaced(found.mirrors, if mirror is none { 0 } else { order }, mirror else 0.0, pi)
+  expect_evenly_spaced(found.rotations, order, 0.0, tau)
+}
+
+test "a rough flower has a rotation and a mirror line for each petal" {
+  (count, petals) = each((2_000, 5), (4_000, 5), (2_100, 7))
+  expect_just(in_any_order(rough(flower(count, petals))), petals, 0.0)
+}
+
+test "a rough flower's mirror lines move with it" {
+  angle = F64(30).to_radians()
+  expect_just(in_any_order(moved(rough(flower(2_000)), angle, 500.0, -200.0)), 5, angle)
+}
+
+test "a label on a rough flower's tip leaves one mirror line" {
+  var points = rough(flower(2_000))
+  points[0].label = "tip"
+  expect_just(in_any_order(points), 1, 0.0)
+}
+
+test "an exact ring keeps every symmetry, though its points are closer than the tolerance" {
+  found = find(in_any_order(ring(500)), tolerance)
+  expect found.rotations.size == 500 and found.mirrors.size == 500
+  expect (found.rotations + found.mirrors).all(one => one.error < 1e-11)
+}
