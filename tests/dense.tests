@@ -2,8 +2,10 @@
 
 import math { pi, tau }
 import random { Rng }
-import symmetry { Match, Point, Shape, find }
-import ./figures { expect_well_listed, moved, polar, relisted, traced }
+import symmetry { Match, Point, Shape, congruence, find }
+import ./figures {
+  expect_real, expect_well_listed, flipped, jittered, moved, polar, relisted, traced,
+}
 
 const noise = 0.5
 const tolerance = 2.0
@@ -69,4 +71,59 @@ test "an exact ring keeps every symmetry, though its points are closer than the 
   found = find(in_any_order(ring(500)), tolerance)
   expect found.rotations.size == 500 and found.mirrors.size == 500
   expect (found.rotations + found.mirrors).all(one => one.error < 1e-11)
+}
+
+// Only `petals` meets each ray from the center just once. A `rose` passes through the center.
+type Curve = petals | loops | rose | circles | spirals
+
+// One of the curve's `order` parts. All but `spirals` have a mirror line along the x axis.
+fn Curve.part(self, order: Int, count: Int) -> List<Point> {
+  traced(count, t => {
+    angle = t / F64(order)
+    match self {
+      :petals => polar(85.0 + 15.0 * t.cos(), angle)
+      :loops => moved([Point(65.0 + 35.0 * t.cos(), 35.0 * t.sin())], angle, 0.0, 0.0)[0]
+      :rose => polar(100.0 * (t / 2.0).cos().abs(), angle)
+      :circles => Point(80.0 + 20.0 * t.cos(), 20.0 * t.sin())
+      :spirals => polar(5.0 + 15.0 * t, t / 3.0)
+    }
+  })
+}
+
+// A curve of about 1,000 to 1,500 points.
+fn any_curve(edit rng: Rng, curve: Curve, order: Int) -> List<Point> {
+  part = curve.part(order, (1_000 + rng.below(500)) / order)
+  List
+    .filled_by(order, i => tau * F64(i) / F64(order))
+    .flat_map(angle => moved(part, angle, 0.0, 0.0))
+}
+
+// Adds noise, turns the points by `angle`, and puts them anywhere, in any order.
+fn sketched(edit rng: Rng, points: [Point], angle: F64) -> Shape {
+  placed = moved(points, angle, 1e3 * rng.float(), -1e3 * rng.float())
+  relisted(edit rng, Shape.point_set(jittered(edit rng, placed, noise)))
+}
+
+test "any rough curve has just the symmetries that it was made with" (seed: u32, curve: Curve) {
+  set_time_limit(120s)
+  var rng = random.new(seed)
+  (order, angle) = (2 + rng.below(7), tau * rng.float())
+  shape = sketched(edit rng, any_curve(edit rng, curve, order), angle)
+  expect_just(shape, order, if curve is :spirals { none } else { angle })
+}
+
+test "two tracings of any curve are congruent by the motion between them" (
+  seed: u32,
+  curve: Curve,
+) {
+  var rng = random.new(seed)
+  (order, angle) = (2 + rng.below(7), tau * rng.float())
+  points = any_curve(edit rng, curve, order)
+  source = sketched(edit rng, points, 0.0)
+  target = sketched(edit rng, flipped(points), angle)
+
+  found = congruence(source, target, tolerance) else panic("no match")
+  expect_real(found, source, target, tolerance)
+  expect found.motion.is_mirrored == (curve is :spirals)
+  expect is_multiple(found.motion.turn.y.atan2(found.motion.turn.x) - angle, tau / F64(order))
 }
