@@ -1,0 +1,43 @@
+// Times the calls on rough curves whose points are far closer together than the tolerance.
+
+import math { tau }
+import random
+import symmetry { Point, Shape }
+
+const count = 8_000
+const tolerance = 2.0
+const time_limit = 5s
+
+fn polar(radius: F64, angle: F64) -> Point { Point(radius * angle.cos(), radius * angle.sin()) }
+
+fn rough(point_at: fn(F64) -> Point) -> List<Point> {
+  List.filled_by(count, i => {
+    (point, nudge) = (point_at(tau * F64(i) / F64(count)), polar(0.5, F64(i * i)))
+    Point(point.x + nudge.x, point.y + nudge.y)
+  })
+}
+
+fn check_time(call: Str, name: Str, took: Duration) {
+  Log.line("{call} on {name} took {took}")
+  if took > time_limit { panic("too slow") }
+}
+
+// The curve should be given `order` rotations, and as many mirror lines.
+fn run(name: Str, order: Int, points: [Point]) {
+  shape = Shape.point_set(points)
+  start = Clock.monotonic()
+  _ = symmetry.find(shape, tolerance)
+  middle = Clock.monotonic()
+  check_time("find", name, middle - start)
+
+  made = symmetry.symmetrize(shape, tolerance)
+  check_time("symmetrize", name, Clock.monotonic() - middle)
+  if made.group != :dihedral(order) { panic("wrong group") }
+}
+
+fn main() {
+  var flower = rough(t => polar(80.0 + 20.0 * (5.0 * t).cos(), t)), rng = random.new(1)
+  run("a flower", 5, flower)
+  rng.shuffle(edit flower)
+  run("a shuffled flower", 5, flower)
+}
