@@ -40,4 +40,12 @@ fn main() {
   run("a flower", 5, flower)
   rng.shuffle(edit flower)
   run("a shuffled flower", 5, flower)
+
+  run("an oval", 2, rough(t => Point(100.0 * t.cos(), 90.0 * t.sin())))
+  run("a gear", 16, rough(t => polar(95.0 + 5.0 * (16.0 * t).cos(), t)))
+  run("a rose", 4, rough(t => polar(100.0 * (2.0 * t).cos(), t)))
+  run("a figure of eight", 2, rough(t => Point(100.0 * t.cos(), 40.0 * (2.0 * t).sin())))
+  run("a line", 2, rough(t => Point(30.0 * t, 0)))
+  run("an open ring", 1, rough(t => polar(100.0, 0.99 * t)))
+  run("an unevenly spaced ring", 2, rough(t => polar(100.0, t + 0.1 * (2.0 * t).sin())))
 }
