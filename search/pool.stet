@@ -73,22 +73,36 @@ fn Pool.set_present(edit self, at: Int, is_present: Bool) {
 
 // The nearest spoke with this label that's present and ends less than `reach` from `place`.
 pub fn Pool.nearest(self, label: Str, place: Vector, reach: F64) -> Int? {
-  var best = Nearest { at: none, distance_squared: reach * reach }
+  var best = [Nearest { at: none, distance_squared: reach * reach }]
   @improve(try @roots.get(label), place, edit best)
-  best.at
+  best[0].at
 }
 
-fn Pool.improve(self, at: Int, place: Vector, edit best: Nearest) {
+// The `count` nearest spokes with this label that are present, or all of them, nearest first.
+pub fn Pool.nearest_few(self, label: Str, place: Vector, count: Int) -> List<Int> {
+  var best = List.filled(count, Nearest { at: none, distance_squared: F64.infinity() })
+  @improve(@roots.get(label) else return [], place, edit best)
+  best.filter_map(one => one.at)
+}
+
+// `best` is in order of distance, and a nearer spoke pushes its last one out.
+fn Pool.improve(self, at: Int, place: Vector, edit best: [Nearest]) {
   node = @nodes[at]
   distance_squared = (node.place - place).length_squared()
-  if node.is_present and distance_squared < best.distance_squared {
-    best = Nearest { at, distance_squared }
+  if node.is_present and distance_squared < best[best.size - 1].distance_squared {
+    var rank = best.size - 1
+    while rank > 0 and distance_squared < best[rank - 1].distance_squared {
+      best[rank] = best[rank - 1]
+      rank -= 1
+    }
+
+    best[rank] = Nearest { at, distance_squared }
   }
 
   bounds = [@least_squared(node.children[0], place), @least_squared(node.children[1], place)]
   nearer = if bounds[1] < bounds[0] { 1 } else { 0 }
   for side in [nearer, 1 - nearer] {
-    if bounds[side] < best.distance_squared and node.children[side] is some(child) {
+    if bounds[side] < best[best.size - 1].distance_squared and node.children[side] is some(child) {
       // allow(may-not-terminate): It goes down a balanced tree.
       @improve(child, place, edit best)
     }

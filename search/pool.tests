@@ -31,5 +31,11 @@ test "a pool agrees with a plain scan as spokes come and go" (seed: u32) {
     } else {
       expect near.is_empty()
     }
+
+    count = 1 + rng.below(12)
+    few = pool.nearest_few(label, place, count)
+    all = pool.all_near(label, place, 99.0)
+    expect Set.of(few).size == few.size and few.all(at => all.has(at))
+    expect few.map(at => distances[at]) == all.map(at => distances[at]).sorted().first_items(count)
   }
 }
