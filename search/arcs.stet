@@ -6,6 +6,10 @@ import ../geometry/ring { Spoke }
 // The angles within `half_width` of `middle`. A half width of π is the whole circle.
 pub data Arc { middle: F64, half_width: F64 }
 
+pub fn from_to(start: F64, end: F64) -> Arc {
+  Arc { middle: (start + end) / 2.0, half_width: (end - start) / 2.0 }
+}
+
 // The turns that bring `from` within `reach` of `to`. It's none if there are no such turns, or the
 // labels differ.
 pub fn between(from: Spoke, to: Spoke, reach: F64) -> Arc? {
@@ -24,6 +28,8 @@ pub fn between(from: Spoke, to: Spoke, reach: F64) -> Arc? {
 pub fn Arc.start(self) -> F64 { @middle - @half_width }
 
 pub fn Arc.width(self) -> F64 { 2.0 * @half_width }
+
+pub fn Arc.has(self, angle: F64) -> Bool { (angle - @start()).floor_mod(tau) <= @width() }
 
 // How far past the start of `other` this arc starts, from 0 up to 2π.
 pub fn Arc.start_past(self, other: Arc) -> F64 { (@start() - other.start()).floor_mod(tau) }
