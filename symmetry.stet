@@ -96,13 +96,11 @@ pub fn congruence(source: Shape, target: Shape, tolerance: F64, allow_mirror: Bo
   check_tolerance(tolerance)
   if source.kind != target.kind or source.points.size != target.points.size { return none }
 
-  var rotations = Search(source, target, tolerance, false)
-  if rotations.next() is some(found) { return found }
+  if Search(source, target, tolerance, false).any_match() is some(found) { return found }
   if search.match_in_place(source, target, tolerance) is some(found) { return found }
   if not allow_mirror { return none }
 
-  var mirrors = Search(source, target, tolerance, true)
-  mirrors.next()
+  Search(source, target, tolerance, true).any_match()
 }
 
 // Averages matched points, so that the shape's near symmetries become exact. Of the groups that

@@ -8,7 +8,7 @@ import ../search/pool { Pool }
 
 // Swaps partners for as long as that lowers the sum of the squared errors of `turn`.
 pub fn partners_for(turn: Vector, take partners: List<Int>, around: Ring) -> List<Int> {
-  spokes = around.spokes.sorted_by(spoke => spoke.index)
+  spokes = around.by_index()
   targets = Pool(spokes)
   images = spokes.map(spoke => spoke.offset.rotate(turn))
 

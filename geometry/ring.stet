@@ -45,6 +45,18 @@ pub fn Ring.new(shape: Shape, unit: F64) -> Ring {
 // The length of the longest spoke.
 pub fn Ring.radius(self) -> F64 { @spokes[@anchor].radius }
 
+// The spokes in the shape's own order of points.
+pub fn Ring.by_index(self) -> List<Spoke> { @spokes.sorted_by(spoke => spoke.index) }
+
+// A pairing gives, for each position in this ring, a position in `to`. This gives the same pairs by
+// the shapes' own order of points.
+pub fn Ring.partners_in(self, to: Ring, pairing: [Int]) -> List<Int> {
+  var partners = List.filled(pairing.size, 0)
+  for at, spoke in @spokes { partners[spoke.index] = to.spokes[pairing[at]].index }
+
+  partners
+}
+
 // Flips the spokes over the x axis. They keep their positions, so they now run the other way round.
 pub fn Ring.flip(edit self) {
   for edit spoke in @spokes {

@@ -42,9 +42,7 @@ pub fn Comparison.reach(self) -> F64 { @tolerance / @from.unit }
 pub fn Comparison.fit(self, pairing: [Int]) -> Match? {
   claim if result is some(found) { @is_met_by(found) }
 
-  var partners = List.filled(pairing.size, 0)
-  for at, spoke in @from.spokes { partners[spoke.index] = @to.spokes[pairing[at]].index }
-
+  partners = @from.partners_in(@to, pairing)
   turn = @least_squares_turn(pairing)
   if @exact_match(turn, partners) is some(exact) { return exact }
 
@@ -52,7 +50,10 @@ pub fn Comparison.fit(self, pairing: [Int]) -> Match? {
   @check(turn, partners) else @check(try @turn_within_reach(pairing), partners)
 }
 
-fn Comparison.check(self, turn: Vector, partners: [Int]) -> Match? {
+// Verifies a turn that's already chosen. `partners` goes by the shapes' own order of points.
+pub fn Comparison.check(self, turn: Vector, partners: [Int]) -> Match? {
+  claim if result is some(found) { @is_met_by(found) }
+
   candidate = motion.carrying(@from.center, @to.center, @is_mirrored, turn)
   verify.check(@source, @target, @tolerance, candidate, partners)
 }

@@ -3,7 +3,10 @@
 
 import ../geometry/motion { Vector, turn_by }
 import ../geometry/ring { Spoke, rounding }
+import ../geometry/verify { Match }
 import ./arcs { Arc }
+import ./closest
+import ./comparison { Comparison }
 import ./pool { Pool }
 
 // Spokes are named by their positions in the rings. The state is kept between calls, so that ruling
@@ -23,6 +26,8 @@ pub type Matcher {
 
   unpaired: Pool,   // The targets that no source has.
   unvisited: Pool,  // All the targets, except while a search is under way.
+
+  pub readonly visit_count: Int = 0,  // How often a source has looked for a target.
 }
 
 // A place where a source found no target to spare.
@@ -52,6 +57,13 @@ pub fn Matcher.new(sources: [Spoke], targets: [Spoke]) -> Matcher {
   }
 }
 
+// A matcher for dense sets. For others, the ring's order is faster, since it suits the cache.
+pub fn Matcher.scattered(comparison: Comparison) -> Matcher {
+  var matcher = Matcher(comparison.from.spokes, comparison.to.spokes)
+  matcher.waiting = closest.scattered(matcher.waiting.size)
+  matcher
+}
+
 // The least distance between two targets with the same label, or `limit` if that's less.
 pub fn Matcher.spacing(edit self, targets: [Spoke], limit: F64) -> F64 {
   var least = limit
@@ -65,9 +77,25 @@ pub fn Matcher.spacing(edit self, targets: [Spoke], limit: F64) -> F64 {
   least
 }
 
+// Finds a pairing at some turn in the window, trying its middle first, and fits a motion to it.
+pub fn Matcher.match_in(edit self, comparison: Comparison, window: Arc) -> Match? {
+  claim if result is some(found) { comparison.is_met_by(found) }
+
+  // A pairing at the very edge of the tolerance may fail verification and hide one that's safely
+  // inside it, so the second try stays clear of the edge.
+  for reach in [comparison.reach() + rounding, comparison.reach() - 2.0 * rounding] {
+    if reach < 0.0 { break }
+
+    pairing = try @pair(comparison.from.spokes, comparison.to.spokes, window, reach)
+    if comparison.fit(pairing) is some(found) { return found }
+  }
+
+  none
+}
+
 // Finds a pairing at some turn in the window, if there is one with every source within `reach` of
 // its partner. To be sure of that, it accepts pairs that are beyond reach by a rounding error.
-pub fn Matcher.pair(
+fn Matcher.pair(
   edit self,
   sources: [Spoke],
   targets: [Spoke],
@@ -185,6 +213,7 @@ fn Matcher.part_where(edit self, should_part: fn(Int, Int) -> Bool) {
 fn Matcher.add(edit self, source: Int, sources: [Spoke], turn: Vector, reach: F64) -> Crowd? {
   var visits: List<Visit> = [Visit { source, asked_by: none }], targets = List<Int>(), next = 0
   while next < visits.size {
+    @visit_count += 1
     spoke = sources[visits[next].source]
     place = spoke.offset.rotate(turn)
     if @unpaired.nearest(spoke.label, place, reach) is some(target) {

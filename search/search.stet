@@ -1,7 +1,8 @@
 // Looks for the shifts and reversals of one ring that match another.
 //
 // Any match lands the source's anchor on a spoke with the same label and about the same length, so
-// there's a candidate for each such spoke.
+// there's a candidate for each such spoke. A dense point set has too many, and dense.stet searches
+// that.
 
 import math { pi, tau }
 import ../geometry/motion { Motion, Vector, turn_by }
@@ -10,13 +11,14 @@ import ../geometry/shape { Shape }
 import ../geometry/verify { Match }
 import ./arcs { Arc }
 import ./comparison { Comparison }
+import ./dense
 import ./matcher { Matcher }
 
 // Pairs the anchor with the spoke at `landing`, and goes round from there by `step`, which is -1
 // for a reversal. `window` has the turns that keep the anchor near enough.
 type Shift { landing: Int, step: Int, window: Arc }
 
-// Yields the matches from one shape to another. Two of them may have nearly the same motion.
+// Finds the matches from one shape to another. Two of them may have nearly the same motion.
 pub type Search {
   comparison: Comparison,
   shifts: List<Shift>,  // These haven't been tried yet. The likeliest is last.
@@ -30,10 +32,15 @@ pub type Search {
 
   // No two of a point set's targets are closer than this, unless their labels differ.
   spacing: F64 = F64.infinity(),
+
+  // The same, for a dense set alone, and with a stack of targets counted as one.
+  dense_spacing: F64? = none,
 }
 
 pub fn Search.new(source: Shape, target: Shape, tolerance: F64, is_mirrored: Bool) -> Search {
   require source.kind == target.kind, source.points.size == target.points.size
+
+  claim result.is_for(source, target, tolerance, is_mirrored)
 
   comparison = Comparison(source, target, tolerance, is_mirrored)
   shifts = shifts_for(comparison).reversed()
@@ -41,20 +48,81 @@ pub fn Search.new(source: Shape, target: Shape, tolerance: F64, is_mirrored: Boo
 
   var matcher = Matcher(comparison.from.spokes, comparison.to.spokes)
   spacing = matcher.spacing(comparison.to.spokes, 4.0 * comparison.reach() + rounding)
-  Search { comparison, shifts, matcher, spacing }
-}
-
-pub Search is Iterator {
-  fn next(edit self) -> Match? {
-    claim identical(@comparison, old @comparison)
-    claim if result is some(found) { @comparison.is_met_by(found) }
-
-    while @shifts.pop() is some(shift) {
-      if @match_at(shift) is some(found) { return found }
-    }
-
+  dense_spacing = if spacing < comparison.reach() {
+    dense.spacing_if_dense(comparison)
+  } else {
     none
   }
+
+  Search { comparison, shifts, matcher, spacing, dense_spacing }
+}
+
+spec fn Search.is_for(
+  self,
+  source: Shape,
+  target: Shape,
+  tolerance: F64,
+  is_mirrored: Bool,
+) -> Bool {
+  identical(@comparison.source, source)
+    and identical(@comparison.target, target)
+    and identical(@comparison.tolerance, tolerance)
+    and @comparison.is_mirrored == is_mirrored
+}
+
+pub fn Search.is_dense(self) -> Bool { @dense_spacing is not none }
+
+// The match of the next shift that has one.
+fn Search.next(edit self) -> Match? {
+  claim identical(@comparison, old @comparison)
+  claim if result is some(found) { @comparison.is_met_by(found) }
+
+  while @shifts.pop() is some(shift) {
+    if @match_at(shift) is some(found) { return found }
+  }
+
+  none
+}
+
+fn Search.rest(edit self) -> List<Match> {
+  claim every found in result { (old @comparison).is_met_by(found) }
+
+  var matches = List<Match>()
+  while @next() is some(found) { matches.push(found) }
+
+  matches
+}
+
+// For a dense set, the search for matches whose error is under an eighth of its spacing. The set
+// isn't dense at that tolerance, so none of those is missed.
+fn Search.for_close_matches(self) -> Search? {
+  claim if result is some(close) {
+    every found: Match {
+      if close.comparison.is_met_by(found) { @comparison.is_met_by(found) }
+    }
+  }
+
+  close = ((try @dense_spacing) / 8.0 + 2.0 * rounding) * @comparison.to.unit
+  tolerance = if close < @comparison.tolerance { close } else { @comparison.tolerance }
+  Search(@comparison.source, @comparison.target, tolerance, @comparison.is_mirrored)
+}
+
+// One match, if there's any.
+pub fn Search.any_match(take self) -> Match? {
+  claim if result is some(found) { (old @comparison).is_met_by(found) }
+
+  var close = @for_close_matches() else return @next()
+  close.next() else dense.best_match(@comparison)
+}
+
+// The source and the target have to be the same shape.
+pub fn Search.symmetries(take self) -> List<Match> {
+  claim every found in result { (old @comparison).is_met_by(found) }
+
+  var close = @for_close_matches() else return @rest()
+  var matches = close.rest()
+  matches.append(dense.other_symmetries(@comparison, matches))
+  matches
 }
 
 // Every match that the search finds from a shape to itself.
@@ -63,10 +131,7 @@ pub fn self_matches(shape: Shape, tolerance: F64, is_mirrored: Bool) -> List<Mat
     found.holds(shape, shape, tolerance) and found.motion.is_mirrored == is_mirrored
   }
 
-  var search = Search(shape, shape, tolerance, is_mirrored), matches = List<Match>()
-  while search.next() is some(found) { matches.push(found) }
-
-  matches
+  Search(shape, shape, tolerance, is_mirrored).symmetries()
 }
 
 // Matches two listings of the very same points. A Search can miss that if the tolerance is finer
@@ -168,15 +233,5 @@ fn Search.rules_out(self, source: Int, target: Int, turn: Vector, window: Arc) -
 
 fn Search.match_by_nearness(edit self, window: Arc) -> Match? {
   edit matcher = @matcher else return none
-
-  // A pairing at the very edge of the tolerance may fail verification and hide one that's safely
-  // inside it, so the second try stays clear of the edge.
-  for reach in [@comparison.reach() + rounding, @comparison.reach() - 2.0 * rounding] {
-    if reach < 0.0 { break }
-
-    pairing = try matcher.pair(@comparison.from.spokes, @comparison.to.spokes, window, reach)
-    if @comparison.fit(pairing) is some(found) { return found }
-  }
-
-  none
+  matcher.match_in(@comparison, window)
 }

@@ -4,7 +4,8 @@ import math { pi, tau }
 import random { Rng }
 import symmetry { Match, Point, Shape, congruence, find }
 import ./figures {
-  expect_real, expect_well_listed, flipped, jittered, moved, polar, relisted, traced,
+  expect_real, expect_well_listed, flipped, jittered, moved, polar, relisted, scatter, spacing_of,
+  traced,
 }
 
 const noise = 0.5
@@ -126,4 +127,41 @@ test "two tracings of any curve are congruent by the motion between them" (
   expect_real(found, source, target, tolerance)
   expect found.motion.is_mirrored == (curve is :spirals)
   expect is_multiple(found.motion.turn.y.atan2(found.motion.turn.x) - angle, tau / F64(order))
+}
+
+test "a rough flower's errors are about twice its noise, whatever the tolerance" {
+  found = find(Shape.point_set(rough(flower(2_000))), each(tolerance, 10.0))
+  expect (found.rotations + found.mirrors).all(one => one.error < 3.0 * noise)
+}
+
+test "a ring's mirror line through a label is found, though the ring is oval in another direction" {
+  var points = traced(4_000, t => polar(100.0 + 0.7 * (2.0 * t + 1.0).cos(), t))
+  points[0].label = "tip"
+  expect find(Shape.point_set(points), tolerance).mirrors.size == 1
+}
+
+// These aren't the oval's true symmetries, so they don't lie at the peaks of its overlap.
+test "a slide along an oval is listed if its error is under an eighth of the spacing" {
+  points = traced(600, t => Point(100.0 * t.cos(), 96.0 * t.sin()))
+  close = find(Shape.polygon(points), spacing_of(points) / 8.0)
+  expect close.rotations.size > 2 and close.mirrors.size > 2
+
+  found = find(Shape.point_set(points), tolerance)
+  expect close.rotations.all(one => found.rotations.any(other => other.partners == one.partners))
+  expect close.mirrors.all(one => found.mirrors.any(other => other.partners == one.partners))
+}
+
+test "a dense congruence isn't missed when every point is off by the whole tolerance" (seed: u32) {
+  var rng = random.new(seed)
+  points = scatter(edit rng, 2 * (20 + rng.below(30)))
+  miss = each(0.1, 0.3)
+
+  // Opposite nudges leave the center where it is.
+  bent = points.chunks(2).list().flat_map(pair => {
+    nudge = polar(miss, tau * rng.float())
+    moved(pair[..1], 0.0, nudge.x, nudge.y) + moved(pair[1..], 0.0, -nudge.x, -nudge.y)
+  })
+
+  target = relisted(edit rng, Shape.point_set(moved(bent, tau * rng.float(), 5.0, -7.0)))
+  expect congruence(Shape.point_set(points), target, miss + 1e-9, allow_mirror: false) is not none
 }
