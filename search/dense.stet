@@ -4,10 +4,12 @@
 // Each symmetry of such a set fits over a range of turns, by any of a great many pairings. So this
 // chooses a turn first, by the shapes' overlap, and pairs the points after that.
 
+import math { tau }
 import ../geometry/motion { angle_of, turn_by }
 import ../geometry/ring { Spoke }
 import ../geometry/verify { Match }
 import ./arcs { Arc }
+import ./bands { Bands }
 import ./closest
 import ./comparison { Comparison }
 import ./matcher { Matcher }
@@ -55,9 +57,14 @@ pub fn other_symmetries(comparison: Comparison, known: [Match]) -> List<Match> {
   claim every found in result { comparison.is_met_by(found) }
 
   known_angles = known.map(one => angle_of(one.motion.turn))
+  overlap = Overlap(comparison)
+  if symmetries_if_round(comparison, overlap.worst_angle(), known_angles) is some(matches) {
+    return matches
+  }
+
   var matcher = Matcher.scattered(comparison), matches = List<Match>()
   var visits_left = passes_off_peak * comparison.to.spokes.size
-  for hill in Overlap(comparison).hills() {
+  for hill in overlap.hills() {
     if known_angles.any(angle => hill.extent().has(angle)) { continue }
     if match_on(hill, comparison, edit matcher, edit visits_left) is some(found) {
       matches.push(found)
@@ -109,4 +116,35 @@ fn match_on(
   }
 
   none
+}
+
+// A set is round if even its worst turn fits, by the order of its bands. Its hills are then mere
+// noise, so this tries each shift of its rim instead.
+fn symmetries_if_round(comparison: Comparison, worst: F64, known_angles: [F64]) -> List<Match>? {
+  claim if result is some(matches) {
+    every found in matches { comparison.is_met_by(found) }
+  }
+
+  around = comparison.to
+  bands = Bands(around, comparison.reach())
+  partners = around.partners_in(around, bands.pairing(around, comparison.is_mirrored, worst))
+  if comparison.check(turn_by(worst), partners) is none { return none }
+
+  step = tau / F64(bands.rim_size)
+  var matches = List<Match>()
+  for shift in 0..bands.rim_size {
+    nearby = Arc { middle: worst + step * F64(shift), half_width: step / 2.0 }
+    if known_angles.any(angle => nearby.has(angle)) { continue }
+
+    // Most shifts would only be dropped as repeats, and each costs a pass over the points.
+    if matches.last() is some(last) {
+      gap = (last.motion.turn - turn_by(nearby.middle)).length() * around.radius()
+      if gap < last.error / around.unit { continue }
+    }
+
+    pairing = bands.pairing(around, comparison.is_mirrored, nearby.middle)
+    if comparison.fit(pairing) is some(found) { matches.push(found) }
+  }
+
+  matches
 }

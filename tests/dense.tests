@@ -165,3 +165,11 @@ test "a dense congruence isn't missed when every point is off by the whole toler
   target = relisted(edit rng, Shape.point_set(moved(bent, tau * rng.float(), 5.0, -7.0)))
   expect congruence(Shape.point_set(points), target, miss + 1e-9, allow_mirror: false) is not none
 }
+
+test "a rough ring keeps every symmetry that its noise doesn't blur into the next" {
+  var rng = random.new(each(0..3))
+  shape = relisted(edit rng, Shape.point_set(jittered(edit rng, ring(500), 0.2)))
+  found = find(shape, tolerance)
+  expect_evenly_spaced(found.rotations, 500, 0.0, tau)
+  expect_evenly_spaced(found.mirrors, 500, 0.0, pi)
+}
