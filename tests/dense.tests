@@ -2,11 +2,12 @@
 
 import math { pi, tau }
 import random { Rng }
-import symmetry { Match, Point, Shape, congruence, find }
+import symmetry { Group, Match, Point, Shape, congruence, find, symmetrize }
 import ./figures {
   expect_real, expect_well_listed, flipped, jittered, moved, polar, relisted, scatter, spacing_of,
   traced,
 }
+import ./group_model { has_group }
 
 const noise = 0.5
 const tolerance = 2.0
@@ -172,4 +173,21 @@ test "a rough ring keeps every symmetry that its noise doesn't blur into the nex
   found = find(shape, tolerance)
   expect_evenly_spaced(found.rotations, 500, 0.0, tau)
   expect_evenly_spaced(found.mirrors, 500, 0.0, pi)
+}
+
+fn expect_made(shape: Shape, group: Group, most_move: F64) {
+  made = symmetrize(shape, tolerance)
+  expect made.group == group
+  expect made.largest_move < most_move
+  expect has_group(made.shape, group, 1e-9)
+}
+
+test "a rough ring is made regular" {
+  expect_made(in_any_order(rough(ring(2_000))), :dihedral(2_000), 1.0)
+}
+
+test "a rough flower of 8,000 points has five petals' symmetries, and is given them exactly" {
+  shape = in_any_order(rough(flower(8_000)))
+  expect_just(shape, 5, 0.0)
+  expect_made(shape, :dihedral(5), 1.0)
 }
