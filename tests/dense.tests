@@ -191,3 +191,39 @@ test "a rough flower of 8,000 points has five petals' symmetries, and is given t
   expect_just(shape, 5, 0.0)
   expect_made(shape, :dihedral(5), 1.0)
 }
+
+type Trimming = plain | hub | stripes | inner_ring | close_ring | bolts
+
+test "any rough ring gets the whole group that its trimmings allow" (
+  seed: u32,
+  trimming: Trimming,
+) {
+  set_time_limit(120s)
+  var rng = random.new(seed)
+  count = if trimming is :plain { 300 + rng.below(300) } else { 6 * (50 + rng.below(50)) }
+  rim = ring(count, 30.0)
+  (points, order) = match trimming {
+    :plain => (rim, count)
+    :hub => (rim + List.filled(1 + rng.below(5), Point(0, 0)), count)
+    :stripes => (List.filled_by(count, i => Point(rim[i].x, rim[i].y, "{i % 2}")), count / 2)
+    :inner_ring => (rim + ring(count / 3, 15.0), count / 3)
+    :close_ring => (rim + ring(count, 27.5), count)
+    :bolts => (rim + ring(6, 20.0), 6)
+  }
+
+  expect_made(sketched(edit rng, points, tau * rng.float()), :dihedral(order), 3.0 * noise)
+}
+
+test "any rough curve gets back the group that it was made with" (seed: u32, curve: Curve) {
+  set_time_limit(120s)
+  var rng = random.new(seed)
+  order = 2 + rng.below(7)
+  shape = sketched(edit rng, any_curve(edit rng, curve, order), tau * rng.float())
+  expect_made(shape, if curve is :spirals { :cyclic(order) } else { :dihedral(order) }, tolerance)
+}
+
+test "a rough gear gets a rotation for each of its many teeth" {
+  teeth = each(24, 40, 60)
+  gear = traced(4_800, t => polar(80.0 + 4.0 * (F64(teeth) * t).cos(), t))
+  expect_made(Shape.point_set(rough(gear)), :dihedral(teeth), 3.0 * noise)
+}
