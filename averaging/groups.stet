@@ -8,15 +8,22 @@ import ../geometry/motion { Vector, turn_by }
 import ../geometry/ring { Ring, rounding }
 import ../geometry/shape { Shape }
 import ../geometry/verify { Match }
-import ../search/search
+import ../search/search { Search }
 import ./cycles { Step }
 import ./orbits { Action, Element, Generator }
+import ./regroup
 import ./symmetrized { Evidence, Group, Symmetrized }
 import ./tighten
 import ./untangle
 
 // `offsets` has the points in the shape's order, measured from the center in the ring's unit.
-type Averager { shape: read Shape, tolerance: F64, around: Ring, offsets: List<Vector> }
+type Averager {
+  shape: read Shape,
+  tolerance: F64,
+  around: Ring,
+  offsets: List<Vector>,
+  is_dense: Bool,
+}
 
 // Averages over the largest group that moves no point too far. Of two that are the same size, it
 // takes the one that moves the points less.
@@ -36,15 +43,17 @@ pub fn most_symmetric(shape: Shape, tolerance: F64) -> Symmetrized {
 
   places = shape.points.map(point => point.position())
   offsets = places.map(place => (place - around.center) / around.unit)
-  averager = Averager { shape, tolerance, around, offsets }
-  cyclic_actions = averager.cyclic_actions()
+  rotations = Search(shape, shape, tolerance, false)
+  averager = Averager { shape, tolerance, around, offsets, is_dense: rotations.is_dense() }
+  steps = averager.steps_to_try(rotations.symmetries())
   mirrors = search.self_matches(shape, tolerance, true)
 
   var best = symmetrized.check(shape, places, :cyclic(1), no_pairings, tolerance)
     else panic("no point moved")
-  for action in cyclic_actions {
-    if 2 * action.order < size_of(best.group) { break }
+  for step in steps {
+    if 2 * step.order < size_of(best.group) { break }
 
+    action = averager.cyclic_action(step) else continue
     cyclic = averager.average(action, :cyclic(action.order)) else continue
     made = averager.average_with_mirror(action, mirrors) else cyclic
     if (size_of(made.group), -made.largest_move) > (size_of(best.group), -best.largest_move) {
@@ -63,19 +72,19 @@ fn size_of(group: Group) -> Int {
   }
 }
 
-// An action for each order that some rotation suggests, from the largest down to 1.
-fn Averager.cyclic_actions(self) -> List<Action> {
+// A step for each order that some rotation suggests, from the largest down to 1.
+fn Averager.steps_to_try(self, take rotations: List<Match>) -> List<Step> {
   var by_order = Map<Int, List<List<Int>>>()
   by_order[1] = [List.filled_by(@offsets.size, point => point)]
-  for rotation in take search.self_matches(@shape, @tolerance, false) {
+  for rotation in take rotations {
     for step in take @steps_from(rotation) {
       by_order.get_or_insert(step.order, []).push_unique(step.partners)
     }
   }
 
-  var actions = by_order.map((order, pairings) => @cyclic_action(order, pairings))
-  actions.sort_by(action => -action.order)
-  actions
+  var steps = by_order.map((order, pairings) => @best_step(order, pairings))
+  steps.sort_by(step => -step.order)
+  steps
 }
 
 // A rotation suggests an order by its cycles, and another by its angle. That one is for a crowded
@@ -108,21 +117,28 @@ fn Averager.largest_miss(self, partners: [Int], turn: Vector) -> F64 {
   largest
 }
 
-fn Averager.cyclic_action(self, order: Int, pairings: [List<Int>]) -> Action {
+fn Averager.best_step(self, order: Int, pairings: [List<Int>]) -> Step {
   turn = turn_by(tau / F64(order))
-  best = pairings.min_by(pairing => (@drift(pairing, turn), @largest_miss(pairing, turn)))
+  partners = pairings.min_by(pairing => (@drift(pairing, turn), @largest_miss(pairing, turn)))
     else panic("an order has a pairing")
-  partners = match @shape.kind {
-    :polygon => best
+  Step { order, partners }
+}
+
+// Mends the step's pairing, so that repeating it brings each point home.
+fn Averager.cyclic_action(self, step: Step) -> Action? {
+  Step { order, partners } = step
+  mended = match @shape.kind {
+    :polygon => partners
+    :point_set if @is_dense => try regroup.rotation_partners(step, @around, @reach() + rounding)
     :point_set => {
-      slides = @drift(best, turn) > 0.0
-      start = if slides { @ring_shift(order, turn) else best } else { best }
+      turn = turn_by(tau / F64(order))
+      slides = @drift(partners, turn) > 0.0
+      start = if slides { @ring_shift(order, turn) else partners } else { partners }
       untangle.rotation_partners(tighten.partners_for(turn, start, @around), order, @offsets)
     }
   }
 
-  element = Element { steps: 1, is_mirrored: false }
-  Action { order, generators: [Generator { element, partners }] }
+  Action.cyclic(order, mended)
 }
 
 // How many places a pairing slides round the center, beyond what `turn` accounts for. That can

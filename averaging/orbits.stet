@@ -21,6 +21,12 @@ type Pin = free | on_mirror(Element) | at_center
 
 const identity = Element { steps: 0, is_mirrored: false }
 
+// The rotations alone, given the pairing of the smallest.
+pub fn Action.cyclic(order: Int, take partners: List<Int>) -> Action {
+  element = Element { steps: 1, is_mirrored: false }
+  Action { order, generators: [Generator { element, partners }] }
+}
+
 // The places nearest to `offsets`, by least squares, that satisfy every generator.
 pub fn Action.average(self, offsets: [Vector]) -> List<Vector> {
   var averaged = copy offsets, elements = List<Element?>.filled(offsets.size, none)
