@@ -8,6 +8,7 @@ import ../geometry/motion { Vector, turn_by }
 import ../geometry/ring { Ring, rounding }
 import ../geometry/shape { Shape }
 import ../geometry/verify { Match }
+import ../search/bands { Bands }
 import ../search/search { Search }
 import ./cycles { Step }
 import ./orbits { Action, Element, Generator }
@@ -82,8 +83,36 @@ fn Averager.steps_to_try(self, take rotations: List<Match>) -> List<Step> {
     }
   }
 
+  if @is_dense {
+    for step in take @round_steps() {
+      by_order.get_or_insert(step.order, []).push_unique(step.partners)
+    }
+  }
+
   var steps = by_order.map((order, pairings) => @best_step(order, pairings))
   steps.sort_by(step => -step.order)
+  steps
+}
+
+// On a dense circle, the smallest rotation moves the points less than noise does, so the search
+// leaves it out. This tries each order that the number of points on the rim allows.
+fn Averager.round_steps(self) -> List<Step> {
+  bands = Bands(@around, @reach())
+  var steps = List<Step>()
+  for order in 2..=bands.rim_size {
+    if bands.rim_size % order != 0 { continue }
+
+    angle = tau / F64(order)
+    partners = @around.partners_in(@around, bands.pairing(@around, false, angle))
+    if @largest_miss(partners, turn_by(angle)) > @reach() { continue }
+
+    // So small a turn fits many curves that aren't round, and regrouping those would be slow to
+    // fail.
+    if @average(Action.cyclic(order, partners), :cyclic(order)) is not none {
+      steps.push(Step { order, partners })
+    }
+  }
+
   steps
 }
 
