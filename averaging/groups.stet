@@ -17,6 +17,10 @@ import ./symmetrized { Evidence, Group, Symmetrized }
 import ./tighten
 import ./untangle
 
+// A dense ring has thousands of mirrors that give much the same average, so only the closest are
+// tried.
+const most_dense_mirrors = 100
+
 // `offsets` has the points in the shape's order, measured from the center in the ring's unit.
 type Averager {
   shape: read Shape,
@@ -47,7 +51,7 @@ pub fn most_symmetric(shape: Shape, tolerance: F64) -> Symmetrized {
   rotations = Search(shape, shape, tolerance, false)
   averager = Averager { shape, tolerance, around, offsets, is_dense: rotations.is_dense() }
   steps = averager.steps_to_try(rotations.symmetries())
-  mirrors = search.self_matches(shape, tolerance, true)
+  mirrors = averager.mirrors_to_try()
 
   var best = symmetrized.check(shape, places, :cyclic(1), no_pairings, tolerance)
     else panic("no point moved")
@@ -198,6 +202,16 @@ fn Averager.ring_shift(self, order: Int, turn: Vector) -> List<Int>? {
   }
 
   partners
+}
+
+fn Averager.mirrors_to_try(self) -> List<Match> {
+  var mirrors = search.self_matches(@shape, @tolerance, true)
+  if @is_dense {
+    mirrors.sort_by(mirror => mirror.error)
+    mirrors.truncate(most_dense_mirrors)
+  }
+
+  mirrors
 }
 
 // Adds a mirror to a cyclic action. Of those that work, it takes the one that moves points least.
