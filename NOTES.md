@@ -22,13 +22,16 @@ None.
   `congruence` also tries leaving the shape where it is.
 - Points coincide when all are within half the tolerance of the center.
 - A mirror image is congruent unless the caller says otherwise.
-- `symmetrize` starts only from symmetries that fit the tolerance. So at 0.2, an oblong of 2.2 by 1.8
-  stays an oblong, though moves of 0.15 would square it.
+- `symmetrize` starts only from symmetries that fit the tolerance. So at 0.2, an oblong of 2.2 by
+  1.8 stays an oblong, though moves of 0.15 would square it.
 - Rule 4 holds up to rounding. A match whose error is that near the tolerance may be missed.
 - Rule 5 holds up to rounding too, which is 1e-13 of the original's largest coordinate, plus 1e-322.
 - Two symmetries count as one if their motions place no point farther apart than twice the larger
   of their errors. The one with the smaller error is listed.
-- Polygons are matched vertex to vertex, so an extra vertex partway along an edge counts. A polygon
+- A dense set, as README.md defines it, gets its loose motions where it best overlaps itself, and
+  not the others around them that fit too. If it fits even where it overlaps worst, as a ring does,
+  it gets motions all the way round.
+ vertex to vertex, so an extra vertex partway along an edge counts. A polygon
   may cross itself, and may have just one or two vertices.
 - A polygon is never congruent to a point set.
 - `congruence` is mirrored only if no rotation fits. If several motions fit, it gives one of them,
@@ -37,4 +40,5 @@ None.
   themselves.
 - Of two groups with as many motions, `symmetrize` takes the one that moves the points less. Points
   that coincide are moved to their center, and a point that's off only by rounding isn't moved.
+- Of a dense set's mirrors, `symmetrize` only tries the 100 with the least error.
 - The group from `symmetrize` is a lower bound, since averaging can happen to add more symmetry.

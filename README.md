@@ -66,10 +66,37 @@ Time and memory grow with the number of points times the number of motions that 
 about half a second on a five-petaled outline of a million vertices or a regular 3,000-gon, and 7
 seconds on a noisy grid of a million points. `symmetrize` takes a second on a noisy 2,000-gon.
 
-**A point set is far slower at a tolerance of several times its spacing,** where time can grow with
-the cube of the number of points. A cloud of 1,000 takes up to 5 seconds. A stroke of 8,000 takes 8
-seconds at 1% of its radius, and a cloud of 32,000 takes over four minutes at 2% of its width. So
-pass a closed stroke as a polygon, which takes a thirtieth of a second, and thin a cloud out first.
+## Dense point sets
+Traced artwork often has its points closer together than the tolerance. A point set is *dense* if
+some point has another within the tolerance, and 16 within eight tolerances. Only points with its
+label count, and points at the very same place count as one.
+
+Each symmetry of a dense set fits over a range of angles. `find` gives the angle at which the shape
+best overlaps itself, and `congruence` does the same for two shapes. Curves may be open, crossed or
+in several pieces. On a five-petaled outline of 8,000 points, with a radius of 100, noise of 0.5 and
+a tolerance of 2, the angles are true to 0.01°, and `find` and `symmetrize` take half a second each.
+
+These limits remain:
+
+- **The points still have to pair off.** A symmetric curve that's sampled unevenly may have no
+  symmetry that fits. And `symmetrize` can only give five rotations if the number of points with
+  each label, apart from those that it moves to the center, is a multiple of five.
+- **A pairing may not be the closest,** so `error` and `largest_move` can be more than they need be.
+- **An angle is only as sure as the features that fix it.** On a small or nearly round shape, noise
+  can tilt it by over 0.2°. If the best overlap doesn't fit the tolerance, you may get another angle
+  that barely does, or from `find`, none.
+- **A nearly round shape may get many motions,** since many fit. A rough ring gets a sample of its
+  own, a few times its noise apart. Motions that are under about three tolerances apart at the rim,
+  as on a very fine gear, may be sampled too. Any whose `error` is under an eighth of the spacing is
+  listed, even if it only slides points along an exact oval.
+- **`symmetrize` may not find the largest group.** It makes rough rings regular, but may not if two
+  with the same label come within half the tolerance of each other.
+- **Time grows faster than the number of points.** That outline takes 4 seconds with 32,000 points,
+  and about 20 with 100,000. With 8,000, a gear of 100 teeth takes about 6 seconds, and a ring that
+  barely fits at every angle, or barely fails to, took up to 20 in trials. If you know the points'
+  order, a polygon is far faster.
+- **A cloud that fills an area is slower still.** One of 32,000 takes half a minute at 2% of its
+  width, so thin it out first.
 
 ## What's proved
 Distances and angles are as floats compute them. Except for the identity's check, the proofs say
@@ -121,3 +148,6 @@ through a check, and it's proved that nothing is returned unless it meets these 
 - That calls end without a panic, on extreme floats, ties, duplicates and large shapes.
 - That a flaw in a very regular shape, or a stack of points, doesn't make a call take quadratic
   time.
+- That a dense curve gets just its true motions, to within 0.2°, and its whole group, and that one
+  of 8,000 points takes under five seconds. The tests add noise to curves and rings whose symmetries
+  are known.
