@@ -74,7 +74,8 @@ label count, and points at the very same place count as one.
 Each symmetry of a dense set fits over a range of angles. `find` gives the angle at which the shape
 best overlaps itself, and `congruence` does the same for two shapes. Curves may be open, crossed or
 in several pieces. On a five-petaled outline of 8,000 points, with a radius of 100, noise of 0.5 and
-a tolerance of 2, the angles are true to 0.01°, and `find` and `symmetrize` take half a second each.
+a tolerance of 2, the angles are true to about 0.01°, and `find` and `symmetrize` take half a second
+each.
 
 These limits remain:
 
