@@ -1,25 +1,35 @@
 # Notes
 
 ## Open questions
-None.
+- Do an outline's landmarks at the very same place have an order? For now, the pens reach them in
+  the order that they're listed. So "a" and then "b" on a mirror line spoil that mirror, which no
+  result of `symmetrize` could have vertex to vertex.
+- Is a labeled first vertex that's repeated at the end one landmark, or two? For now it's two, since
+  each labeled vertex is one.
 
 ## Rules that must always hold
 1. A symmetry or congruence that I'm given is real. Its motion is rigid. It pairs the points one to
    one, keeps their labels and a polygon's edges, and lands each point within my tolerance of its
-   partner.
+   partner. Between outlines, it's real along the whole line, and not only at vertices or samples:
+   two pens go once round, never turn back, are never farther apart than my tolerance, and reach
+   each pair of landmarks together. Landmarks pair one to one, with the same label.
 2. The identity is always among my shape's symmetries.
 3. If all my points coincide, I'm told that the shape has every rotation.
 4. No congruence about the center is missed, wherever my shape lies and however its points are
    listed. Nor is a symmetry, at a tolerance under a quarter of the spacing, which is the least
    distance between points with the same label. Above that, those whose error is under an eighth of
-   the spacing are listed, and looser ones may not be. No symmetry is listed twice.
-5. A shape that was made symmetric really has the symmetry that I'm told it has.
+   the spacing are listed, and looser ones may not be. No symmetry is listed twice. For outlines,
+   however they were sampled and wherever they lie, a congruence that fits within a quarter of my
+   tolerance is never missed.
+5. A shape that was made symmetric really has the symmetry that I'm told it has. An outline has it
+   vertex to vertex.
 6. Making my shape symmetric keeps its points' order and labels, and moves none of them by more
-   than my tolerance.
+   than my tolerance. An outline keeps its landmarks' order and labels, gets at most twice as many
+   vertices, and fits my outline where it lies. The largest move is the error of that fit.
 
 ## Other rules
-- The center is the mean of the points, for a polygon too, and there's no search over shifts.
-  `congruence` also tries leaving the shape where it is.
+- The center is the mean of the points, for a polygon too. An outline's is the Steiner point of its
+  convex hull. There's no search over shifts, but `congruence` also tries leaving the shape where it is.
 - Points coincide when all are within half the tolerance of the center.
 - A mirror image is congruent unless the caller says otherwise.
 - `symmetrize` starts only from symmetries that fit the tolerance. So at 0.2, an oblong of 2.2 by
@@ -31,9 +41,9 @@ None.
 - A dense set, as README.md defines it, gets its loose motions where it best overlaps itself, and
   not the others around them that fit too. If it fits even where it overlaps worst, as a ring does,
   it gets motions all the way round.
- vertex to vertex, so an extra vertex partway along an edge counts. A polygon
+- Polygons are matched vertex to vertex, so an extra vertex partway along an edge counts. A polygon
   may cross itself, and may have just one or two vertices.
-- A polygon is never congruent to a point set.
+- Shapes of different kinds are never congruent.
 - `congruence` is mirrored only if no rotation fits. If several motions fit, it gives one of them,
   and not always the closest. A mirrored one may also slide along its mirror line.
 - `symmetrize` only adds a mirror to rotations that can be made exact within the tolerance by
@@ -42,3 +52,7 @@ None.
   that coincide are moved to their center, and a point that's off only by rounding isn't moved.
 - Of a dense set's mirrors, `symmetrize` only tries the 100 with the least error.
 - The group from `symmetrize` is a lower bound, since averaging can happen to add more symmetry.
+- An outline's symmetry fits over a range of angles, and is listed once, at about its best fit. An
+  exact one gets its exact angle and no error, up to rounding.
+- An outline is round if it has no landmarks, and fits a circle about its center within half the
+  tolerance. It has every rotation, and becomes a regular polygon unless its points coincide.
