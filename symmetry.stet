@@ -9,6 +9,7 @@ import ./geometry/motion
 import ./geometry/ring { Ring }
 import ./geometry/shape as shapes
 import ./geometry/verify
+import ./geometry/walk
 import ./search/repeats
 import ./search/search { Search }
 
@@ -19,6 +20,7 @@ pub type Problem = shapes.Problem
 pub type Vector = motion.Vector
 pub type Motion = motion.Motion
 pub type Match = verify.Match
+pub type Place = walk.Place
 pub type Group = symmetrized.Group
 pub type Symmetrized = symmetrized.Symmetrized
 

@@ -161,7 +161,7 @@ fn Averager.best_step(self, order: Int, pairings: [List<Int>]) -> Step {
 fn Averager.cyclic_action(self, step: Step) -> Action? {
   Step { order, partners } = step
   mended = match @shape.kind {
-    :polygon => partners
+    :polygon | :outline => partners
     :point_set if @is_dense => try regroup.rotation_partners(step, @around, @reach() + rounding)
     :point_set => {
       turn = turn_by(tau / F64(order))
@@ -220,7 +220,7 @@ fn Averager.average_with_mirror(self, cyclic: Action, mirrors: [Match]) -> Symme
   var best: Symmetrized? = none
   for mirror in mirrors {
     partners = match @shape.kind {
-      :polygon => mirror.partners
+      :polygon | :outline => mirror.partners
       :point_set => untangle.mirror_partners(mirror, turned, @offsets)
     }
 

@@ -41,7 +41,7 @@ spec fn is_symmetric(shape: Shape, group: Group, slack: F64) -> Bool {
 spec fn has_rotation(shape: Shape, order: Int, slack: F64) -> Bool {
   order == 1
     or (order > 1 and any found: Match {
-      found.holds(shape, shape, slack)
+      found.pairs_points(shape, shape, slack)
         and not found.motion.is_mirrored
         and identical(found.motion.turn, turn_by(tau / F64(order)))
     })
@@ -49,7 +49,7 @@ spec fn has_rotation(shape: Shape, order: Int, slack: F64) -> Bool {
 
 spec fn has_mirror(shape: Shape, slack: F64) -> Bool {
   any found: Match {
-    found.holds(shape, shape, slack) and found.motion.is_mirrored
+    found.pairs_points(shape, shape, slack) and found.motion.is_mirrored
   }
 }
 

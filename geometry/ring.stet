@@ -2,6 +2,7 @@
 
 import math
 import vectors { vec2 }
+import ./hull
 import ./motion { Vector, angle_of, flip_if }
 import ./shape { Shape }
 
@@ -11,7 +12,7 @@ pub const rounding = 64.0 * F64.epsilon()
 // The line from the center to the shape's point `index`. Its lengths are in the ring's unit.
 pub data Spoke { index: Int, label: Str, offset: Vector, radius: F64, angle: F64 }
 
-// A polygon's spokes follow its outline, and a point set's are in order of angle. `anchor` is the
+// A point set's spokes are in order of angle, and other shapes' follow their edges. `anchor` is the
 // position of the longest, whose direction is the least disturbed by noise.
 pub data Ring { center: Vector, unit: F64, spokes: List<Spoke>, anchor: Int }
   where 0 <= anchor < spokes.size
@@ -72,8 +73,9 @@ pub fn coincides_at(shape: Shape, center: Vector, tolerance: F64) -> Bool {
   shape.points.all(point => 2.0 * motion.distance(point.position(), center) <= tolerance)
 }
 
-// The mean of the points. It's measured from a corner of the box around them, so that it doesn't
-// depend on their order, and loses little if they're far from the origin.
+// The mean of the points, or an outline's Steiner point. It's measured from a corner of the box
+// around the points, so that it doesn't depend on their order, and loses little if they're far from
+// the origin.
 fn center_of(shape: Shape, unit: F64) -> Vector {
   claim if shape.is_dot() { shape.is_all_at(result) }
 
@@ -81,6 +83,11 @@ fn center_of(shape: Shape, unit: F64) -> Vector {
   if shape.points.all(point => point.position() == corner) { return corner }
 
   for point in shape.points { corner = corner.min(point.position()) }
+
+  if shape.kind == :outline {
+    offsets = shape.points.map(point => (point.position() - corner) / unit)
+    return corner + hull.steiner_point(offsets) * unit
+  }
 
   x = math.exact_sum(shape.points.map(point => (point.x - corner.x) / unit))
   y = math.exact_sum(shape.points.map(point => (point.y - corner.y) / unit))

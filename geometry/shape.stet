@@ -1,4 +1,4 @@
-// Labeled point sets and polygons.
+// Labeled point sets, polygons and outlines.
 
 import vectors { vec2 }
 import ./motion { Vector }
@@ -17,6 +17,9 @@ pub fn Point.position(self) -> Vector {
   vec2(@x, @y)
 }
 
+// On an outline, only these vertices have to land on vertices.
+pub fn Point.is_landmark(self) -> Bool { not @label.is_empty() }
+
 // `bad_coordinate` holds the index of the point.
 pub type Problem = no_points | bad_coordinate(Int) | bad_tolerance
 
@@ -30,7 +33,7 @@ Problem is Shown {
   }
 }
 
-pub type Kind = point_set | polygon
+pub type Kind = point_set | polygon | outline
 
 pub type Shape { pub readonly kind: Kind, pub readonly points: List<Point> } where points.size > 0
   claim every point in @points { is_allowed(point) }
@@ -52,8 +55,11 @@ pub spec fn Shape.is_dot(self) -> Bool { @is_all_at(@points[0].position()) }
 // Loose points, whose order means nothing.
 pub fn Shape.point_set(points: [Point]) -> Shape fails Problem { Shape.new(:point_set, points) }
 
-// The vertices of a closed outline, in either direction. Don't repeat the first at the end.
+// Vertices that are matched one to one, in either direction. Don't repeat the first at the end.
 pub fn Shape.polygon(vertices: [Point]) -> Shape fails Problem { Shape.new(:polygon, vertices) }
+
+// The whole closed line through the vertices, wherever on it they fall. Any may be repeated.
+pub fn Shape.outline(vertices: [Point]) -> Shape fails Problem { Shape.new(:outline, vertices) }
 
 pub fn Shape.new(kind: Kind, points: [Point]) -> Shape fails Problem {
   claim succeeds == (points.size > 0 and every point in points { is_allowed(point) })

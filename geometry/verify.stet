@@ -3,18 +3,41 @@
 
 import ./motion { Motion, distance }
 import ./shape { Point, Shape }
+import ./walk { Place, Walk, keeps_landmarks, pairs_landmarks }
 
 // `motion` takes point i of one shape to point `partners[i]` of the other, or of the same shape if
 // this is a symmetry. `error` is the farthest that any point lands from its partner.
+//
+// A match between outlines has `places` instead of `partners`. When one pen was at vertex i, the
+// other was at `places[i]` on the target, and `error` is the pens' largest gap.
 pub type Match {
   pub readonly motion: Motion,
   pub readonly partners: List<Int>,
+  pub readonly places: List<Place>,
   pub readonly error: F64,
 }
 
 pub Match is Equal
 
 pub spec fn Match.holds(self, source: Shape, target: Shape, tolerance: F64) -> Bool {
+  if source.kind == :outline {
+    any pens: Walk { @follows(pens, source, target, tolerance) }
+  } else {
+    @pairs_points(source, target, tolerance)
+  }
+}
+
+spec fn Match.follows(self, pens: Walk, source: Shape, target: Shape, tolerance: F64) -> Bool {
+  @motion.is_rigid()
+    and target.kind == :outline
+    and 0.0 <= @error <= tolerance
+    and pens.goes_round(source.points.size, target.points.size)
+    and pens.has_error(@error, source.points, target.points, @motion)
+    and pens.passes(@places, source.points.size, target.points.size)
+    and pairs_landmarks(@places, source.points, target.points)
+}
+
+pub spec fn Match.pairs_points(self, source: Shape, target: Shape, tolerance: F64) -> Bool {
   is_match(source, target, tolerance, @motion, @partners)
     and is_largest_miss(@error, source, target, @motion, @partners)
 }
@@ -31,14 +54,17 @@ spec fn is_match(
     and source.points.size == partners.size
     and target.points.size == partners.size
     and is_one_to_one(partners)
-    and (source.kind != :polygon or keeps_edges(partners))
+    and (source.kind == :point_set or keeps_edges(partners))
     and every i, partner in partners {
       lands_on(motion, source.points[i], target.points[partner], tolerance)
     }
 }
 
 pub spec fn Match.is_identity(self) -> Bool {
-  @motion == Motion.identity() and @error == 0.0 and every i, partner in @partners { partner == i }
+  @motion == Motion.identity()
+    and @error == 0.0
+    and (every i, partner in @partners { partner == i })
+    and every i, place in @places { place.edge == i and place.fraction == 0.0 }
 }
 
 spec fn is_one_to_one(partners: [Int]) -> Bool {
@@ -82,7 +108,8 @@ spec fn is_largest_miss(
     })
 }
 
-// Returns the candidate as a Match, or none if it isn't one.
+// Returns the candidate as a Match, or none if it isn't one. An outline is checked vertex to
+// vertex, as a polygon is.
 pub fn check(
   source: Shape,
   target: Shape,
@@ -91,7 +118,7 @@ pub fn check(
   partners: [Int],
 ) -> Match? {
   claim if result is some(found) {
-    found.holds(source, target, tolerance)
+    found.pairs_points(source, target, tolerance)
       and identical(found.motion, motion)
       and found.partners == partners
   }
@@ -101,7 +128,7 @@ pub fn check(
   if not motion.is_rigid() or source.kind != target.kind { return none }
   if source.points.size != partners.size or target.points.size != partners.size { return none }
   if not uses_each_once(partners) { return none }
-  if source.kind == :polygon and not follows_outline(partners) { return none }
+  if source.kind != :point_set and not follows_outline(partners) { return none }
 
   var error = 0.0
   for i, partner in partners {
@@ -113,7 +140,31 @@ pub fn check(
     error = max(error, miss)
   }
 
-  Match { motion, partners, error }
+  Match { motion, partners, places: [], error }
+}
+
+// Returns the pens' walk round two outlines as a Match, or none if it isn't one.
+pub fn check_walk(
+  source: Shape,
+  target: Shape,
+  tolerance: F64,
+  motion: Motion,
+  pens: Walk,
+) -> Match? {
+  require tolerance >= 0.0
+
+  claim if result is some(found) {
+    found.holds(source, target, tolerance) and identical(found.motion, motion)
+  }
+
+  if not motion.is_rigid() or source.kind != :outline or target.kind != :outline { return none }
+  if not pens.is_one_lap(source.points.size, target.points.size) { return none }
+
+  places = try pens.places(source.points.size, target.points.size)
+  if not keeps_landmarks(places, source.points, target.points) { return none }
+
+  error = try pens.error_within(tolerance, source.points, target.points, motion)
+  Match { motion, partners: [], places, error }
 }
 
 // The symmetry that leaves every point where it is.
@@ -128,6 +179,11 @@ pub fn identity(shape: Shape, tolerance: F64) -> Match {
   // The identity's arithmetic is exact, since a shape's coordinates are finite.
   prove every point in shape.points { miss_of(Motion.identity(), point, point) == 0.0 } by {
     prove Motion.identity().apply(point.position()) == point.position()
+  }
+
+  if shape.kind == :outline {
+    places = themselves.map(edge => Place { edge, fraction: 0.0 })
+    return Match { motion: Motion.identity(), partners: [], places, error: 0.0 }
   }
 
   check(shape, shape, tolerance, Motion.identity(), themselves)

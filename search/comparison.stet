@@ -31,7 +31,7 @@ pub fn Comparison.new(
 }
 
 pub spec fn Comparison.is_met_by(self, found: Match) -> Bool {
-  found.holds(@source, @target, @tolerance) and found.motion.is_mirrored == @is_mirrored
+  found.pairs_points(@source, @target, @tolerance) and found.motion.is_mirrored == @is_mirrored
 }
 
 // The tolerance in the rings' unit.

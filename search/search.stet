@@ -128,7 +128,7 @@ pub fn Search.symmetries(take self) -> List<Match> {
 // Every match that the search finds from a shape to itself.
 pub fn self_matches(shape: Shape, tolerance: F64, is_mirrored: Bool) -> List<Match> {
   claim every found in result {
-    found.holds(shape, shape, tolerance) and found.motion.is_mirrored == is_mirrored
+    found.pairs_points(shape, shape, tolerance) and found.motion.is_mirrored == is_mirrored
   }
 
   Search(shape, shape, tolerance, is_mirrored).symmetries()
@@ -155,7 +155,7 @@ fn in_sorted_order(shape: Shape) -> List<Int> {
 // The shifts that could match, with the closest lengths first, and then the smallest turns.
 fn shifts_for(comparison: Comparison) -> List<Shift> {
   steps: List<Int> = match comparison.source.kind {
-    :polygon => [1, -1]  // An outline may be listed in either direction, or cross itself.
+    :polygon | :outline => [1, -1]  // It may be listed in either direction, or cross itself.
     :point_set => [if comparison.is_mirrored { -1 } else { 1 }]
   }
 

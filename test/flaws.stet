@@ -59,7 +59,7 @@ fn run(kind: Kind, flaw: Flaw) {
 }
 
 fn main() {
-  for kind in Kind.all {
+  for kind in [Kind.point_set, :polygon] {
     for flaw in Flaw.all { run(kind, flaw) }
   }
 }

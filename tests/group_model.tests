@@ -38,7 +38,7 @@ fn fits_each_turn(
     turned = moved(image, angle, 0.0, 0.0)
     match kind {
       :point_set => is_same_set(turned, points, slack)
-      :polygon => is_same_outline(turned, points, slack)
+      :polygon | :outline => is_same_outline(turned, points, slack)
     }
   })
 }
