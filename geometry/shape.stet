@@ -17,6 +17,8 @@ pub fn Point.position(self) -> Vector {
   vec2(@x, @y)
 }
 
+pub fn Point.moved_to(self, place: Vector) -> Point { Point(place.x, place.y, @label) }
+
 // On an outline, only these vertices have to land on vertices.
 pub fn Point.is_landmark(self) -> Bool { not @label.is_empty() }
 

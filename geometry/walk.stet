@@ -11,6 +11,13 @@ pub fn Place.new(edge: Int, fraction: F64 = 0.0) -> Place {
   if fraction == 1.0 { Place { edge: edge + 1, fraction: 0.0 } } else { Place { edge, fraction } }
 }
 
+pub fn Place.ahead(self, edges: Int) -> Place { Place { ..self, edge: @edge + edges } }
+
+pub fn Place.is_before(self, other: Place) -> Bool { (@edge, @fraction) < (other.edge, other.fraction) }
+
+// The first vertex that's here or later.
+pub fn Place.next_vertex(self) -> Int { if @fraction == 0.0 { @edge } else { @edge + 1 } }
+
 // Where this place is on the closed line through `vertices`.
 pub fn Place.position_on(self, vertices: [Point]) -> Vector {
   require vertices.size > 0
@@ -144,8 +151,8 @@ pub fn Walk.is_one_lap(self, source_size: Size, target_size: Size) -> Bool {
 
   (first, last) = (@stops[0], @stops[@stops.size - 1])
   lap = if @is_backward { -source_size } else { source_size }
-  last.source == Place { ..first.source, edge: first.source.edge + lap }
-    and last.target == Place { ..first.target, edge: first.target.edge + target_size }
+  last.source == first.source.ahead(lap)
+    and last.target == first.target.ahead(target_size)
 }
 
 fn leads_to(from: Place, to: Place) -> Bool {
