@@ -13,10 +13,14 @@ pub fn Place.new(edge: Int, fraction: F64 = 0.0) -> Place {
 
 pub fn Place.ahead(self, edges: Int) -> Place { Place { ..self, edge: @edge + edges } }
 
-pub fn Place.is_before(self, other: Place) -> Bool { (@edge, @fraction) < (other.edge, other.fraction) }
+pub fn Place.is_before(self, other: Place) -> Bool {
+  (@edge, @fraction) < (other.edge, other.fraction)
+}
 
 // The first vertex that's here or later.
-pub fn Place.next_vertex(self) -> Int { if @fraction == 0.0 { @edge } else { @edge + 1 } }
+pub fn Place.next_vertex(self) -> Int {
+  if @fraction == 0.0 { @edge } else { @edge + 1 }
+}
 
 // Where this place is on the closed line through `vertices`.
 pub fn Place.position_on(self, vertices: [Point]) -> Vector {
@@ -42,6 +46,17 @@ pub data Walk { is_backward: Bool, stops: List<Stop>, visits: List<Int> }
 pub fn Walk.in_step(size: Size) -> Walk {
   stops = List.filled_by(size + 1, i => Stop { source: Place(i), target: Place(i) })
   Walk { is_backward: false, stops, visits: List.filled_by(size, i => i) }
+}
+
+// Makes this the same walk on a source whose vertices are listed in the opposite order.
+pub fn Walk.reverse_source(edit self) {
+  last = @visits.size - 1
+  for edit stop in @stops {
+    stop.source = Place(last - stop.source.edge - 1, 1.0 - stop.source.fraction)
+  }
+
+  @visits.reverse()
+  @is_backward = not @is_backward
 }
 
 // Each pen goes round exactly once, never turns back, and stops at every vertex.
@@ -151,8 +166,7 @@ pub fn Walk.is_one_lap(self, source_size: Size, target_size: Size) -> Bool {
 
   (first, last) = (@stops[0], @stops[@stops.size - 1])
   lap = if @is_backward { -source_size } else { source_size }
-  last.source == first.source.ahead(lap)
-    and last.target == first.target.ahead(target_size)
+  last.source == first.source.ahead(lap) and last.target == first.target.ahead(target_size)
 }
 
 fn leads_to(from: Place, to: Place) -> Bool {

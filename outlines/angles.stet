@@ -1,0 +1,116 @@
+// Narrows down the angles at which an overlay could fit, without losing any.
+//
+// If the outlines fit at some angle in an arc, they fit at its middle on a leash that's longer by
+// the radius times the arc's half width. So one walk that fails rules out a whole arc.
+
+import math { tau }
+import ../geometry/motion { Vector, angle_of, flip_if }
+import ../geometry/ring { rounding }
+import ../search/arcs { Arc }
+import ./overlay { Overlay }
+import ./track { part_within }
+
+// Angles that miss by up to this share of the reach are kept too, so that noise at the edge of a
+// range of angles doesn't break it up.
+pub const margin = 0.25
+
+// However wide the tolerance is, the angles are sampled at least this closely.
+const widest_cell = tau / 64.0
+
+// The angles from `start` to `end`, which are from 0 to 2π. Neighbors share an end exactly.
+pub data Cell { start: F64, end: F64 }
+
+pub fn Cell.arc(self) -> Arc { arcs.from_to(@start, @end) }
+
+pub fn Cell.leads_to(self, next: Cell) -> Bool {
+  @end == next.start or (@end == tau and next.start == 0.0)
+}
+
+// Cells that cover every angle that fits, in order. Each one either fits at its middle and is no
+// wider than `fine_width`, or is so narrow that its middle is within `margin` of its best fit.
+pub fn possible_cells(pair: Overlay, fine_width: F64) -> List<Cell> {
+  reach = pair.reach()
+  var waiting = windows(pair, (1.0 + margin) * reach).reversed(), cells = List<Cell>()
+  while waiting.pop() is some(cell) {
+    arc = cell.arc()
+    slack = pair.radius() * arc.half_width
+    if arc.width() <= widest_cell {
+      if not pair.leash(arc.middle, reach + max(slack, margin * reach)).is_long_enough() {
+        continue
+      }
+
+      if slack <= margin * reach
+          or (arc.width() <= fine_width and pair.leash(arc.middle, reach).is_long_enough()) {
+        cells.push(cell)
+        continue
+      }
+    }
+
+    waiting.extend([Cell { ..cell, start: arc.middle }, Cell { ..cell, end: arc.middle }])
+  }
+
+  cells
+}
+
+// The angles in the cells at which the outlines fit up to rounding. The farthest vertex is a true
+// corner, so such a fit takes it to a vertex.
+pub fn exact_angles(pair: Overlay, cells: [Cell]) -> List<F64> {
+  anchor = flip_if(pair.is_mirrored, pair.from.farthest)
+  landings = pair.to.points
+    .map(point => point.position())
+    .filter(place => (place.length() - anchor.length()).abs() <= rounding)
+
+  var exact = List<F64>()
+  for angle in landings
+      .map(place => anchor.cross(place).atan2(anchor.dot(place)).floor_mod(tau))
+      .sorted() {
+    if exact.last() is some(last) and (angle - last) * pair.radius() <= rounding { continue }
+
+    cell = cells.get(cells.partition_point(earlier => earlier.end < angle)) else continue
+    if cell.start <= angle and pair.leash(angle, rounding).is_long_enough() { exact.push(angle) }
+  }
+
+  exact
+}
+
+// Covers the angles that bring the source's farthest vertex within `reach` of the target's line.
+fn windows(pair: Overlay, reach: F64) -> List<Cell> {
+  radius = pair.from.radius()
+  if (radius - pair.to.radius()).abs() > reach { return [] }
+  if 2.0 * reach >= radius { return [Cell { start: 0.0, end: tau }] }
+
+  anchor_angle = angle_of(flip_if(pair.is_mirrored, pair.from.farthest))
+  leeway = (reach / radius).asin()
+  var cells = List<Cell>()
+  for edge in 0..pair.to.points.size {
+    (start, end) = (pair.to.vertex(edge), pair.to.vertex(edge + 1))
+
+    // The vertex can't land on the part of an edge that's too near the center.
+    (low, high) = part_within(radius - reach, Vector.zero(), start, end) else (1.0, 1.0)
+    for (first, last) in [(0.0, low), (high, 1.0)] {
+      if first == last { continue }
+
+      (a, b) = (start.mix(end, first), start.mix(end, last))
+      sweep = a.cross(b).atan2(a.dot(b))
+      from = (angle_of(a) + min(sweep, 0.0) - leeway - anchor_angle).floor_mod(tau)
+      to = from + sweep.abs() + 2.0 * leeway
+      cells.push(Cell { start: from, end: min(to, tau) })
+      if to > tau { cells.push(Cell { start: 0.0, end: to - tau }) }
+    }
+  }
+
+  merged(cells)
+}
+
+fn merged(cells: [Cell]) -> List<Cell> {
+  var apart = List<Cell>()
+  for cell in cells.sorted_by(one => one.start) {
+    if edit apart.last() is some(last) and cell.start <= last.end {
+      last.end = max(last.end, cell.end)
+    } else {
+      apart.push(cell)
+    }
+  }
+
+  apart
+}
