@@ -10,6 +10,7 @@ import ./geometry/ring { Ring }
 import ./geometry/shape as shapes
 import ./geometry/verify
 import ./geometry/walk
+import ./outlines/matches
 import ./search/repeats
 import ./search/search { Search }
 
@@ -96,8 +97,15 @@ pub fn congruence(source: Shape, target: Shape, tolerance: F64, allow_mirror: Bo
   }
 
   check_tolerance(tolerance)
-  if source.kind != target.kind or source.points.size != target.points.size { return none }
+  if source.kind != target.kind { return none }
 
+  if source.kind == :outline {
+    if matches.any_match(source, target, tolerance, false) is some(found) { return found }
+    if matches.match_in_place(source, target, tolerance) is some(found) { return found }
+    return if allow_mirror { matches.any_match(source, target, tolerance, true) } else { none }
+  }
+
+  if source.points.size != target.points.size { return none }
   if Search(source, target, tolerance, false).any_match() is some(found) { return found }
   if search.match_in_place(source, target, tolerance) is some(found) { return found }
   if not allow_mirror { return none }

@@ -1,0 +1,136 @@
+// Outlines fit over whole ranges of angles. The leash that they need has a valley in each range,
+// and this finds the bottom of each valley.
+
+import math { pi, tau }
+import ../geometry/ring { rounding }
+import ../search/arcs { Arc }
+import ./angles { Cell, exact_angles, margin, possible_cells }
+import ./overlay { Overlay }
+
+// Loose fits whose angles are closer than this may be taken for one.
+const resolution = tau / 8192.0
+
+// The outlines fit at `angle` on a leash of `length`. The angles in `range` are the same fit.
+pub data Fit { angle: F64, length: F64, range: Arc }
+
+type Sample { cell: Cell, length: F64 }
+
+// Every exact fit, and the best fit in each valley that has none.
+pub fn all_fits(pair: Overlay) -> List<Fit> {
+  cells = possible_cells(pair, resolution)
+  exact = exact_angles(pair, cells)
+  loose = valleys_in(pair, cells).filter(valley => not exact.any(angle => valley.range.has(angle)))
+  exact.map(angle => exact_fit(pair, angle)) + loose.filter_map(valley => descend(pair, valley))
+}
+
+// An exact fit, or else the best in the valley that looks deepest.
+pub fn any_fit(pair: Overlay) -> Fit? {
+  cells = possible_cells(pair, tau)
+  if exact_angles(pair, cells).first() is some(angle) { return exact_fit(pair, angle) }
+
+  for valley in valleys_in(pair, cells).sorted_by(one => one.length) {
+    if descend(pair, valley) is some(fit) { return fit }
+  }
+
+  none
+}
+
+fn exact_fit(pair: Overlay, angle: F64) -> Fit {
+  Fit {
+    angle,
+    length: rounding,
+    range: Arc { middle: angle, half_width: rounding / pair.radius() },
+  }
+}
+
+// About the shortest leash at an angle, up to `limit`. It's only over the reach if it has to be.
+fn length_at(pair: Overlay, angle: F64, limit: F64, precision: F64) -> F64? {
+  if limit > pair.reach() and pair.leash(angle, pair.reach()).shortest(precision) is some(length) {
+    return length
+  }
+
+  pair.leash(angle, limit).shortest(precision)
+}
+
+// The lowest sample in each valley. It may need a leash that's longer than the reach.
+fn valleys_in(pair: Overlay, cells: [Cell]) -> List<Fit> {
+  reach = pair.reach()
+  samples = cells.map(cell => {
+    length = length_at(pair, cell.arc().middle, reach + margin * reach, reach / 16.0)
+    Sample { cell, length: length else (reach + margin * reach) }
+  })
+
+  // If every angle fits, the valleys are judged by the highest ridge instead of the reach.
+  height = min(reach, samples.max_by(sample => sample.length)?.length else return [])
+
+  var valleys = List<Fit>()
+  for at, sample in samples {
+    // A valley ends where the outlines stop fitting. But a bump of noise doesn't end one, and a
+    // high ridge does, even if it fits.
+    wall = height.clamp(sample.length + margin * height, sample.length + 2.0 * margin * height)
+    before = angle_to_wall(samples, at, -1, wall) else continue
+    after = angle_to_wall(samples, at, 1, wall) else continue
+    angle = sample.cell.arc().middle
+    valleys.push(Fit {
+      angle,
+      length: sample.length,
+      range: arcs.from_to(angle - before, angle + after),
+    })
+  }
+
+  valleys
+}
+
+// How far it is from a sample to where the leash is longer than `wall`, or the cells end. It's none
+// if there's a lower sample on the way. Of two that tie, the first counts as lower.
+fn angle_to_wall(samples: [Sample], start: Int, step: Int, wall: F64) -> F64? {
+  var at = start, angle = samples[start].cell.arc().half_width
+  loop {
+    next = (at + step).floor_mod(samples.size)
+    (here, there) = (samples[at].cell, samples[next].cell)
+    if not (if step > 0 { here.leads_to(there) } else { there.leads_to(here) }) { return angle }
+    if next == start { return pi }
+    if samples[next].length > wall { return angle + there.arc().half_width }
+    if (samples[next].length, next) < (samples[start].length, start) { return none }
+
+    angle += there.arc().width()
+    at = next
+  }
+}
+
+// Noise roughens a valley's floor, and one flaw flattens it. So this takes the middle of the angles
+// that fit nearly as well as the best so far, until that stops helping.
+fn descend(pair: Overlay, valley: Fit) -> Fit? {
+  reach = pair.reach()
+  var best = valley, floor = valley.range
+  loop {
+    (old_length, old_width) = (best.length, floor.width())
+    level = max(best.length, min(1.2 * best.length, reach))
+    floor = arcs.from_to(
+      first_miss(pair, level, best.angle, floor.start()),
+      first_miss(pair, level, best.angle, floor.start() + floor.width()),
+    )
+
+    if length_at(pair, floor.middle, level, rounding) is some(length) {
+      best = Fit { ..best, angle: floor.middle, length }
+    }
+
+    // Until it fits, it's worth going on for a smaller gain.
+    narrowing = if best.length <= reach { 0.125 } else { 0.9 }
+    is_gaining = best.length < 0.7 * old_length or floor.width() < narrowing * old_width
+    if not is_gaining or pair.radius() * floor.width() <= best.length / 100.0 {
+      return if best.length <= reach { best } else { none }
+    }
+  }
+}
+
+// An angle that's just past the last one to fit, on the way from `inside` to `outside`.
+fn first_miss(pair: Overlay, length: F64, inside: F64, outside: F64) -> F64 {
+  var hit = inside, miss = outside
+  for _ in 0..6 {
+    angle = (hit + miss) / 2.0
+    if pair.leash(angle, length).is_long_enough() { hit = angle } else { miss = angle }
+  }
+
+  miss
+}
