@@ -81,9 +81,20 @@ pub fn find(shape: Shape, tolerance: F64) -> Symmetries fails Problem {
     return Symmetries { center, rotations: [identity], mirrors: [], has_every_rotation: true }
   }
 
-  turns = repeats.distinct(search.self_matches(shape, tolerance, false), [identity], around)
-  mirrors = repeats.distinct(search.self_matches(shape, tolerance, true), [], around)
+  turns = repeats.distinct(self_matches(shape, tolerance, false), [identity], around)
+  mirrors = repeats.distinct(self_matches(shape, tolerance, true), [], around)
   Symmetries { center, rotations: [identity] + turns, mirrors, has_every_rotation: false }
+}
+
+fn self_matches(shape: Shape, tolerance: F64, is_mirrored: Bool) -> List<Match> {
+  claim every found in result {
+    found.holds(shape, shape, tolerance) and found.motion.is_mirrored == is_mirrored
+  }
+
+  match shape.kind {
+    :point_set | :polygon => search.self_matches(shape, tolerance, is_mirrored)
+    :outline => matches.self_matches(shape, tolerance, is_mirrored)
+  }
 }
 
 // Returns a motion and a pairing that take `source` onto `target`. None means that no motion fits

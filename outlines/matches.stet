@@ -29,6 +29,24 @@ pub fn any_match(source: Shape, target: Shape, tolerance: F64, is_mirrored: Bool
   best
 }
 
+// A match for each range of angles at which an outline fits itself. A line that retraces itself
+// gets two, with the pens going opposite ways.
+pub fn self_matches(shape: Shape, tolerance: F64, is_mirrored: Bool) -> List<Match> {
+  claim every found in result {
+    found.holds(shape, shape, tolerance) and found.motion.is_mirrored == is_mirrored
+  }
+
+  var matches = List<Match>()
+  for is_backward in [false, true] {
+    pair = Overlay(shape, shape, tolerance, is_mirrored, is_backward)
+    for fit in valleys.all_fits(pair) {
+      if pair.match_at(fit.angle, fit.length) is some(found) { matches.push(found) }
+    }
+  }
+
+  matches
+}
+
 // A match that leaves the source where it lies.
 pub fn match_in_place(source: Shape, target: Shape, tolerance: F64) -> Match? {
   claim if result is some(found) {

@@ -1,0 +1,125 @@
+import math { pi, tau }
+import random
+import symmetry { Match, Point, Shape, find }
+import ./figures { apart, jittered, moved, polar, regular, relisted, rosette }
+import ./lines { expect_fits, is_at_angle, outline, retraced, traced_flower, unevenly_traced }
+
+fn expect_angles(listed: [Match], count: Int, first: F64, period: F64, slack: F64) {
+  expect listed.size == count and listed.map(one => one.motion.angle()).is_sorted()
+  for step in 0..count {
+    expect listed.any(
+      one => is_at_angle(one, first + period * F64(step) / F64(count), period, slack)
+    )
+  }
+}
+
+// The rotations and the mirror lines have to be evenly spread, to within `slack`, with a mirror
+// line at `tilt`. Both are in degrees.
+fn expect_symmetries(
+  shape: Shape,
+  tolerance: F64,
+  rotations: Int,
+  mirrors: Int,
+  tilt: F64 = 0.0,
+  slack: F64 = 1e-9,
+) {
+  found = find(shape, tolerance)
+  expect not found.has_every_rotation
+  expect_angles(found.rotations, rotations, 0.0, 360.0, slack)
+  expect_angles(found.mirrors, mirrors, tilt, 180.0, slack)
+  for one in found.rotations + found.mirrors {
+    expect_fits(one, shape, shape, tolerance)
+    expect (one.motion.apply(found.center) - found.center).length() < 1e-9
+  }
+}
+
+fn square_with(extra: Point) -> Shape {
+  Shape.outline([Point(0, 0), extra, Point(10, 0), Point(10, 10), Point(0, 10), Point(0, 0)])
+}
+
+test "a square with an extra vertex is still a square" {
+  shape = square_with(Point(3, 0))
+  expect_symmetries(shape, 0.01, 4, 4)
+
+  found = find(shape, 0.01)
+  expect found.center.x == 5.0 and found.center.y == 5.0
+  expect (found.rotations + found.mirrors).all(one => one.error < 1e-14)
+
+  place = found.rotations[1].places[1]
+  expect place.edge == 2 and place.fraction.is_near(0.3, 1e-15)
+
+  as_polygon = find(Shape.polygon(shape.points), 0.01)
+  expect as_polygon.rotations.size == 1 and as_polygon.mirrors.is_empty()
+}
+
+test "a landmark has to land on one" {
+  expect_symmetries(square_with(Point(3, 0, "pin")), 0.01, 1, 0)
+  expect_symmetries(square_with(Point(5, 0, "pin")), 0.01, 1, 1, tilt: 90.0)
+}
+
+test "a line that crosses or retraces itself has the symmetries that a pen can follow" {
+  expect_symmetries(outline([(0, 0), (10, 10), (10, 0), (0, 10)]), 1.0, 2, 2)
+  expect_symmetries(outline([(0, 0), (3, 0), (10, 0)]), 1.0, 2, 2)
+  expect_symmetries(outline([(0, 0), (4, 0), (1, 0), (10, 0)]), 0.5, 1, 1)
+  expect_symmetries(Shape.outline(regular(3) + regular(3)), 0.1, 3, 3)
+  expect_symmetries(Shape.outline([0, 2, 4, 1, 3].map(i => regular(5)[i])), 0.1, 5, 5)
+}
+
+test "a thin spike isn't overlooked" {
+  spiked = outline([(0, 0), (30, 0), (30.001, -5), (30.002, 0), (100, 0), (100, 100), (0, 100)])
+  expect_symmetries(spiked, 1.0, 1, 0)
+}
+
+test "whole numbers need no tolerance" {
+  expect_symmetries(square_with(Point(5, 0)), 0.0, 4, 4)
+  expect_symmetries(outline([(1, 2), (8, 2), (1, 9), (1, 2)]), 0.0, 1, 1, tilt: 45.0)
+}
+
+test "an unevenly traced flower has just its own symmetries" {
+  expect_symmetries(Shape.outline(traced_flower(5003)), 2.0, 5, 5, slack: 0.2)
+}
+
+test "a rough oval's wide ranges are each listed once" {
+  oval = unevenly_traced(600, t => 100.0 + 3.0 * (2.0 * t).cos())
+  expect_symmetries(Shape.outline(oval), each(0.6, 2.0, 4.0), 2, 2, slack: 0.5)
+}
+
+test "one flaw doesn't tilt the angles" {
+  var flower = traced_flower(400)
+  tip = flower.find_max_by(point => point.x) else panic("no points")
+  flower[tip].x -= 1.5
+  expect_symmetries(Shape.outline(flower), 2.0, 5, 5, slack: 0.2)
+}
+
+test "symmetries are told apart even if every angle fits" {
+  var rng = random.new(1)
+  pins = jittered(edit rng, regular(6).map(p => Point(p.x, p.y, "pin")), each(0.0, 0.01))
+  expect_symmetries(Shape.outline(pins), each(0.6, 1.9), 6, 6, slack: 1.0)
+}
+
+test "any rosette has its symmetries, however it's traced" (seed: u64, has_mirrors: Bool) {
+  var rng = random.new(seed)
+  (order, tilt) = (1 + rng.below(7), tau * rng.float())
+  tolerance = F64(10).pow(-1.5 - 6.0 * rng.float().powi(2))
+  noise = each(0.0, tolerance / 8.0)
+  line = retraced(edit rng, rosette(edit rng, order, has_mirrors), noise)
+  shape = relisted(edit rng, Shape.outline(moved(line, tilt, 30.0, -7.0)))
+  mirrors = if has_mirrors { order } else { 0 }
+  expect_symmetries(shape, tolerance, order, mirrors, tilt.to_degrees(), 1e-9 + 100.0 * noise)
+
+  found = find(shape, tolerance)
+  expect (found.rotations + found.mirrors).all(one => one.error <= 1e-12 + 6.0 * noise)
+}
+
+test "a rough star without labels has each symmetry once" (seed: u64, is_retraced: Bool) {
+  var rng = random.new(seed)
+  order = 2 + rng.below(7)
+  waist = if is_retraced { 0.0 } else { 0.6 * rng.float() }
+  star = List.filled_by(
+    2 * order,
+    i => polar(if i % 2 == 0 { 1.0 } else { waist }, pi * F64(i) / F64(order)),
+  )
+  tolerance = 0.2 * rng.float().powi(3) + 1e-9
+  shape = relisted(edit rng, Shape.outline(retraced(edit rng, star, tolerance / 4.0)))
+  expect_symmetries(shape, tolerance, order, order, slack: tolerance.to_degrees())
+}
