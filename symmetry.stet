@@ -11,6 +11,7 @@ import ./geometry/shape as shapes
 import ./geometry/verify
 import ./geometry/walk
 import ./outlines/matches
+import ./outlines/round
 import ./search/repeats
 import ./search/search { Search }
 
@@ -30,7 +31,8 @@ pub data Symmetries {
   rotations: List<Match>,  // These are in order of angle, and the first is the identity.
   mirrors: List<Match>,  // These are in order of angle too.
 
-  // The points all coincide, so every rotation and mirror line fits. Only the identity is listed.
+  // The points all coincide, or the shape is a round outline, so every rotation and mirror line
+  // fits. Only the identity is listed.
   has_every_rotation: Bool,
 }
 
@@ -63,9 +65,13 @@ pub fn find(shape: Shape, tolerance: F64) -> Symmetries fails Problem {
   }
 
   claim if succeeds {
-    result.has_every_rotation == every point in shape.points {
+    result.has_every_rotation == (every point in shape.points {
       2.0 * motion.distance(point.position(), result.center) <= tolerance
-    }
+    }) or (result.has_every_rotation and shape.is_plain_outline())
+  }
+
+  claim if succeeds and result.has_every_rotation {
+    result.rotations.size == 1 and result.mirrors.size == 0
   }
 
   // Points at the very same place have every rotation, however fine the tolerance is.
@@ -77,7 +83,8 @@ pub fn find(shape: Shape, tolerance: F64) -> Symmetries fails Problem {
   around = Ring(shape, ring.unit_for(shape))
   center = around.center
   identity = verify.identity(shape, tolerance)
-  if ring.coincides_at(shape, center, tolerance) {
+  if ring.coincides_at(shape, center, tolerance)
+      or round.circle_of(shape, around, tolerance) is not none {
     return Symmetries { center, rotations: [identity], mirrors: [], has_every_rotation: true }
   }
 

@@ -54,6 +54,11 @@ pub spec fn Shape.is_all_at(self, place: Vector) -> Bool {
 // The points are all at the very same place.
 pub spec fn Shape.is_dot(self) -> Bool { @is_all_at(@points[0].position()) }
 
+// Only an outline without landmarks can be round.
+pub spec fn Shape.is_plain_outline(self) -> Bool {
+  @kind == :outline and every point in @points { not point.is_landmark() }
+}
+
 // Loose points, whose order means nothing.
 pub fn Shape.point_set(points: [Point]) -> Shape fails Problem { Shape.new(:point_set, points) }
 

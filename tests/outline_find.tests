@@ -123,3 +123,38 @@ test "a rough star without labels has each symmetry once" (seed: u64, is_retrace
   shape = relisted(edit rng, Shape.outline(retraced(edit rng, star, tolerance / 4.0)))
   expect_symmetries(shape, tolerance, order, order, slack: tolerance.to_degrees())
 }
+
+fn is_round(vertices: [Point], tolerance: F64) -> Bool {
+  find(Shape.outline(vertices), tolerance).has_every_rotation
+}
+
+test "a traced ring has every rotation, and only the identity is listed" {
+  ring = unevenly_traced(500, _ => 100.0)
+  found = find(Shape.outline(if each(false, true) { ring } else { ring.reversed() }), 2.0)
+  expect found.has_every_rotation and found.rotations.size == 1 and found.mirrors.is_empty()
+  expect found.center.length() < 0.05
+}
+
+test "an outline is round if its edges too are within half the tolerance of a circle" {
+  count = each(3, 4, 12, 100)
+  sag = 1.0 - (pi / F64(count)).cos()
+  expect is_round(regular(count), 1.002 * sag) and not is_round(regular(count), 0.999 * sag)
+}
+
+test "a ring isn't round if it has a landmark, goes round twice or doubles back" {
+  ring = regular(100)
+  expect is_round(ring, 0.05) and is_round(ring + [ring[0], polar(1.0, 0.049)], 0.05)
+  expect not is_round(ring + [Point(1, 0, "pin")], 0.05)
+  expect not is_round(ring + ring, 0.05)
+  expect not is_round(ring + [ring[0], polar(1.0, 0.051)], 0.05)
+}
+
+test "an outline whose points coincide has every rotation, even with landmarks" {
+  expect is_round([Point(3, 4)], 0.0) and is_round([Point(3, 4, "pin"), Point(3, 4.9)], 1.0)
+}
+
+test "the center isn't pulled toward a side that's closely and roughly traced" {
+  rough = List.filled_by(1000, i => Point(F64(i) / 100.0, 0.05 * F64(i % 2)))
+  center = find(Shape.outline(rough + [Point(10, 0), Point(10, 10), Point(0, 10)]), 0.2).center
+  expect apart(Point(center.x, center.y), Point(5, 5)) < 1e-9
+}

@@ -1,0 +1,53 @@
+// Whether an outline is a circle, as far as the tolerance can tell.
+
+import math { pi, tau }
+import ../geometry/motion { Motion, Vector, turn_by }
+import ../geometry/ring { Ring, rounding }
+import ../geometry/shape { Point, Shape }
+import ./leash { Leash }
+import ./track { Track }
+
+// The circle is drawn as a polygon that's off by at most this share of the leash.
+const flatness = 0.001
+
+// The radius is in the ring's unit.
+pub data Circle { radius: F64, is_clockwise: Bool }
+
+// A circle about the center that an outline without landmarks fits within half the tolerance.
+pub fn circle_of(shape: Shape, around: Ring, tolerance: F64) -> Circle? {
+  claim if result is not none { shape.is_plain_outline() }
+
+  if shape.kind != :outline or shape.points.any(point => point.is_landmark()) { return none }
+
+  line = Track.around(shape, around.center, around.unit)
+  reach = tolerance / around.unit / 2.0
+  nearest = line.nearest_in(line.lap(), Vector.zero()).position_on(line.points).length()
+  (smallest, largest) = (line.radius() - reach, nearest + reach)
+  if smallest > largest or reach < rounding { return none }
+
+  // The middle radius suits a line that keeps going round. One that doubles back may need another.
+  count = (pi * (largest / (2.0 * flatness * reach)).sqrt()).ceil().to_int()
+    else panic("the reach is finite")
+  for step in List.filled_by(65, i => i - 32).sorted_by(away => away.abs()) {
+    for is_clockwise in [false, true] {
+      circle = Circle {
+        radius: smallest + (largest - smallest) * (0.5 + F64(step) / 65.0),
+        is_clockwise,
+      }
+
+      rim = Track(circle.polygon(count, 0.0))
+      if Leash(line, rim, Motion.identity(), reach).is_long_enough() { return circle }
+    }
+  }
+
+  none
+}
+
+// Evenly spaced points on the circle, of which the first is at the angle `start`.
+pub fn Circle.polygon(self, count: Size, start: F64) -> List<Point> {
+  lap = if @is_clockwise { -tau } else { tau }
+  List.filled_by(count, i => {
+    place = turn_by(start + lap * F64(i) / F64(count)) * @radius
+    Point(place.x, place.y)
+  })
+}
