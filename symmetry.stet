@@ -11,6 +11,7 @@ import ./geometry/shape as shapes
 import ./geometry/verify
 import ./geometry/walk
 import ./outlines/matches
+import ./outlines/recipes
 import ./outlines/round
 import ./search/repeats
 import ./search/search { Search }
@@ -133,14 +134,17 @@ pub fn congruence(source: Shape, target: Shape, tolerance: F64, allow_mirror: Bo
 
 // Averages matched points, so that the shape's near symmetries become exact. Of the groups that
 // they generate, it takes the largest that it can without moving any point by more than
-// `tolerance`.
+// `tolerance`. An outline is redrawn, with up to twice as many vertices.
 pub fn symmetrize(shape: Shape, tolerance: F64) -> Symmetrized fails Problem {
   claim succeeds == (tolerance.is_finite() and tolerance >= 0.0)
   claim if succeeds { result.is_near(shape, tolerance) and result.has_group(shape) }
   claim if succeeds and shape.is_dot() { result.group is :every_rotation }
 
   check_tolerance(tolerance)
-  groups.most_symmetric(shape, tolerance)
+  match shape.kind {
+    :point_set | :polygon => groups.most_symmetric(shape, tolerance)
+    :outline => recipes.most_symmetric(shape, tolerance)
+  }
 }
 
 fn check_tolerance(tolerance: F64) fails Problem {

@@ -35,7 +35,7 @@ type Averager {
 pub fn most_symmetric(shape: Shape, tolerance: F64) -> Symmetrized {
   require tolerance >= 0.0
 
-  claim result.is_near(shape, tolerance) and result.has_group(shape)
+  claim result.keeps_points(shape, tolerance) and result.has_group(shape)
   claim if shape.is_dot() { result.group is :every_rotation }
 
   around = Ring(shape, ring.unit_for(shape))

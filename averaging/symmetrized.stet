@@ -2,9 +2,10 @@
 // original. Only this module can make one, so a mistake in averaging can't report a false group.
 
 import math { tau }
-import ../geometry/motion { Vector, distance, turn_by }
+import ../geometry/motion { Motion, Vector, distance, turn_by }
 import ../geometry/shape { Point, Shape }
 import ../geometry/verify { Match }
+import ../geometry/walk { Walk }
 
 // `cyclic(n)` has n rotations, counting the identity, and `dihedral(n)` has n mirror lines as well.
 pub type Group = cyclic(Int) | dihedral(Int) | every_rotation
@@ -54,6 +55,29 @@ spec fn has_mirror(shape: Shape, slack: F64) -> Bool {
 }
 
 pub spec fn Symmetrized.is_near(self, original: Shape, tolerance: F64) -> Bool {
+  if original.kind == :outline {
+    @keeps_line(original, tolerance)
+  } else {
+    @keeps_points(original, tolerance)
+  }
+}
+
+spec fn Symmetrized.keeps_line(self, original: Shape, tolerance: F64) -> Bool {
+  @shape.kind == :outline
+    and @shape.points.size <= 2 * original.points.size
+    and labels_of(@shape.points) == labels_of(original.points)
+    and any found: Match {
+      found.holds(original, @shape, tolerance)
+        and identical(found.motion, Motion.identity())
+        and identical(found.error, @largest_move)
+    }
+}
+
+spec fn labels_of(points: [Point]) -> [Text] {
+  points.filter(point => point.is_landmark()).map(point => point.label)
+}
+
+pub spec fn Symmetrized.keeps_points(self, original: Shape, tolerance: F64) -> Bool {
   @shape.kind == original.kind
     and @shape.points.size == original.points.size
     and every i, point in original.points { stays_near(point, @shape.points[i], tolerance) }
@@ -85,7 +109,7 @@ pub fn check(
 ) -> Symmetrized? {
   require places.size == original.points.size
 
-  claim if result is some(made) { made.is_near(original, tolerance) }
+  claim if result is some(made) { made.keeps_points(original, tolerance) }
   claim if result is some(made) { made.group == group and made.has_group(original) }
 
   var points = List<Point>(), largest_move = 0.0
@@ -104,6 +128,36 @@ pub fn check(
   shape = Shape(original.kind, points) catch _ { return none }
   if not evidence.shows(shape, group, slack_for(original)) { return none }
   Symmetrized { shape, group, largest_move }
+}
+
+// Replaces an outline's vertices, or returns none if the result doesn't have the group, or `pens`
+// doesn't show that it fits the original where it lies.
+pub fn check_outline(
+  original: Shape,
+  vertices: [Point],
+  pens: Walk,
+  group: Group,
+  evidence: Evidence,
+  tolerance: F64,
+) -> Symmetrized? {
+  require original.kind == :outline, tolerance >= 0.0
+
+  claim if result is some(made) { made.is_near(original, tolerance) }
+  claim if result is some(made) { made.group == group and made.has_group(original) }
+
+  shape = Shape.outline(vertices) catch _ { return none }
+  if shape.points.size > 2 * original.points.size { return none }
+  if landmark_labels(shape.points) != landmark_labels(original.points) { return none }
+
+  fit = try verify.check_walk(original, shape, tolerance, Motion.identity(), pens)
+  if not evidence.shows(shape, group, slack_for(original)) { return none }
+  Symmetrized { shape, group, largest_move: fit.error }
+}
+
+fn landmark_labels(points: [Point]) -> List<Text> {
+  claim result == labels_of(points)
+
+  points.filter(point => point.is_landmark()).map(point => point.label)
 }
 
 // How far rounding may leave a point from its partner. Near zero, floats are 5e-324 apart.

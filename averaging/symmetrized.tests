@@ -39,3 +39,15 @@ test "a point may move by the tolerance, but no farther" {
   expect check(Shape.polygon(kite), places, :cyclic(4), evidence, 1.0)?.largest_move == 1.0
   expect check(Shape.polygon(kite), places, :cyclic(4), evidence, 0.999) is none
 }
+
+fn redrawn(original: [Point], vertices: [Point], group: Group, tolerance: F64) -> Symmetrized? {
+  evidence = Evidence { center: vec2(0.0, 0.0), rotated: [1, 2, 3, 0] }
+  check_outline(Shape.outline(original), vertices, Walk.in_step(4), group, evidence, tolerance)
+}
+
+test "a redrawn outline has to fit the original, and have its group vertex to vertex" {
+  expect redrawn(kite, square, :cyclic(4), 1.0)?.largest_move == 1.0
+  expect redrawn(kite, square, :cyclic(4), 0.999) is none
+  expect redrawn(square, kite, :cyclic(4), 100.0) is none
+  expect redrawn(square, square.map(p => Point(p.x, p.y, "pin")), :cyclic(4), 100.0) is none
+}

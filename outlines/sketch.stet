@@ -1,0 +1,116 @@
+// An outline that's to be made symmetric, and how a new drawing of it is put to the check.
+
+import math { pi, tau }
+import ../averaging/symmetrized { Evidence, Group, Symmetrized }
+import ../geometry/motion { Motion, Vector, angle_of }
+import ../geometry/ring { Ring, rounding }
+import ../geometry/shape { Point, Shape }
+import ../geometry/walk { Walk }
+import ./leash { Leash }
+import ./overlay { about_origin, reach_for }
+import ./round { Circle }
+import ./track { Track }
+
+// `line` is the shape, measured from `center` in `unit`, and so is every drawing of it.
+pub data Sketch { shape: read Shape, tolerance: F64, center: Vector, unit: F64, line: Track }
+
+pub fn Sketch.new(shape: Shape, tolerance: F64, around: Ring) -> Sketch {
+  line = Track.around(shape, around.center, around.unit)
+  Sketch { shape, tolerance, center: around.center, unit: around.unit, line }
+}
+
+pub spec fn Sketch.is_met_by(self, made: Symmetrized) -> Bool {
+  made.is_near(@shape, @tolerance) and made.has_group(@shape)
+}
+
+// A regular polygon that strays as far inside the circle as outside it. If it can, it has as many
+// vertices as the sketch.
+pub fn Sketch.made_regular(self, circle: Circle) -> Symmetrized? {
+  claim if result is some(made) { @is_met_by(made) }
+
+  for count in [@line.points.size, 2 * @line.points.size] {
+    if count < 3 { continue }
+
+    outer = Circle { ..circle, radius: 2.0 * circle.radius / (1.0 + (pi / F64(count)).cos()) }
+    start = angle_of(@line.farthest)
+    if @redrawn(outer.polygon(count, start), :dihedral(count), 2.0 * start) is some(made) {
+      return made
+    }
+  }
+
+  none
+}
+
+// Returns the drawing as a result, if it fits the sketch and has the group. It has to go the same
+// way round. `mirror_angle` is twice the angle of one of its mirror lines, if it has any.
+pub fn Sketch.redrawn(self, drawing: [Point], group: Group, mirror_angle: F64) -> Symmetrized? {
+  claim if result is some(made) { @is_met_by(made) }
+
+  drawn = Track(drawing)
+  reach = reach_for(@tolerance, @unit, @line, drawn)
+  var pens = try Leash(@line, drawn, Motion.identity(), reach).closest_walk()
+
+  first = @first_vertex(pens)
+  for edit stop in pens.stops { stop.target.edge -= first }
+
+  points = List.filled_by(drawing.size, i => drawing[(first + i) % drawing.size])
+  order = match group {
+    :cyclic(count) | :dihedral(count) => count
+    :every_rotation => 1
+  }
+
+  mirror = about_origin(true, mirror_angle)
+  rotated = try partners_under(about_origin(false, tau / F64(order)), points)
+  mirrored = if group is :dihedral(_) { try partners_under(mirror, points) } else { List<Int>() }
+  evidence = Evidence { center: @center, rotated, mirrored, mirror_turn: mirror.turn }
+  symmetrized.check_outline(@shape, @in_place(points, pens), pens, group, evidence, @tolerance)
+}
+
+// The drawing's vertex that's about where the sketch starts. It's between the last landmark and the
+// first, so that they stay in order.
+fn Sketch.first_vertex(self, pens: Walk) -> Int {
+  place = pens.stops[pens.visits[0]].target
+  nearest = if place.fraction < 0.5 { place.edge } else { place.edge + 1 }
+  last = @line.landmarks.last() else return nearest
+  if @line.lead == 0 {
+    nearest
+  } else {
+    max(nearest, pens.stops[pens.visits[last]].target.edge + 1)
+  }
+}
+
+// The points in the shape's own coordinates. A vertex that's off only by rounding stays put.
+fn Sketch.in_place(self, points: [Point], pens: Walk) -> List<Point> {
+  var placed = points.map(point => point.moved_to(@center + point.position() * @unit))
+  for i, visit in pens.visits {
+    place = pens.stops[visit].target
+    for vertex in [place.edge, place.next_vertex()] {
+      at = vertex.floor_mod(points.size)
+      if (points[at].position() - @line.vertex(i)).length() <= rounding {
+        placed[at] = points[at].moved_to(@shape.points[i].position())
+      }
+    }
+  }
+
+  placed
+}
+
+// The shift or reversal of the vertices that a motion makes, up to rounding.
+fn partners_under(motion: Motion, points: [Point]) -> List<Int>? {
+  indexes = List.filled_by(points.size, i => i)
+  for first in indexes {
+    for step in [1, -1] {
+      fits = indexes.all(i => {
+        partner = points[(first + step * i).floor_mod(points.size)]
+        (motion.apply(points[i].position()) - partner.position()).length() <= 2.0 * rounding
+          and points[i].label == partner.label
+      })
+
+      if fits {
+        return indexes.map(i => (first + step * i).floor_mod(points.size))
+      }
+    }
+  }
+
+  none
+}

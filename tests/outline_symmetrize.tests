@@ -1,0 +1,79 @@
+import random
+import symmetry { Point, Shape, Symmetrized, find, symmetrize }
+import ./figures { apart, jittered, regular, relisted, scatter }
+import ./group_model { has_group }
+import ./lines { retraced, unevenly_traced }
+
+fn labels_of(shape: Shape) -> List<Text> {
+  shape.points.map(point => point.label).filter(label => label != "")
+}
+
+// How far the farthest of the points is from a closed line.
+fn farthest_from(line: [Point], points: [Point]) -> F64 {
+  var farthest = 0.0
+  for at in 0..points.size by 1 + points.size / 100 {
+    var nearest = F64.infinity()
+    for i, start in line {
+      along = line[(i + 1) % line.size].position() - start.position()
+      offset = points[at].position() - start.position()
+      fraction = (offset.dot(along) / along.length_squared()).max_ignoring_nan(0.0)
+      nearest = min(nearest, (offset - along * min(fraction, 1.0)).length())
+    }
+
+    farthest = max(farthest, nearest)
+  }
+
+  farthest
+}
+
+// Makes the shape symmetric, and checks what every result has to meet.
+fn tidied(shape: Shape, tolerance: F64) -> Symmetrized {
+  made = symmetrize(shape, tolerance)
+  expect made.shape.kind == :outline and made.shape.points.size <= 2 * shape.points.size
+  expect labels_of(made.shape) == labels_of(shape)
+  expect has_group(made.shape, made.group, 1e-10)
+  expect made.largest_move <= tolerance
+  expect farthest_from(shape.points, made.shape.points) <= made.largest_move + 1e-12
+  expect farthest_from(made.shape.points, shape.points) <= made.largest_move + 1e-12
+  made
+}
+
+test "a traced ring becomes a regular polygon" {
+  made = tidied(Shape.outline(unevenly_traced(500, _ => 100.0)), 2.0)
+  expect made.group == :dihedral(500) and made.shape.points.size == 500
+  expect made.largest_move < 0.25
+}
+
+test "any outline that's only just round becomes a regular polygon" (seed: u64, is_scribble: Bool) {
+  var rng = random.new(seed)
+  count = 2 + rng.below(7)
+  line = if is_scribble {
+    scatter(edit rng, count).map(p => Point(p.x, p.y))
+  } else {
+    jittered(edit rng, regular(count), rng.float().powi(4))
+  }
+
+  shape = relisted(
+    edit rng,
+    Shape.outline(if rng.chance(0.5) { line } else { retraced(edit rng, line, 0.0) }),
+  )
+
+  var tolerance = 0.05
+  while not find(shape, tolerance).has_every_rotation { tolerance *= 1.3 }
+
+  made = tidied(shape, tolerance)
+  center = find(shape, tolerance).center
+  coincides = shape.points.all(point => apart(point, Point(center.x, center.y)) <= tolerance / 2.0)
+  expect made.group == if coincides { :every_rotation } else { :dihedral(made.shape.points.size) }
+}
+
+test "points that coincide are moved to their center" {
+  made = tidied(Shape.outline([Point(0, 0, "pin"), Point(1, 0), Point(0.25, 0)]), 1.0)
+  expect made.group == :every_rotation and made.largest_move == 0.5
+}
+
+test "an outline with no symmetry comes back as it was" {
+  shape = Shape.outline([Point(0, 0), Point(1, 0), Point(4, 0), Point(0, 3), Point(0, 0)])
+  made = tidied(shape, each(0.0, 0.1))
+  expect made.shape == shape and made.group == :cyclic(1) and made.largest_move == 0.0
+}
