@@ -69,7 +69,7 @@ pub fn most_symmetric(shape: Shape, tolerance: F64) -> Symmetrized {
   best
 }
 
-fn size_of(group: Group) -> Int {
+pub fn size_of(group: Group) -> Int {
   match group {
     :cyclic(order) => order
     :dihedral(order) => 2 * order

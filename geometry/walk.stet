@@ -17,6 +17,10 @@ pub fn Place.is_before(self, other: Place) -> Bool {
   (@edge, @fraction) < (other.edge, other.fraction)
 }
 
+pub fn Place.edges_to(self, other: Place) -> F64 {
+  F64(other.edge - @edge) + (other.fraction - @fraction)
+}
+
 // The first vertex that's here or later.
 pub fn Place.next_vertex(self) -> Int {
   if @fraction == 0.0 { @edge } else { @edge + 1 }

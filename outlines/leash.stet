@@ -19,6 +19,9 @@ pub fn Leash.new(from: Track, to: Track, motion: Motion, length: F64) -> Leash {
 
 pub fn Leash.is_long_enough(self) -> Bool { @earliest_landings() is not none }
 
+// The first place where the lead can land.
+pub fn Leash.earliest_start(self) -> Place? { @earliest_landings().map(landings => landings[0]) }
+
 // About the least length that's long enough, or none if this one isn't. It may be over by a
 // hundredth, or by `precision`.
 pub fn Leash.shortest(self, precision: F64 = rounding) -> F64? {

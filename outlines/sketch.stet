@@ -7,6 +7,7 @@ import ../geometry/ring { Ring, rounding }
 import ../geometry/shape { Point, Shape }
 import ../geometry/walk { Walk }
 import ./leash { Leash }
+import ./motif { Motif }
 import ./overlay { about_origin, reach_for }
 import ./round { Circle }
 import ./track { Track }
@@ -41,9 +42,26 @@ pub fn Sketch.made_regular(self, circle: Circle) -> Symmetrized? {
   none
 }
 
+// The best drawing of a motif that fits. Twice the vertices have to halve the move to be worth it.
+pub fn Sketch.made_from(self, motif: Motif, group: Group, mirror_angle: F64) -> Symmetrized? {
+  claim if result is some(made) { @is_met_by(made) }
+
+  var drawings = motif.drawings(@line.points.size)
+  for drawing in motif.drawings(2 * @line.points.size) { drawings.push_unique(drawing) }
+
+  var best: Symmetrized? = none, least = F64.infinity()
+  for drawing in drawings {
+    made = @redrawn(drawing, group, mirror_angle) else continue
+    cost = max(made.largest_move / @unit, rounding) * F64(drawing.size)
+    if cost < least { (best, least) = (made, cost) }
+  }
+
+  best
+}
+
 // Returns the drawing as a result, if it fits the sketch and has the group. It has to go the same
 // way round. `mirror_angle` is twice the angle of one of its mirror lines, if it has any.
-pub fn Sketch.redrawn(self, drawing: [Point], group: Group, mirror_angle: F64) -> Symmetrized? {
+fn Sketch.redrawn(self, drawing: [Point], group: Group, mirror_angle: F64) -> Symmetrized? {
   claim if result is some(made) { @is_met_by(made) }
 
   drawn = Track(drawing)

@@ -1,6 +1,7 @@
+import math { tau }
 import random
 import symmetry { Point, Shape, Symmetrized, find, symmetrize }
-import ./figures { apart, jittered, regular, relisted, scatter }
+import ./figures { apart, jittered, moved, regular, relisted, rosette, scatter }
 import ./group_model { has_group }
 import ./lines { retraced, unevenly_traced }
 
@@ -76,4 +77,16 @@ test "an outline with no symmetry comes back as it was" {
   shape = Shape.outline([Point(0, 0), Point(1, 0), Point(4, 0), Point(0, 3), Point(0, 0)])
   made = tidied(shape, each(0.0, 0.1))
   expect made.shape == shape and made.group == :cyclic(1) and made.largest_move == 0.0
+}
+
+test "any rosette gets its group, however it's traced" (seed: u64, has_labels: Bool) {
+  var rng = random.new(seed)
+  order = 1 + rng.below(7)
+  tolerance = F64(10).pow(-1.5 - 6.0 * rng.float().powi(2))
+  noise = each(0.0, tolerance / 4.0)
+  exact = rosette(edit rng, order, false).map(p => if has_labels { p } else { Point(p.x, p.y) })
+  line = moved(retraced(edit rng, exact, noise), tau * rng.float(), 30.0, -7.0)
+  made = tidied(relisted(edit rng, Shape.outline(line)), tolerance)
+  expect made.group == :cyclic(order)
+  expect noise > 0.0 or made.largest_move < 1e-12
 }
