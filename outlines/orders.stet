@@ -11,8 +11,7 @@ pub fn suggested_by(rotations: [Fit], mirrors: [Fit], limit: Int) -> List<Int> {
   // Two mirrors make a rotation, which needn't fit by itself.
   var products = List<Arc>()
   if mirrors.min_by(mirror => mirror.length) is some(closest) {
-    products =
-      mirrors.map(mirror => Arc { ..mirror.range, middle: mirror.range.middle - closest.angle })
+    products = mirrors.map(mirror => product(mirror, closest.angle))
   }
 
   var generators: List<List<Arc>> = [turns, products, turns + products]
@@ -31,13 +30,19 @@ pub fn suggested_by(rotations: [Fit], mirrors: [Fit], limit: Int) -> List<Int> {
 // The fewest evenly spread rotations that put one in each of the ranges.
 fn least_order(ranges: [Arc], limit: Int) -> Int? {
   for order in 1..=limit {
-    step = tau / F64(order)
-    if ranges.all(
-      range => (range.middle - (range.middle / step).round() * step).abs() <= range.half_width
-    ) {
-      return order
-    }
+    if ranges.all(range => has_rotation(range, order)) { return order }
   }
 
   none
+}
+
+// The range of rotations that a mirror makes with the one at `angle`.
+pub fn product(mirror: Fit, angle: F64) -> Arc {
+  Arc { ..mirror.range, middle: mirror.range.middle - angle }
+}
+
+// Whether one of `order` evenly spread rotations is in the range.
+pub fn has_rotation(range: Arc, order: Int) -> Bool {
+  step = tau / F64(order)
+  (range.middle - (range.middle / step).round() * step).abs() <= range.half_width
 }

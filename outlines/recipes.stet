@@ -1,21 +1,32 @@
 // Chooses the group to give an outline, and how that group acts on its line.
 
-import math { tau }
+import math { pi, tau }
 import ../averaging/groups { size_of }
 import ../averaging/symmetrized { Evidence, Group, Symmetrized }
 import ../geometry/motion { Motion }
 import ../geometry/ring { Ring }
 import ../geometry/shape { Shape }
 import ../geometry/walk { Walk }
+import ./folds
 import ./orders
 import ./overlay { Overlay, about_origin, reach_for }
 import ./round
 import ./sectors { Cutter }
 import ./sketch { Sketch }
+import ./track { Track }
 import ./valleys { Fit }
 
-// The motions in `powers` slide the line along itself.
-type Recipe { group: Group, powers: List<Motion> }
+// A nearly round outline has many mirrors that give much the same result, so only the closest are
+// tried.
+const most_mirrors = 12
+
+type Recipe {
+  group: Group,
+  mirror_angle: F64 = 0.0,  // This is twice the angle of one of the group's mirror lines.
+  flatten: Motion? = none,  // The whole line lies on this mirror's line.
+  powers: List<Motion>,     // These slide the line along itself.
+  fold: Motion? = none,     // This runs it backward.
+}
 
 // Redraws an outline with the largest group that still fits it. Of two that are the same size, it
 // takes the one that moves the line less.
@@ -51,7 +62,7 @@ pub fn most_symmetric(shape: Shape, tolerance: F64) -> Symmetrized {
   for order in orders.suggested_by(rotations, mirrors, shape.points.size) {
     if 2 * order < size_of(best.group) { break }
 
-    for recipe in recipes_for(order) {
+    for recipe in recipes_for(order, mirrors) {
       if size_of(recipe.group) >= size_of(best.group) and follow(recipe, rough) is some(made) {
         if (size_of(made.group), -made.largest_move) > (size_of(best.group), -best.largest_move) {
           best = made
@@ -70,23 +81,70 @@ fn fits_of(shape: Shape, tolerance: F64, is_mirrored: Bool) -> List<Fit> {
 }
 
 // The ways that a group with `order` rotations can act on a line, with the larger groups first.
-fn recipes_for(order: Int) -> List<Recipe> {
+fn recipes_for(order: Int, mirrors: [Fit]) -> List<Recipe> {
   turns = List.filled_by(order, power => about_origin(false, tau * F64(power) / F64(order)))
+  identity = Motion.identity()
+
   var recipes = List<Recipe>()
+  for mirror_angle in angles_to_try(mirrors, order) {
+    usual = Recipe { group: :dihedral(order), mirror_angle, powers: copy turns }
+    recipes.push(Recipe { ..usual, fold: about_origin(true, mirror_angle) })
+    if order > 2 { continue }
+
+    // On a figure of eight, it's a mirror that slides the line, and the half turn that folds it.
+    fold = if order == 2 { turns[1] } else { none }
+    for step in 0..order {
+      mirror = about_origin(true, mirror_angle + pi * F64(step))
+      recipes.push(Recipe { ..usual, powers: [identity, mirror], fold })
+      recipes.push(Recipe { ..usual, flatten: mirror })
+      if order == 2 {
+        recipes.push(Recipe { ..usual, flatten: mirror, powers: [identity], fold })
+      }
+    }
+  }
+
   if order > 1 {
     recipes.push(Recipe { group: :cyclic(order), powers: turns })
+  }
+
+  if order == 2 {
+    recipes.push(Recipe { group: :cyclic(2), powers: [identity], fold: turns[1] })
   }
 
   recipes
 }
 
+// The closest mirrors that each make a different group with `order` rotations.
+fn angles_to_try(mirrors: [Fit], order: Int) -> List<F64> {
+  var angles = List<F64>()
+  for mirror in mirrors.sorted_by(one => one.length) {
+    if not angles.any(angle => orders.has_rotation(orders.product(mirror, angle), order)) {
+      angles.push(mirror.angle)
+    }
+
+    if angles.size == most_mirrors { break }
+  }
+
+  angles
+}
+
 fn follow(recipe: Recipe, rough: Sketch) -> Symmetrized? {
   claim if result is some(made) { rough.is_met_by(made) }
 
+  line = match recipe.flatten {
+    some(mirror) => Track(rough.line.points.map(point => folds.fixed_by(mirror, point)))
+    none => copy rough.line
+  }
+
   // Two stretches that are each within the tolerance of the result may be twice that apart.
-  reach = 2.0 * reach_for(rough.tolerance, rough.unit, rough.line, rough.line)
-  for sector in Cutter { line: rough.line, powers: recipe.powers, reach }.motifs() {
-    if rough.made_from(sector, recipe.group, 0.0) is some(made) { return made }
+  reach = 2.0 * reach_for(rough.tolerance, rough.unit, line, line)
+  for sector in Cutter { line, powers: recipe.powers, reach }.motifs() {
+    motif = match recipe.fold {
+      some(fold) => folds.folded(sector, fold, reach, line.points.size) else continue
+      none => sector
+    }
+
+    if rough.made_from(motif, recipe.group, recipe.mirror_angle) is some(made) { return made }
   }
 
   none

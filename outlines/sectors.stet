@@ -25,7 +25,8 @@ pub fn Cutter.motifs(self) -> List<Motif> {
   if not @powers.all(power => Leash(@line, @line, power, @reach).is_long_enough()) { return [] }
 
   var readings: List<List<Span>> = [[@line.lap()]]
-  if @powers.size > 1 { readings.push_unique(@laps()) }
+  several = @laps()
+  if several.size > 1 { readings.push(several) }
   readings.filter_map(laps => @average(try @sectors(laps)))
 }
 
@@ -36,19 +37,16 @@ fn Cutter.leash(self, power: Int, start: Span, length: F64) -> Leash {
 // In each lap, the lead lands once by the identity, and later by the power that's farthest from it.
 fn Cutter.laps(self) -> List<Span> {
   var laps = List<Span>(), rest = @line.lap()
-  while (laps.size + 2) * @powers.size <= @line.points.size {
+  while (laps.size + 1) * @powers.size <= @line.points.size {
     middle = @leash(@powers.size / 2, rest, @reach).earliest_start() else break
     next = @leash(0, Span { ..rest, first: middle }, @reach).earliest_start() else break
-    if not middle.is_before(next)
-        or not @leash(@powers.size / 2, Span { ..rest, first: next }, @reach).is_long_enough() {
-      break
-    }
+    if not middle.is_before(next) { break }
 
     laps.push(Span { ..rest, last: next })
     rest.first = next
   }
 
-  laps + [rest]
+  laps
 }
 
 // The sectors in order along the line, or none if one motion doesn't take each to the next.

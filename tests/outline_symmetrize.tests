@@ -1,9 +1,9 @@
 import math { tau }
 import random
-import symmetry { Point, Shape, Symmetrized, find, symmetrize }
+import symmetry { Group, Point, Shape, Symmetrized, congruence, find, symmetrize }
 import ./figures { apart, jittered, moved, regular, relisted, rosette, scatter }
-import ./group_model { has_group }
-import ./lines { retraced, unevenly_traced }
+import ./group_model { has_group, size_of }
+import ./lines { expect_fits, outline, retraced, traced_flower, unevenly_traced }
 
 fn labels_of(shape: Shape) -> List<Text> {
   shape.points.map(point => point.label).filter(label => label != "")
@@ -36,6 +36,10 @@ fn tidied(shape: Shape, tolerance: F64) -> Symmetrized {
   expect made.largest_move <= tolerance
   expect farthest_from(shape.points, made.shape.points) <= made.largest_move + 1e-12
   expect farthest_from(made.shape.points, shape.points) <= made.largest_move + 1e-12
+
+  same =
+    congruence(shape, made.shape, tolerance + 1e-12, allow_mirror: false) else panic("no match")
+  expect_fits(same, shape, made.shape, tolerance + 1e-12)
   made
 }
 
@@ -79,14 +83,68 @@ test "an outline with no symmetry comes back as it was" {
   expect made.shape == shape and made.group == :cyclic(1) and made.largest_move == 0.0
 }
 
-test "any rosette gets its group, however it's traced" (seed: u64, has_labels: Bool) {
+test "any rosette gets its group, however it's traced" (
+  seed: u64,
+  has_labels: Bool,
+  has_mirrors: Bool,
+) {
   var rng = random.new(seed)
   order = 1 + rng.below(7)
   tolerance = F64(10).pow(-1.5 - 6.0 * rng.float().powi(2))
   noise = each(0.0, tolerance / 4.0)
-  exact = rosette(edit rng, order, false).map(p => if has_labels { p } else { Point(p.x, p.y) })
+  exact =
+    rosette(edit rng, order, has_mirrors).map(p => if has_labels { p } else { Point(p.x, p.y) })
   line = moved(retraced(edit rng, exact, noise), tau * rng.float(), 30.0, -7.0)
   made = tidied(relisted(edit rng, Shape.outline(line)), tolerance)
-  expect made.group == :cyclic(order)
+  expect made.group == if has_mirrors { :dihedral(order) } else { :cyclic(order) }
   expect noise > 0.0 or made.largest_move < 1e-12
+}
+
+test "a rough square with an extra vertex becomes a square" {
+  made = tidied(outline([(0, 0), (3, 0.05), (10.1, 0), (10, 9.9), (0, 10)]), 1.0)
+  expect made.group == :dihedral(4) and made.shape.points.size == 4
+  expect made.largest_move < 0.15
+}
+
+test "an exact square keeps its corners" {
+  made = tidied(outline([(0, 0), (5, 0), (10, 0), (10, 10), (0, 10), (0, 0)]), each(0.0, 1.0))
+  expect made.group == :dihedral(4) and made.largest_move == 0.0
+  expect made.shape == outline([(0, 0), (10, 0), (10, 10), (0, 10)])
+}
+
+test "an unevenly traced flower gets five rotations and five mirror lines" {
+  made = tidied(Shape.outline(traced_flower(5003)), 2.0)
+  expect made.group == :dihedral(5) and made.largest_move < 0.4
+}
+
+test "a line that crosses or retraces itself gets its group" (seed: u64) {
+  var rng = random.new(seed)
+  (line, group) = each<(Shape, Group)>(
+    (outline([(0, 0), (10, 10), (10, 0), (0, 10)]), :dihedral(2)),
+    (outline([(5, 1), (2, 3), (0, 0), (-2, -3), (-5, -1)]), :cyclic(2)),
+    (outline([(0, 0), (5, 1), (3, 4), (0, 0), (-5, 1), (-3, 4)]), :dihedral(1)),
+    (outline([(0, 0), (10, 0)]), :dihedral(2)),
+    (outline([(0, 0), (4, 0), (1, 0), (10, 0)]), :dihedral(1)),
+    (outline([(0, 0), (7, 0), (3, 0), (10, 0)]), :dihedral(2)),
+    (outline([(0, 0), (4, 0), (1, 0), (10, 0), (6, 0), (9, 0)]), :dihedral(2)),
+    (Shape.outline([0, 2, 4, 1, 3].map(i => regular(5)[i])), :dihedral(5)),
+    (Shape.outline(regular(4) + regular(4)), :dihedral(4)),
+    (Shape.outline(regular(3) + regular(3) + regular(3)), :dihedral(3)),
+  )
+
+  rough =
+    moved(retraced(edit rng, line.points, 0.025 * F64(rng.below(2))), tau * rng.float(), 3.0, 4.0)
+  expect tidied(relisted(edit rng, Shape.outline(rough)), 0.1).group == group
+}
+
+type Digit = Int where 0 <= it <= 2
+
+test "a line on a small grid gets a motion for each symmetry that it has" (
+  places: List<(Digit, Digit)>,
+) {
+  shape = Shape.outline(places.map(((x, y)) => Point(F64(x), F64(y))) + [Point(0, 0)])
+  found = find(shape, 0.001)
+  if not found.has_every_rotation {
+    expect size_of(tidied(shape, 0.001).group) == found.rotations.size + found.mirrors.size
+  }
 }
