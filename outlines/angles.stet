@@ -8,7 +8,7 @@ import ../geometry/motion { Vector, angle_of, flip_if }
 import ../geometry/ring { rounding }
 import ../search/arcs { Arc }
 import ./overlay { Overlay }
-import ./track { part_within }
+import ./track { Track, part_within }
 
 // Angles that miss by up to this share of the reach are kept too, so that noise at the edge of a
 // range of angles doesn't break it up.
@@ -16,6 +16,8 @@ pub const margin = 0.25
 
 // However wide the tolerance is, the angles are sampled at least this closely.
 const widest_cell = tau / 64.0
+
+const probe_count = 32
 
 // The angles from `start` to `end`, which are from 0 to 2π. Neighbors share an end exactly.
 pub data Cell { start: F64, end: F64 }
@@ -73,26 +75,41 @@ pub fn exact_angles(pair: Overlay, cells: [Cell]) -> List<F64> {
   exact
 }
 
-// Covers the angles that bring the source's farthest vertex within `reach` of the target's line.
+// Covers the angles that bring each of a few places on the source within `reach` of the target's
+// line. On a line that hugs a circle, this rules out far more than walks could in the time.
 fn windows(pair: Overlay, reach: F64) -> List<Cell> {
-  radius = pair.from.radius()
-  if (radius - pair.to.radius()).abs() > reach { return [] }
-  if 2.0 * reach >= radius { return [Cell { start: 0.0, end: tau }] }
+  if (pair.from.radius() - pair.to.radius()).abs() > reach { return [] }
 
-  anchor_angle = angle_of(flip_if(pair.is_mirrored, pair.from.farthest))
+  size = pair.from.points.size
+  var probes: List<Vector> = [pair.from.farthest, pair.from.nearest()]
+  for vertex in 0..size by size.ceil_div(probe_count) { probes.push(pair.from.vertex(vertex)) }
+
+  var cells: List<Cell> = [Cell { start: 0.0, end: tau }]
+  for probe in probes {
+    if probe.length() > 2.0 * reach {
+      cells = common(cells, windows_for(flip_if(pair.is_mirrored, probe), pair.to, reach))
+    }
+  }
+
+  cells
+}
+
+fn windows_for(probe: Vector, line: Track, reach: F64) -> List<Cell> {
+  (radius, probe_angle) = (probe.length(), angle_of(probe))
   leeway = (reach / radius).asin()
   var cells = List<Cell>()
-  for edge in 0..pair.to.points.size {
-    (start, end) = (pair.to.vertex(edge), pair.to.vertex(edge + 1))
+  for edge in 0..line.points.size {
+    (start, end) = (line.vertex(edge), line.vertex(edge + 1))
 
-    // The vertex can't land on the part of an edge that's too near the center.
-    (low, high) = part_within(radius - reach, Vector.zero(), start, end) else (1.0, 1.0)
-    for (first, last) in [(0.0, low), (high, 1.0)] {
+    // The probe can't land on a part of the edge that's too far from the center, or too near.
+    outer = part_within(radius + reach, Vector.zero(), start, end) else continue
+    inner = part_within(radius - reach, Vector.zero(), start, end) else (outer.1, outer.1)
+    for (first, last) in [(outer.0, inner.0), (inner.1, outer.1)] {
       if first == last { continue }
 
       (a, b) = (start.mix(end, first), start.mix(end, last))
       sweep = a.cross(b).atan2(a.dot(b))
-      from = (angle_of(a) + min(sweep, 0.0) - leeway - anchor_angle).floor_mod(tau)
+      from = (angle_of(a) + min(sweep, 0.0) - leeway - probe_angle).floor_mod(tau)
       to = from + sweep.abs() + 2.0 * leeway
       cells.push(Cell { start: from, end: min(to, tau) })
       if to > tau { cells.push(Cell { start: 0.0, end: to - tau }) }
@@ -113,4 +130,16 @@ fn merged(cells: [Cell]) -> List<Cell> {
   }
 
   apart
+}
+
+// The angles that are in both lists, each of which is in order.
+fn common(cells: [Cell], others: [Cell]) -> List<Cell> {
+  var shared = List<Cell>(), at = 0, other_at = 0
+  while cells.get(at) is some(cell) and others.get(other_at) is some(other) {
+    both = Cell { start: max(cell.start, other.start), end: min(cell.end, other.end) }
+    if both.start < both.end { shared.push(both) }
+    if cell.end < other.end { at += 1 } else { other_at += 1 }
+  }
+
+  shared
 }

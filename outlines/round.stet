@@ -1,7 +1,7 @@
 // Whether an outline is a circle, as far as the tolerance can tell.
 
 import math { pi, tau }
-import ../geometry/motion { Motion, Vector, turn_by }
+import ../geometry/motion { Motion, turn_by }
 import ../geometry/ring { Ring, rounding }
 import ../geometry/shape { Point, Shape }
 import ./leash { Leash }
@@ -21,8 +21,7 @@ pub fn circle_of(shape: Shape, around: Ring, tolerance: F64) -> Circle? {
 
   line = Track.around(shape, around.center, around.unit)
   reach = tolerance / around.unit / 2.0
-  nearest = line.nearest_in(line.lap(), Vector.zero()).position_on(line.points).length()
-  (smallest, largest) = (line.radius() - reach, nearest + reach)
+  (smallest, largest) = (line.radius() - reach, line.nearest().length() + reach)
   if smallest > largest or reach < rounding { return none }
 
   // The middle radius suits a line that keeps going round. One that doubles back may need another.

@@ -26,6 +26,9 @@ pub fn Track.reversed(self) -> Track { Track(@points.reversed()) }
 
 pub fn Track.radius(self) -> F64 { @farthest.length() }
 
+// The nearest place to the center.
+pub fn Track.nearest(self) -> Vector { @nearest_in(@lap(), Vector.zero()).position_on(@points) }
+
 // Vertices are counted on round the track, in both directions.
 pub fn Track.vertex(self, index: Int) -> Vector {
   // This is faster than dividing, since a pen is never more than a few laps from the start.

@@ -63,11 +63,15 @@ fn valleys_in(pair: Overlay, cells: [Cell]) -> List<Fit> {
   // If every angle fits, the valleys are judged by the highest ridge instead of the reach.
   height = min(reach, samples.max_by(sample => sample.length)?.length else return [])
 
+  // Cells that go all the way round have only ridges to part their valleys, so low ones count.
+  goes_round = math.exact_sum(cells.map(cell => cell.arc().width())).is_near(tau, 1e-9)
+  high_ridge = if goes_round { margin * height } else { 2.0 * margin * height }
+
   var valleys = List<Fit>()
   for at, sample in samples {
     // A valley ends where the outlines stop fitting. But a bump of noise doesn't end one, and a
     // high ridge does, even if it fits.
-    wall = height.clamp(sample.length + margin * height, sample.length + 2.0 * margin * height)
+    wall = height.clamp(sample.length + margin * height, sample.length + high_ridge)
     before = angle_to_wall(samples, at, -1, wall) else continue
     after = angle_to_wall(samples, at, 1, wall) else continue
     angle = sample.cell.arc().middle

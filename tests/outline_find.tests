@@ -1,7 +1,7 @@
 import math { pi, tau }
 import random
 import symmetry { Match, Point, Shape, find }
-import ./figures { apart, jittered, moved, polar, regular, relisted, rosette }
+import ./figures { apart, jittered, moved, polar, regular, relisted, rosette, traced }
 import ./lines { expect_fits, is_at_angle, outline, retraced, traced_flower, unevenly_traced }
 
 fn expect_angles(listed: [Match], count: Int, first: F64, period: F64, slack: F64) {
@@ -157,4 +157,9 @@ test "the center isn't pulled toward a side that's closely and roughly traced" {
   rough = List.filled_by(1000, i => Point(F64(i) / 100.0, 0.05 * F64(i % 2)))
   center = find(Shape.outline(rough + [Point(10, 0), Point(10, 10), Point(0, 10)]), 0.2).center
   expect apart(Point(center.x, center.y), Point(5, 5)) < 1e-9
+}
+
+test "a smooth, uneven circle is quickly searched at a tolerance that's finer than its edges" {
+  circle = traced(1000, u => polar(100.0, u + 0.6 * (u + 1.0).sin() + 0.1 * (2.0 * u).sin()))
+  expect_symmetries(Shape.outline(circle), 0.0002, 1, 0)
 }
