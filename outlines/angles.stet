@@ -37,12 +37,13 @@ pub fn possible_cells(pair: Overlay, fine_width: F64) -> List<Cell> {
     arc = cell.arc()
     slack = pair.radius() * arc.half_width
     if arc.width() <= widest_cell {
-      if not pair.leash(arc.middle, reach + max(slack, margin * reach)).is_long_enough() {
+      is_fine = arc.width() <= fine_width and pair.leash(arc.middle, reach).is_long_enough()
+      if not is_fine
+          and not pair.leash(arc.middle, reach + max(slack, margin * reach)).is_long_enough() {
         continue
       }
 
-      if slack <= margin * reach
-          or (arc.width() <= fine_width and pair.leash(arc.middle, reach).is_long_enough()) {
+      if is_fine or slack <= margin * reach {
         cells.push(cell)
         continue
       }

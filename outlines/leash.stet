@@ -23,12 +23,12 @@ pub fn Leash.is_long_enough(self) -> Bool { @earliest_landings() is not none }
 pub fn Leash.earliest_start(self) -> Place? { @earliest_landings().map(landings => landings[0]) }
 
 // About the least length that's long enough, or none if this one isn't. It may be over by a
-// hundredth, or by `precision`.
-pub fn Leash.shortest(self, precision: F64 = rounding) -> F64? {
+// hundredth, or by `precision`. The caller may know of a length that's `too_short`.
+pub fn Leash.shortest(self, precision: F64 = rounding, too_short: F64 = 0.0) -> F64? {
   if not @is_long_enough() { return none }
   if Leash { ..self, length: rounding }.is_long_enough() { return rounding }
 
-  var short = 0.0, long = @length
+  var short = too_short, long = @length
   while long - short > max(long / 100.0, precision) {
     length = (short + long) / 2.0
     if Leash { ..self, length }.is_long_enough() { long = length } else { short = length }

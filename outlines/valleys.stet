@@ -7,8 +7,10 @@ import ../search/arcs { Arc }
 import ./angles { Cell, exact_angles, margin, possible_cells }
 import ./overlay { Overlay }
 
-// Loose fits whose angles are closer than this may be taken for one.
-const resolution = tau / 8192.0
+// Angles that fit are sampled about a reach apart at the rim, within these limits. Loose fits that
+// are closer than that may be taken for one.
+const finest_step = tau / 8192.0
+const coarsest_step = tau / 256.0
 
 // The outlines fit at `angle` on a leash of `length`. The angles in `range` are the same fit.
 pub data Fit { angle: F64, length: F64, range: Arc }
@@ -17,7 +19,7 @@ type Sample { cell: Cell, length: F64 }
 
 // Every exact fit, and the best fit in each valley that has none.
 pub fn all_fits(pair: Overlay) -> List<Fit> {
-  cells = possible_cells(pair, resolution)
+  cells = possible_cells(pair, (pair.reach() / pair.radius()).clamp(finest_step, coarsest_step))
   exact = exact_angles(pair, cells)
   loose = valleys_in(pair, cells).filter(valley => not exact.any(angle => valley.range.has(angle)))
   exact.map(angle => exact_fit(pair, angle)) + loose.filter_map(valley => descend(pair, valley))
@@ -45,11 +47,10 @@ fn exact_fit(pair: Overlay, angle: F64) -> Fit {
 
 // About the shortest leash at an angle, up to `limit`. It's only over the reach if it has to be.
 fn length_at(pair: Overlay, angle: F64, limit: F64, precision: F64) -> F64? {
-  if limit > pair.reach() and pair.leash(angle, pair.reach()).shortest(precision) is some(length) {
-    return length
-  }
-
-  pair.leash(angle, limit).shortest(precision)
+  reach = pair.reach()
+  if limit <= reach { return pair.leash(angle, limit).shortest(precision) }
+  pair.leash(angle, reach).shortest(precision)
+    else pair.leash(angle, limit).shortest(precision, too_short: reach)
 }
 
 // The lowest sample in each valley. It may need a leash that's longer than the reach.
@@ -115,7 +116,8 @@ fn descend(pair: Overlay, valley: Fit) -> Fit? {
       first_miss(pair, level, best.angle, floor.start() + floor.width()),
     )
 
-    if length_at(pair, floor.middle, level, rounding) is some(length) {
+    if length_at(pair, floor.middle, level, if level <= reach { level / 32.0 } else { rounding })
+        is some(length) {
       best = Fit { ..best, angle: floor.middle, length }
     }
 
