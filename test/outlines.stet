@@ -1,0 +1,77 @@
+// Times each call on large outlines that are unevenly traced.
+
+import math { tau }
+import symmetry { Group, Point, Shape }
+
+const count = 5_003
+const time_limit = 5s
+
+fn polar(radius: F64, angle: F64) -> Point { Point(radius * angle.cos(), radius * angle.sin()) }
+
+fn flower(t: F64) -> Point { polar(80.0 + 20.0 * (5.0 * t).cos(), t) }
+
+fn traced(size: Int, noise: F64, point_at: fn(F64) -> Point) -> List<Point> {
+  List.filled_by(size, i => {
+    u = tau * F64(i) / F64(size)
+    (point, nudge) = (point_at(u + 0.6 * (u + 1.0).sin()), polar(noise, F64(i * i)))
+    Point(point.x + nudge.x, point.y + nudge.y)
+  })
+}
+
+fn turned_and_shifted(point: Point) -> Point {
+  turned = polar(point.x.hypot(point.y), point.y.atan2(point.x) + tau / 12.0)
+  Point(turned.x + 500.0, turned.y - 200.0)
+}
+
+fn timed(call: Str, name: Str, is_right: fn() -> Bool fails symmetry.Problem) {
+  start = Clock.monotonic()
+  if not is_right() { panic("wrong answer") }
+
+  took = Clock.monotonic() - start
+  Log.line("{call} on {name} took {took}")
+  if took > time_limit { panic("too slow") }
+}
+
+fn run(name: Str, group: Group, noise: F64, tolerance: F64, point_at: fn(F64) -> Point) {
+  shape = Shape.outline(traced(count, noise, point_at))
+  timed("find", name, () => {
+    found = symmetry.find(shape, tolerance)
+    found.has_every_rotation == (group == :dihedral(count))
+      and (found.has_every_rotation
+        or (group == :dihedral(found.rotations.size) and group == :dihedral(found.mirrors.size)))
+  })
+
+  timed("symmetrize", name, () => symmetry.symmetrize(shape, tolerance).group == group)
+
+  var other = traced(count - 100, noise, point_at).map(turned_and_shifted).reversed()
+  timed(
+    "congruence",
+    name,
+    () => symmetry.congruence(shape, Shape.outline(other), tolerance) is not none,
+  )
+
+  other[count / 2] = turned_and_shifted(Point(0, 0))
+  timed(
+    "congruence with a flaw",
+    name,
+    () => symmetry.congruence(shape, Shape.outline(other), tolerance) is none,
+  )
+}
+
+fn main() {
+  run("a flower", :dihedral(5), 0.2, 2.0, flower)
+  run("a flower at a wide tolerance", :dihedral(5), 0.2, 25.0, flower)
+  run("a very rough flower", :dihedral(5), 3.0, 10.0, flower)
+  run("a smooth flower", :dihedral(5), 0.0, 0.002, flower)
+  run("an oval", :dihedral(2), 0.2, 2.0, t => Point(100.0 * t.cos(), 90.0 * t.sin()))
+  run("a gear", :dihedral(24), 0.2, 2.0, t => polar(95.0 + 5.0 * (24.0 * t).cos(), t))
+  run("a looped curve", :dihedral(7), 0.2, 2.0, t => polar(70.0 + 30.0 * (7.0 * t).cos(), 3.0 * t))
+  run(
+    "a notched disc",
+    :dihedral(2),
+    0.2,
+    2.0,
+    t => polar(min(100.0, 70.0 + 200.0 * t.sin().abs()), t),
+  )
+  run("a ring", :dihedral(count), 0.2, 2.0, t => polar(100.0, t))
+}
