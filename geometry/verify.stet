@@ -3,7 +3,7 @@
 
 import ./motion { Motion, distance }
 import ./shape { Point, Shape }
-import ./walk { Place, Walk, keeps_landmarks, pairs_landmarks }
+import ./walk { Place, Stop, Walk, keeps_landmarks, pairs_landmarks }
 
 // `motion` takes point i of one shape to point `partners[i]` of the other, or of the same shape if
 // this is a symmetry. `error` is the farthest that any point lands from its partner.
@@ -19,21 +19,25 @@ pub type Match {
 
 pub Match is Equal
 
+// The pens' stops. Unlike a list in the code, this may be of any length.
+spec data Route { stops: List<Stop> }
+
 pub spec fn Match.holds(self, source: Shape, target: Shape, tolerance: F64) -> Bool {
   if source.kind == :outline {
-    any pens: Walk { @follows(pens, source, target, tolerance) }
+    any route: Route { @follows(route.stops, source, target, tolerance) }
   } else {
     @pairs_points(source, target, tolerance)
   }
 }
 
-spec fn Match.follows(self, pens: Walk, source: Shape, target: Shape, tolerance: F64) -> Bool {
+spec fn Match.follows(self, stops: [Stop], source: Shape, target: Shape, tolerance: F64) -> Bool {
   @motion.is_rigid()
     and target.kind == :outline
     and 0.0 <= @error <= tolerance
-    and pens.goes_round(source.points.size, target.points.size)
-    and pens.has_error(@error, source.points, target.points, @motion)
-    and pens.passes(@places, source.points.size, target.points.size)
+    and (walk.goes_round(stops, false, source.points.size, target.points.size)
+      or walk.goes_round(stops, true, source.points.size, target.points.size))
+    and walk.has_error(stops, @error, source.points, target.points, @motion)
+    and walk.passes(stops, @places, source.points.size, target.points.size)
     and pairs_landmarks(@places, source.points, target.points)
 }
 
@@ -121,6 +125,7 @@ pub fn check(
     found.pairs_points(source, target, tolerance)
       and identical(found.motion, motion)
       and found.partners == partners
+      and found.places.size == 0
   }
 
   claim if is_match(source, target, tolerance, motion, partners) { result is not none }
@@ -164,7 +169,10 @@ pub fn check_walk(
   if not keeps_landmarks(places, source.points, target.points) { return none }
 
   error = try pens.error_within(tolerance, source.points, target.points, motion)
-  Match { motion, partners: [], places, error }
+  found = Match { motion, partners: [], places, error }
+  spec route = Route { stops: pens.stops }
+  prove found.follows(route.stops, source, target, tolerance)
+  found
 }
 
 // The symmetry that leaves every point where it is.
@@ -183,7 +191,21 @@ pub fn identity(shape: Shape, tolerance: F64) -> Match {
 
   if shape.kind == :outline {
     places = themselves.map(edge => Place { edge, fraction: 0.0 })
-    return Match { motion: Motion.identity(), partners: [], places, error: 0.0 }
+    still = Match { motion: Motion.identity(), partners: [], places, error: 0.0 }
+    spec size = shape.points.size
+    spec stops = range_list(0, size + 1).map(edge => Stop {
+      source: Place { edge, fraction: 0.0 },
+      target: Place { edge, fraction: 0.0 },
+    })
+
+    prove walk.goes_round(stops, false, size, size)
+    prove walk.has_error(stops, 0.0, shape.points, shape.points, Motion.identity())
+    prove every i in 0..size { stops[i].source.edge.floor_mod(size) == still.places[i].edge }
+    prove walk.passes(stops, still.places, size, size)
+    prove pairs_landmarks(still.places, shape.points, shape.points)
+    spec route = Route { stops }
+    prove still.follows(route.stops, shape, shape, tolerance)
+    return still
   }
 
   check(shape, shape, tolerance, Motion.identity(), themselves)

@@ -1,5 +1,4 @@
 import vectors { vec2 }
-import ./walk { Stop }
 
 const corners = [Point(1, 0), Point(0, 1), Point(-1, 0), Point(0, -1)]
 const quarter_turn = Motion { is_mirrored: false, turn: vec2(0.0, 1.0), shift: vec2(0.0, 0.0) }

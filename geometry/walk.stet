@@ -64,10 +64,15 @@ pub fn Walk.reverse_source(edit self) {
 }
 
 // Each pen goes round exactly once, never turns back, and stops at every vertex.
-pub spec fn Walk.goes_round(self, source_size: Int, target_size: Int) -> Bool {
-  @stops.size > 0
-    and is_lap(@stops[0], @stops[@stops.size - 1], @is_backward, source_size, target_size)
-    and every i in 1..@stops.size { is_step(@stops[i - 1], @stops[i], @is_backward) }
+pub spec fn goes_round(
+  stops: [Stop],
+  is_backward: Bool,
+  source_size: Int,
+  target_size: Int,
+) -> Bool {
+  stops.size > 0
+    and is_lap(stops[0], stops[stops.size - 1], is_backward, source_size, target_size)
+    and every i in 1..stops.size { is_step(stops[i - 1], stops[i], is_backward) }
 }
 
 spec fn is_lap(
@@ -99,8 +104,8 @@ spec fn is_stroke(from: Place, to: Place) -> Bool {
 }
 
 // `error` is the pens' largest gap.
-pub spec fn Walk.has_error(
-  self,
+pub spec fn has_error(
+  stops: [Stop],
   error: F64,
   source: [Point],
   target: [Point],
@@ -108,8 +113,8 @@ pub spec fn Walk.has_error(
 ) -> Bool {
   source.size > 0
     and target.size > 0
-    and (every stop in @stops { gap_at(stop, source, target, motion) <= error })
-    and (error == 0.0 or any stop in @stops { gap_at(stop, source, target, motion) == error })
+    and (every stop in stops { gap_at(stop, source, target, motion) <= error })
+    and (error == 0.0 or any stop in stops { gap_at(stop, source, target, motion) == error })
 }
 
 fn gap_at(stop: Stop, source: [Point], target: [Point], motion: Motion) -> F64 {
@@ -119,9 +124,9 @@ fn gap_at(stop: Stop, source: [Point], target: [Point], motion: Motion) -> F64 {
 }
 
 // For each vertex of the source, `places` has where the other pen was when this one was there.
-pub spec fn Walk.passes(self, places: [Place], source_size: Int, target_size: Int) -> Bool {
+pub spec fn passes(stops: [Stop], places: [Place], source_size: Int, target_size: Int) -> Bool {
   places.size == source_size and target_size > 0 and every i, place in places {
-    any stop in @stops {
+    any stop in stops {
       is_at(stop.source, Place { edge: i, fraction: 0.0 }, source_size)
         and is_at(stop.target, place, target_size)
     }
@@ -154,7 +159,7 @@ spec fn has_own_partner(i: Int, places: [Place], source: [Point], target: [Point
 }
 
 pub fn Walk.is_one_lap(self, source_size: Size, target_size: Size) -> Bool {
-  claim result == @goes_round(source_size, target_size)
+  claim result == goes_round(@stops, @is_backward, source_size, target_size)
 
   if @stops.is_empty() { return false }
   for i in 1..@stops.size {
@@ -191,7 +196,7 @@ pub fn Walk.error_within(
   require source.size > 0, target.size > 0, tolerance >= 0.0
 
   claim if result is some(error) {
-    0.0 <= error <= tolerance and @has_error(error, source, target, motion)
+    0.0 <= error <= tolerance and has_error(@stops, error, source, target, motion)
   }
 
   var error = 0.0
@@ -208,7 +213,7 @@ pub fn Walk.error_within(
 pub fn Walk.places(self, source_size: Size, target_size: Size) -> List<Place>? {
   require source_size > 0, target_size > 0
 
-  claim if result is some(places) { @passes(places, source_size, target_size) }
+  claim if result is some(places) { passes(@stops, places, source_size, target_size) }
 
   if @visits.size != source_size { return none }
 
@@ -234,6 +239,19 @@ pub fn keeps_landmarks(places: [Place], source: [Point], target: [Point]) -> Boo
 
   var is_used = List.filled(target.size, false)
   for i, place in places {
+    invariant is_used.size == target.size
+    invariant every done in 0..i {
+      not source[done].is_landmark() or has_own_partner(done, places, source, target)
+    }
+
+    invariant every done in 0..i {
+      not source[done].is_landmark() or is_used.get(places[done].edge) == true
+    }
+
+    invariant every j, used in is_used {
+      not used or any done in 0..i { source[done].is_landmark() and places[done].edge == j }
+    }
+
     if not source[i].is_landmark() { continue }
 
     partner = target.get(place.edge) else return false
