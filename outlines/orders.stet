@@ -11,7 +11,7 @@ pub fn suggested_by(rotations: [Fit], mirrors: [Fit], limit: Int) -> List<Int> {
   // Two mirrors make a rotation, which needn't fit by itself.
   var products = List<Arc>()
   if mirrors.min_by(mirror => mirror.length) is some(closest) {
-    products = mirrors.map(mirror => product(mirror, closest.angle))
+    products = mirrors.map(mirror => product(mirror, closest))
   }
 
   var generators: List<List<Arc>> = [turns, products, turns + products]
@@ -36,9 +36,12 @@ fn least_order(ranges: [Arc], limit: Int) -> Int? {
   none
 }
 
-// The range of rotations that a mirror makes with the one at `angle`.
-pub fn product(mirror: Fit, angle: F64) -> Arc {
-  Arc { ..mirror.range, middle: mirror.range.middle - angle }
+// The range of rotations that two mirrors make.
+fn product(a: Fit, b: Fit) -> Arc {
+  Arc {
+    middle: a.range.middle - b.range.middle,
+    half_width: a.range.half_width + b.range.half_width,
+  }
 }
 
 // Whether one of `order` evenly spread rotations is in the range.

@@ -7,6 +7,7 @@ import ../geometry/motion { Motion }
 import ../geometry/ring { Ring }
 import ../geometry/shape { Shape }
 import ../geometry/walk { Walk }
+import ../search/arcs { Arc }
 import ./folds
 import ./orders
 import ./overlay { Overlay, about_origin, reach_for }
@@ -118,7 +119,12 @@ fn recipes_for(order: Int, mirrors: [Fit]) -> List<Recipe> {
 fn angles_to_try(mirrors: [Fit], order: Int) -> List<F64> {
   var angles = List<F64>()
   for mirror in mirrors.sorted_by(one => one.length) {
-    if not angles.any(angle => orders.has_rotation(orders.product(mirror, angle), order)) {
+    if not angles.any(
+      angle => orders.has_rotation(
+        Arc { ..mirror.range, middle: mirror.range.middle - angle },
+        order,
+      )
+    ) {
       angles.push(mirror.angle)
     }
 
