@@ -66,7 +66,8 @@ test "a fit within a quarter of the tolerance is never missed" (seed: u64, is_mi
 
   if is_mirrored { bent = flipped(bent) }
   one = relisted(edit rng, Shape.outline(retraced(edit rng, line, 0.0)))
-  other = relisted(edit rng, Shape.outline(moved(bent, tau * rng.float(), 500.0, -70.0)))
+  far = if rng.chance(0.5) { 500.0 } else { 1e12 * tolerance }
+  other = relisted(edit rng, Shape.outline(moved(bent, tau * rng.float(), far, -70.0)))
   (source, target) = if rng.chance(0.5) { (one, other) } else { (other, one) }
   found = congruence(source, target, tolerance) else panic("no match")
   expect_fits(found, source, target, tolerance)
