@@ -15,12 +15,12 @@
    each pair of landmarks together. Landmarks pair one to one, with the same label.
 2. The identity is always among my shape's symmetries.
 3. If all my points coincide, I'm told that the shape has every rotation.
-4. No congruence about the center is missed, wherever my shape lies and however its points are
-   listed. Nor is a symmetry, at a tolerance under a quarter of the spacing, which is the least
-   distance between points with the same label. Above that, those whose error is under an eighth of
-   the spacing are listed, and looser ones may not be. No symmetry is listed twice. For outlines,
-   however they were sampled and wherever they lie, a congruence that fits within a quarter of my
-   tolerance is never missed.
+4. No congruence of point sets or polygons about the center is missed, wherever they lie and however
+   their points are listed. Nor is a symmetry, at a tolerance under a quarter of the spacing, which
+   is the least distance between points with the same label. Above that, those whose error is under
+   an eighth of the spacing are listed, and looser ones may not be. No symmetry is listed twice. For
+   outlines, however they were sampled and wherever they lie, a congruence that fits within a
+   quarter of my tolerance is never missed.
 5. A shape that was made symmetric really has the symmetry that I'm told it has. An outline has it
    vertex to vertex.
 6. Making my shape symmetric keeps its points' order and labels, and moves none of them by more
@@ -29,7 +29,8 @@
 
 ## Other rules
 - The center is the mean of the points, for a polygon too. An outline's is the Steiner point of its
-  convex hull. There's no search over shifts, but `congruence` also tries leaving the shape where it is.
+  convex hull. There's no search over shifts, but `congruence` also tries leaving the shape where it
+  is.
 - Points coincide when all are within half the tolerance of the center.
 - A mirror image is congruent unless the caller says otherwise.
 - `symmetrize` starts only from symmetries that fit the tolerance. So at 0.2, an oblong of 2.2 by
@@ -46,8 +47,8 @@
 - Shapes of different kinds are never congruent.
 - `congruence` is mirrored only if no rotation fits. If several motions fit, it gives one of them,
   and not always the closest. A mirrored one may also slide along its mirror line.
-- `symmetrize` only adds a mirror to rotations that can be made exact within the tolerance by
-  themselves.
+- For a point set or a polygon, `symmetrize` only adds a mirror to rotations that can be made exact
+  within the tolerance by themselves.
 - Of two groups with as many motions, `symmetrize` takes the one that moves the points less. Points
   that coincide are moved to their center, and a point that's off only by rounding isn't moved.
 - Of a dense set's mirrors, `symmetrize` only tries the 100 with the least error.
@@ -56,3 +57,13 @@
   exact one gets its exact angle and no error, up to rounding.
 - An outline is round if it has no landmarks, and fits a circle about its center within half the
   tolerance. It has every rotation, and becomes a regular polygon unless its points coincide.
+- That polygon has as many vertices as I gave, or twice as many if those wouldn't fit or are under
+  3.
+- Two best fits of an outline in one range of angles are both listed if the fit gets worse between
+  them by half the tolerance, or by less where nearly every angle fits.
+- An outline's group is one that its symmetries generate, so two mirrors that fit can bring a
+  rotation that doesn't. For each number of rotations, only the 12 closest mirrors that differ are
+  tried.
+- Of the drawings that have its group, an outline gets the one whose vertices times its largest move
+  is least. Vertices that make no difference are dropped, but an outline with no symmetry comes back
+  as it was.

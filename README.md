@@ -1,7 +1,7 @@
 # symmetry
 
-A Stet package that finds the rotations and mirror lines of a flat labeled point set or polygon,
-tests two shapes for congruence, and makes nearly symmetric shapes symmetric.
+A Stet package that finds the rotations and mirror lines of a flat labeled point set, polygon or
+outline, tests two shapes for congruence, and makes nearly symmetric shapes symmetric.
 
 Add it to a project with `stet add PATH/TO/THIS/FOLDER shapes/symmetry`.
 
@@ -34,8 +34,9 @@ demo/main.stet is a longer example, with labels.
 |-|-|
 | `Point(x, y)`, `Point(x, y, "bolt")` | A point. It's only matched with points that have the same label. |
 | `Shape.point_set(points)` | Loose points, in any order. |
-| `Shape.polygon(vertices)` | A closed outline, in either direction. Don't repeat the first vertex. |
-| `find(shape, tolerance)` | The `center`, and the `rotations` and `mirrors` in order of angle. The first rotation is the identity. If the points all coincide, `has_every_rotation` is true and only the identity is listed. |
+| `Shape.polygon(vertices)` | Vertices that are matched one to one, in either direction. Don't repeat the first. |
+| `Shape.outline(vertices)` | The whole closed line through the vertices, wherever on it they fall. See [Outlines](#outlines). |
+| `find(shape, tolerance)` | The `center`, and the `rotations` and `mirrors` in order of angle. The first rotation is the identity. If the points all coincide, or an outline is round, `has_every_rotation` is true and only the identity is listed. |
 | `congruence(source, target, tolerance)` | A match from one to the other, or none. Pass `allow_mirror: false` to tell left from right. |
 | `symmetrize(shape, tolerance)` | The averaged `shape`, the `group` that it now has, and the `largest_move`. |
 
@@ -47,7 +48,8 @@ A call fails with a `Problem` if a shape has no points, a coordinate is NaN or b
 tolerance is negative or isn't finite.
 
 ## Choosing a tolerance
-The tolerance is a distance, in the units of your coordinates.
+The tolerance is a distance, in the units of your coordinates. This section is about point sets and
+polygons, except that outlines have to stay above rounding too.
 
 - **Allow about four times your noise.** A point and its partner may both be off, and so may the
   center, which is the mean of the points. The search only tries motions that take center to center.
@@ -99,6 +101,63 @@ These limits remain:
 - **A cloud that fills an area is slower still.** One of 32,000 takes half a minute at 2% of its
   width, so thin it out first.
 
+## Outlines
+An outline stands for the line that's drawn. It may cross itself, and repeat any vertex.
+
+```stet
+import shapes/symmetry { Point, Shape }
+
+fn main() {
+  traced = Shape.outline([Point(0, 0), Point(3, 0.05), Point(10.1, 0), Point(10, 9.9), Point(0, 10)])
+
+  quarter_turn = symmetry.find(traced, 1.0).rotations[1]
+  place = quarter_turn.places[1]
+  Console.print("vertex 1 lands {place.fraction.to_fixed(1)} along edge {place.edge}")  // 0.3, 2
+
+  square = symmetry.symmetrize(traced, 1.0)
+  Console.print("{square.group}, with {square.shape.points.size} vertices")  // dihedral(4), 4
+}
+```
+
+- **A motion fits** when two pens can go once round, one on the moved outline and one on the target,
+  never farther apart than the tolerance. They may start anywhere, go either way round, and pause,
+  but not turn back. Vertices with labels are *landmarks*. They pair one to one, with the same
+  label, and the pens reach each pair together.
+- **A match has `places`,** and its `partners` is empty. When one pen was at vertex `i`, the other
+  was `places[i].fraction` of the way from the target's vertex `places[i].edge` to the next. The
+  fraction is under 1. `error` is the pens' largest gap, which needn't be the least possible.
+- **The center is the Steiner point of the convex hull.** That's the mean of the hull's corners,
+  each weighted by the angle that the hull turns through there. Two tracings that are within d of
+  each other have centers within 1.28 d.
+- **`find` lists each symmetry once,** at about its best fit. An exact one gets its exact angle and
+  no error, up to rounding.
+- **An outline is round** if it has no landmarks, and fits a circle about its center within half the
+  tolerance. It then has every rotation, and only the identity is listed.
+- **`congruence` never misses a fit that's within a quarter of the tolerance,** however the outlines
+  were sampled and wherever they lie. They may have different numbers of vertices. An outline is
+  never congruent to a polygon or a point set.
+- **`symmetrize` redraws the line,** with at most twice as many vertices. Landmarks keep their order
+  and labels, and other vertices may be moved, added or dropped. The result fits your outline where
+  it lies, and `largest_move` is the error of that fit. It has its group vertex to vertex, so for
+  mirrored editing, `find` on `Shape.polygon(made.shape.points)` gives each vertex's partners. A
+  round outline becomes a regular polygon, unless its points coincide.
+
+On a rough flower of 5,000 vertices, each call takes under half a second. The limits are these:
+
+- **Time and memory grow with the vertices times the symmetries.** With 5,000 vertices, a rough gear
+  takes about a second with 24 teeth, 3 with 100 and 7 with 250. The flower takes about 10 seconds
+  with 100,000 vertices.
+- **Nearly round outlines and scribbles may be slower.** With 5,000 vertices, a rough ring that just
+  fails to be round took about 15 seconds. A regular polygon took 30, at a tolerance so fine that
+  all 10,000 motions were listed.
+- **They may also get a sample of their motions, or a smaller group,** since their ranges of angles
+  run together. A rough ring that's traced twice round gets just one mirror line. Exact symmetries
+  are still listed.
+- **A motion that barely fits may be missed.** Only motions that take center to center are searched,
+  and one that needs over three quarters of the tolerance isn't sure to be found. Likewise, an
+  outline that's only just round may not be called so.
+- **An angle is only as sure as the features that fix it,** so noise tilts a nearly round outline's.
+
 ## What's proved
 Distances and angles are as floats compute them. Except for the identity's check, the proofs say
 nothing about a call that panics or doesn't end.
@@ -106,19 +165,27 @@ nothing about a call that panics or doesn't end.
 **Checked on every call.** The search and the averaging aren't proved. What they propose goes
 through a check, and it's proved that nothing is returned unless it meets these rules.
 
-- Every symmetry or congruence pairs the points one to one, keeps their labels and a polygon's
-  edges, and lands each point within the tolerance of its partner. Its `error` is the largest miss.
-- Its motion is rigid: the turn's squared length is within 2e-15 of 1. For points within ±1 and a
-  shift within ±3, such a motion is proved to change no squared distance by more than 1e-13.
-- `symmetrize` keeps the points' order and labels, and moves none by more than the tolerance. Its
-  `largest_move` is the largest.
-- A symmetrized shape has its group's smallest rotation, and a mirror if the group is dihedral, to
-  within 1e-13 of the original's largest coordinate, plus 1e-322. If its group is `every_rotation`,
-  its points are at the very same place.
+- Every match of point sets or polygons pairs the points one to one, keeps their labels and a
+  polygon's edges, and lands each point within the tolerance of its partner. Its `error` is the
+  largest miss.
+- Every match of outlines comes from a walk in which each pen goes exactly once round, never turns
+  back, and stops at every vertex of both outlines. The walk passes through the match's `places`,
+  and pairs the landmarks one to one by label. `error` is the largest gap at a stop, and is within
+  the tolerance. Between stops both pens go straight, so the gap is no larger there. That last step
+  is plain geometry, and isn't part of the proof.
+- A match's motion is rigid: the turn's squared length is within 2e-15 of 1. For points within ±1
+  and a shift within ±3, such a motion is proved to change no squared distance by more than 1e-13.
+- `symmetrize` keeps the order and labels of a point set or a polygon, and moves no point by more
+  than the tolerance. Its `largest_move` is the largest.
+- A symmetrized outline has at most twice the vertices, and the same labels in the same order. Such
+  a walk fits the original to it with no motion, and `largest_move` is that walk's error.
+- A symmetrized shape has its group's smallest rotation, and a mirror if the group is dihedral,
+  point to point and to within 1e-13 of the original's largest coordinate, plus 1e-322. If its group
+  is `every_rotation`, its points are at the very same place.
 
 **Proved outright.**
 
-- The first rotation is the identity, with an error of 0, and it always passes the check.
+- The first rotation is the identity, with an error of 0, and it always meets the rules above.
 - Mirrors and rotations are listed apart, and `allow_mirror: false` never gives a mirrored motion.
 - The mirrors, and the rotations after the identity, are in order of angle.
 - No two motions in a list are repeats, which means that their turns differ, at the shape's radius,
@@ -126,15 +193,16 @@ through a check, and it's proved that nothing is returned unless it meets these 
   in favor of the identity, or of a listed motion whose error is no larger.
 - Points at the very same place get every rotation at any tolerance, from `find` and `symmetrize`,
   and `find` gives that place as their center.
-- `find` reports every rotation exactly when all the points are within half the tolerance of the
-  center that it reports.
+- `find` reports every rotation when all the points are within half the tolerance of the center that
+  it reports, and otherwise only for an outline without landmarks. It then lists only the identity.
 - A shape or a tolerance is refused only for the reasons above.
 
 ## What's only tested
-- That `find` misses nothing. Shapes of up to seven points are compared with a list of all their
-  pairings. Under a quarter of the spacing, each pairing that fits has to be listed. Above it, the
-  close ones do, a polygon's others have to be repeats, and any motion that fits has to be within
-  four tolerances of a listed one. Larger shapes are tested where their symmetries are known.
+- That `find` misses nothing. Point sets and polygons of up to seven points are compared with a list
+  of all their pairings. Under a quarter of the spacing, each pairing that fits has to be listed.
+  Above it, the close ones do, a polygon's others have to be repeats, and any motion that fits has
+  to be within four tolerances of a listed one. Larger shapes are tested where their symmetries are
+  known.
 - That `congruence` misses nothing that takes center to center, against an exhaustive search of
   small shapes, and that it prefers a rotation to a mirror.
 - That the center is the mean of the points, and that each symmetry leaves it in place.
@@ -152,3 +220,11 @@ through a check, and it's proved that nothing is returned unless it meets these 
 - That a dense curve gets just its true motions, to within 0.2°, and its whole group, and that one
   of 8,000 points takes under five seconds. The tests add noise to curves and rings whose symmetries
   are known.
+- That the search of outlines misses nothing. The pens' least gap is compared with a plain search of
+  samples. Random outlines that are retraced and bent by a quarter of the tolerance have to be
+  congruent, and retraced stars and rosettes have to get each of their symmetries once.
+- That an outline's center is its Steiner point, that the right outlines are round and become
+  regular polygons, and that the others get their whole group.
+- Where a place is on its edge, which the proofs share with the code. A separate check walks the
+  pens through the `places` of each match that the tests get.
+- That each call on a traced outline of 5,000 vertices takes under five seconds.

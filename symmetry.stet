@@ -1,5 +1,5 @@
-// Finds the rotations and mirror lines of a labeled point set or polygon, tests two shapes for
-// congruence, and makes nearly symmetric shapes symmetric.
+// Finds the rotations and mirror lines of a labeled point set, polygon or outline, tests two shapes
+// for congruence, and makes nearly symmetric shapes symmetric.
 
 pub module
 
@@ -37,7 +37,8 @@ pub data Symmetries {
   has_every_rotation: Bool,
 }
 
-// Finds the rotations and mirror lines that land each point within `tolerance` of a partner.
+// Finds the rotations and mirror lines that land each point within `tolerance` of a partner. An
+// outline has to fit along its whole line.
 pub fn find(shape: Shape, tolerance: F64) -> Symmetries fails Problem {
   claim succeeds == (tolerance.is_finite() and tolerance >= 0.0)
   claim if succeeds {
@@ -107,7 +108,8 @@ fn self_matches(shape: Shape, tolerance: F64, is_mirrored: Bool) -> List<Match> 
 
 // Returns a motion and a pairing that take `source` onto `target`. None means that no motion fits
 // that takes center to center. The motion is mirrored only if no such rotation fits. If several
-// fit, it's one of them, and not always the closest.
+// fit, it's one of them, and not always the closest. Between outlines, a motion that barely fits
+// may be missed, but never one that's within a quarter of the tolerance, whatever its shift.
 pub fn congruence(source: Shape, target: Shape, tolerance: F64, allow_mirror: Bool = true) -> Match?
     fails Problem {
   claim succeeds == (tolerance.is_finite() and tolerance >= 0.0)
