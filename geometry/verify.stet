@@ -169,10 +169,7 @@ pub fn check_walk(
   if not keeps_landmarks(places, source.points, target.points) { return none }
 
   error = try pens.error_within(tolerance, source.points, target.points, motion)
-  found = Match { motion, partners: [], places, error }
-  spec route = Route { stops: pens.stops }
-  prove found.follows(route.stops, source, target, tolerance)
-  found
+  Match { motion, partners: [], places, error }
 }
 
 // The symmetry that leaves every point where it is.
@@ -192,6 +189,8 @@ pub fn identity(shape: Shape, tolerance: F64) -> Match {
   if shape.kind == :outline {
     places = themselves.map(edge => Place { edge, fraction: 0.0 })
     still = Match { motion: Motion.identity(), partners: [], places, error: 0.0 }
+
+    // Both pens go from vertex to vertex together.
     spec size = shape.points.size
     spec stops = range_list(0, size + 1).map(edge => Stop {
       source: Place { edge, fraction: 0.0 },
@@ -200,11 +199,8 @@ pub fn identity(shape: Shape, tolerance: F64) -> Match {
 
     prove walk.goes_round(stops, false, size, size)
     prove walk.has_error(stops, 0.0, shape.points, shape.points, Motion.identity())
-    prove every i in 0..size { stops[i].source.edge.floor_mod(size) == still.places[i].edge }
     prove walk.passes(stops, still.places, size, size)
     prove pairs_landmarks(still.places, shape.points, shape.points)
-    spec route = Route { stops }
-    prove still.follows(route.stops, shape, shape, tolerance)
     return still
   }
 

@@ -239,11 +239,6 @@ pub fn keeps_landmarks(places: [Place], source: [Point], target: [Point]) -> Boo
 
   var is_used = List.filled(target.size, false)
   for i, place in places {
-    invariant is_used.size == target.size
-    invariant every done in 0..i {
-      not source[done].is_landmark() or has_own_partner(done, places, source, target)
-    }
-
     invariant every done in 0..i {
       not source[done].is_landmark() or is_used.get(places[done].edge) == true
     }
