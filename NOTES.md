@@ -15,12 +15,13 @@
    each pair of landmarks together. Landmarks pair one to one, with the same label.
 2. The identity is always among my shape's symmetries.
 3. If all my points coincide, I'm told that the shape has every rotation.
-4. No congruence of point sets or polygons about the center is missed, wherever they lie and however
-   their points are listed. Nor is a symmetry, at a tolerance under a quarter of the spacing, which
-   is the least distance between points with the same label. Above that, those whose error is under
-   an eighth of the spacing are listed, and looser ones may not be. No symmetry is listed twice. For
-   outlines, however they were sampled and wherever they lie, a congruence that fits within a
-   quarter of my tolerance is never missed.
+4. No congruence about the center is missed, wherever my shape lies and however its points are
+   listed. Nor is a symmetry, at a tolerance under a quarter of the spacing, which is the least
+   distance between points with the same label. Above that, those whose error is under an eighth of
+   the spacing are listed, and looser ones may not be. No symmetry is listed twice. An outline has
+   no spacing, and README.md says which of its symmetries may be left out. For outlines, however
+   they were sampled and wherever they lie, a congruence that fits within a quarter of my tolerance
+   is never missed.
 5. A shape that was made symmetric really has the symmetry that I'm told it has. An outline has it
    vertex to vertex.
 6. Making my shape symmetric keeps its points' order and labels, and moves none of them by more
@@ -35,7 +36,8 @@
 - A mirror image is congruent unless the caller says otherwise.
 - `symmetrize` starts only from symmetries that fit the tolerance. So at 0.2, an oblong of 2.2 by
   1.8 stays an oblong, though moves of 0.15 would square it.
-- Rule 4 holds up to rounding. A match whose error is that near the tolerance may be missed.
+- Rule 4 holds up to rounding. A match whose error is that near the tolerance may be missed. Between
+  outlines, so may one that needs over 99.9% of the tolerance.
 - Rule 5 holds up to rounding too, which is 1e-13 of the original's largest coordinate, plus 1e-322.
 - Two symmetries count as one if their motions place no point farther apart than twice the larger
   of their errors. The one with the smaller error is listed.
@@ -57,8 +59,7 @@
   exact one gets its exact angle and no error, up to rounding.
 - An outline is round if it has no landmarks, and fits a circle about its center within half the
   tolerance. It has every rotation, and becomes a regular polygon unless its points coincide.
-- That polygon has as many vertices as I gave, or twice as many if those wouldn't fit or are under
-  3.
+- That polygon has as many vertices as I gave, or twice as many if that's too few.
 - Two best fits of an outline in one range of angles are both listed if the fit gets worse between
   them by half the tolerance, or by less where nearly every angle fits.
 - An outline's group is one that its symmetries generate, so two mirrors that fit can bring a

@@ -153,9 +153,9 @@ On a rough flower of 5,000 vertices, each call takes under half a second. The li
 - **They may also get a sample of their motions, or a smaller group,** since their ranges of angles
   run together. A rough ring that's traced twice round gets just one mirror line. Exact symmetries
   are still listed.
-- **A motion that barely fits may be missed.** Only motions that take center to center are searched,
-  and one that needs over three quarters of the tolerance isn't sure to be found. Likewise, an
-  outline that's only just round may not be called so.
+- **A motion that barely fits may be missed.** Only motions that take center to center are searched.
+  Of those, `congruence` may miss one that needs over 99.9% of the tolerance, and `find` one that
+  needs over three quarters. Likewise, an outline that's only just round may not be called so.
 - **An angle is only as sure as the features that fix it,** so noise tilts a nearly round outline's.
 
 ## What's proved

@@ -108,8 +108,8 @@ fn self_matches(shape: Shape, tolerance: F64, is_mirrored: Bool) -> List<Match> 
 
 // Returns a motion and a pairing that take `source` onto `target`. None means that no motion fits
 // that takes center to center. The motion is mirrored only if no such rotation fits. If several
-// fit, it's one of them, and not always the closest. Between outlines, a motion that barely fits
-// may be missed, but never one that's within a quarter of the tolerance, whatever its shift.
+// fit, it's one of them, and not always the closest. Between outlines, a motion that needs over
+// 99.9% of the tolerance may be missed.
 pub fn congruence(source: Shape, target: Shape, tolerance: F64, allow_mirror: Bool = true) -> Match?
     fails Problem {
   claim succeeds == (tolerance.is_finite() and tolerance >= 0.0)

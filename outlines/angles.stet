@@ -24,6 +24,11 @@ pub data Cell { start: F64, end: F64 }
 
 pub fn Cell.arc(self) -> Arc { arcs.from_to(@start, @end) }
 
+// The later half is first, so that a stack gives them back in order.
+fn Cell.halves(self) -> [Cell; 2] {
+  [Cell { ..self, start: @arc().middle }, Cell { ..self, end: @arc().middle }]
+}
+
 pub fn Cell.leads_to(self, next: Cell) -> Bool {
   @end == next.start or (@end == tau and next.start == 0.0)
 }
@@ -49,10 +54,26 @@ pub fn possible_cells(pair: Overlay, fine_width: F64) -> List<Cell> {
       }
     }
 
-    waiting.extend([Cell { ..cell, start: arc.middle }, Cell { ..cell, end: arc.middle }])
+    waiting.extend(cell.halves())
   }
 
   cells
+}
+
+// An angle in the cell that fits. It only misses those that need over 99.9% of the reach, since
+// the time to rule those out has no limit.
+pub fn fitting_angle(pair: Overlay, cell: Cell) -> F64? {
+  reach = pair.reach()
+  var waiting: List<Cell> = [cell]
+  while waiting.pop() is some(part) {
+    arc = part.arc()
+    slack = pair.radius() * arc.half_width
+    if not pair.leash(arc.middle, reach + slack).is_long_enough() { continue }
+    if pair.leash(arc.middle, reach).is_long_enough() { return arc.middle }
+    if slack > max(reach / 1000.0, margin * rounding) { waiting.extend(part.halves()) }
+  }
+
+  none
 }
 
 // The angles in the cells at which the outlines fit up to rounding. The farthest vertex is a true

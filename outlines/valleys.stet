@@ -4,7 +4,7 @@
 import math { pi, tau }
 import ../geometry/ring { rounding }
 import ../search/arcs { Arc }
-import ./angles { Cell, exact_angles, margin, possible_cells }
+import ./angles { Cell, exact_angles, fitting_angle, margin, possible_cells }
 import ./overlay { Overlay }
 
 // Angles that fit are sampled about a reach apart at the rim, within these limits. Loose fits that
@@ -32,6 +32,14 @@ pub fn any_fit(pair: Overlay) -> Fit? {
 
   for valley in valleys_in(pair, cells).sorted_by(one => one.length) {
     if descend(pair, valley) is some(fit) { return fit }
+  }
+
+  // A fit that's barely within the reach can lie in a narrow dip, away from a valley's lowest
+  // sample.
+  for cell in cells {
+    if fitting_angle(pair, cell) is some(angle) {
+      return Fit { angle, length: pair.reach(), range: cell.arc() }
+    }
   }
 
   none
