@@ -1,11 +1,9 @@
 # Notes
 
 ## Open questions
-- Do an outline's landmarks at the very same place have an order? For now, the pens reach them in
-  the order that they're listed. So "a" and then "b" on a mirror line spoil that mirror, which no
-  result of `symmetrize` could have vertex to vertex.
-- Is a labeled first vertex that's repeated at the end one landmark, or two? For now it's two, since
-  each labeled vertex is one.
+- May standing a shape upright move a point by more than the tolerance? The ticket asks for the turn
+  whenever a mirror line is within the tilt, but doesn't lift rule 6. For now rule 6 wins, so such a
+  shape isn't turned, and isn't upright.
 
 ## Rules that must always hold
 1. A symmetry or congruence that I'm given is real. Its motion is rigid. It pairs the points one to
@@ -26,7 +24,12 @@
    vertex to vertex.
 6. Making my shape symmetric keeps its points' order and labels, and moves none of them by more
    than my tolerance. An outline keeps its landmarks' order and labels, gets at most twice as many
-   vertices, and fits my outline where it lies. The largest move is the error of that fit.
+   vertices, and fits my outline where it lies. The largest move is the error of that fit. All
+   this includes any turn that stands the result upright, and is measured from the shape that I gave.
+7. A result that I'm told is upright really is. It has every rotation, or a mirror line of its group
+   is horizontal or vertical.
+8. A tilt never changes the group. Without one, nothing is turned. If the result is already upright,
+   or can't be made so, I get just what I'd have got without a tilt.
 
 ## Other rules
 - The center is the mean of the points, for a polygon too. An outline's is the Steiner point of its
@@ -38,7 +41,8 @@
   1.8 stays an oblong, though moves of 0.15 would square it.
 - Rule 4 holds up to rounding. A match whose error is that near the tolerance may be missed. Between
   outlines, so may one that needs over 99.9% of the tolerance.
-- Rule 5 holds up to rounding too, which is 1e-13 of the original's largest coordinate, plus 1e-322.
+- Rules 5 and 7 hold up to rounding too. A point may miss its partner by 1e-13 of the original's
+  largest coordinate, plus 1e-322.
 - Two symmetries count as one if their motions place no point farther apart than twice the larger
   of their errors. The one with the smaller error is listed.
 - A dense set, as README.md defines it, gets its loose motions where it best overlaps itself, and
@@ -68,3 +72,11 @@
 - Of the drawings that have its group, an outline gets the one whose vertices times its largest move
   is least. Vertices that make no difference are dropped, but an outline with no symmetry comes back
   as it was.
+- An outline's landmarks at the very same place are reached in their listed order. So "a" and then
+  "b" on a mirror line spoil that mirror.
+- A labeled first vertex that's repeated at the end of an outline is two landmarks.
+- If the smallest turn to upright would break rule 6, but one the other way wouldn't and is within
+  the tilt, that one is taken.
+- A turn that's over the tilt only by rounding is within it.
+- The turn is about the result's own center. For an outline with one mirror line, that may not be
+  quite the original's.
