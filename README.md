@@ -122,7 +122,10 @@ fn main() {
 - **A motion fits** when two pens can go once round, one on the moved outline and one on the target,
   never farther apart than the tolerance. They may start anywhere, go either way round, and pause,
   but not turn back. Vertices with labels are *landmarks*. They pair one to one, with the same
-  label, and the pens reach each pair together.
+  label, and the pens reach each pair together. Those at the very same place are reached in their
+  listed order.
+- **If you repeat the first vertex at the end, leave the label off the repeat.** Otherwise it's two
+  landmarks.
 - **A match has `places`,** and its `partners` is empty. When one pen was at vertex `i`, the other
   was `places[i].fraction` of the way from the target's vertex `places[i].edge` to the next. The
   fraction is under 1. `error` is the pens' largest gap, which needn't be the least possible.

@@ -39,6 +39,12 @@ test "landmarks have to pair off in order, however wide the tolerance is" {
   expect congruence(source, target, 1e9) is none and congruence(target, source, 1e9) is none
 }
 
+test "a labeled first vertex that's repeated at the end is two landmarks" {
+  once = Shape.outline([Point(0, 9, "tip"), Point(-2, 0), Point(2, 0)])
+  expect congruence(once, Shape.outline(once.points + [Point(0, 9, "tip")]), 1.0) is none
+  expect congruence(once, Shape.outline(once.points + [Point(0, 9)]), 1.0) is not none
+}
+
 test "two tracings of a flower are congruent, at the true angle" {
   source = Shape.outline(traced_flower(5003))
   target = Shape.outline(moved(traced_flower(400), F64(30).to_radians(), 500.0, -200.0).reversed())

@@ -57,6 +57,12 @@ test "a landmark has to land on one" {
   expect_symmetries(square_with(Point(5, 0, "pin")), 0.01, 1, 1, tilt: 90.0)
 }
 
+test "landmarks at the very same place are reached in their listed order" {
+  (second, mirrors) = each(("a", 1), ("b", 0))
+  shape = Shape.outline([Point(0, 9, "a"), Point(0, 9, second), Point(-2, 0), Point(2, 0)])
+  expect_symmetries(shape, 0.01, 1, mirrors, tilt: 90.0)
+}
+
 test "a line that crosses or retraces itself has the symmetries that a pen can follow" {
   expect_symmetries(outline([(0, 0), (10, 10), (10, 0), (0, 10)]), 1.0, 2, 2)
   expect_symmetries(outline([(0, 0), (3, 0), (10, 0)]), 1.0, 2, 2)
