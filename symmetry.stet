@@ -143,10 +143,12 @@ pub fn symmetrize(shape: Shape, tolerance: F64) -> Symmetrized fails Problem {
   claim if succeeds and shape.is_dot() { result.group is :every_rotation }
 
   check_tolerance(tolerance)
-  match shape.kind {
+  made = match shape.kind {
     :point_set | :polygon => groups.most_symmetric(shape, tolerance)
     :outline => recipes.most_symmetric(shape, tolerance)
   }
+
+  made.accepted()
 }
 
 fn check_tolerance(tolerance: F64) fails Problem {

@@ -13,7 +13,7 @@ import ../search/search { Search }
 import ./cycles { Step }
 import ./orbits { Action, Element, Generator }
 import ./regroup
-import ./symmetrized { Evidence, Group, Symmetrized }
+import ./symmetrized { Candidate, Evidence, Group }
 import ./tighten
 import ./untangle
 
@@ -32,10 +32,10 @@ type Averager {
 
 // Averages over the largest group that moves no point too far. Of two that are the same size, it
 // takes the one that moves the points less.
-pub fn most_symmetric(shape: Shape, tolerance: F64) -> Symmetrized {
-  require tolerance >= 0.0
+pub fn most_symmetric(shape: Shape, tolerance: F64) -> Candidate {
+  require shape.kind != :outline, tolerance >= 0.0
 
-  claim result.keeps_points(shape, tolerance) and result.has_group(shape)
+  claim result.is_near(shape, tolerance) and result.has_group(shape)
   claim if shape.is_dot() { result.group is :every_rotation }
 
   around = Ring(shape, ring.unit_for(shape))
@@ -215,9 +215,9 @@ fn Averager.mirrors_to_try(self) -> List<Match> {
 }
 
 // Adds a mirror to a cyclic action. Of those that work, it takes the one that moves points least.
-fn Averager.average_with_mirror(self, cyclic: Action, mirrors: [Match]) -> Symmetrized? {
+fn Averager.average_with_mirror(self, cyclic: Action, mirrors: [Match]) -> Candidate? {
   turned = cyclic.generators[0].partners
-  var best: Symmetrized? = none
+  var best: Candidate? = none
   for mirror in mirrors {
     partners = match @shape.kind {
       :polygon | :outline => mirror.partners
@@ -235,7 +235,7 @@ fn Averager.average_with_mirror(self, cyclic: Action, mirrors: [Match]) -> Symme
   best
 }
 
-fn Averager.average(self, action: Action, group: Group) -> Symmetrized? {
+fn Averager.average(self, action: Action, group: Group) -> Candidate? {
   var places = List<Vector>()
   for i, offset in action.average(@offsets) {
     // A point that's off only by rounding stays put, so a symmetric shape comes back unchanged.

@@ -17,17 +17,30 @@ pub type Symmetrized {
   pub readonly largest_move: F64,
 }
 
+// A result that has passed the check. It keeps its evidence, so that it can be turned and checked
+// again.
+pub type Candidate {
+  pub readonly shape: Shape,
+  pub readonly group: Group,
+  pub readonly largest_move: F64,
+  pub readonly evidence: Evidence,
+}
+
 // How a group is meant to pair a shape's points: by its smallest rotation about `center`, and by a
 // mirror whose Motion has the turn `mirror_turn`. A group that has no such motion ignores those.
 pub data Evidence {
   center: Vector,
-  rotated: [Int] = [],
-  mirrored: [Int] = [],
+  rotated: List<Int> = [],
+  mirrored: List<Int> = [],
   mirror_turn: Vector = turn_by(0.0),
 }
 
 // The rest of a group's motions are these two, repeated and combined.
 pub spec fn Symmetrized.has_group(self, original: Shape) -> Bool {
+  is_symmetric(@shape, @group, slack_for(original))
+}
+
+pub spec fn Candidate.has_group(self, original: Shape) -> Bool {
   is_symmetric(@shape, @group, slack_for(original))
 }
 
@@ -55,21 +68,29 @@ spec fn has_mirror(shape: Shape, slack: F64) -> Bool {
 }
 
 pub spec fn Symmetrized.is_near(self, original: Shape, tolerance: F64) -> Bool {
+  keeps_shape(original, @shape, @largest_move, tolerance)
+}
+
+pub spec fn Candidate.is_near(self, original: Shape, tolerance: F64) -> Bool {
+  keeps_shape(original, @shape, @largest_move, tolerance)
+}
+
+spec fn keeps_shape(original: Shape, shape: Shape, largest_move: F64, tolerance: F64) -> Bool {
   if original.kind == :outline {
-    @keeps_line(original, tolerance)
+    keeps_line(original, shape, largest_move, tolerance)
   } else {
-    @keeps_points(original, tolerance)
+    keeps_points(original, shape, largest_move, tolerance)
   }
 }
 
-spec fn Symmetrized.keeps_line(self, original: Shape, tolerance: F64) -> Bool {
-  @shape.kind == :outline
-    and @shape.points.size <= 2 * original.points.size
-    and labels_of(@shape.points) == labels_of(original.points)
+spec fn keeps_line(original: Shape, shape: Shape, largest_move: F64, tolerance: F64) -> Bool {
+  shape.kind == :outline
+    and shape.points.size <= 2 * original.points.size
+    and labels_of(shape.points) == labels_of(original.points)
     and any found: Match {
-      found.holds(original, @shape, tolerance)
+      found.holds(original, shape, tolerance)
         and identical(found.motion, Motion.identity())
-        and identical(found.error, @largest_move)
+        and identical(found.error, largest_move)
     }
 }
 
@@ -77,11 +98,11 @@ spec fn labels_of(points: [Point]) -> [Text] {
   points.filter(point => point.is_landmark()).map(point => point.label)
 }
 
-pub spec fn Symmetrized.keeps_points(self, original: Shape, tolerance: F64) -> Bool {
-  @shape.kind == original.kind
-    and @shape.points.size == original.points.size
-    and every i, point in original.points { stays_near(point, @shape.points[i], tolerance) }
-    and is_largest_move(@largest_move, original.points, @shape.points)
+spec fn keeps_points(original: Shape, shape: Shape, largest_move: F64, tolerance: F64) -> Bool {
+  shape.kind == original.kind
+    and shape.points.size == original.points.size
+    and every i, point in original.points { stays_near(point, shape.points[i], tolerance) }
+    and is_largest_move(largest_move, original.points, shape.points)
 }
 
 spec fn stays_near(before: Point, after: Point, tolerance: F64) -> Bool {
@@ -104,12 +125,12 @@ pub fn check(
   original: Shape,
   places: [Vector],
   group: Group,
-  evidence: Evidence,
+  take evidence: Evidence,
   tolerance: F64,
-) -> Symmetrized? {
-  require places.size == original.points.size
+) -> Candidate? {
+  require original.kind != :outline, places.size == original.points.size
 
-  claim if result is some(made) { made.keeps_points(original, tolerance) }
+  claim if result is some(made) { made.is_near(original, tolerance) }
   claim if result is some(made) { made.group == group and made.has_group(original) }
 
   var points = List<Point>(), largest_move = 0.0
@@ -127,7 +148,7 @@ pub fn check(
   // At the edge of the range of coordinates, even a small move is too far.
   shape = Shape(original.kind, points) catch _ { return none }
   if not evidence.shows(shape, group, slack_for(original)) { return none }
-  Symmetrized { shape, group, largest_move }
+  Candidate { shape, group, largest_move, evidence }
 }
 
 // Replaces an outline's vertices, or returns none if the result doesn't have the group, or `pens`
@@ -137,9 +158,9 @@ pub fn check_outline(
   vertices: [Point],
   pens: Walk,
   group: Group,
-  evidence: Evidence,
+  take evidence: Evidence,
   tolerance: F64,
-) -> Symmetrized? {
+) -> Candidate? {
   require original.kind == :outline, tolerance >= 0.0
 
   claim if result is some(made) { made.is_near(original, tolerance) }
@@ -151,7 +172,11 @@ pub fn check_outline(
 
   fit = try verify.check_walk(original, shape, tolerance, Motion.identity(), pens)
   if not evidence.shows(shape, group, slack_for(original)) { return none }
-  Symmetrized { shape, group, largest_move: fit.error }
+  Candidate { shape, group, largest_move: fit.error, evidence }
+}
+
+pub fn Candidate.accepted(take self) -> Symmetrized {
+  Symmetrized { shape: @shape, group: @group, largest_move: @largest_move }
 }
 
 fn landmark_labels(points: [Point]) -> List<Text> {

@@ -40,7 +40,7 @@ test "a point may move by the tolerance, but no farther" {
   expect check(Shape.polygon(kite), places, :cyclic(4), evidence, 0.999) is none
 }
 
-fn redrawn(original: [Point], vertices: [Point], group: Group, tolerance: F64) -> Symmetrized? {
+fn redrawn(original: [Point], vertices: [Point], group: Group, tolerance: F64) -> Candidate? {
   evidence = Evidence { center: vec2(0.0, 0.0), rotated: [1, 2, 3, 0] }
   check_outline(Shape.outline(original), vertices, Walk.in_step(4), group, evidence, tolerance)
 }

@@ -2,7 +2,7 @@
 
 import math { pi, tau }
 import ../averaging/groups { size_of }
-import ../averaging/symmetrized { Evidence, Group, Symmetrized }
+import ../averaging/symmetrized { Candidate, Evidence, Group }
 import ../geometry/motion { Motion }
 import ../geometry/ring { Ring }
 import ../geometry/shape { Shape }
@@ -31,7 +31,7 @@ type Recipe {
 
 // Redraws an outline with the largest group that still fits it. Of two that are the same size, it
 // takes the one that moves the line less.
-pub fn most_symmetric(shape: Shape, tolerance: F64) -> Symmetrized {
+pub fn most_symmetric(shape: Shape, tolerance: F64) -> Candidate {
   require shape.kind == :outline, tolerance >= 0.0
 
   claim result.is_near(shape, tolerance) and result.has_group(shape)
@@ -134,7 +134,7 @@ fn angles_to_try(mirrors: [Fit], order: Int) -> List<F64> {
   angles
 }
 
-fn follow(recipe: Recipe, rough: Sketch) -> Symmetrized? {
+fn follow(recipe: Recipe, rough: Sketch) -> Candidate? {
   claim if result is some(made) { rough.is_met_by(made) }
 
   line = match recipe.flatten {

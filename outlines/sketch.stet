@@ -1,7 +1,7 @@
 // An outline that's to be made symmetric, and how a new drawing of it is put to the check.
 
 import math { pi, tau }
-import ../averaging/symmetrized { Evidence, Group, Symmetrized }
+import ../averaging/symmetrized { Candidate, Evidence, Group }
 import ../geometry/motion { Motion, Vector, angle_of }
 import ../geometry/ring { Ring, rounding }
 import ../geometry/shape { Point, Shape }
@@ -20,13 +20,13 @@ pub fn Sketch.new(shape: Shape, tolerance: F64, around: Ring) -> Sketch {
   Sketch { shape, tolerance, center: around.center, unit: around.unit, line }
 }
 
-pub spec fn Sketch.is_met_by(self, made: Symmetrized) -> Bool {
+pub spec fn Sketch.is_met_by(self, made: Candidate) -> Bool {
   made.is_near(@shape, @tolerance) and made.has_group(@shape)
 }
 
 // A regular polygon that strays as far inside the circle as outside it. If it can, it has as many
 // vertices as the sketch.
-pub fn Sketch.made_regular(self, circle: Circle) -> Symmetrized? {
+pub fn Sketch.made_regular(self, circle: Circle) -> Candidate? {
   claim if result is some(made) { @is_met_by(made) }
 
   for count in [@line.points.size, 2 * @line.points.size] {
@@ -43,13 +43,13 @@ pub fn Sketch.made_regular(self, circle: Circle) -> Symmetrized? {
 }
 
 // The best drawing of a motif that fits. Twice the vertices have to halve the move to be worth it.
-pub fn Sketch.made_from(self, motif: Motif, group: Group, mirror_angle: F64) -> Symmetrized? {
+pub fn Sketch.made_from(self, motif: Motif, group: Group, mirror_angle: F64) -> Candidate? {
   claim if result is some(made) { @is_met_by(made) }
 
   var drawings = motif.drawings(@line.points.size)
   for drawing in motif.drawings(2 * @line.points.size) { drawings.push_unique(drawing) }
 
-  var best: Symmetrized? = none, least = F64.infinity()
+  var best: Candidate? = none, least = F64.infinity()
   for drawing in drawings {
     made = @redrawn(drawing, group, mirror_angle) else continue
     cost = max(made.largest_move / @unit, rounding) * F64(drawing.size)
@@ -61,7 +61,7 @@ pub fn Sketch.made_from(self, motif: Motif, group: Group, mirror_angle: F64) -> 
 
 // Returns the drawing as a result, if it fits the sketch and has the group. It has to go the same
 // way round. `mirror_angle` is twice the angle of one of its mirror lines, if it has any.
-fn Sketch.redrawn(self, drawing: [Point], group: Group, mirror_angle: F64) -> Symmetrized? {
+fn Sketch.redrawn(self, drawing: [Point], group: Group, mirror_angle: F64) -> Candidate? {
   claim if result is some(made) { @is_met_by(made) }
 
   drawn = Track(drawing)
