@@ -15,6 +15,7 @@ import ./outlines/recipes
 import ./outlines/round
 import ./search/repeats
 import ./search/search { Search }
+import ./upright
 
 pub type Point = shapes.Point
 pub type Shape = shapes.Shape
@@ -141,6 +142,8 @@ pub fn symmetrize(shape: Shape, tolerance: F64) -> Symmetrized fails Problem {
   claim succeeds == (tolerance.is_finite() and tolerance >= 0.0)
   claim if succeeds { result.is_near(shape, tolerance) and result.has_group(shape) }
   claim if succeeds and shape.is_dot() { result.group is :every_rotation }
+  claim if succeeds and result.is_upright { result.stands_upright(shape) }
+  claim if succeeds and result.group is :every_rotation { result.is_upright }
 
   check_tolerance(tolerance)
   made = match shape.kind {
@@ -148,7 +151,7 @@ pub fn symmetrize(shape: Shape, tolerance: F64) -> Symmetrized fails Problem {
     :outline => recipes.most_symmetric(shape, tolerance)
   }
 
-  made.accepted()
+  upright.as_it_lies(made, shape)
 }
 
 fn check_tolerance(tolerance: F64) fails Problem {

@@ -19,12 +19,17 @@ pub fn smallest_step(rotation: Match, leader: Int) -> Step {
   var times = 1
   while (times * laps - length / order) % length != 0 { times += 1 }
 
-  var partners = List.filled(rotation.partners.size, 0)
+  Step { order, partners: repeated(cycles, times) }
+}
+
+// The pairing that comes of repeating the one that has these cycles.
+pub fn repeated(cycles: [List<Int>], times: Int) -> List<Int> {
+  var partners = List.filled(cycles.sum(cycle => cycle.size), 0)
   for cycle in cycles {
     for at, point in cycle { partners[point] = cycle[(at + times) % cycle.size] }
   }
 
-  Step { order, partners }
+  partners
 }
 
 pub fn cycles_of(next: [Int]) -> List<List<Int>> {

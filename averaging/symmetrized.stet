@@ -2,6 +2,7 @@
 // original. Only this module can make one, so a mistake in averaging can't report a false group.
 
 import math { tau }
+import vectors { vec2 }
 import ../geometry/motion { Motion, Vector, distance, turn_by }
 import ../geometry/shape { Point, Shape }
 import ../geometry/verify { Match }
@@ -15,6 +16,9 @@ pub type Symmetrized {
   pub readonly shape: Shape,
   pub readonly group: Group,
   pub readonly largest_move: F64,
+
+  // The group has every rotation, or a mirror line that's horizontal or vertical, up to rounding.
+  pub readonly is_upright: Bool,
 }
 
 // A result that has passed the check. It keeps its evidence, so that it can be turned and checked
@@ -34,6 +38,18 @@ pub data Evidence {
   mirrored: List<Int> = [],
   mirror_turn: Vector = turn_by(0.0),
 }
+
+pub type Axis = horizontal | vertical
+
+pub fn Axis.mirror_turn(self) -> Vector {
+  match self {
+    :horizontal => vec2(1.0, 0.0)
+    :vertical => vec2(-1.0, 0.0)
+  }
+}
+
+// How a mirror whose line runs through the center, along `axis`, is meant to pair a shape's points.
+pub data AxisMirror { axis: Axis, partners: List<Int> }
 
 // The rest of a group's motions are these two, repeated and combined.
 pub spec fn Symmetrized.has_group(self, original: Shape) -> Bool {
@@ -64,6 +80,24 @@ spec fn has_rotation(shape: Shape, order: Int, slack: F64) -> Bool {
 spec fn has_mirror(shape: Shape, slack: F64) -> Bool {
   any found: Match {
     found.pairs_points(shape, shape, slack) and found.motion.is_mirrored
+  }
+}
+
+pub spec fn Symmetrized.stands_upright(self, original: Shape) -> Bool {
+  match @group {
+    :cyclic(_) => false
+    :dihedral(_) => has_axis_mirror(@shape, slack_for(original))
+    :every_rotation => @shape.is_dot()
+  }
+}
+
+// Apart from its shift, such a mirror just changes the sign of y, or of x.
+spec fn has_axis_mirror(shape: Shape, slack: F64) -> Bool {
+  any found: Match {
+    found.pairs_points(shape, shape, slack)
+      and found.motion.is_mirrored
+      and found.motion.turn.x.abs() == 1.0
+      and found.motion.turn.y == 0.0
   }
 }
 
@@ -175,8 +209,24 @@ pub fn check_outline(
   Candidate { shape, group, largest_move: fit.error, evidence }
 }
 
-pub fn Candidate.accepted(take self) -> Symmetrized {
-  Symmetrized { shape: @shape, group: @group, largest_move: @largest_move }
+// Makes this the result. It's upright if it has every rotation, or `mirror` fits it.
+pub fn Candidate.accepted(take self, original: Shape, mirror: AxisMirror?) -> Symmetrized {
+  claim if result.is_upright { result.stands_upright(original) }
+
+  is_upright = match @group {
+    :cyclic(_) => false
+    :dihedral(_) => mirror is some(one) and one.fits(@shape, @evidence.center, slack_for(original))
+    :every_rotation => true
+  }
+
+  Symmetrized { shape: @shape, group: @group, largest_move: @largest_move, is_upright }
+}
+
+fn AxisMirror.fits(self, shape: Shape, center: Vector, slack: F64) -> Bool {
+  claim if result { has_axis_mirror(shape, slack) }
+
+  mirror = motion.carrying(center, center, true, @axis.mirror_turn())
+  verify.check(shape, shape, slack, mirror, @partners) is not none
 }
 
 fn landmark_labels(points: [Point]) -> List<Text> {

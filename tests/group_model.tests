@@ -1,6 +1,6 @@
 // Judges a shape's group by trying each of its motions, with no help from the package.
 
-import math { tau }
+import math { pi, tau }
 import symmetry { Group, Kind, Point, Shape }
 import ./figures { apart, centered, flipped, letter_l, moved, regular, square }
 
@@ -59,6 +59,12 @@ pub fn has_group(shape: Shape, group: Group, slack: F64) -> Bool {
     :dihedral(order) =>
       has_group(shape, :cyclic(order), slack) and has_mirrors(shape.kind, points, order, slack)
   }
+}
+
+// Whether the shape lands on itself when it's flipped top to bottom, or left to right.
+pub fn has_axis_mirror(shape: Shape, slack: F64) -> Bool {
+  points = centered(shape.points)
+  [0.0, pi].any(angle => fits_each_turn(shape.kind, flipped(points), points, angle, 1, slack))
 }
 
 // A mirror has to take the farthest point to some point that's as far.
