@@ -138,20 +138,31 @@ pub fn congruence(source: Shape, target: Shape, tolerance: F64, allow_mirror: Bo
 // Averages matched points, so that the shape's near symmetries become exact. Of the groups that
 // they generate, it takes the largest that it can without moving any point by more than
 // `tolerance`. An outline is redrawn, with up to twice as many vertices.
-pub fn symmetrize(shape: Shape, tolerance: F64) -> Symmetrized fails Problem {
-  claim succeeds == (tolerance.is_finite() and tolerance >= 0.0)
+//
+// If a mirror line is within `tilt` radians of horizontal or vertical, the result is then turned
+// about its center to stand upright, unless that would take it beyond `tolerance` from `shape`.
+pub fn symmetrize(shape: Shape, tolerance: F64, tilt: F64 = 0.0) -> Symmetrized fails Problem {
+  spec is_good_tolerance = tolerance.is_finite() and tolerance >= 0.0
+
+  claim succeeds == (is_good_tolerance and tilt.is_finite() and tilt >= 0.0)
+  claim if fails {
+    if is_good_tolerance { fails :bad_tilt } else { fails :bad_tolerance }
+  }
+
   claim if succeeds { result.is_near(shape, tolerance) and result.has_group(shape) }
   claim if succeeds and shape.is_dot() { result.group is :every_rotation }
   claim if succeeds and result.is_upright { result.stands_upright(shape) }
   claim if succeeds and result.group is :every_rotation { result.is_upright }
 
   check_tolerance(tolerance)
+  if not tilt.is_finite() or tilt < 0.0 { fail :bad_tilt }
+
   made = match shape.kind {
     :point_set | :polygon => groups.most_symmetric(shape, tolerance)
     :outline => recipes.most_symmetric(shape, tolerance)
   }
 
-  upright.as_it_lies(made, shape)
+  upright.stand(made, shape, tolerance, tilt)
 }
 
 fn check_tolerance(tolerance: F64) fails Problem {

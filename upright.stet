@@ -1,17 +1,64 @@
-// Tells whether a shape that was made symmetric has a mirror line that's horizontal or vertical.
+// Stands a symmetric shape upright, so that one of its mirror lines is horizontal or vertical.
 
-import math { tau }
+import math { pi, tau }
 import ./averaging/cycles
 import ./averaging/symmetrized { Axis, AxisMirror, Candidate, Evidence, Symmetrized }
-import ./geometry/motion { angle_of }
+import ./geometry/motion { Motion, angle_of, turn_by }
+import ./geometry/ring { Ring, rounding }
 import ./geometry/shape { Shape }
+import ./outlines/sketch { Sketch }
 
 // One of a group's mirrors, which is the evidence's and then `steps` of the smallest rotation.
 // Turning the shape by `angle` would line it up with `axis`.
 type Correction { steps: Int, axis: Axis, angle: F64 }
 
+// Takes the smallest turn, of up to `tilt`, that stands a candidate upright and leaves it within
+// the tolerance of the original. If there's none, the candidate stays where it lies.
+pub fn stand(take made: Candidate, original: Shape, tolerance: F64, tilt: F64) -> Symmetrized {
+  if tilt == 0.0 { return as_it_lies(made, original) }
+
+  unturned = as_it_lies(made, original)
+  if unturned.is_upright { return unturned }
+
+  // A mirror's angle is rounded, which mustn't put a lean of just the tilt out of reach.
+  around = Ring(made.shape, ring.unit_for(made.shape))
+  limit = min(tilt, pi / 4.0) + rounding / around.radius()
+  for correction in corrections_for(made) {
+    if correction.angle.abs() > limit { break }
+
+    rotation = motion.carrying(around.center, around.center, false, turn_by(correction.angle))
+    stood = as_it_lies(turned(made, rotation, original, tolerance) else continue, original)
+    if stood.is_upright { return stood }
+  }
+
+  unturned
+}
+
+// Returns none if the rotation takes the candidate too far from the original.
+fn turned(made: Candidate, rotation: Motion, original: Shape, tolerance: F64) -> Candidate? {
+  points = made.shape.points.map(point => point.moved_to(rotation.apply(point.position())))
+  evidence = Evidence {
+    ..made.evidence,
+    center: rotation.apply(made.evidence.center),
+    mirror_turn: turn_by(angle_of(made.evidence.mirror_turn) + 2.0 * angle_of(rotation.turn)),
+  }
+
+  if original.kind == :outline {
+    rough = Sketch(original, tolerance, Ring(original, ring.unit_for(original)))
+    return rough.replaced_by(points, made.group, evidence)
+  }
+
+  symmetrized.check(
+    original,
+    points.map(point => point.position()),
+    made.group,
+    evidence,
+    tolerance,
+  )
+}
+
 // Accepts a candidate where it lies. Only the mirror line that leans least could make it upright.
-pub fn as_it_lies(take made: Candidate, original: Shape) -> Symmetrized {
+fn as_it_lies(take made: Candidate, original: Shape) -> Symmetrized {
   nearest = corrections_for(made).first().map(correction => correction.mirror(made.evidence))
   made.accepted(original, nearest)
 }

@@ -23,7 +23,7 @@ pub fn Point.moved_to(self, place: Vector) -> Point { Point(place.x, place.y, @l
 pub fn Point.is_landmark(self) -> Bool { not @label.is_empty() }
 
 // `bad_coordinate` holds the index of the point.
-pub type Problem = no_points | bad_coordinate(Int) | bad_tolerance
+pub type Problem = no_points | bad_coordinate(Int) | bad_tolerance | bad_tilt
 
 Problem is Shown {
   fn text(self) -> Text {
@@ -31,6 +31,7 @@ Problem is Shown {
       :no_points => "a shape needs at least one point"
       :bad_coordinate(index) => "point {index} needs coordinates within ±{max_coordinate}"
       :bad_tolerance => "the tolerance has to be a finite number, 0 or more"
+      :bad_tilt => "the tilt has to be a finite number of radians, 0 or more"
     }
   }
 }

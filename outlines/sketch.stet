@@ -64,10 +64,7 @@ pub fn Sketch.made_from(self, motif: Motif, group: Group, mirror_angle: F64) -> 
 fn Sketch.redrawn(self, drawing: [Point], group: Group, mirror_angle: F64) -> Candidate? {
   claim if result is some(made) { @is_met_by(made) }
 
-  drawn = Track(drawing)
-  reach = reach_for(@tolerance, @unit, @line, drawn)
-  var pens = try Leash(@line, drawn, Motion.identity(), reach).closest_walk()
-
+  var pens = try @walk_with(Track(drawing))
   first = @first_vertex(pens)
   for edit stop in pens.stops { stop.target.edge -= first }
 
@@ -82,6 +79,24 @@ fn Sketch.redrawn(self, drawing: [Point], group: Group, mirror_angle: F64) -> Ca
   mirrored = if group is :dihedral(_) { try partners_under(mirror, points) } else { List<Int>() }
   evidence = Evidence { center: @center, rotated, mirrored, mirror_turn: mirror.turn }
   symmetrized.check_outline(@shape, @in_place(points, pens), pens, group, evidence, @tolerance)
+}
+
+// The same, for vertices that are already in the shape's own coordinates and in their final order.
+pub fn Sketch.replaced_by(
+  self,
+  vertices: [Point],
+  group: Group,
+  take evidence: Evidence,
+) -> Candidate? {
+  claim if result is some(made) { @is_met_by(made) and made.group == group }
+
+  drawn = Track(vertices.map(point => point.moved_to((point.position() - @center) / @unit)))
+  symmetrized.check_outline(@shape, vertices, try @walk_with(drawn), group, evidence, @tolerance)
+}
+
+// About the closest walk round the sketch and a drawing, where they lie.
+fn Sketch.walk_with(self, drawn: Track) -> Walk? {
+  Leash(@line, drawn, Motion.identity(), reach_for(@tolerance, @unit, @line, drawn)).closest_walk()
 }
 
 // The drawing's vertex that's about where the sketch starts. It's between the last landmark and the

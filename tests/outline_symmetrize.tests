@@ -28,8 +28,8 @@ fn farthest_from(line: [Point], points: [Point]) -> F64 {
 }
 
 // Makes the shape symmetric, and checks what every result has to meet.
-fn tidied(shape: Shape, tolerance: F64) -> Symmetrized {
-  made = symmetrize(shape, tolerance)
+pub fn tidied(shape: Shape, tolerance: F64, tilt: F64 = 0.0) -> Symmetrized {
+  made = symmetrize(shape, tolerance, tilt)
   expect made.shape.kind == :outline and made.shape.points.size <= 2 * shape.points.size
   expect labels_of(made.shape) == labels_of(shape)
   expect has_group(made.shape, made.group, 1e-10)

@@ -1,9 +1,11 @@
 // Angles are in degrees here.
 
 import random
-import symmetry { Kind, Point, Shape, symmetrize }
-import ./figures { moved, regular, relisted, rosette }
-import ./group_model { has_axis_mirror }
+import symmetry { Kind, Point, Shape, Symmetrized, find, symmetrize }
+import ./figures { apart, either_kind, jittered, moved, polar, regular, relisted, rosette }
+import ./group_model { has_axis_mirror, has_group }
+import ./lines { is_at_angle, outline, traced_flower }
+import ./outline_symmetrize { tidied }
 
 const oblong = [Point(20, 10), Point(-20, 10), Point(-20, -10), Point(20, -10)]
 
@@ -14,16 +16,114 @@ fn turned(points: [Point], degrees: F64, x: F64 = 0.0, y: F64 = 0.0) -> List<Poi
   moved(points, degrees.to_radians(), x, y)
 }
 
+fn largest_gap(a: [Point], b: [Point]) -> F64 {
+  expect a.map(point => point.label) == b.map(point => point.label)
+  List.filled_by(a.size, i => apart(a[i], b[i])).max() else panic("there are points")
+}
+
+// Makes the shape symmetric with a tilt, and checks what every result has to meet.
+fn stood(shape: Shape, tolerance: F64, degrees: F64) -> Symmetrized {
+  tilt = degrees.to_radians()
+  made = if shape.kind == :outline {
+    tidied(shape, tolerance, tilt)
+  } else {
+    symmetrize(shape, tolerance, tilt)
+  }
+
+  expect shape.kind == :outline or made.largest_move == largest_gap(shape.points, made.shape.points)
+  expect made.largest_move <= tolerance and has_group(made.shape, made.group, 1e-10)
+  expect not made.is_upright or has_axis_mirror(made.shape, 1e-10)
+
+  plain = symmetrize(shape, tolerance)
+  expect made.group == plain.group
+  expect made == plain or (made.is_upright and not plain.is_upright)
+  made
+}
+
+// How far a turn of 1° moves the oblong. An outline's corner only has to reach the nearest side.
+fn oblong_move(kind: Kind) -> F64 {
+  if kind == :outline { 0.3475 } else { 0.3903 }
+}
+
+test "a leaning oblong stands up if the tilt allows it" {
+  shape = any_kind(turned(oblong, 1.0, 100.0, 50.0))
+  made = stood(shape, 1.0, 2.0)
+  corners = [Point(120, 60), Point(80, 60), Point(80, 40), Point(120, 40)]
+  expect largest_gap(made.shape.points, corners) < 1e-12
+  expect made.group == :dihedral(2) and made.is_upright
+  expect made.largest_move.is_near(oblong_move(shape.kind), 1e-4)
+
+  leaning = stood(shape, 1.0, each(0.5, 0.0))
+  expect leaning.shape == shape and not leaning.is_upright
+}
+
+test "a labeled triangle stands up on its one mirror line" {
+  triangle = [Point(0, 20, "tip"), Point(-10, -10), Point(10, -10)]
+  made = stood(Shape.point_set(turned(triangle, -2.0)), 1.0, 3.0)
+  expect largest_gap(made.shape.points, triangle) < 1e-12
+  expect made.group == :dihedral(1) and made.is_upright and made.largest_move.is_near(0.6981, 1e-4)
+}
+
+test "a pentagon takes the smallest turn, however large the tilt is" {
+  pentagon = [17.0, 89.0, 161.0, 233.0, 305.0].map(angle => polar(10.0, angle.to_radians()))
+  made = stood(Shape.polygon(pentagon), 1.0, each(20.0, 180.0, 1e308))
+  expect apart(made.shape.points[1], Point(0, 10)) < 1e-12
+  expect made.is_upright and made.largest_move.is_near(0.1745, 1e-4)
+}
+
+test "a rough square gets sides that are horizontal and vertical" {
+  made = stood(outline([(0, 0), (3, 0.05), (10.1, 0), (10, 9.9), (0, 10)]), 1.0, 2.0)
+  expect made.group == :dihedral(4) and made.is_upright and made.shape.points.size == 4
+  for i, corner in made.shape.points {
+    next = made.shape.points[(i + 1) % 4]
+    expect min((next.x - corner.x).abs(), (next.y - corner.y).abs()) < 1e-12
+  }
+}
+
+test "a traced flower gets a horizontal mirror line" {
+  made = stood(Shape.outline(turned(traced_flower(400), 0.5)), 2.0, 1.0)
+  expect made.group == :dihedral(5) and made.is_upright
+
+  mirrors = find(Shape.polygon(made.shape.points), 1e-10).mirrors
+  expect mirrors.any(mirror => is_at_angle(mirror, 0.0, 180.0, 1e-11))
+}
+
+test "a bad tilt is refused, but a bad tolerance comes first" {
+  tilt = each(F64(-1).to_radians(), F64.nan(), F64.infinity(), -F64.infinity())
+  shape = any_kind(oblong)
+  expect symmetrize(shape, 1.0, tilt) fails :bad_tilt
+  expect symmetrize(shape, -1.0, tilt) fails :bad_tolerance
+}
+
+test "a shape isn't turned if that would move it by more than the tolerance" {
+  shape = any_kind(turned(oblong, 1.0))
+  expect stood(shape, oblong_move(shape.kind) + 1e-4, 2.0).is_upright
+  expect not stood(shape, oblong_move(shape.kind) - 1e-4, 2.0).is_upright
+}
+
+test "a lean of just the tilt is corrected" {
+  lean = each(-45.0, -7.0, 0.1, 1.0, 30.0, 45.0)
+  shape = any_kind(turned([Point(0, 20, "tip"), Point(-9, -9), Point(9, -9)], lean, 100.0, 50.0))
+  expect stood(shape, 16.0, lean.abs()).is_upright
+  expect not stood(shape, 16.0, lean.abs() - 1e-9).is_upright
+}
+
+test "an outline's vertices may slide along its line by more than the tolerance" {
+  ring = turned(regular(40), 2.0)
+  expect stood(Shape.outline(ring), 0.01, 3.0).is_upright
+  expect not stood(Shape.polygon(ring), 0.01, 3.0).is_upright
+}
+
 test "a square and a dot are upright as they are" {
   square = [Point(0, 0), Point(10, 0), Point(10, 10), Point(0, 10)]
   shape = any_kind(each(copy square[..], List.filled(3, Point(3, 4))))
-  made = symmetrize(shape, 1.0)
+  made = stood(shape, 1.0, each(0.0, 2.0))
   expect made.shape == shape and made.largest_move == 0.0 and made.is_upright
 }
 
 test "a shape with no mirror line isn't upright" {
   shape = Shape.polygon([Point(0, 0), Point(30, 0), Point(40, 10), Point(10, 10)])
-  made = symmetrize(shape, 0.5)
+  made = stood(shape, 0.5, each(0.0, 45.0))
   expect made.shape == shape and made.group == :cyclic(2) and not made.is_upright
 }
 
