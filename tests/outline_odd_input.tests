@@ -13,7 +13,11 @@ fn expect_sound(shape: Shape, tolerance: F64) {
   relisted = Shape.outline((shape.points[1..] + shape.points[..1]).reversed())
   same = congruence(shape, relisted, tolerance) else panic("a shape is congruent to itself")
   expect_fits(same, shape, relisted, tolerance)
-  expect symmetrize(shape, tolerance).largest_move <= tolerance
+  plain = symmetrize(shape, tolerance)
+  expect plain.largest_move <= tolerance
+
+  stood = symmetrize(shape, tolerance, tilt: 1.0)
+  expect stood.largest_move <= tolerance and (stood.is_upright or stood == plain)
 }
 
 test "any floats at all" (places: List<(F64, F64)>, tolerance: F64) {

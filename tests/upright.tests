@@ -4,7 +4,7 @@ import random
 import symmetry { Kind, Point, Shape, Symmetrized, find, symmetrize }
 import ./figures { apart, either_kind, jittered, moved, polar, regular, relisted, rosette }
 import ./group_model { has_axis_mirror, has_group }
-import ./lines { is_at_angle, outline, traced_flower }
+import ./lines { is_at_angle, outline, retraced, traced_flower }
 import ./outline_symmetrize { tidied }
 
 const oblong = [Point(20, 10), Point(-20, 10), Point(-20, -10), Point(20, -10)]
@@ -101,6 +101,15 @@ test "a shape isn't turned if that would move it by more than the tolerance" {
   expect not stood(shape, oblong_move(shape.kind) - 1e-4, 2.0).is_upright
 }
 
+test "a shape is turned the longer way if only that keeps it within the tolerance" {
+  // It's upright if its second vertex is at 9° or 13.5°. The first has strayed the second way.
+  var ring = turned(regular(40), 1.95)
+  ring[0] = polar(1.0, F64(2.75).to_radians())
+  (tolerance, degrees) = each((0.06, 9.0), (0.046, 13.5))
+  made = stood(Shape.polygon(ring), tolerance, 3.0)
+  expect made.is_upright and apart(made.shape.points[1], polar(1.0, degrees.to_radians())) < 0.001
+}
+
 test "a lean of just the tilt is corrected" {
   lean = each(-45.0, -7.0, 0.1, 1.0, 30.0, 45.0)
   shape = any_kind(turned([Point(0, 20, "tip"), Point(-9, -9), Point(9, -9)], lean, 100.0, 50.0))
@@ -148,4 +157,75 @@ test "any of a group's mirror lines can make it upright" (seed: u32) {
   lines = List.filled_by(order, line => lean * order + 180 * line)
   expect made.is_upright == lines.any(angle => angle % (90 * order) == 0)
   expect made.is_upright == has_axis_mirror(made.shape, 1e-11)
+}
+
+// Every turn of up to `tilt` that would stand an exactly symmetric shape upright, smallest first.
+fn upright_turns(exact: Shape, tilt: F64) -> List<F64> {
+  lines = find(exact, 1e-10).mirrors.map(mirror => mirror.motion.angle().to_degrees())
+  turns = lines.flat_map(line => [-line, 90.0 - line, 180.0 - line])
+  turns.filter(turn => turn.abs() <= min(tilt, 45.0)).sorted_by(turn => turn.abs())
+}
+
+fn turned_about_center(shape: Shape, degrees: F64) -> List<Point> {
+  center = find(shape, 0.0).center
+  turned(turned(shape.points, 0.0, -center.x, -center.y), degrees, center.x, center.y)
+}
+
+fn rough_rosette(edit rng: random.Rng, noise: F64) -> List<Point> {
+  exact = rosette(edit rng, 1 + rng.below(8), true)
+  jittered(edit rng, turned(exact, 360.0 * rng.float(), -30.0, 10.0), noise)
+}
+
+test "points get the smallest turn that's within both the tilt and the tolerance" (seed: u32) {
+  var rng = random.new(seed)
+  shape = relisted(edit rng, either_kind(rough_rosette(edit rng, 0.01)))
+  (tolerance, tilt) = (0.05 + 0.5 * rng.float(), 60.0 * rng.float().powi(2))
+
+  plain = symmetrize(shape, tolerance)
+  choices = upright_turns(plain.shape, tilt).map(turn => turned_about_center(plain.shape, turn))
+  made = stood(shape, tolerance, tilt)
+  if choices.first_where(points => largest_gap(shape.points, points) <= tolerance) is some(best) {
+    expect made.is_upright and largest_gap(made.shape.points, best) < 1e-11
+  } else {
+    expect not made.is_upright
+  }
+}
+
+test "an outline gets the smallest turn, about its own center, whenever that surely fits" (
+  seed: u32,
+) {
+  var rng = random.new(seed)
+  exact = rosette(edit rng, 1 + rng.below(4), true)
+  lean = 90.0 * F64(rng.below(4)) + 3.0 * (rng.float() - 0.5)
+  line = retraced(edit rng, turned(exact, lean, -30.0, 10.0), 0.005)
+  (shape, tolerance) = (relisted(edit rng, Shape.outline(line)), 0.04)
+
+  plain = symmetrize(shape, tolerance)
+  best = turned_about_center(plain.shape, upright_turns(Shape.polygon(plain.shape.points), 45.0)[0])
+  made = stood(shape, tolerance, 45.0)
+  if made.is_upright {
+    expect largest_gap(made.shape.points, best) < 1e-11
+  } else {
+    expect plain.largest_move + largest_gap(plain.shape.points, best) > tolerance
+  }
+}
+
+test "a shape stands up at any size, and far from the origin" (seed: u32) {
+  var rng = random.new(seed)
+  (scale, shift) = each((1e-310, 0.0), (1e-150, 7.0), (1.0, 1e8), (1e306, -3.0))
+  order = 1 + rng.below(7)
+  points = jittered(edit rng, turned(rosette(edit rng, order, true), 0.05, shift, -shift), 1e-4)
+  shape = any_kind(points.map(p => Point(p.x * scale, p.y * scale, p.label)))
+  expect not symmetrize(shape, 0.01 * scale).is_upright
+
+  made = symmetrize(shape, 0.01 * scale, tilt: 0.01)
+  expect made.group == :dihedral(order) and made.is_upright
+  expect has_axis_mirror(made.shape, (1e-11 + 1e-13 * shift.abs()) * scale)
+}
+
+test "a shape isn't turned out of the range of coordinates" {
+  points = turned([Point(0, 10.001, "tip"), Point(-5, -5), Point(5, -5)], 1.0)
+  shape = any_kind(points.map(p => Point(p.x * 1e306, p.y * 1e306, p.label)))
+  made = symmetrize(shape, 1e306, tilt: 0.1)
+  expect made.group == :dihedral(1) and made.shape == shape and not made.is_upright
 }
