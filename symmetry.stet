@@ -165,6 +165,15 @@ pub fn symmetrize(shape: Shape, tolerance: F64, tilt: F64 = 0.0) -> Symmetrized 
   upright.stand(made, shape, tolerance, tilt)
 }
 
+// A tilt keeps the group, and only ever changes a result that leans into one that's upright.
+pub proof fn tilt_only_stands_upright(shape: Shape, tolerance: F64, tilt: F64) {
+  claim if symmetrize(shape, tolerance) returns plain
+      and symmetrize(shape, tolerance, tilt) returns stood {
+    stood.group == plain.group
+      and (identical(stood, plain) or (stood.is_upright and not plain.is_upright))
+  }
+}
+
 fn check_tolerance(tolerance: F64) fails Problem {
   if not tolerance.is_finite() or tolerance < 0.0 { fail :bad_tolerance }
 }

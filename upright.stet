@@ -15,6 +15,18 @@ type Correction { steps: Int, axis: Axis, angle: F64 }
 // Takes the smallest turn, of up to `tilt`, that stands a candidate upright and leaves it within
 // the tolerance of the original. If there's none, the candidate stays where it lies.
 pub fn stand(take made: Candidate, original: Shape, tolerance: F64, tilt: F64) -> Symmetrized {
+  require tolerance >= 0.0
+  proved require made.is_near(original, tolerance) and made.has_group(original)
+
+  claim result.is_near(original, tolerance) and result.has_group(original)
+  claim result.group == made.group
+  claim if result.is_upright { result.stands_upright(original) }
+  claim if made.group is :every_rotation { result.is_upright }
+  claim if tilt == 0.0 { made.is_kept_in(result) }
+
+  spec plain = as_it_lies(old made, original)
+  claim if tilt == 0.0 or plain.is_upright or not result.is_upright { identical(result, plain) }
+
   if tilt == 0.0 { return as_it_lies(made, original) }
 
   unturned = as_it_lies(made, original)
@@ -36,6 +48,10 @@ pub fn stand(take made: Candidate, original: Shape, tolerance: F64, tilt: F64) -
 
 // Returns none if the rotation takes the candidate too far from the original.
 fn turned(made: Candidate, rotation: Motion, original: Shape, tolerance: F64) -> Candidate? {
+  claim if result is some(after) {
+    after.is_near(original, tolerance) and after.has_group(original) and after.group == made.group
+  }
+
   points = made.shape.points.map(point => point.moved_to(rotation.apply(point.position())))
   evidence = Evidence {
     ..made.evidence,
@@ -59,6 +75,8 @@ fn turned(made: Candidate, rotation: Motion, original: Shape, tolerance: F64) ->
 
 // Accepts a candidate where it lies. Only the mirror line that leans least could make it upright.
 fn as_it_lies(take made: Candidate, original: Shape) -> Symmetrized {
+  proved require made.has_group(original)
+
   nearest = corrections_for(made).first().map(correction => correction.mirror(made.evidence))
   made.accepted(original, nearest)
 }

@@ -209,9 +209,19 @@ pub fn check_outline(
   Candidate { shape, group, largest_move: fit.error, evidence }
 }
 
+pub spec fn Candidate.is_kept_in(self, made: Symmetrized) -> Bool {
+  identical(@shape, made.shape)
+    and @group == made.group
+    and identical(@largest_move, made.largest_move)
+}
+
 // Makes this the result. It's upright if it has every rotation, or `mirror` fits it.
 pub fn Candidate.accepted(take self, original: Shape, mirror: AxisMirror?) -> Symmetrized {
+  proved require @has_group(original)
+
+  claim @is_kept_in(result) and result.has_group(original)
   claim if result.is_upright { result.stands_upright(original) }
+  claim if @group is :every_rotation { result.is_upright }
 
   is_upright = match @group {
     :cyclic(_) => false
