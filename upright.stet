@@ -108,6 +108,6 @@ fn Correction.mirror(self, evidence: Evidence) -> AxisMirror {
     return AxisMirror { axis: @axis, partners: evidence.mirrored }
   }
 
-  rotated = cycles.repeated(cycles.cycles_of(evidence.rotated), @steps)
+  rotated = cycles.repeated(evidence.rotated, @steps)
   AxisMirror { axis: @axis, partners: evidence.mirrored.map(partner => rotated[partner]) }
 }

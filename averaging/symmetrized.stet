@@ -168,6 +168,7 @@ pub fn check(
   claim if result is some(made) { made.group == group and made.has_group(original) }
 
   var points = List<Point>(), largest_move = 0.0
+  points.reserve(places.size)
   for i, before in original.points {
     invariant points.size == i
 
