@@ -39,6 +39,15 @@ fn run_stacked(edit rng: random.Rng, noise: F64) {
   if Clock.monotonic() - start > search_time * 30 { panic("too slow") }
 }
 
+fn run_leaning() {
+  points = flower(1_000_000, 0.3).map(p => polar(p.x.hypot(p.y), p.y.atan2(p.x) + 1e-10))
+  start = Clock.monotonic()
+  made = symmetry.symmetrize(Shape.polygon(points), 1e-9, tilt: 0.1)
+  if not made.is_upright or made.largest_move < 1e-10 { panic("not stood upright") }
+
+  Log.line("standing {points.size} points upright took {Clock.monotonic() - start}")
+}
+
 fn main() {
   var rng = random.new(1)
   grid = List.filled_by(400 * 400, i => {
@@ -55,4 +64,5 @@ fn main() {
   run("a line", Shape.point_set(List.filled_by(200_000, i => Point(F64(i), 0))), 0.04, 2)
   run("a regular polygon", Shape.polygon(flower(2_000, 0.0)), 1e-6, 2_000)
   for noise in [0.0, 0.001] { run_stacked(edit rng, noise) }
+  run_leaning()
 }

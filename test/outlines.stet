@@ -18,9 +18,13 @@ fn traced(size: Int, noise: F64, point_at: fn(F64) -> Point) -> List<Point> {
   })
 }
 
+fn turned(point: Point, angle: F64) -> Point {
+  polar(point.x.hypot(point.y), point.y.atan2(point.x) + angle)
+}
+
 fn turned_and_shifted(point: Point) -> Point {
-  turned = polar(point.x.hypot(point.y), point.y.atan2(point.x) + tau / 12.0)
-  Point(turned.x + 500.0, turned.y - 200.0)
+  Point { x, y, .. } = turned(point, tau / 12.0)
+  Point(x + 500.0, y - 200.0)
 }
 
 fn timed(call: Str, name: Str, is_right: fn() -> Bool fails symmetry.Problem) {
@@ -42,6 +46,12 @@ fn run(name: Str, group: Group, noise: F64, tolerance: F64, point_at: fn(F64) ->
   })
 
   timed("symmetrize", name, () => symmetry.symmetrize(shape, tolerance).group == group)
+
+  leaning = Shape.outline(shape.points.map(point => turned(point, tolerance / 400.0)))
+  timed("symmetrize with a tilt", name, () => {
+    made = symmetry.symmetrize(leaning, tolerance, tilt: 0.1)
+    made.group == group and made.is_upright
+  })
 
   var other = traced(count - 100, noise, point_at).map(turned_and_shifted).reversed()
   timed(
