@@ -38,14 +38,40 @@ demo/main.stet is a longer example, with labels.
 | `Shape.outline(vertices)` | The whole closed line through the vertices, wherever on it they fall. See [Outlines](#outlines). |
 | `find(shape, tolerance)` | The `center`, and the `rotations` and `mirrors` in order of angle. The first rotation is the identity. If the points all coincide, or an outline is round, `has_every_rotation` is true and only the identity is listed. |
 | `congruence(source, target, tolerance)` | A match from one to the other, or none. Pass `allow_mirror: false` to tell left from right. |
-| `symmetrize(shape, tolerance)` | The averaged `shape`, the `group` that it now has, and the `largest_move`. |
+| `symmetrize(shape, tolerance)` | The averaged `shape`, the `group` that it now has, the `largest_move`, and whether it `is_upright`. Pass a `tilt` to [stand it upright](#standing-a-shape-upright). |
 
 Each symmetry or congruence is a `Match`. Its `motion` takes point `i` to within `error` of point
 `partners[i]`. `motion.apply(position)` moves any other place the same way, and `motion.angle()` is
 the turn, or the direction of the mirror line, in radians from the x axis toward the y axis.
 
 A call fails with a `Problem` if a shape has no points, a coordinate is NaN or beyond ±1e307, or the
-tolerance is negative or isn't finite.
+tolerance or the tilt is negative or isn't finite. `bad_tolerance` is reported before `bad_tilt`.
+
+## Standing a shape upright
+A shape that's made symmetric may still lean on the page. Give `symmetrize` the largest `tilt` to
+correct, in radians. It works for any kind of shape.
+
+```stet
+import shapes/symmetry { Point, Shape }
+
+fn main() {
+  kite = Shape.polygon([Point(0.4, 20), Point(-10, 0.2), Point(-0.2, -10), Point(10, -0.2)])
+  Console.print("{symmetry.symmetrize(kite, 1.0).is_upright}")  // false, since it leans by 1.1°
+
+  stood = symmetry.symmetrize(kite, 1.0, tilt: F64(2).to_radians())
+  Console.print("{stood.is_upright}, moving {stood.largest_move.to_fixed(2)}")  // true, 0.35
+}
+```
+
+- **A result is upright** if a mirror line of its `group` is horizontal or vertical, up to rounding,
+  or if its group is `every_rotation`. One with a cyclic group isn't. A round outline is judged by
+  the regular polygon that it becomes.
+- **It's turned about its center,** by the smallest turn that stands it upright within the tilt and
+  the tolerance. The tilt is 0 unless you give one, and one over 45° acts as 45°.
+- **The turn counts toward the tolerance.** `largest_move` is measured from the shape that you gave,
+  and is never over the tolerance. So leave room for the lean times the shape's radius.
+- **Otherwise nothing changes.** If the result is already upright, or can't be made so, you get just
+  what you would without a tilt. The group is the same either way.
 
 ## Choosing a tolerance
 The tolerance is a distance, in the units of your coordinates. This section is about point sets and
@@ -185,6 +211,8 @@ through a check, and it's proved that nothing is returned unless it meets these 
 - A symmetrized shape has its group's smallest rotation, and a mirror if the group is dihedral,
   point to point and to within 1e-13 of the original's largest coordinate, plus 1e-322. If its group
   is `every_rotation`, its points are at the very same place.
+- A result that `is_upright` has its points at the very same place, or else has a dihedral group and
+  a mirror whose line is exactly horizontal or vertical, point to point and to within that rounding.
 
 **Proved outright.**
 
@@ -198,7 +226,11 @@ through a check, and it's proved that nothing is returned unless it meets these 
   and `find` gives that place as their center.
 - `find` reports every rotation when all the points are within half the tolerance of the center that
   it reports, and otherwise only for an outline without landmarks. It then lists only the identity.
-- A shape or a tolerance is refused only for the reasons above.
+- A result whose group is `every_rotation` is reported as upright.
+- A tilt never changes the group. It either changes nothing, or gives an upright result in place of
+  one that wasn't. With no tilt, the averaged shape is returned as it is.
+- A shape, a tolerance or a tilt is refused only for the reasons above, and a bad tolerance is
+  reported before a bad tilt.
 
 ## What's only tested
 - That `find` misses nothing. Point sets and polygons of up to seven points are compared with a list
@@ -217,6 +249,9 @@ through a check, and it's proved that nothing is returned unless it meets these 
   points less. Under a quarter of the spacing, it's compared with a plain average by each listed
   rotation and mirror. Above that, exact and stacked shapes have to get a group as large as their
   own. Reporting `cyclic(1)` for any shape whose points differ would satisfy the proofs.
+- That a dihedral result is called upright just when one of its group's mirror lines is, and that a
+  tilt takes the smallest turn that it may, about the center. The turn is compared with a plain
+  search of the mirror lines. Never turning a shape would satisfy the proofs.
 - That calls end without a panic, on extreme floats, ties, duplicates and large shapes.
 - That a flaw in a very regular shape, or a stack of points, doesn't make a call take quadratic
   time.
