@@ -188,8 +188,9 @@ On a rough flower of 5,000 vertices, each call takes under half a second. The li
 - **An angle is only as sure as the features that fix it,** so noise tilts a nearly round outline's.
 
 ## What's proved
-Distances and angles are as floats compute them. Except for the identity's check, the proofs say
-nothing about a call that panics or doesn't end.
+The proofs show that the matches and groups that you're given are real. They don't show that none
+is missed, or that a call ends, is quick or doesn't panic. Those things are
+[only tested](#whats-only-tested). Distances and angles are as floats compute them.
 
 **Checked on every call.** The search and the averaging aren't proved. What they propose goes
 through a check, and it's proved that nothing is returned unless it meets these rules.
@@ -202,12 +203,13 @@ through a check, and it's proved that nothing is returned unless it meets these 
   and pairs the landmarks one to one by label. `error` is the largest gap at a stop, and is within
   the tolerance. Between stops both pens go straight, so the gap is no larger there. That last step
   is plain geometry, and isn't part of the proof.
-- A match's motion is rigid: the turn's squared length is within 2e-15 of 1. For points within ±1
-  and a shift within ±3, such a motion is proved to change no squared distance by more than 1e-13.
+- A match's motion is rigid, up to rounding: the squares of its cosine and sine add up to within
+  2e-15 of 1. For points within ±1 and a shift within ±3, such a motion is proved to change no
+  squared distance by more than 1e-13.
 - `symmetrize` keeps the order and labels of a point set or a polygon, and moves no point by more
   than the tolerance. Its `largest_move` is the largest.
-- A symmetrized outline has at most twice the vertices, and the same labels in the same order. Such
-  a walk fits the original to it with no motion, and `largest_move` is that walk's error.
+- A symmetrized outline has at most twice the vertices, and the same labels in the same order. Left
+  where it lies, it matches your outline by a walk as above, whose error is `largest_move`.
 - A symmetrized shape has its group's smallest rotation, and a mirror if the group is dihedral,
   point to point and to within 1e-13 of the original's largest coordinate, plus 1e-322. If its group
   is `every_rotation`, its points are at the very same place.
@@ -219,18 +221,20 @@ through a check, and it's proved that nothing is returned unless it meets these 
 - The first rotation is the identity, with an error of 0, and it always meets the rules above.
 - Mirrors and rotations are listed apart, and `allow_mirror: false` never gives a mirrored motion.
 - The mirrors, and the rotations after the identity, are in order of angle.
-- No two motions in a list are repeats, which means that their turns differ, at the shape's radius,
-  by no more than twice the larger error plus rounding. The step that drops repeats only drops one
-  in favor of the identity, or of a listed motion whose error is no larger.
+- No motion is listed twice: any two in a list differ, at the shape's rim, by more than twice the
+  larger of their errors. A repeat is only dropped in favor of the identity, or of a listed motion
+  whose error is no larger. That each symmetry of an outline or a dense set gets just one angle from
+  its range is only tested.
 - Points at the very same place get every rotation at any tolerance, from `find` and `symmetrize`,
   and `find` gives that place as their center.
 - `find` reports every rotation when all the points are within half the tolerance of the center that
   it reports, and otherwise only for an outline without landmarks. It then lists only the identity.
 - A result whose group is `every_rotation` is reported as upright.
 - A tilt never changes the group. It either changes nothing, or gives an upright result in place of
-  one that wasn't. With no tilt, the averaged shape is returned as it is.
-- A shape, a tolerance or a tilt is refused only for the reasons above, and a bad tolerance is
-  reported before a bad tilt.
+  one that wasn't. That the change is a turn of no more than your tilt is only tested.
+- A shape is refused just when it has no points, or a coordinate is NaN or beyond ±1e307. A
+  tolerance or a tilt is refused just when it's negative or isn't finite, and a bad tolerance is
+  reported first.
 
 ## What's only tested
 - That `find` misses nothing. Point sets and polygons of up to seven points are compared with a list
@@ -241,8 +245,10 @@ through a check, and it's proved that nothing is returned unless it meets these 
 - That `congruence` misses nothing that takes center to center, against an exhaustive search of
   small shapes, and that it prefers a rotation to a mirror.
 - That the center is the mean of the points, and that each symmetry leaves it in place.
-- The measures that the proofs share with the code: the distance between two different places, a
-  motion's angle, a shape's radius, and that `apply` turns and shifts the right way.
+- The terms that the proofs share with the code: the distance between two different places, a
+  motion's angle, a shape's radius, which vertices are landmarks, where a place is on its edge, and
+  that `apply` turns and shifts the right way. For outlines, a separate check walks the pens through
+  the `places` of each match that the tests get.
 - That a symmetrized shape has the rest of its group's motions, without rounding adding up. The test
   tries each one, and doesn't use the package's search.
 - That `symmetrize` finds a large group, and of two that are the same size, the one that moves the
@@ -263,6 +269,4 @@ through a check, and it's proved that nothing is returned unless it meets these 
   congruent, and retraced stars and rosettes have to get each of their symmetries once.
 - That an outline's center is its Steiner point, that the right outlines are round and become
   regular polygons, and that the others get their whole group.
-- Where a place is on its edge, which the proofs share with the code. A separate check walks the
-  pens through the `places` of each match that the tests get.
 - That each call on a traced outline of 5,000 vertices takes under five seconds.
