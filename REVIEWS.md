@@ -48,3 +48,53 @@ README.md or NOTES.md allows each of these, but a user could be hurt by it.
 4. **Should a ring of close landmarks be made regular?** Take the circle of 1,000, label each vertex
    "a", and move vertex i by (0.2 cos i², 0.2 sin i²). At 2, it gets `dihedral(8)`, and with 300
    vertices, `dihedral(25)`. As polygons, both become regular, with moves under 0.22.
+
+## 2027-01-08, at 03e76bd
+The code is the same as above, so I looked elsewhere. I timed about 110 larger inputs, varying the
+tolerance and the kind of shape, and tried some 90,000 generated ones:
+
+- Strokes traced out and back, stick figures, figures of eight, spirographs and slivers, each made
+  symmetric and then fed back in.
+- Dense sets that aren't one curve, such as bolt holes, clusters, pixels, spokes and marked rings,
+  and their congruence with noisy copies.
+- Noise of up to 0.6 of the tolerance, comparing two tolerances, and `congruence` both ways round.
+- Coordinates at ±1e307, subnormal or a few floats apart, at tolerances from 0 to the largest float.
+
+No call panicked, and I saw no answer that the documents rule out. Both bugs are about time. Up to
+four calls were running at once, on four cores.
+
+### Bugs
+1. **`find` and `symmetrize` take minutes on one circle of 1,000 vertices.** This is like bug 1
+   above, but it's the other two calls, and here the motions fit.
+   - Input: the circle of 1,000, at a tolerance of 0.0004. That's with its coordinates exact, or
+     rounded to four decimals, as a drawing file would have them.
+   - Right answer: 1,000 rotations and 1,000 mirror lines, and `dihedral(1000)`, within seconds.
+     README.md gives 30 seconds for a regular outline of 5,000 with every motion listed. `find` lists
+     this exact one's in 2 seconds at 0.0001, and in 0.1 as a polygon.
+   - Rounded, `find` took 330 seconds and `symmetrize` 340. Exact, `find` hadn't finished when I
+     stopped it after 9 minutes. It took 47 seconds on the exact circle of 360, at 0.003.
+2. **A closely traced polygon takes minutes and gigabytes at an ordinary tolerance.**
+   - Input: the polygon whose vertex i of n is at the angle t = 2πi/n and the distance
+     80 + 20 cos 5t, moved by (0.5 cos i², 0.5 sin i²), at a tolerance of 2. This is README.md's
+     five-petaled shape, with its noise and its tolerance.
+   - Right answer: five rotations and five mirror lines, within seconds. README.md says that "a
+     polygon is far faster" than a dense set, and that `find` takes half a second on five petals of
+     a million vertices. It doesn't say that this was at a tolerance of 1e-9. It does say that the
+     cost grows with the motions that fit, but only ten are listed.
+   - With 200,000 vertices, `symmetrize` took 220 seconds and 5.6 GB, and `find` 62 seconds and
+     5 GB. With 100,000, `symmetrize` took 52 seconds and 1.4 GB, so both grow as the square. I
+     didn't try a million, which would need over 100 GB. As a *point set*, the 100,000 take 25
+     seconds and 0.15 GB. Without the noise, they take 1 second as a point set, and 46 as a polygon.
+
+### For the owner to decide
+README.md or NOTES.md allows both of these. In each, a larger group wins at the shape's expense.
+
+1. **May `symmetrize` collapse a shape whose points don't coincide?** At 6, the point set (0, 0),
+   (10, 0), (5, 0.5) becomes three points at the very same place, and is called `dihedral(3)`. `find`
+   lists just two rotations and two mirror lines, and at 5 it gets `dihedral(2)`, with a move of
+   0.33. A tool that tidies a whole drawing at one tolerance could erase its small parts.
+2. **Should an oval be given five rotations?** Take the outline whose vertex i of 40 is
+   (100 cos t, 99 sin t), for t = 2πi/40, moved by (0.2 cos i², 0.2 sin i²). At 0.7, it gets
+   `dihedral(2)`, with a move of 0.25. At 0.8, which is four times the noise as README.md advises, it
+   gets `dihedral(5)`, with a move of 0.72. That loses its half turn, and `find` lists no fifth of a
+   turn.
