@@ -86,6 +86,14 @@ pub fn jittered(edit rng: Rng, points: [Point], noise: F64) -> List<Point> {
   })
 }
 
+// Moves point i by `noise`, in the direction i².
+pub fn shaken(points: [Point], noise: F64) -> List<Point> {
+  List.filled_by(points.size, i => {
+    nudge = polar(noise, F64(i * i))
+    Point(points[i].x + nudge.x, points[i].y + nudge.y, points[i].label)
+  })
+}
+
 // The same shape, with its points listed in another order.
 pub fn relisted(edit rng: Rng, shape: Shape) -> Shape {
   start = rng.below(shape.points.size)
