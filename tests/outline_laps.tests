@@ -1,8 +1,11 @@
 // Outlines that go round one figure several times.
 
+import math { tau }
+import random { Rng }
 import symmetry { Point, Shape }
-import ./figures { polar, shaken, traced }
-import ./lines { outline }
+import ./figures { flipped, moved, polar, relisted, rosette, scatter, shaken, traced }
+import ./group_model { size_of }
+import ./lines { outline, retraced }
 import ./outline_symmetrize { tidied }
 
 fn box() -> Shape { outline([(0, 0), (10, 0), (10, 10), (0, 10)]) }
@@ -35,4 +38,52 @@ test "two rough laps of a labeled square get its whole group" {
 test "a wide tolerance doesn't hide a rose's two laps" {
   rose = shaken(traced(300, t => polar(100.0 * (3.0 * t).cos(), t)), each(0.0, 0.5))
   expect tidied(Shape.outline(rose), each(50.0, 60.0)).group == :dihedral(3)
+}
+
+// A line with a radius of about 1, and how many motions it has vertex to vertex. It may wind round
+// the center several times, cross itself or run back along itself.
+fn exact_line(edit rng: Rng, has_labels: Bool) -> (List<Point>, Int) {
+  var motif = scatter(edit rng, 1 + rng.below(3))
+  for edit point in motif {
+    point.label = if has_labels { ["", "a", "b"][rng.below(3)] } else { "" }
+  }
+
+  sides = 1 + rng.below(2)
+  if sides == 2 { motif += flipped(motif).reversed() }
+  if rng.chance(0.25) {
+    return (motif + moved(flipped(motif), tau / 2.0, 0.0, 0.0), 2 * sides)
+  }
+
+  (order, winding) = (1 + rng.below(6), 1 + rng.below(3))
+  count = order / order.gcd(winding)
+  angles = List.filled_by(count, i => tau * F64(winding * i) / F64(order))
+  (angles.flat_map(angle => moved(motif, angle, 0.0, 0.0)), count * sides)
+}
+
+test "any outline gets a group as large as its own, whatever its laps and the tolerance" (
+  seed: u64,
+  has_labels: Bool,
+) {
+  set_time_limit(120s)
+  var rng = random.new(seed)
+  (once, motions) = exact_line(edit rng, has_labels)
+  line = List.filled_by((1 + rng.below(4)) * once.size, i => once[i % once.size])
+  shape = relisted(edit rng, Shape.outline(moved(line, tau * rng.float(), 3.0, -1.0)))
+  made = tidied(shape, if rng.chance(0.3) { 1e-6 } else { 1e-6 + 1.5 * rng.float() })
+  expect size_of(made.group) >= motions
+  expect size_of(made.group) > motions or made.largest_move < 1e-12
+}
+
+test "a rosette gets its group, though each lap is traced differently" (
+  seed: u64,
+  has_mirrors: Bool,
+) {
+  set_time_limit(120s)
+  var rng = random.new(seed)
+  (order, tolerance) = (1 + rng.below(4), F64(10).pow(-1.5 - 6.0 * rng.float().powi(2)))
+  once = rosette(edit rng, order, has_mirrors)
+  laps = List.filled_by((2 + rng.below(2)) * once.size, i => once[i % once.size])
+  shape = relisted(edit rng, Shape.outline(retraced(edit rng, laps, tolerance / 4.0)))
+  expect tidied(shape, tolerance).group
+    == if has_mirrors { :dihedral(order) } else { :cyclic(order) }
 }
