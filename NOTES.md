@@ -30,6 +30,8 @@
    is horizontal or vertical.
 8. A tilt never changes the group. Without one, nothing is turned. If the result is already upright,
    or can't be made so, I get just what I'd have got without a tilt.
+9. An outline that already has a group vertex to vertex gets one at least as large, however many
+   times it goes round, unless it's nearly round or a scribble.
 
 ## Other rules
 - The center is the mean of the points, for a polygon too. An outline's is the Steiner point of its

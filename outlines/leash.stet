@@ -72,7 +72,11 @@ fn Leash.earliest_landings(self) -> List<Place>? {
   if count != @to.landmarks.size { return none }
   if count == 0 { return @settle(0) }
 
-  for shift in 0..count {
+  // The lead is the first landmark, and may land on any that's in `start`. That includes the
+  // target's first as it comes round again.
+  first = @to.landmarks.partition_point(index => Place(index).is_before(@start.first))
+  for shift in first..first + count {
+    if @start.last.is_before(Place(@landmark(shift))) { break }
     if @pairs_landmarks(shift) and @settle(shift) is some(landings) { return landings }
   }
 

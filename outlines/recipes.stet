@@ -144,7 +144,9 @@ fn follow(recipe: Recipe, rough: Sketch) -> Candidate? {
 
   // Two stretches that are each within the tolerance of the result may be twice that apart.
   reach = 2.0 * reach_for(rough.tolerance, rough.unit, line, line)
-  for sector in Cutter { line, powers: recipe.powers, reach }.motifs() {
+  cutter = Cutter { line, powers: recipe.powers, reach }
+  for laps in cutter.readings() {
+    sector = cutter.motif(laps) else continue
     motif = match recipe.fold {
       some(fold) => folds.folded(sector, fold, reach, line.points.size) else continue
       none => sector

@@ -19,30 +19,38 @@ type Sector { power: Int, lap: Span, length: F64, start: Place }
 // visit.
 type Mark { time: Place, delay: Int, position: Vector }
 
-// A line may go round one figure several times, and then each lap has its own sectors. A wide reach
-// can show laps that aren't there, so this offers both readings.
-pub fn Cutter.motifs(self) -> List<Motif> {
+// A line may go round one figure several times, and then each lap has its own sectors. A long
+// leash can show laps that aren't there, or blur those that are, and a short one misses laps that
+// differ. So this offers each way to read the line as laps, with the surest first.
+pub fn Cutter.readings(self) -> List<List<Span>> {
   if not @powers.all(power => Leash(@line, @line, power, @reach).is_long_enough()) { return [] }
 
+  // Noise makes laps differ by about as much as sectors do.
+  noise = @leash(@powers.size / 2, @line.lap(), @reach).shortest() else panic("each power fits")
+  (close, loose) = (@laps(min(3.0 * noise, @reach / 4.0)), @laps(@reach))
+
   var readings: List<List<Span>> = [[@line.lap()]]
-  several = @laps()
-  if several.size > 1 { readings.push(several) }
-  readings.filter_map(laps => @average(try @sectors(laps)))
+  if close.size > 1 { readings.insert(0, close) }
+  if loose.size > 1 { readings.push(loose) }
+  readings
 }
+
+pub fn Cutter.motif(self, laps: [Span]) -> Motif? { @average(try @sectors(laps)) }
 
 fn Cutter.leash(self, power: Int, start: Span, length: F64) -> Leash {
   Leash { from: @line, to: @line, motion: @powers[power], length, start }
 }
 
 // In each lap, the lead lands once by the identity, and later by the power that's farthest from it.
-fn Cutter.laps(self) -> List<Span> {
+fn Cutter.laps(self, length: F64) -> List<Span> {
   var laps = List<Span>(), rest = @line.lap()
   while (laps.size + 1) * @powers.size <= @line.points.size {
-    middle = @leash(@powers.size / 2, rest, @reach).earliest_start() else break
-    next = @leash(0, Span { ..rest, first: middle }, @reach).earliest_start() else break
+    middle = @leash(@powers.size / 2, rest, length).earliest_start() else break
+    next = @leash(0, Span { ..rest, first: middle }, length).earliest_start() else break
     if not middle.is_before(next) { break }
 
-    laps.push(Span { ..rest, last: next })
+    // A landmark lands just where the next lap starts, so this one has to stop short of that.
+    laps.push(Span { ..rest, last: if @line.landmarks.is_empty() { next } else { next.ahead(-1) } })
     rest.first = next
   }
 
