@@ -1,7 +1,9 @@
 // Repeating a vertex doesn't change the line, so it mustn't change what a round outline becomes.
 
-import symmetry { Point, Shape }
-import ./figures { polar, traced }
+import math { tau }
+import random { Rng }
+import symmetry { Point, Shape, find }
+import ./figures { apart, jittered, moved, polar, relisted, traced }
 import ./outline_symmetrize { tidied }
 
 test "an octagon with repeats stays an octagon" {
@@ -25,4 +27,39 @@ test "a vertex partway along an edge still counts" {
   corners = traced(8, t => polar(10.0, t))
   extra = corners[7].position().mix(corners[0].position(), each(1e-9, 0.5))
   expect tidied(Shape.outline(corners + [Point(extra.x, extra.y)]), 1.0).group == :dihedral(9)
+}
+
+// Repeats some vertices where they are, and perhaps the first at the end, to within `noise`.
+fn with_repeats(edit rng: Rng, vertices: [Point], noise: F64) -> List<Point> {
+  var more = List<Point>()
+  for vertex in vertices {
+    more.push(vertex)
+    if rng.chance(0.3) {
+      more += jittered(edit rng, List.filled(1 + rng.below(3), vertex), noise)
+    }
+  }
+
+  more + jittered(edit rng, List.filled(rng.below(3), vertices[0]), noise)
+}
+
+test "any round outline gets the result that it would without its repeats" (seed: u64) {
+  var rng = random.new(seed)
+  bunching = 0.6 * F64(rng.below(2))
+  ring = traced(3 + rng.below(14), u => polar(1.0, u + bunching * u.sin()))
+  rough = jittered(edit rng, ring, 0.05 * F64(rng.below(2)))
+  shape = relisted(edit rng, Shape.outline(moved(rough, tau * rng.float(), 3.0, -1.0)))
+
+  // At the widest of these tolerances, its points coincide.
+  var tolerance = 0.01 + 3.0 * rng.float().powi(4)
+  while not find(shape, tolerance).has_every_rotation { tolerance *= 1.3 }
+
+  tilt = F64(rng.below(2))
+  plain = tidied(shape, tolerance, tilt)
+  repeated = with_repeats(edit rng, shape.points, 1e-13 * F64(rng.below(2)))
+  made = tidied(Shape.outline(repeated), tolerance, tilt)
+  expect made.group == plain.group and made.shape.points.size == plain.shape.points.size
+  for i, vertex in made.shape.points { expect apart(vertex, plain.shape.points[i]) <= 2e-13 }
+
+  expect made.is_upright == plain.is_upright
+    and made.largest_move.is_near(plain.largest_move, 3e-13)
 }
