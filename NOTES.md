@@ -32,6 +32,7 @@
    or can't be made so, I get just what I'd have got without a tilt.
 9. An outline that already has a group vertex to vertex gets one at least as large, however many
    times it goes round, unless it's nearly round or a scribble.
+10. Repeating a vertex never changes what a round outline becomes.
 
 ## Other rules
 - The center is the mean of the points, for a polygon too. An outline's is the Steiner point of its
@@ -65,7 +66,8 @@
   exact one gets its exact angle and no error, up to rounding.
 - An outline is round if it has no landmarks, and fits a circle about its center within half the
   tolerance. It has every rotation, and becomes a regular polygon unless its points coincide.
-- That polygon has as many vertices as I gave, or twice as many if that's too few.
+- That polygon has as many vertices as I gave, less my repeats, or twice as many if that's too few.
+  An outline whose points coincide loses its repeats too, unless it has landmarks.
 - Two best fits of an outline in one range of angles are both listed if the fit gets worse between
   them by half the tolerance, or by less where nearly every angle fits.
 - An outline's group is one that its symmetries generate, so two mirrors that fit can bring a

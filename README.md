@@ -168,8 +168,11 @@ fn main() {
 - **`symmetrize` redraws the line,** with at most twice as many vertices. Landmarks keep their order
   and labels, and other vertices may be moved, added or dropped. The result fits your outline where
   it lies, and `largest_move` is the error of that fit. It has its group vertex to vertex, so for
-  mirrored editing, `find` on `Shape.polygon(made.shape.points)` gives each vertex's partners. A
-  round outline becomes a regular polygon, unless its points coincide.
+  mirrored editing, `find` on `Shape.polygon(made.shape.points)` gives each vertex's partners.
+- **A round outline becomes a regular polygon,** unless its points coincide. It gets the result that
+  it would without its *repeats*. A repeat is a vertex at the same place as the one before it, up to
+  rounding, or a last vertex at the place of the first. A vertex partway along an edge still counts,
+  so a round octagon with one of those gets nine sides.
 
 On a rough flower of 5,000 vertices, each call takes under half a second. The limits are these:
 

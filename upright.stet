@@ -60,8 +60,7 @@ fn turned(made: Candidate, rotation: Motion, original: Shape, tolerance: F64) ->
   }
 
   if original.kind == :outline {
-    rough = Sketch(original, tolerance, Ring(original, ring.unit_for(original)))
-    return rough.replaced_by(points, made.group, evidence)
+    return Sketch(original, tolerance).replaced_by(points, made.group, evidence)
   }
 
   symmetrized.check(

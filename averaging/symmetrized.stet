@@ -247,7 +247,7 @@ fn landmark_labels(points: [Point]) -> List<Text> {
 }
 
 // How far rounding may leave a point from its partner. Near zero, floats are 5e-324 apart.
-fn slack_for(shape: Shape) -> F64 {
+pub fn slack_for(shape: Shape) -> F64 {
   claim any point in shape.points {
     identical(result, 1e-13 * max(point.x.abs(), point.y.abs()) + 1e-322)
   }

@@ -11,10 +11,10 @@ import ../search/arcs { Arc }
 import ./folds
 import ./orders
 import ./overlay { Overlay, about_origin, reach_for }
-import ./round
 import ./sectors { Cutter }
 import ./sketch { Sketch }
 import ./track { Track }
+import ./trimmed { Trimmed }
 import ./valleys { Fit }
 
 // A nearly round outline has many mirrors that give much the same result, so only the closest are
@@ -40,16 +40,18 @@ pub fn most_symmetric(shape: Shape, tolerance: F64) -> Candidate {
   around = Ring(shape, ring.unit_for(shape))
   (in_step, no_pairings) = (Walk.in_step(shape.points.size), Evidence { center: around.center })
   if ring.coincides_at(shape, around.center, tolerance) {
-    dot = shape.points.map(point => point.moved_to(around.center))
-    return symmetrized.check_outline(shape, dot, in_step, :every_rotation, no_pairings, tolerance)
+    var dot = shape.points.map(point => point.moved_to(around.center)), pens = in_step
+    if Trimmed.of(shape) is some(trimmed) {
+      dot.truncate(trimmed.shape.points.size)
+      pens = trimmed.with_repeats(Walk.in_step(dot.size))
+    }
+
+    return symmetrized.check_outline(shape, dot, pens, :every_rotation, no_pairings, tolerance)
       else panic("points that coincide are near their center")
   }
 
-  rough = Sketch(shape, tolerance, around)
-  if round.circle_of(shape, around, tolerance) is some(circle)
-      and rough.made_regular(circle) is some(made) {
-    return made
-  }
+  rough = Sketch(shape, tolerance)
+  if rough.made_regular() is some(made) { return made }
 
   var best = symmetrized.check_outline(
     shape,

@@ -11,24 +11,45 @@ import ./motif { Motif }
 import ./overlay { about_origin, reach_for }
 import ./round { Circle }
 import ./track { Track }
+import ./trimmed { Trimmed }
 
 // `line` is the shape, measured from `center` in `unit`, and so is every drawing of it.
-pub data Sketch { shape: read Shape, tolerance: F64, center: Vector, unit: F64, line: Track }
+pub data Sketch {
+  shape: read Shape,
+  tolerance: F64,
+  center: Vector,
+  unit: F64,
+  line: Track,
+  round: Round?,
+}
 
-pub fn Sketch.new(shape: Shape, tolerance: F64, around: Ring) -> Sketch {
-  line = Track.around(shape, around.center, around.unit)
-  Sketch { shape, tolerance, center: around.center, unit: around.unit, line }
+// A round sketch is measured and drawn without its repeats. Only the check sees those.
+pub type Round { circle: Circle, trimmed: Trimmed }
+
+pub fn Sketch.new(shape: Shape, tolerance: F64) -> Sketch {
+  as_round = Round.of(shape, tolerance)
+  measured = as_round?.trimmed.shape else shape
+  around = Ring(measured, ring.unit_for(measured))
+  line = Track.around(measured, around.center, around.unit)
+  Sketch { shape, tolerance, center: around.center, unit: around.unit, line, round: as_round }
+}
+
+fn Round.of(shape: Shape, tolerance: F64) -> Round? {
+  trimmed = try Trimmed.of(shape)
+  around = Ring(trimmed.shape, ring.unit_for(trimmed.shape))
+  Round { circle: try round.circle_of(trimmed.shape, around, tolerance), trimmed }
 }
 
 pub spec fn Sketch.is_met_by(self, made: Candidate) -> Bool {
   made.is_near(@shape, @tolerance) and made.has_group(@shape)
 }
 
-// A regular polygon that strays as far inside the circle as outside it. If it can, it has as many
-// vertices as the sketch.
-pub fn Sketch.made_regular(self, circle: Circle) -> Candidate? {
+// If the sketch is round, a regular polygon that strays as far inside its circle as outside it. If
+// it can, it has as many vertices as the line.
+pub fn Sketch.made_regular(self) -> Candidate? {
   claim if result is some(made) { @is_met_by(made) }
 
+  circle = try @round?.circle
   for count in [@line.points.size, 2 * @line.points.size] {
     if count < 3 { continue }
 
@@ -78,7 +99,7 @@ fn Sketch.redrawn(self, drawing: [Point], group: Group, mirror_angle: F64) -> Ca
   rotated = try partners_under(about_origin(false, tau / F64(order)), points)
   mirrored = if group is :dihedral(_) { try partners_under(mirror, points) } else { List<Int>() }
   evidence = Evidence { center: @center, rotated, mirrored, mirror_turn: mirror.turn }
-  symmetrized.check_outline(@shape, @in_place(points, pens), pens, group, evidence, @tolerance)
+  @check(@in_place(points, pens), pens, group, evidence)
 }
 
 // The same, for vertices that are already in the shape's own coordinates and in their final order.
@@ -91,7 +112,21 @@ pub fn Sketch.replaced_by(
   claim if result is some(made) { @is_met_by(made) and made.group == group }
 
   drawn = Track(vertices.map(point => point.moved_to((point.position() - @center) / @unit)))
-  symmetrized.check_outline(@shape, vertices, try @walk_with(drawn), group, evidence, @tolerance)
+  @check(vertices, try @walk_with(drawn), group, evidence)
+}
+
+// `pens` goes round the line and the vertices.
+fn Sketch.check(
+  self,
+  vertices: [Point],
+  take pens: Walk,
+  group: Group,
+  take evidence: Evidence,
+) -> Candidate? {
+  claim if result is some(made) { @is_met_by(made) and made.group == group }
+
+  if @round is some(as_round) { pens = as_round.trimmed.with_repeats(pens) }
+  symmetrized.check_outline(@shape, vertices, pens, group, evidence, @tolerance)
 }
 
 // About the closest walk round the sketch and a drawing, where they lie.
@@ -114,13 +149,14 @@ fn Sketch.first_vertex(self, pens: Walk) -> Int {
 
 // The points in the shape's own coordinates. A vertex that's off only by rounding stays put.
 fn Sketch.in_place(self, points: [Point], pens: Walk) -> List<Point> {
+  given = @round?.trimmed.shape else @shape
   var placed = points.map(point => point.moved_to(@center + point.position() * @unit))
   for i, visit in pens.visits {
     place = pens.stops[visit].target
     for vertex in [place.edge, place.next_vertex()] {
       at = vertex.floor_mod(points.size)
       if (points[at].position() - @line.vertex(i)).length() <= rounding {
-        placed[at] = points[at].moved_to(@shape.points[i].position())
+        placed[at] = points[at].moved_to(given.points[i].position())
       }
     }
   }

@@ -127,7 +127,9 @@ test "a square and a dot are upright as they are" {
   square = [Point(0, 0), Point(10, 0), Point(10, 10), Point(0, 10)]
   shape = any_kind(each(copy square[..], List.filled(3, Point(3, 4))))
   made = stood(shape, 1.0, each(0.0, 2.0))
-  expect made.shape == shape and made.largest_move == 0.0 and made.is_upright
+  loses_repeats = shape == Shape.outline(List.filled(3, Point(3, 4)))
+  expect made.shape == if loses_repeats { Shape.outline([Point(3, 4)]) } else { shape }
+  expect made.largest_move == 0.0 and made.is_upright
 }
 
 test "a shape with no mirror line isn't upright" {
