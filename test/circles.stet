@@ -1,11 +1,11 @@
 // Times each call on fine circles, which nearly fit each other at every angle.
 
-import math { tau }
+import math { pi, tau }
 import symmetry { Point, Shape }
 
 const time_limit = 10s
 
-fn circle(count: Int, decimals: Int? = none) -> Shape {
+pub fn circle(count: Int, decimals: Int? = none) -> Shape {
   Shape.outline(List.filled_by(count, i => {
     angle = tau * F64(i) / F64(count)
     (x, y) = (100.0 * angle.cos(), 100.0 * angle.sin())
@@ -17,7 +17,7 @@ fn circle(count: Int, decimals: Int? = none) -> Shape {
   }))
 }
 
-fn timed(name: Str, is_right: fn() -> Bool fails symmetry.Problem) {
+pub fn timed(name: Str, is_right: fn() -> Bool fails symmetry.Problem) {
   start = Clock.monotonic()
   was_right = is_right()
   took = Clock.monotonic() - start
@@ -45,7 +45,31 @@ fn expect_congruent(count: Int, other: Int, tolerance: F64, is_congruent: Bool) 
   })
 }
 
+// Tries tolerances from near rounding to wider than the circle. The hard ones are just under its
+// sag, which is how far the middle of an edge is from the rim.
+pub fn try_every_tolerance(count: Int) {
+  sag = 100.0 * (1.0 - (pi / F64(count)).cos())
+  for share in [0.99, 0.9, 0.81, 0.6, 0.3, 0.01, 1e-7] {
+    tolerance = share * sag
+    expect_regular(circle(count), tolerance, 1e-11)
+    if tolerance > 0.0002 {
+      expect_regular(circle(count, decimals: 4), tolerance, 0.0001)
+    }
+  }
+
+  // At any angle, some vertex of the finer circle is all but opposite the middle of an edge.
+  for share in [0.998, 0.97, 0.81, 0.5, 1e-7, 1.002, 1e3, 1e6] {
+    expect_congruent(count, count + 1, share * sag, share > 1.0)
+    expect_congruent(count + 1, count, share * sag, share > 1.0)
+  }
+
+  closed = Shape.outline(circle(count).points + [Point(100, 1e-6)])
+  timed("find on a closed path", () => symmetry.find(closed, 0.9 * sag).rotations.size == count)
+}
+
 fn main() {
+  try_every_tolerance(359)  // slow/circles.stet tries the largest.
+
   expect_regular(circle(360), 0.003, 1e-11)
   expect_regular(circle(1_000), 0.0004, 1e-11)
   expect_regular(circle(1_000, decimals: 4), 0.0004, 0.0001)
