@@ -40,7 +40,7 @@ pub fn possible_cells(pair: Overlay, fine_width: F64) -> List<Cell> {
   var waiting = windows(pair, (1.0 + margin) * reach).reversed(), cells = List<Cell>()
   while waiting.pop() is some(cell) {
     arc = cell.arc()
-    slack = pair.radius() * arc.half_width
+    slack = pair.slack(arc.half_width)
     if arc.width() <= widest_cell {
       is_fine = arc.width() <= fine_width and pair.leash(arc.middle, reach).is_long_enough()
       if not is_fine
@@ -67,7 +67,7 @@ pub fn fitting_angle(pair: Overlay, cell: Cell) -> F64? {
   var waiting: List<Cell> = [cell]
   while waiting.pop() is some(part) {
     arc = part.arc()
-    slack = pair.radius() * arc.half_width
+    slack = pair.slack(arc.half_width)
     if not pair.leash(arc.middle, reach + slack).is_long_enough() { continue }
     if pair.leash(arc.middle, reach).is_long_enough() { return arc.middle }
     if slack > max(reach / 1000.0, margin * rounding) { waiting.extend(part.halves()) }

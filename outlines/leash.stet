@@ -11,13 +11,26 @@ import ./track { Span, Track, nearest_fraction, part_within }
 
 // One pen is on `from`, moved by `motion`, and the other is on `to`. The lead has to land in
 // `start`.
-pub data Leash { from: read Track, to: read Track, motion: Motion, length: F64, start: Span }
+pub data Leash {
+  from: read Track,
+  to: read Track,
+  motion: Motion,
+  length: F64,
+  start: Span,
+  estimate: Estimate = Estimate {},
+}
+
+// What's known without a walk. Only a length that's between these two needs one.
+pub data Estimate { too_short: F64 = 0.0, enough: F64 = F64.infinity() }
 
 pub fn Leash.new(from: Track, to: Track, motion: Motion, length: F64) -> Leash {
   Leash { from, to, motion, length, start: to.lap() }
 }
 
-pub fn Leash.is_long_enough(self) -> Bool { @earliest_landings() is not none }
+pub fn Leash.is_long_enough(self) -> Bool {
+  if @length < @estimate.too_short { return false }
+  @length > @estimate.enough or @earliest_landings() is not none
+}
 
 // The first place where the lead can land.
 pub fn Leash.earliest_start(self) -> Place? { @earliest_landings().map(landings => landings[0]) }

@@ -6,8 +6,13 @@ import ../geometry/motion { Motion, Vector, turn_by }
 import ../geometry/ring { Ring, rounding }
 import ../geometry/shape { Shape }
 import ../geometry/verify { Match }
+import ./hoop { Hoop }
 import ./leash { Leash }
 import ./track { Track }
+
+// A hoop's slope is only relied on within this angle. Over wider ones, it would leave too few
+// samples to find the motions that barely fit.
+const hoop_angle = pi / 8000.0
 
 // `from` is the source's track, which is reversed if `is_backward`. The motions take `from_center`
 // to `to_center`.
@@ -22,6 +27,8 @@ pub data Overlay {
   to_center: Vector,
   from: Track,
   to: Track,
+  from_hoop: Hoop?,  // This one is already flipped if `is_mirrored`.
+  to_hoop: Hoop?,
 }
 
 pub fn Overlay.new(
@@ -36,6 +43,7 @@ pub fn Overlay.new(
   forward = Track.around(source, from_center, unit)
   from = if is_backward { forward.reversed() } else { forward }
   to = Track.around(target, to_center, unit)
+  grain = max(reach_for(tolerance, unit, from, to) / 32.0, 8.0 * rounding)
   Overlay {
     source,
     target,
@@ -45,6 +53,8 @@ pub fn Overlay.new(
     unit,
     from_center,
     to_center,
+    from_hoop: Hoop.of(from, is_mirrored, grain),
+    to_hoop: Hoop.of(to, false, grain),
     from,
     to,
   }
@@ -62,8 +72,23 @@ pub fn Overlay.reach(self) -> F64 { reach_for(@tolerance, @unit, @from, @to) }
 // Turning by an angle moves no point by more than this times the angle.
 pub fn Overlay.radius(self) -> F64 { max(@from.radius(), rounding) }
 
+// Turning by up to an angle changes the leash that's needed by no more than this.
+pub fn Overlay.slack(self, angle: F64) -> F64 {
+  var slack = @radius() * angle
+  if angle > hoop_angle { return slack }
+
+  if @from_hoop is some(line) { slack = min(slack, line.drift(angle)) }
+  if @to_hoop is some(line) { slack = min(slack, line.drift(angle)) }
+  slack
+}
+
 pub fn Overlay.leash(self, angle: F64, length: F64) -> Leash {
-  Leash(@from, @to, about_origin(@is_mirrored, angle), length)
+  var tied = Leash(@from, @to, about_origin(@is_mirrored, angle), length)
+  if @from_hoop is some(from) and @to_hoop is some(to) {
+    tied.estimate = from.estimate(tied.motion.turn, to)
+  }
+
+  tied
 }
 
 // A motion that's exact at quarter turns. For a mirror, `angle` is twice its line's.
