@@ -60,11 +60,11 @@ pub fn possible_cells(pair: Overlay, fine_width: F64) -> List<Cell> {
   cells
 }
 
-// An angle in the cell that fits. It only misses those that need over 99.9% of the reach, since
+// An angle in the cells that fits. It only misses those that need over 99.9% of the reach, since
 // the time to rule those out has no limit.
-pub fn fitting_angle(pair: Overlay, cell: Cell) -> F64? {
+pub fn fitting_angle(pair: Overlay, cells: [Cell]) -> F64? {
   reach = pair.reach()
-  var waiting: List<Cell> = [cell]
+  var waiting = narrowed(pair, cells, 0.999 * reach + rounding).reversed()
   while waiting.pop() is some(part) {
     arc = part.arc()
     slack = pair.slack(arc.half_width)
@@ -108,16 +108,37 @@ fn windows(pair: Overlay, reach: F64) -> List<Cell> {
 
   var cells: List<Cell> = [Cell { start: 0.0, end: tau }]
   for probe in probes {
-    if probe.length() > 2.0 * reach {
-      cells = common(cells, windows_for(flip_if(pair.is_mirrored, probe), pair.to, reach))
-    }
+    cells = common(cells, windows_for(flip_if(pair.is_mirrored, probe), pair.to, reach))
   }
 
   cells
 }
 
+// The parts of the cells that bring vertices of each line within `reach` of the other. Two circles
+// can barely miss at every angle, each time by another vertex, and walks are slow to show that. A
+// probe costs about as much as a walk, so there's up to one for each cell.
+fn narrowed(pair: Overlay, cells: [Cell], reach: F64) -> List<Cell> {
+  (from_size, to_size) = (pair.from.points.size, pair.to.points.size)
+  count = min(cells.size, max(from_size, to_size))
+  source = Track(pair.from.points.map(p => p.moved_to(flip_if(pair.is_mirrored, p.position()))))
+
+  var left = merged(cells)
+  for step in 0..count {
+    if left.is_empty() { break }
+
+    onto_target = windows_for(source.vertex(step * from_size / count), pair.to, reach)
+    onto_source = windows_for(pair.to.vertex(step * to_size / count), source, reach)
+    turned_back = onto_source.map(cell => Cell { start: tau - cell.end, end: tau - cell.start })
+    left = common(left, common(onto_target, turned_back.reversed()))
+  }
+
+  left
+}
+
 fn windows_for(probe: Vector, line: Track, reach: F64) -> List<Cell> {
   (radius, probe_angle) = (probe.length(), angle_of(probe))
+  if radius <= 2.0 * reach { return [Cell { start: 0.0, end: tau }] }
+
   leeway = (reach / radius).asin()
   var cells = List<Cell>()
   for edge in 0..line.points.size {

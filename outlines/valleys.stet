@@ -36,13 +36,8 @@ pub fn any_fit(pair: Overlay) -> Fit? {
 
   // A fit that's barely within the reach can lie in a narrow dip, away from a valley's lowest
   // sample.
-  for cell in cells {
-    if fitting_angle(pair, cell) is some(angle) {
-      return Fit { angle, length: pair.reach(), range: cell.arc() }
-    }
-  }
-
-  none
+  angle = try fitting_angle(pair, cells)
+  Fit { angle, length: pair.reach(), range: Arc { middle: angle, half_width: 0.0 } }
 }
 
 fn exact_fit(pair: Overlay, angle: F64) -> Fit {
