@@ -9,6 +9,7 @@ import ../geometry/shape { Shape }
 import ../geometry/walk { Walk }
 import ../search/arcs { Arc }
 import ./folds
+import ./motif { Motif }
 import ./orders
 import ./overlay { Overlay, about_origin, reach_for }
 import ./sectors { Cutter }
@@ -65,11 +66,15 @@ pub fn most_symmetric(shape: Shape, tolerance: F64) -> Candidate {
   for order in orders.suggested_by(rotations, mirrors, shape.points.size) {
     if 2 * order < size_of(best.group) { break }
 
-    for recipe in recipes_for(order, mirrors) {
-      if size_of(recipe.group) >= size_of(best.group) and follow(recipe, rough) is some(made) {
-        if (size_of(made.group), -made.largest_move) > (size_of(best.group), -best.largest_move) {
-          best = made
-        }
+    recipes = recipes_for(order, mirrors)
+    var motifs = List<Motif>()
+    for at, recipe in recipes {
+      if size_of(recipe.group) < size_of(best.group) { break }
+      if at == 0 or not recipe.cuts_like(recipes[at - 1]) { motifs = recipe.cut(rough) }
+
+      made = recipe.finish(motifs, rough) else continue
+      if (size_of(made.group), -made.largest_move) > (size_of(best.group), -best.largest_move) {
+        best = made
       }
     }
   }
@@ -136,26 +141,42 @@ fn angles_to_try(mirrors: [Fit], order: Int) -> List<F64> {
   angles
 }
 
-fn follow(recipe: Recipe, rough: Sketch) -> Candidate? {
+// Cutting takes many walks for each rotation, so recipes that only differ in their folds share it.
+fn Recipe.cuts_like(self, other: Recipe) -> Bool {
+  @powers == other.powers and @flatten == other.flatten
+}
+
+// The line's mean sector, for each way to read it as laps.
+fn Recipe.cut(self, rough: Sketch) -> List<Motif> {
+  line = @line(rough)
+  Cutter { line, powers: @powers, reach: reach_along(line, rough) }.motifs()
+}
+
+fn Recipe.finish(self, cut: [Motif], rough: Sketch) -> Candidate? {
   claim if result is some(made) { rough.is_met_by(made) }
 
-  line = match recipe.flatten {
-    some(mirror) => Track(rough.line.points.map(point => folds.fixed_by(mirror, point)))
-    none => copy rough.line
-  }
-
-  // Two stretches that are each within the tolerance of the result may be twice that apart.
-  reach = 2.0 * reach_for(rough.tolerance, rough.unit, line, line)
-  cutter = Cutter { line, powers: recipe.powers, reach }
-  for laps in cutter.readings() {
-    sector = cutter.motif(laps) else continue
-    motif = match recipe.fold {
+  line = @line(rough)
+  reach = reach_along(line, rough)
+  for sector in cut {
+    whole = match @fold {
       some(fold) => folds.folded(sector, fold, reach, line.points.size) else continue
       none => sector
     }
 
-    if rough.made_from(motif, recipe.group, recipe.mirror_angle) is some(made) { return made }
+    if rough.made_from(whole, @group, @mirror_angle) is some(made) { return made }
   }
 
   none
+}
+
+fn Recipe.line(self, rough: Sketch) -> Track {
+  match @flatten {
+    some(mirror) => Track(rough.line.points.map(point => folds.fixed_by(mirror, point)))
+    none => rough.line
+  }
+}
+
+// Two stretches that are each within the tolerance of the result may be twice that apart.
+fn reach_along(line: Track, rough: Sketch) -> F64 {
+  2.0 * reach_for(rough.tolerance, rough.unit, line, line)
 }

@@ -19,10 +19,14 @@ type Sector { power: Int, lap: Span, length: F64, start: Place }
 // visit.
 type Mark { time: Place, delay: Int, position: Vector }
 
+pub fn Cutter.motifs(self) -> List<Motif> {
+  @readings().filter_map(laps => @average(try @sectors(laps)))
+}
+
 // A line may go round one figure several times, and then each lap has its own sectors. A long
 // leash can show laps that aren't there, or blur those that are, and a short one misses laps that
 // differ. So this offers each way to read the line as laps, with the surest first.
-pub fn Cutter.readings(self) -> List<List<Span>> {
+fn Cutter.readings(self) -> List<List<Span>> {
   if not @powers.all(power => Leash(@line, @line, power, @reach).is_long_enough()) { return [] }
 
   // Noise makes laps differ by about as much as sectors do.
@@ -34,8 +38,6 @@ pub fn Cutter.readings(self) -> List<List<Span>> {
   if loose.size > 1 { readings.push(loose) }
   readings
 }
-
-pub fn Cutter.motif(self, laps: [Span]) -> Motif? { @average(try @sectors(laps)) }
 
 fn Cutter.leash(self, power: Int, start: Span, length: F64) -> Leash {
   Leash { from: @line, to: @line, motion: @powers[power], length, start }
