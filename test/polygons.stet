@@ -1,0 +1,52 @@
+// Times each call on polygons whose vertices are far closer together than the tolerance.
+
+import math { tau }
+import symmetry { Match, Point, Shape }
+import unix { Process }
+
+const count = 200_000
+const time_limit = 10s
+const memory_limit = 1_000_000_000
+
+fn polar(radius: F64, angle: F64) -> Point { Point(radius * angle.cos(), radius * angle.sin()) }
+
+fn flower(t: F64) -> Point { polar(80.0 + 20.0 * (5.0 * t).cos(), t) }
+
+fn traced(size: Int, noise: F64, point_at: fn(F64) -> Point) -> List<Point> {
+  List.filled_by(size, i => {
+    (point, nudge) = (point_at(tau * F64(i) / F64(size)), polar(noise, F64(i * i)))
+    Point(point.x + nudge.x, point.y + nudge.y)
+  })
+}
+
+fn timed(call: Str, name: Str, is_right: fn() -> Bool fails symmetry.Problem) {
+  start = Clock.monotonic()
+  was_right = is_right()
+  took = Clock.monotonic() - start
+  :ok(_, _, peak) = Process.resource_usage() else panic("can't measure memory")
+  Log.line("{call} on {name} took {took}, and the peak is {peak / 1_000_000} MB")
+  if not was_right { panic("wrong answer") }
+  if took > time_limit { panic("too slow") }
+  if peak > memory_limit { panic("too much memory") }
+}
+
+// Whether there are five motions, which are `step` degrees apart.
+fn has_five(listed: [Match], step: F64) -> Bool {
+  listed.size == 5 and [0.0, 1.0, 2.0, 3.0, 4.0].all(steps => listed.any(one => {
+    (one.motion.angle().to_degrees() - steps * step + 0.2).floor_mod(5.0 * step) <= 0.4
+  }))
+}
+
+fn run_flower(noise: F64) {
+  shape = Shape.polygon(traced(count, noise, flower))
+  timed("find", "a flower", () => {
+    found = symmetry.find(shape, 2.0)
+    has_five(found.rotations, 72.0) and has_five(found.mirrors, 36.0)
+  })
+
+  timed("symmetrize", "a flower", () => symmetry.symmetrize(shape, 2.0).group == :dihedral(5))
+}
+
+fn main() {
+  for noise in [0.5, 0.0] { run_flower(noise) }
+}
