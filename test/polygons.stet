@@ -1,7 +1,7 @@
 // Times each call on polygons whose vertices are far closer together than the tolerance.
 
 import math { tau }
-import symmetry { Match, Point, Shape }
+import symmetry { Group, Match, Point, Shape }
 import unix { Process }
 
 const count = 200_000
@@ -47,6 +47,33 @@ fn run_flower(noise: F64) {
   timed("symmetrize", "a flower", () => symmetry.symmetrize(shape, 2.0).group == :dihedral(5))
 }
 
+// Any curve has to be quick, whether it's smooth or rough, and whichever way its motions run.
+fn run(name: Str, group: Group, tolerance: F64, point_at: fn(F64) -> Point) {
+  for noise in [0.0, tolerance / 4.0] {
+    shape = Shape.polygon(traced(60_000, noise, point_at))
+    timed("find", name, () => {
+      found = symmetry.find(shape, tolerance)
+      group == :dihedral(found.rotations.size) and group == :dihedral(found.mirrors.size)
+    })
+
+    timed("symmetrize", name, () => symmetry.symmetrize(shape, tolerance).group == group)
+
+    // Either of these vertices could be matched, but no turn suits both.
+    var torn = copy shape.points
+    torn[0].y += 1.4 * tolerance
+    torn[1].y -= 1.4 * tolerance
+    timed("congruence with a tear", name, () => {
+      symmetry.congruence(shape, Shape.polygon(torn), tolerance) is none
+    })
+  }
+}
+
 fn main() {
+  run("a flower at a wide tolerance", :dihedral(5), 8.0, flower)
+  run("a gear", :dihedral(16), 2.0, t => polar(95.0 + 5.0 * (16.0 * t).cos(), t))
+  run("an oval", :dihedral(2), 2.0, t => Point(100.0 * t.cos(), 20.0 * t.sin()))
+  run("a rose of two laps", :dihedral(3), 2.0, t => polar(100.0 * (3.0 * t).cos(), t))
+  run("a figure of eight", :dihedral(2), 2.0, t => Point(100.0 * t.cos(), 40.0 * (2.0 * t).sin()))
+  run("a stroke out and back", :dihedral(2), 2.0, t => Point(100.0 * t.cos(), 0))
   for noise in [0.5, 0.0] { run_flower(noise) }
 }
