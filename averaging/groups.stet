@@ -3,6 +3,8 @@
 // Near symmetries needn't form a group, since the errors of two can add up to more than the
 // tolerance. So this tries the groups that a rotation and a mirror generate, largest first.
 
+part sifting
+
 import math { tau }
 import ../geometry/motion { Vector, turn_by }
 import ../geometry/ring { Ring, rounding }
@@ -30,6 +32,12 @@ type Averager {
   is_dense: Bool,
 }
 
+spec fn Averager.is_met_by(self, made: Candidate) -> Bool {
+  made.is_near(@shape, @tolerance) and made.has_group(@shape)
+}
+
+type Mirrors = listed(List<Match>) | unsifted(Sieve)
+
 // Averages over the largest group that moves no point too far. Of two that are the same size, it
 // takes the one that moves the points less.
 pub fn most_symmetric(shape: Shape, tolerance: F64) -> Candidate {
@@ -50,8 +58,8 @@ pub fn most_symmetric(shape: Shape, tolerance: F64) -> Candidate {
   offsets = places.map(place => (place - around.center) / around.unit)
   rotations = Search(shape, shape, tolerance, false)
   averager = Averager { shape, tolerance, around, offsets, is_dense: rotations.is_dense() }
-  steps = averager.steps_to_try(rotations.symmetries())
-  mirrors = averager.mirrors_to_try()
+  steps = averager.steps_to_try(averager.rotations_to_try(rotations))
+  var mirrors = averager.mirrors_to_try()
 
   var best = symmetrized.check(shape, places, :cyclic(1), no_pairings, tolerance)
     else panic("no point moved")
@@ -60,7 +68,12 @@ pub fn most_symmetric(shape: Shape, tolerance: F64) -> Candidate {
 
     action = averager.cyclic_action(step) else continue
     cyclic = averager.average(action, :cyclic(action.order)) else continue
-    made = averager.average_with_mirror(action, mirrors) else cyclic
+    dihedral = match edit mirrors {
+      :listed(listed) => averager.average_with_mirror(action, listed)
+      :unsifted(many) => averager.average_with_sifted_mirror(action, edit many)
+    }
+
+    made = dihedral else cyclic
     if (size_of(made.group), -made.largest_move) > (size_of(best.group), -best.largest_move) {
       best = made
     }
@@ -74,6 +87,14 @@ pub fn size_of(group: Group) -> Int {
     :cyclic(order) => order
     :dihedral(order) => 2 * order
     :every_rotation => Int.max_value()
+  }
+}
+
+fn Averager.rotations_to_try(self, take rotations: Search) -> List<Match> {
+  if rotations.needs_sieve() {
+    @sifted_rotations(rotations.sieve())
+  } else {
+    rotations.symmetries()
   }
 }
 
@@ -204,18 +225,23 @@ fn Averager.ring_shift(self, order: Int, turn: Vector) -> List<Int>? {
   partners
 }
 
-fn Averager.mirrors_to_try(self) -> List<Match> {
-  var mirrors = search.self_matches(@shape, @tolerance, true)
+fn Averager.mirrors_to_try(self) -> Mirrors {
+  flips = Search(@shape, @shape, @tolerance, true)
+  if flips.needs_sieve() { return :unsifted(flips.sieve()) }
+
+  var mirrors = flips.symmetries()
   if @is_dense {
     mirrors.sort_by(mirror => mirror.error)
     mirrors.truncate(most_dense_mirrors)
   }
 
-  mirrors
+  :listed(mirrors)
 }
 
 // Adds a mirror to a cyclic action. Of those that work, it takes the one that moves points least.
 fn Averager.average_with_mirror(self, cyclic: Action, mirrors: [Match]) -> Candidate? {
+  claim if result is some(made) { @is_met_by(made) }
+
   turned = cyclic.generators[0].partners
   var best: Candidate? = none
   for mirror in mirrors {

@@ -34,9 +34,11 @@ pub fn Arc.has(self, angle: F64) -> Bool { (angle - @start()).floor_mod(tau) <= 
 // How far past the start of `other` this arc starts, from 0 up to 2π.
 pub fn Arc.start_past(self, other: Arc) -> F64 { (@start() - other.start()).floor_mod(tau) }
 
-// The middle of the widest stretch that's in all the arcs, or none if they have nothing in common.
+pub fn common_angle(arcs: [Arc]) -> F64? { common(arcs)?.middle }
+
+// The widest stretch that's in all the arcs, or none if they have nothing in common.
 // Wide arcs can have several stretches in common, so this looks between the parts that they omit.
-pub fn common_angle(arcs: [Arc]) -> F64? {
+pub fn common(arcs: [Arc]) -> Arc? {
   narrowest = try arcs.min_by(arc => arc.half_width)
 
   // These are measured from the start of the narrowest arc.
@@ -63,5 +65,5 @@ pub fn common_angle(arcs: [Arc]) -> F64? {
     clear_from = max(clear_from, high)
   }
 
-  stretches.max_by(stretch => stretch.half_width)?.middle
+  stretches.max_by(stretch => stretch.half_width)
 }

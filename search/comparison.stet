@@ -80,9 +80,12 @@ fn Comparison.least_squares_turn(self, pairing: [Int]) -> Vector {
     across.add(spoke.offset.cross(partner))
   }
 
-  // A shape that's tiny beside its coordinates has a total whose square is too small for a float.
-  // With a total of zero, every turn fits equally well.
-  total = vec2(along.value(), across.value())
+  turn_toward(vec2(along.value(), across.value()))
+}
+
+// A shape that's tiny beside its coordinates has a total whose square is too small for a float.
+// With a total of zero, every turn fits equally well.
+pub fn turn_toward(total: Vector) -> Vector {
   (total / total.max_abs_component()).normalize() else vec2(1.0, 0.0)
 }
 

@@ -2,7 +2,7 @@
 //
 // Any match lands the source's anchor on a spoke with the same label and about the same length, so
 // there's a candidate for each such spoke. A dense point set has too many, and dense.stet searches
-// that.
+// that. So does a closely traced polygon, which sieve.stet searches.
 
 import math { pi, tau }
 import ../geometry/motion { Motion, Vector, turn_by }
@@ -13,10 +13,12 @@ import ./arcs { Arc }
 import ./comparison { Comparison }
 import ./dense
 import ./matcher { Matcher }
+import ./shifts { Shift }
+import ./sieve { Sieve }
 
-// Pairs the anchor with the spoke at `landing`, and goes round from there by `step`, which is -1
-// for a reversal. `window` has the turns that keep the anchor near enough.
-type Shift { landing: Int, step: Int, window: Arc }
+// Up to either of these, it's quick enough to try every shift.
+const few_shifts = 64
+const few_pairs = 4_000_000
 
 // Finds the matches from one shape to another. Two of them may have nearly the same motion.
 pub type Search {
@@ -72,6 +74,19 @@ spec fn Search.is_for(
 
 pub fn Search.is_dense(self) -> Bool { @dense_spacing is not none }
 
+// Whether this is a polygon with too many shifts to make a match of each.
+pub fn Search.needs_sieve(self) -> Bool {
+  @comparison.source.kind == :polygon
+    and @shifts.size > few_shifts
+    and @shifts.size * @comparison.to.spokes.size > few_pairs
+}
+
+pub fn Search.sieve(take self) -> Sieve {
+  claim identical(result.comparison, @comparison)
+
+  Sieve(@comparison, @shifts.reversed())
+}
+
 // The match of the next shift that has one.
 fn Search.next(edit self) -> Match? {
   claim identical(@comparison, old @comparison)
@@ -111,6 +126,8 @@ fn Search.for_close_matches(self) -> Search? {
 pub fn Search.any_match(take self) -> Match? {
   claim if result is some(found) { (old @comparison).is_met_by(found) }
 
+  if @needs_sieve() { return @sieve().any_match() }
+
   var close = @for_close_matches() else return @next()
   close.next() else dense.best_match(@comparison)
 }
@@ -118,6 +135,11 @@ pub fn Search.any_match(take self) -> Match? {
 // The source and the target have to be the same shape.
 pub fn Search.symmetries(take self) -> List<Match> {
   claim every found in result { (old @comparison).is_met_by(found) }
+
+  if @needs_sieve() {
+    var many = @sieve()
+    return many.closest_matches(many.shifts)
+  }
 
   var close = @for_close_matches() else return @rest()
   var matches = close.rest()
@@ -160,6 +182,7 @@ fn shifts_for(comparison: Comparison) -> List<Shift> {
   }
 
   anchor = comparison.from.spokes[comparison.from.anchor]
+  size = comparison.to.spokes.size
   var shifts = List<Shift>(), places = Set<(u64, u64)>()
   for landing, spoke in comparison.to.spokes {
     window = arcs.between(anchor, spoke, comparison.reach() + rounding) else continue
@@ -169,11 +192,15 @@ fn shifts_for(comparison: Comparison) -> List<Shift> {
     if comparison.source.kind == :point_set and places.has(place) { continue }
     places.add(place)
 
-    for step in steps { shifts.push(Shift { landing, step, window }) }
+    for step in steps {
+      first = (landing - step * comparison.from.anchor).floor_mod(size)
+      shifts.push(Shift { size, first, step, window })
+    }
   }
 
   shifts.sort_by(shift => {
-    gap = (comparison.to.spokes[shift.landing].radius - anchor.radius).abs()
+    landing = shift.pair_from(comparison.from.anchor).target
+    gap = (comparison.to.spokes[landing].radius - anchor.radius).abs()
     (max(gap, rounding), ((shift.window.middle + pi).floor_mod(tau) - pi).abs())
   })
 
@@ -198,10 +225,9 @@ fn Search.match_at(edit self, shift: Shift) -> Match? {
 // could bring together.
 fn Search.match_in_order(edit self, shift: Shift) -> Match? {
   size = @comparison.from.spokes.size
-  first_partner = shift.landing - shift.step * @comparison.from.anchor
   turn = turn_by(shift.window.middle)
 
-  onto_suspect = (shift.step * (@target_suspect - first_partner)).floor_mod(size)
+  onto_suspect = shift.pair_onto(@target_suspect).source
   if @rules_out(onto_suspect, @target_suspect, turn, shift.window) { return none }
 
   // A flaw that spoils a run of pairs spoils nearly the same run at the next shift, so the walk
@@ -209,7 +235,7 @@ fn Search.match_in_order(edit self, shift: Shift) -> Match? {
   for count in 0..size {
     away = if count % 2 == 0 { count / 2 } else { size - (count + 1) / 2 }
     at = (@source_suspect + away) % size
-    partner = (first_partner + shift.step * at).floor_mod(size)
+    partner = shift.pair_from(at).target
     if @rules_out(at, partner, turn, shift.window) {
       if count > 0 { @target_suspect = partner }
       @source_suspect = at
@@ -217,7 +243,7 @@ fn Search.match_in_order(edit self, shift: Shift) -> Match? {
     }
   }
 
-  @comparison.fit(List.filled_by(size, at => (first_partner + shift.step * at).floor_mod(size)))
+  @comparison.fit(shift.pairing())
 }
 
 // `turn` is the middle of the window.

@@ -166,3 +166,26 @@ pub fn expect_well_listed(found: Symmetries, shape: Shape, tolerance: F64) {
     }
   }
 }
+
+// A closely traced polygon with a radius of about 1. It may be rough, flawed or labeled, and may go
+// round twice.
+pub fn fine_polygon(edit rng: Rng, tolerance: F64) -> Shape {
+  (figure, laps) = (rng.below(5), if rng.chance(0.2) { 2.0 } else { 1.0 })
+  (petals, depth) = (F64(1 + rng.below(6)), 0.5 * rng.float().powi(3))
+  exact = traced([24, 37, 60][rng.below(3)], u => {
+    t = laps * u
+    match figure {
+      0 => Point(t.cos(), depth * (2.0 * t).sin())
+      1 => polar(1.0 + depth * (2.0 * t).cos(), t + depth * (t + 1.0).sin())
+      else => polar(1.0 + depth * (petals * t).cos(), t)
+    }
+  })
+
+  var points = jittered(edit rng, exact, tolerance * max(0.0, 0.8 * rng.float() - 0.2))
+  if rng.chance(0.2) { points[3].x += tolerance * rng.float() }
+  if rng.chance(0.2) {
+    for at in 0..points.size by 6 { points[at].label = "pin" }
+  }
+
+  relisted(edit rng, Shape.polygon(moved(points, tau * rng.float(), 3.0, -1.0)))
+}
