@@ -20,6 +20,9 @@ import ./sieve { Sieve }
 const few_shifts = 64
 const few_pairs = 4_000_000
 
+// A flaw seldom spares this many shifts of a very regular shape.
+const few_spared = 5
+
 // Finds the matches from one shape to another. Two of them may have nearly the same motion.
 pub type Search {
   comparison: Comparison,
@@ -46,7 +49,11 @@ pub fn Search.new(source: Shape, target: Shape, tolerance: F64, is_mirrored: Boo
 
   comparison = Comparison(source, target, tolerance, is_mirrored)
   shifts = shifts_for(comparison).reversed()
-  if source.kind == :polygon { return Search { comparison, shifts } }
+  if source.kind == :polygon {
+    var in_order = Search { comparison, shifts }
+    if in_order.needs_sieve() { in_order.weed_out() }
+    return in_order
+  }
 
   var matcher = Matcher(comparison.from.spokes, comparison.to.spokes)
   spacing = matcher.spacing(comparison.to.spokes, 4.0 * comparison.reach() + rounding)
@@ -79,6 +86,19 @@ pub fn Search.needs_sieve(self) -> Bool {
   @comparison.source.kind == :polygon
     and @shifts.size > few_shifts
     and @shifts.size * @comparison.to.spokes.size > few_pairs
+}
+
+// Drops shifts until a few have been spared. If a flaw rules out the rest, that's quicker than
+// sifting them.
+fn Search.weed_out(edit self) {
+  claim identical(@comparison, old @comparison)
+
+  var spared = List<Shift>()
+  while spared.size < few_spared and @shifts.pop() is some(shift) {
+    if @could_fit(shift) { spared.push(shift) }
+  }
+
+  @shifts.append(spared.reversed())
 }
 
 pub fn Search.sieve(take self) -> Sieve {
@@ -126,7 +146,11 @@ fn Search.for_close_matches(self) -> Search? {
 pub fn Search.any_match(take self) -> Match? {
   claim if result is some(found) { (old @comparison).is_met_by(found) }
 
-  if @needs_sieve() { return @sieve().any_match() }
+  if @needs_sieve() {
+    // The likeliest shift usually fits, which saves making the sieve.
+    if @shifts.pop() is some(shift) and @match_at(shift) is some(found) { return found }
+    return @sieve().any_match()
+  }
 
   var close = @for_close_matches() else return @next()
   close.next() else dense.best_match(@comparison)
@@ -221,14 +245,18 @@ fn Search.match_at(edit self, shift: Shift) -> Match? {
   if rival.error < found.error { rival } else { found }
 }
 
-// Pairs the spokes in the order of the rings. It stops early at a pair that no turn in the window
-// could bring together.
+// Pairs the spokes in the order of the rings.
 fn Search.match_in_order(edit self, shift: Shift) -> Match? {
+  if @could_fit(shift) { @comparison.fit(shift.pairing()) } else { none }
+}
+
+// It stops early at a pair that no turn in the window could bring together.
+fn Search.could_fit(edit self, shift: Shift) -> Bool {
   size = @comparison.from.spokes.size
   turn = turn_by(shift.window.middle)
 
   onto_suspect = shift.pair_onto(@target_suspect).source
-  if @rules_out(onto_suspect, @target_suspect, turn, shift.window) { return none }
+  if @rules_out(onto_suspect, @target_suspect, turn, shift.window) { return false }
 
   // A flaw that spoils a run of pairs spoils nearly the same run at the next shift, so the walk
   // goes out from the suspect in both directions.
@@ -239,11 +267,11 @@ fn Search.match_in_order(edit self, shift: Shift) -> Match? {
     if @rules_out(at, partner, turn, shift.window) {
       if count > 0 { @target_suspect = partner }
       @source_suspect = at
-      return none
+      return false
     }
   }
 
-  @comparison.fit(shift.pairing())
+  true
 }
 
 // `turn` is the middle of the window.
