@@ -24,7 +24,7 @@ pub fn Hoop.of(line: Track, is_mirrored: Bool, grain: F64) -> Hoop? {
   if not line.landmarks.is_empty() { return none }
 
   first = flip_if(is_mirrored, line.vertex(0))
-  var corners = List<Vector>(), latest = copy first, stray = rounding
+  var corners = List<Vector>(), latest = copy first, stray = 0.0
   for at in 1..=line.points.size {
     vertex = flip_if(is_mirrored, line.vertex(at))
     gap = (vertex - latest).length()
@@ -67,7 +67,8 @@ pub fn Hoop.estimate(self, turn: Vector, other: Hoop) -> Estimate {
   // more than the slope times the angle.
   radius = min(@inner_radius, other.inner_radius)
   least = min(radius, gap / (1.0 + 2.0 * max(@slope, other.slope) / radius))
-  Estimate { too_short: least - @stray - other.stray, enough: gap + @stray + other.stray }
+  doubt = @stray + other.stray + rounding
+  Estimate { too_short: least - doubt, enough: gap + doubt }
 }
 
 // The farthest that a corner is from the line, along its own ray. Both have to go once round,

@@ -40,7 +40,7 @@ test "a hoop that's turned fits where it lay, within its drift" (seed: u64) {
   (line, angle) = (wavy_ring(edit rng, laps), rng.float().powi(6))
   ring = Hoop.of(line, false, grain) else return
   turn = about_origin(false, each(angle, -angle))
-  expect Leash(line, line, turn, ring.drift(angle)).is_long_enough()
+  expect Leash(line, line, turn, ring.drift(angle) + 2.0 * rounding).is_long_enough()
 }
 
 test "a ring is a hoop, unless it has a landmark or doubles back" {

@@ -63,6 +63,12 @@ pub fn try_every_tolerance(count: Int) {
     expect_congruent(count + 1, count, share * sag, share > 1.0)
   }
 
+  // Here the noise and the tolerance are both barely above rounding.
+  timed(
+    "find near rounding",
+    () => symmetry.find(circle(count, decimals: 11), 1.3e-11).mirrors.size > 0,
+  )
+
   closed = Shape.outline(circle(count).points + [Point(100, 1e-6)])
   timed("find on a closed path", () => symmetry.find(closed, 0.9 * sag).rotations.size == count)
 }
