@@ -9,6 +9,10 @@ import ../search/closest
 import ../search/lineup { Lineup }
 import ../search/sieve { Sieve }
 
+// On a polygon of several laps, a family's steps differ only in the lap that they lead to. A ring
+// has thousands that are all but the same.
+const most_sound_steps = 16
+
 // A reversal can only be a half turn, and the closest is the best. The other shifts fall into
 // families that have the same cycles. A family is done once it gives a step that doesn't drift, and
 // whose order is the length of those cycles.
@@ -19,13 +23,17 @@ fn Averager.sifted_rotations(self, take many: Sieve) -> List<Match> {
     // Averaging gives one radius to a whole cycle.
     if not @can_close(stride, (a, b) => a.radius - b.radius) { continue }
 
-    order = @offsets.size / stride
-    turn = turn_by(tau / F64(order))
+    var sound_count = 0
     for shift in family {
       rotation = many.match_of(shift) else continue
       steps = @steps_from(rotation)
       if not steps.is_empty() { rotations.push(rotation) }
-      if steps.any(step => step.order == order and @drift(step.partners, turn) == 0.0) { break }
+
+      sound = steps.first_where(
+        step => @drift(step.partners, turn_by(tau / F64(step.order))) == 0.0
+      ) else continue
+      sound_count += 1
+      if sound.order * stride == shift.size or sound_count == most_sound_steps { break }
     }
   }
 

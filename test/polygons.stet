@@ -76,4 +76,13 @@ fn main() {
   run("a figure of eight", :dihedral(2), 2.0, t => Point(100.0 * t.cos(), 40.0 * (2.0 * t).sin()))
   run("a stroke out and back", :dihedral(2), 2.0, t => Point(100.0 * t.cos(), 0))
   for noise in [0.5, 0.0] { run_flower(noise) }
+
+  for laps in 1..=2 {
+    ring = Shape.polygon(traced(12_000, 0.5, t => polar(100.0, F64(laps) * t)))
+    timed(
+      "symmetrize",
+      "a ring",
+      () => symmetry.symmetrize(ring, 2.0).group == :dihedral(12_000 / laps),
+    )
+  }
 }
