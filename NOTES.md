@@ -1,9 +1,7 @@
 # Notes
 
 ## Open questions
-- May standing a shape upright move a point by more than the tolerance? The ticket asks for the turn
-  whenever a mirror line is within the tilt, but doesn't lift rule 6. For now rule 6 wins, so such a
-  shape isn't turned, and isn't upright.
+None.
 
 ## Rules that must always hold
 1. A symmetry or congruence that I'm given is real. Its motion is rigid. It pairs the points one to
@@ -33,6 +31,9 @@
 9. An outline that already has a group vertex to vertex gets one at least as large, however many
    times it goes round, unless it's nearly round or a scribble.
 10. Repeating a vertex never changes what a round outline becomes.
+11. Standing a shape upright never takes it beyond the tolerance. If it would, the shape isn't
+    turned.
+12. Speed costs me nothing. However large my shape is, every match is real, and rule 4 holds.
 
 ## Other rules
 - The center is the mean of the points, for a polygon too. An outline's is the Steiner point of its
@@ -54,6 +55,7 @@
 - Polygons are matched vertex to vertex, so an extra vertex partway along an edge counts. A polygon
   may cross itself, and may have just one or two vertices.
 - Shapes of different kinds are never congruent.
+- At any tolerance, a polygon's pairing that fits is only left out as a repeat of a closer one.
 - `congruence` is mirrored only if no rotation fits. If several motions fit, it gives one of them,
   and not always the closest. A mirrored one may also slide along its mirror line.
 - For a point set or a polygon, `symmetrize` only adds a mirror to rotations that can be made exact
@@ -61,6 +63,9 @@
 - Of two groups with as many motions, `symmetrize` takes the one that moves the points less. Points
   that coincide are moved to their center, and a point that's off only by rounding isn't moved.
 - Of a dense set's mirrors, `symmetrize` only tries the 100 with the least error.
+- On a large polygon, `symmetrize` only tries the first few of the rotations that repeat into the
+  same cycles of vertices. If it goes round many times, or the tolerance is about as wide as its
+  radius, another might have done better.
 - The group from `symmetrize` is a lower bound, since averaging can happen to add more symmetry.
 - An outline's symmetry fits over a range of angles, and is listed once, at about its best fit. An
   exact one gets its exact angle and no error, up to rounding.

@@ -68,14 +68,15 @@ fn main() {
   the regular polygon that it becomes.
 - **It's turned about its center,** by the smallest turn that stands it upright within the tilt and
   the tolerance. The tilt is 0 unless you give one, and one over 45° acts as 45°.
-- **The turn counts toward the tolerance.** `largest_move` is measured from the shape that you gave,
-  and is never over the tolerance. So leave room for the lean times the shape's radius.
+- **Standing a shape upright never takes it beyond the tolerance.** `largest_move` is measured from
+  the shape that you gave, and includes the turn. So leave room for the lean times the shape's
+  radius.
 - **Otherwise nothing changes.** If the result is already upright, or can't be made so, you get just
   what you would without a tilt. The group is the same either way.
 
 ## Choosing a tolerance
 The tolerance is a distance, in the units of your coordinates. This section is about point sets and
-polygons, except that outlines have to stay above rounding too.
+polygons, except where it names outlines.
 
 - **Allow about four times your noise.** A point and its partner may both be off, and so may the
   center, which is the mean of the points. The search only tries motions that take center to center.
@@ -83,16 +84,35 @@ polygons, except that outlines have to stay above rounding too.
   one may not be.
 - **Stay above rounding,** which is about 1e-13 of the largest coordinate. A tolerance of 0 asks for
   exact floats. That suits whole numbers with quarter turns and mirror lines at multiples of 45°,
-  and little else.
+  and little else. **Outlines need a tolerance above rounding, even on whole numbers.** At 0, one
+  may lose its mirror line, or fail to match its own quarter turn.
 - **If you can, stay under a quarter of the distance between points** with the same label. Above
   that, answers are still valid, but a pairing may not be the closest one, `find` may list some
   motions that slide points onto their neighbors and leave out others, and `symmetrize` may merge
   near points or settle for a smaller group than is possible. A symmetry whose `error` is under an
   eighth of that distance is still listed, unless the shape has every rotation.
+- **Stay under the shape's radius.** At a tolerance over its radius, `symmetrize` may collapse a
+  point set or a polygon to one place, though its points don't coincide. So one tolerance for a
+  whole drawing can erase its small parts.
 
-Time and memory grow with the number of points times the number of motions that fit. `find` takes
-about half a second on a five-petaled outline of a million vertices or a regular 3,000-gon, and 7
-seconds on a noisy grid of a million points. `symmetrize` takes a second on a noisy 2,000-gon.
+## Time and memory
+Shapes that are timed on this page have a radius of 100. The *flower* has five petals.
+
+| Shape | Tolerance | `find` | `symmetrize` |
+|-|-|-|-|
+| A flower polygon of 200,000 vertices, smooth or with noise of 0.5 | 2 | 0.6 s | 2 s and 200 MB |
+| A flower polygon of a million, with noise of 0.5 | 2 | 6 s | 20 s and 800 MB |
+| A smooth flower polygon of a million | 1e-9 | 1.5 s | 2 s |
+| A regular polygon of 3,000 | 1e-6 | 1 s | 0.02 s |
+| A regular polygon of 2,000, with noise of 0.01 | 0.04 | 0.5 s | 0.1 s |
+| A set of a million points on a wider grid, 1 apart, with noise of 0.01 | 0.04 | 10 s | 15 s |
+
+Time and memory grow with the number of points times the number of motions that are listed.
+
+Time can still grow as the square of a closely traced polygon's vertices, where many of its pairings
+are about as good as each other. At a tolerance of 2, a call takes up to 15 seconds on a smooth
+flower of 200,000 with one vertex off by 1.5, or a smooth oval of 200,000, and up to 30 on a flower
+with shallow petals. It takes 5 on a ring of 20,000 with noise of 0.5.
 
 ## Dense point sets
 Traced artwork often has its points closer together than the tolerance. A point set is *dense* if
@@ -120,12 +140,12 @@ These limits remain:
   listed, even if it only slides points along an exact oval.
 - **`symmetrize` may not find the largest group.** It makes rough rings regular, but may not if two
   with the same label come within half the tolerance of each other.
-- **Time grows faster than the number of points.** That outline takes 4 seconds with 32,000 points,
-  and about 20 with 100,000. With 8,000, a gear of 100 teeth takes about 6 seconds, and a ring that
-  barely fits at every angle, or barely fails to, took up to 20 in trials. If you know the points'
-  order, a polygon is far faster.
-- **A cloud that fills an area is slower still.** One of 32,000 takes half a minute at 2% of its
-  width, so thin it out first.
+- **Time grows faster than the number of points.** At a tolerance of 2, that outline takes 4 seconds
+  with 32,000 points, and about 20 with 100,000, and a gear of 100 teeth and 8,000 points takes
+  about 6. A ring of 8,000 with noise of 0.5 took up to 25 at tolerances of 0.7 to 1, where it
+  barely fits. If you know the points' order, a polygon is far faster.
+- **A cloud that fills an area is slower still.** One of 32,000 takes half a minute at a tolerance
+  of 2% of its width, so thin it out first.
 
 ## Outlines
 An outline stands for the line that's drawn. It may cross itself, and repeat any vertex.
@@ -169,22 +189,33 @@ fn main() {
   and labels, and other vertices may be moved, added or dropped. The result fits your outline where
   it lies, and `largest_move` is the error of that fit. It has its group vertex to vertex, so for
   mirrored editing, `find` on `Shape.polygon(made.shape.points)` gives each vertex's partners.
+- **An outline that already has a group vertex to vertex gets one at least as large,** however many
+  times it goes round, unless it's nearly round or a scribble.
 - **A round outline becomes a regular polygon,** unless its points coincide. It gets the result that
   it would without its *repeats*. A repeat is a vertex at the same place as the one before it, up to
   rounding, or a last vertex at the place of the first. A vertex partway along an edge still counts,
   so a round octagon with one of those gets nine sides.
 
-On a rough flower of 5,000 vertices, each call takes under half a second. The limits are these:
+On a flower of 5,000 vertices with noise of 0.2, each call takes under half a second at a tolerance
+of 2. On circles of up to 1,000 vertices, each takes under ten seconds at any tolerance. The circle
+of 1,000 takes about 2 seconds at 0.0004, where it just fails to be round. The slowest in trials was
+`symmetrize` on that circle rounded to three decimals, which took 5 to 8 seconds at 0.0009.
 
-- **Time and memory grow with the vertices times the symmetries.** With 5,000 vertices, a rough gear
-  takes about a second with 24 teeth, 3 with 100 and 7 with 250. The flower takes about 10 seconds
-  with 100,000 vertices.
-- **Nearly round outlines and scribbles may be slower.** With 5,000 vertices, a rough ring that just
-  fails to be round took about 15 seconds. A regular polygon took 30, at a tolerance so fine that
-  all 10,000 motions were listed.
+The limits are these:
+
+- **Time and memory grow with the vertices times the symmetries.** At a tolerance of 2, a rough gear
+  of 5,000 vertices takes about a second with 24 teeth, 3 with 100 and 5 with 250. The flower takes
+  about 10 seconds with 100,000 vertices, also at 2.
+- **Other nearly round outlines, and scribbles, may be slower.** A ring of 5,000 vertices with noise
+  of 0.2 took about 20 seconds at a tolerance of 0.36. A circle of 5,000 took 25 at 1e-6 and 40 at
+  1.6e-5, with all 10,000 motions listed. A fine ring that doubles back is slower still. A circle of
+  1,000 with an extra vertex that overshoots its start by 0.00002 took over two minutes at 0.0004.
 - **They may also get a sample of their motions, or a smaller group,** since their ranges of angles
-  run together. A rough ring that's traced twice round gets just one mirror line. Exact symmetries
-  are still listed.
+  run together. A rough ring that's traced twice round may get just one mirror line. Exact
+  symmetries are still listed.
+- **A nearly round outline may get a group that lacks one of its closest symmetries,** since the
+  largest group wins. A slight oval may get five rotations, and lose its half turn.
+- **A ring of close landmarks may get a small group.** Give it as a polygon to make it regular.
 - **A motion that barely fits may be missed.** Only motions that take center to center are searched.
   Of those, `congruence` may miss one that needs over 99.9% of the tolerance, and `find` one that
   needs over three quarters. Likewise, an outline that's only just round may not be called so.
@@ -265,11 +296,18 @@ through a check, and it's proved that nothing is returned unless it meets these 
 - That a flaw in a very regular shape, or a stack of points, doesn't make a call take quadratic
   time.
 - That a dense curve gets just its true motions, to within 0.2°, and its whole group, and that one
-  of 8,000 points takes under five seconds. The tests add noise to curves and rings whose symmetries
-  are known.
+  of 8,000 points takes under five seconds at a tolerance of 2. The tests add noise to curves and
+  rings whose symmetries are known.
+- That the shortcuts for a closely traced polygon lose nothing. Its matches, its orders of rotation
+  and its least move are compared with trying every pairing. The flower of 200,000 has to take under
+  ten seconds and 1 GB at a tolerance of 2.
 - That the search of outlines misses nothing. The pens' least gap is compared with a plain search of
   samples. Random outlines that are retraced and bent by a quarter of the tolerance have to be
   congruent, and retraced stars and rosettes have to get each of their symmetries once.
 - That an outline's center is its Steiner point, that the right outlines are round and become
-  regular polygons, and that the others get their whole group.
-- That each call on a traced outline of 5,000 vertices takes under five seconds.
+  regular polygons whatever their repeats, and that the others get their whole group whatever their
+  laps.
+- That the shortcuts for circles lose nothing. Their bounds are compared with the pens' walks.
+- That each call on a traced outline of 5,000 vertices takes under five seconds, at tolerances of
+  0.002 to 25, and each on a circle of up to 1,000 under ten, at tolerances from 1.3e-11 to wider
+  than the circle. slow/circles.stet has the longest of those runs, and the gate leaves it out.
