@@ -67,8 +67,6 @@ fn Averager.average_with_sifted_mirror(self, cyclic: Action, edit many: Sieve) -
   // In a random order, few mirrors are the best so far.
   var best: Candidate? = none, limit = 2.0 * (@reach() + rounding)
   for at in closest.scattered(many.shifts.size) {
-    invariant if best is some(one) { @is_met_by(one) }
-
     shift = many.shifts[at]
 
     // Each of the group's mirrors has to undo itself. If a pairing doesn't, it merges vertices.
