@@ -128,6 +128,22 @@ spec fn keeps_line(original: Shape, shape: Shape, largest_move: F64, tolerance: 
     }
 }
 
+// A *twin* is a vertex with no label that's at the same place as a neighbor, up to rounding.
+spec fn has_no_twins(shape: Shape, slack: F64) -> Bool {
+  shape.points.size == 1 or every i, vertex in shape.points {
+    (vertex.is_landmark() and shape.points[(i + 1) % shape.points.size].is_landmark())
+      or move_of(vertex, shape.points[(i + 1) % shape.points.size]) > slack
+  }
+}
+
+// An outline only has twins if it comes back as it was, or is a dot with landmarks.
+pub spec fn is_cleanly_drawn(original: Shape, shape: Shape, group: Group) -> Bool {
+  original.kind != :outline
+    or (group == :cyclic(1) and shape.points == original.points)
+    or (group is :every_rotation and not original.is_plain_outline())
+    or has_no_twins(shape, slack_for(original))
+}
+
 spec fn labels_of(points: [Point]) -> [Text] {
   points.filter(point => point.is_landmark()).map(point => point.label)
 }

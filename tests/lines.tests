@@ -2,7 +2,7 @@
 
 import math { tau }
 import random { Rng }
-import symmetry { Match, Place, Point, Shape }
+import symmetry { Match, Place, Point, Shape, Symmetrized }
 import ./figures { apart, jittered, polar }
 
 pub fn outline(places: [(F64, F64)]) -> Shape { Shape.outline(places.map(((x, y)) => Point(x, y))) }
@@ -56,13 +56,8 @@ pub fn expect_fits(found: Match, source: Shape, target: Shape, tolerance: F64) {
 
   expect labels == target.points.map(point => point.label)
 
-  var rounding = 1e-322
-  for p in source.points + target.points {
-    rounding = max(rounding, 1e-13 * max(p.x.abs(), p.y.abs()))
-  }
-
   image = source.points.map(p => found.motion.apply(p.position())).map(p => Point(p.x, p.y))
-  leash = found.error + rounding
+  leash = found.error + rounding_of(source.points + target.points)
   expect goes_round(image, found.places, target.points, leash)
     or goes_round(image.reversed(), found.places.reversed(), target.points, leash)
 }
@@ -111,6 +106,30 @@ fn keeps_up(start: Point, end: Point, path: [Point], leash: F64) -> Bool {
   }
 
   apart(start, path[0]) <= leash and apart(end, path[path.size - 1]) <= leash
+}
+
+// Checks that no unlabeled vertex is on top of its neighbor, unless the vertices had to be kept.
+pub fn expect_no_twins(made: Symmetrized, original: Shape) {
+  vertices = made.shape.points
+  if made.group == :cyclic(1) {
+    expect made.shape == original
+  } else if made.group == :every_rotation {
+    has_landmarks = original.points.any(point => point.label != "")
+    expect vertices.size == if has_landmarks { original.points.size } else { 1 }
+  } else if vertices.size > 1 {
+    rounding = rounding_of(original.points)
+    for i, vertex in vertices {
+      next = vertices[(i + 1) % vertices.size]
+      expect apart(vertex, next) > rounding or (vertex.label != "" and next.label != "")
+    }
+  }
+}
+
+fn rounding_of(points: [Point]) -> F64 {
+  var rounding = 1e-322
+  for p in points { rounding = max(rounding, 1e-13 * max(p.x.abs(), p.y.abs())) }
+
+  rounding
 }
 
 // The angle is in degrees, and is measured round a circle of `period`.

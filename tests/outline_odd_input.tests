@@ -2,7 +2,7 @@
 
 import symmetry { Point, Shape, congruence, find, symmetrize }
 import ./figures { flower, regular, square }
-import ./lines { expect_fits }
+import ./lines { expect_fits, expect_no_twins }
 
 type Digit = Int where 0 <= it <= 4
 
@@ -18,6 +18,7 @@ fn expect_sound(shape: Shape, tolerance: F64) {
 
   stood = symmetrize(shape, tolerance, tilt: 1.0)
   expect stood.largest_move <= tolerance and (stood.is_upright or stood == plain)
+  for made in [plain, stood] { expect_no_twins(made, shape) }
 }
 
 test "any floats at all" (places: List<(F64, F64)>, tolerance: F64) {

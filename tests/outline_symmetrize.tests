@@ -3,7 +3,7 @@ import random
 import symmetry { Group, Point, Shape, Symmetrized, congruence, find, symmetrize }
 import ./figures { apart, jittered, moved, regular, relisted, rosette, scatter }
 import ./group_model { has_group, size_of }
-import ./lines { expect_fits, outline, retraced, traced_flower, unevenly_traced }
+import ./lines { expect_fits, expect_no_twins, outline, retraced, traced_flower, unevenly_traced }
 
 fn labels_of(shape: Shape) -> List<Text> {
   shape.points.map(point => point.label).filter(label => label != "")
@@ -32,6 +32,7 @@ pub fn tidied(shape: Shape, tolerance: F64, tilt: F64 = 0.0) -> Symmetrized {
   made = symmetrize(shape, tolerance, tilt)
   expect made.shape.kind == :outline and made.shape.points.size <= 2 * shape.points.size
   expect labels_of(made.shape) == labels_of(shape)
+  expect_no_twins(made, shape)
   expect has_group(made.shape, made.group, 1e-10)
   expect made.largest_move <= tolerance
   expect farthest_from(shape.points, made.shape.points) <= made.largest_move + 1e-12

@@ -1,8 +1,11 @@
 // A redrawn outline has no unlabeled vertex on top of its neighbor.
 
 import math { tau }
+import random
 import symmetry { Group, Point, Shape }
-import ./figures { apart, moved }
+import ./figures { apart, flipped, moved, relisted, rosette }
+import ./group_model { size_of }
+import ./lines { retraced }
 import ./outline_symmetrize { tidied }
 
 const parallelogram = [Point(0, 0, "a"), Point(30, 0, "a"), Point(40, 10, "a"), Point(10, 10, "a")]
@@ -59,4 +62,38 @@ test "an outline with no symmetry keeps a vertex that's on top of its landmark" 
 
 test "an outline with landmarks whose points coincide keeps all its vertices" {
   expect_comes_back([Point(3, 4), Point(3, 4, "a"), Point(3, 4)], :every_rotation)
+}
+
+test "any exact rosette comes back, whatever its laps" (seed: u64, has_mirrors: Bool) {
+  var rng = random.new(seed)
+  order = 1 + rng.below(6)
+  once = moved(rosette(edit rng, order, has_mirrors), tau * rng.float(), 3.0, -1.0)
+  laps = List.filled_by((1 + rng.below(3)) * once.size, i => once[i % once.size])
+  given = relisted(edit rng, Shape.outline(laps))
+  expect_comes_back(given.points, if has_mirrors { :dihedral(order) } else { :cyclic(order) })
+}
+
+// On so small a grid, lines have spikes, stacks, and vertices on their center and mirror lines.
+test "any line on a small grid gets its group without twins" (seed: u64, has_labels: Bool) {
+  set_time_limit(120s)
+  var rng = random.new(seed)
+  var motif = List.filled_by(1 + rng.below(4), _ => {
+    label = if has_labels { ["", "", "a", "b"][rng.below(4)] } else { "" }
+    Point(F64(rng.below(3) - 1), F64(rng.below(3) - 1), label)
+  })
+
+  (order, sides) = (1 + rng.below(4), 1 + rng.below(2))
+  if sides == 2 { motif += flipped(motif).reversed() }
+  angles = List.filled_by(order * (1 + rng.below(2)), i => tau * F64(i) / F64(order))
+  var line = angles.flat_map(angle => moved(motif, angle, 0.0, 0.0))
+
+  is_wide = rng.chance(0.3)
+  tolerance = if is_wide { 0.01 + 2.0 * rng.float() } else { 0.01 }
+  if rng.chance(0.5) {
+    line = retraced(edit rng, line, [0.0, 1e-12, 0.002][rng.below(3)])
+  }
+
+  shape = relisted(edit rng, Shape.outline(moved(line, 0.002 * rng.float(), 3.0, -1.0)))
+  made = tidied(shape, tolerance, tilt: F64(rng.below(2)))
+  expect is_wide or size_of(made.group) >= order * sides
 }
