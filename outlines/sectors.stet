@@ -112,6 +112,9 @@ fn Cutter.average(self, sectors: [Sector]) -> Motif {
     )
   }
 
+  // The pens all start together. If that's at a landmark, the others' first vertices are its twins.
+  if points.find_where(point => point.is_landmark()) is some(lead) { points.remove_range(0, lead) }
+
   Motif { points, fold: none, steps: sectors.map(sector => @powers[sector.power]) }
 }
 
