@@ -52,6 +52,14 @@ pub fn Walk.in_step(size: Size) -> Walk {
   Walk { is_backward: false, stops, visits: List.filled_by(size, i => i) }
 }
 
+// The source's pen goes round `size` vertices, while the target's waits at its only one.
+pub fn Walk.round_dot(size: Size) -> Walk {
+  var pens = Walk.in_step(size)
+  for edit stop in pens.stops { stop.target.edge /= size }
+
+  pens
+}
+
 // Makes this the same walk on a source whose vertices are listed in the opposite order.
 pub fn Walk.reverse_source(edit self) {
   last = @visits.size - 1

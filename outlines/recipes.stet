@@ -15,7 +15,6 @@ import ./overlay { Overlay, about_origin, reach_for }
 import ./sectors { Cutter }
 import ./sketch { Sketch }
 import ./track { Track }
-import ./trimmed { Trimmed }
 import ./valleys { Fit }
 
 // A nearly round outline has many mirrors that give much the same result, so only the closest are
@@ -42,9 +41,9 @@ pub fn most_symmetric(shape: Shape, tolerance: F64) -> Candidate {
   (in_step, no_pairings) = (Walk.in_step(shape.points.size), Evidence { center: around.center })
   if ring.coincides_at(shape, around.center, tolerance) {
     var dot = shape.points.map(point => point.moved_to(around.center)), pens = in_step
-    if Trimmed.of(shape) is some(trimmed) {
-      dot.truncate(trimmed.shape.points.size)
-      pens = trimmed.with_repeats(Walk.in_step(dot.size))
+    if not shape.points.any(point => point.is_landmark()) {
+      dot.truncate(1)
+      pens = Walk.round_dot(shape.points.size)
     }
 
     return symmetrized.check_outline(shape, dot, pens, :every_rotation, no_pairings, tolerance)

@@ -64,6 +64,11 @@ test "an outline with landmarks whose points coincide keeps all its vertices" {
   expect_comes_back([Point(3, 4), Point(3, 4, "a"), Point(3, 4)], :every_rotation)
 }
 
+test "an outline without landmarks whose points coincide becomes one vertex" {
+  made = tidied(Shape.outline([Point(0, 0), Point(1, 0), Point(0.25, 0), Point(0, 0)]), 1.0)
+  expect made.shape == Shape.outline([Point(0.5, 0)]) and made.largest_move == 0.5
+}
+
 test "any exact rosette comes back, whatever its laps" (seed: u64, has_mirrors: Bool) {
   var rng = random.new(seed)
   order = 1 + rng.below(6)
