@@ -17,7 +17,7 @@ type Mean { spread: F64, point: Point }
 // The pens go opposite ways. Whenever they're a whole number of sectors apart, their mean is on a
 // *crease*, where the result meets its own image. The new motif runs from one crease to the next.
 pub fn folded(sector: Motif, motion: Motion, reach: F64, given_size: Int) -> Motif? {
-  line = Track(try sector.drawings(detail * given_size).first())
+  line = Track(sector.drawing(try sector.choices(detail * given_size).first()))
   backward = line.reversed()
   var pens = try Leash(backward, line, motion, reach).closest_walk()
   pens.reverse_source()

@@ -9,15 +9,16 @@ import ./track { nearest_fraction }
 // `steps` makes a copy of all that, which starts where the one before it ended.
 pub data Motif { points: List<Point>, fold: Motion?, steps: List<Motion> } where points.size >= 2
 
-// Ways to draw the whole line with at most `budget` vertices. Each has every landmark.
-pub fn Motif.drawings(self, budget: Int) -> List<List<Point>> {
+// Choices of points that draw the whole line with at most `budget` vertices. Each has every
+// landmark.
+pub fn Motif.choices(self, budget: Int) -> List<List<Int>> {
   last = @points.size - 1
   landmarks = List.filled_by(last - 1, i => i + 1).filter(i => @points[i].is_landmark())
   ranked = by_importance(@points)
 
   // A line may cross a fold in the middle of an edge, with no vertex there.
   ends: List<List<Int>> = if @fold is none { [[0]] } else { [[0, last], [0], [last], []] }
-  var drawings = List<List<Point>>()
+  var choices = List<List<Int>>()
   for kept_ends in ends {
     if ends[0].any(end => @points[end].is_landmark() and not kept_ends.has(end)) { continue }
 
@@ -25,20 +26,75 @@ pub fn Motif.drawings(self, budget: Int) -> List<List<Point>> {
     if room < landmarks.size { continue }
 
     kept = kept_ends + landmarks + ranked.first_items(room - landmarks.size)
-    if not kept.is_empty() { drawings.push(@drawing(kept.sorted())) }
+    if not kept.is_empty() { choices.push(kept.sorted()) }
   }
 
-  drawings
+  choices
 }
 
-fn Motif.drawing(self, kept: [Int]) -> List<Point> {
-  var sector = kept.map(at => @points[at])
+pub fn Motif.drawing(self, chosen: [Int]) -> List<Point> { @repeated(@sector(chosen)) }
+
+pub fn Motif.sector(self, chosen: [Int]) -> List<Point> {
+  var sector = chosen.map(at => @points[at])
   if @fold is some(fold) {
-    inner = kept.filter(at => 0 < at < @points.size - 1)
+    inner = chosen.filter(at => 0 < at < @points.size - 1)
     sector += image(fold, inner.reversed().map(at => @points[at]))
   }
 
+  sector
+}
+
+fn Motif.repeated(self, sector: [Point]) -> List<Point> {
   @steps.flat_map(step => image(step, sector))
+}
+
+// A drawing with no *twin*, which is an unlabeled vertex that's within `grain` of a neighbor. Twins
+// are merged before the sector is repeated, so that rounding can't make its copies differ.
+pub fn Motif.clean_drawing(self, chosen: [Int], grain: F64) -> List<Point> {
+  kept = @without_twins(chosen, grain)
+  var sector = @sector(kept)
+
+  // The motif's last point may meet its own image under the fold.
+  last = kept.size - 1
+  if sector.size > kept.size and are_twins(sector[last], sector[last + 1], grain) {
+    twin = sector.remove(last + 1)
+    sector[last] = merged(sector[last], twin)
+  }
+
+  // The sector before this one ends where it starts.
+  loop {
+    before = image(@steps[@steps.size - 1], sector.last_items(1))[0]
+    if not are_twins(before, sector[0], grain) { break }
+    if sector.size == 1 { return sector }  // The whole line is at one place.
+
+    sector[0] = merged(before, sector[0])
+    _ = sector.pop()
+  }
+
+  @repeated(sector)
+}
+
+// Of two twins, this keeps the landmark, or else the first.
+fn Motif.without_twins(self, chosen: [Int], grain: F64) -> List<Int> {
+  var kept = List<Int>()
+  for at in chosen {
+    point = @points[at]
+    apart = kept.find_last_where(earlier => not are_twins(@points[earlier], point, grain)) else -1
+    if point.is_landmark() { kept.truncate(apart + 1) }
+    if kept.size == apart + 1 { kept.push(at) }
+  }
+
+  kept
+}
+
+fn are_twins(a: Point, b: Point, grain: F64) -> Bool {
+  not (a.is_landmark() and b.is_landmark()) and (a.position() - b.position()).length() <= grain
+}
+
+// Going halfway puts twins that are each other's images on their fold.
+fn merged(a: Point, b: Point) -> Point {
+  if a.is_landmark() { return a }
+  if b.is_landmark() { b } else { a.moved_to(a.position().mix(b.position(), 0.5)) }
 }
 
 fn image(motion: Motion, points: [Point]) -> List<Point> {

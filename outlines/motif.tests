@@ -10,6 +10,10 @@ test "a line that doubles back keeps its turning points" {
   expect by_importance([Point(0, 0), Point(6, 0), Point(4, 0), Point(9, 0)]).sorted() == [1, 2]
 }
 
+fn Motif.drawings(self, budget: Int) -> List<List<Point>> {
+  @choices(budget).map(chosen => @drawing(chosen))
+}
+
 test "a drawing keeps to its budget, and keeps every landmark" {
   steps: List<Motion> = [Motion.identity(), about_origin(false, pi)]
   var oblong = Motif {
@@ -25,4 +29,26 @@ test "a drawing keeps to its budget, and keeps every landmark" {
   drawings = oblong.drawings(budget)
   expect drawings.is_empty() == (budget < 2)
   expect drawings.all(one => one.size <= budget and one.count(point => point.is_landmark()) == 2)
+}
+
+test "a spike on a mirror line leaves one vertex when its tip is dropped" {
+  spiked = Motif {
+    points: [Point(3, 0), Point(2, 0), Point(0, 1), Point(0, 4)],
+    fold: about_origin(true, pi),
+    steps: [Motion.identity(), about_origin(false, pi)],
+  }
+
+  expect spiked.clean_drawing([1, 2], 0.0) == [Point(2, 0), Point(0, 1), Point(-2, 0), Point(0, -1)]
+}
+
+test "twins give way to a landmark, on either side of it and from the next sector" {
+  pin = Point(1, 0, "pin")
+  stroke = Motif {
+    points: [Point(1, 0.01), pin, Point(1, 0.02), Point(-1, 0.01), Point(-1, -0.01)],
+    fold: none,
+    steps: [Motion.identity(), about_origin(false, pi)],
+  }
+
+  expect stroke.clean_drawing([0, 1, 2, 3], 0.1) == [pin, Point(-1, 0, "pin")]
+  expect stroke.clean_drawing([0, 2, 3], 5.0).size == 1
 }

@@ -67,13 +67,18 @@ pub fn Sketch.made_regular(self) -> Candidate? {
 pub fn Sketch.made_from(self, motif: Motif, group: Group, mirror_angle: F64) -> Candidate? {
   claim if result is some(made) { @is_met_by(made) }
 
-  var drawings = motif.drawings(@line.points.size)
-  for drawing in motif.drawings(2 * @line.points.size) { drawings.push_unique(drawing) }
+  var choices = motif.choices(@line.points.size)
+  for chosen in motif.choices(2 * @line.points.size) { choices.push_unique(chosen) }
+
+  // This leaves room for the rounding that's still to come.
+  grain = 2.0 * symmetrized.slack_for(@shape) / @unit
 
   var best: Candidate? = none, least = F64.infinity()
-  for drawing in drawings {
-    made = @redrawn(drawing, group, mirror_angle) else continue
-    cost = max(made.largest_move / @unit, rounding) * F64(drawing.size)
+  for chosen in choices {
+    made = @redrawn(motif.clean_drawing(chosen, grain), group, mirror_angle) else continue
+
+    // Twins still count, so that a drawing gains nothing by collapsing.
+    cost = max(made.largest_move / @unit, rounding) * F64(motif.sector(chosen).size)
     if cost < least { (best, least) = (made, cost) }
   }
 
