@@ -128,22 +128,6 @@ spec fn keeps_line(original: Shape, shape: Shape, largest_move: F64, tolerance: 
     }
 }
 
-// A *twin* is a vertex with no label that's at the same place as a neighbor, up to rounding.
-spec fn has_no_twins(shape: Shape, slack: F64) -> Bool {
-  shape.points.size == 1 or every i, vertex in shape.points {
-    (vertex.is_landmark() and shape.points[(i + 1) % shape.points.size].is_landmark())
-      or move_of(vertex, shape.points[(i + 1) % shape.points.size]) > slack
-  }
-}
-
-// An outline only has twins if it comes back as it was, or is a dot with landmarks.
-pub spec fn is_cleanly_drawn(original: Shape, shape: Shape, group: Group) -> Bool {
-  original.kind != :outline
-    or (group == :cyclic(1) and shape.points == original.points)
-    or (group is :every_rotation and not original.is_plain_outline())
-    or has_no_twins(shape, slack_for(original))
-}
-
 spec fn labels_of(points: [Point]) -> [Text] {
   points.filter(point => point.is_landmark()).map(point => point.label)
 }
@@ -167,6 +151,30 @@ spec fn is_largest_move(largest: F64, before: [Point], after: [Point]) -> Bool {
   largest >= 0.0
     and (every i, point in after { move_of(before[i], point) <= largest })
     and (largest == 0.0 or any i, point in after { move_of(before[i], point) == largest })
+}
+
+pub spec fn Symmetrized.is_clean(self, original: Shape) -> Bool {
+  is_cleanly_drawn(original, @shape, @group)
+}
+
+pub spec fn Candidate.is_clean(self, original: Shape) -> Bool {
+  is_cleanly_drawn(original, @shape, @group)
+}
+
+// An outline only has twins if it comes back as it was, or is a dot with landmarks.
+spec fn is_cleanly_drawn(original: Shape, shape: Shape, group: Group) -> Bool {
+  original.kind != :outline
+    or (group == :cyclic(1) and shape.points == original.points)
+    or (group is :every_rotation and not original.is_plain_outline())
+    or has_no_twins(shape.points, slack_for(original))
+}
+
+// A *twin* is a vertex with no label that's at the same place as a neighbor, up to rounding.
+spec fn has_no_twins(vertices: [Point], slack: F64) -> Bool {
+  vertices.size == 1 or every i, vertex in vertices {
+    (vertex.is_landmark() and vertices[(i + 1) % vertices.size].is_landmark())
+      or move_of(vertex, vertices[(i + 1) % vertices.size]) > slack
+  }
 }
 
 // Moves each point to its new place, or returns none if one would move too far, or the result
@@ -202,8 +210,8 @@ pub fn check(
   Candidate { shape, group, largest_move, evidence }
 }
 
-// Replaces an outline's vertices, or returns none if the result doesn't have the group, or `pens`
-// doesn't show that it fits the original where it lies.
+// Replaces an outline's vertices, or returns none if the result doesn't have the group, is redrawn
+// with twins, or isn't shown by `pens` to fit the original where it lies.
 pub fn check_outline(
   original: Shape,
   vertices: [Point],
@@ -216,14 +224,32 @@ pub fn check_outline(
 
   claim if result is some(made) { made.is_near(original, tolerance) }
   claim if result is some(made) { made.group == group and made.has_group(original) }
+  claim if result is some(made) { made.is_clean(original) }
 
   shape = Shape.outline(vertices) catch _ { return none }
   if shape.points.size > 2 * original.points.size { return none }
   if landmark_labels(shape.points) != landmark_labels(original.points) { return none }
 
+  may_have_twins = (group == :cyclic(1) and shape.points == original.points)
+    or (group is :every_rotation and original.points.any(point => point.is_landmark()))
+  if not may_have_twins and has_twins(shape.points, slack_for(original)) { return none }
+
   fit = try verify.check_walk(original, shape, tolerance, Motion.identity(), pens)
   if not evidence.shows(shape, group, slack_for(original)) { return none }
   Candidate { shape, group, largest_move: fit.error, evidence }
+}
+
+fn has_twins(vertices: [Point], slack: F64) -> Bool {
+  claim result == not has_no_twins(vertices, slack)
+
+  if vertices.size == 1 { return false }
+  for i, vertex in vertices {
+    next = vertices[(i + 1) % vertices.size]
+    if vertex.is_landmark() and next.is_landmark() { continue }
+    if not (distance(vertex.position(), next.position()) > slack) { return true }
+  }
+
+  false
 }
 
 pub spec fn Candidate.is_kept_in(self, made: Symmetrized) -> Bool {

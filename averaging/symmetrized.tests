@@ -51,3 +51,11 @@ test "a redrawn outline has to fit the original, and have its group vertex to ve
   expect redrawn(square, kite, :cyclic(4), 100.0) is none
   expect redrawn(square, square.map(p => Point(p.x, p.y, "pin")), :cyclic(4), 100.0) is none
 }
+
+test "a redrawn outline may only have two vertices in a row at one place if both are landmarks" {
+  (first, second, gap) = (each("", "a"), each("", "b"), each(0.0, 9e-14, 2e-13))
+  ends = [Point(1, 0, first), Point(-1, -gap, second), Point(-1, 0, first), Point(1, gap, second)]
+  evidence = Evidence { center: vec2(0.0, 0.0), rotated: [2, 3, 0, 1] }
+  made = check_outline(Shape.outline(ends), ends, Walk.in_step(4), :cyclic(2), evidence, 1.0)
+  expect (made is not none) == (gap > 1e-13 or (first != "" and second != ""))
+}

@@ -2,10 +2,10 @@
 
 import math { tau }
 import random
-import symmetry { Group, Point, Shape }
-import ./figures { apart, flipped, moved, relisted, rosette }
+import symmetry { Group, Point, Shape, symmetrize }
+import ./figures { apart, flipped, moved, polar, relisted, rosette, shaken, traced }
 import ./group_model { size_of }
-import ./lines { retraced }
+import ./lines { expect_no_twins, retraced }
 import ./outline_symmetrize { tidied }
 
 const parallelogram = [Point(0, 0, "a"), Point(30, 0, "a"), Point(40, 10, "a"), Point(10, 10, "a")]
@@ -67,6 +67,13 @@ test "an outline with landmarks whose points coincide keeps all its vertices" {
 test "an outline without landmarks whose points coincide becomes one vertex" {
   made = tidied(Shape.outline([Point(0, 0), Point(1, 0), Point(0.25, 0), Point(0, 0)]), 1.0)
   expect made.shape == Shape.outline([Point(0.5, 0)]) and made.largest_move == 0.5
+}
+
+test "a ring that's too small to keep its vertices apart gets fewer" {
+  ring = Shape.outline(moved(shaken(traced(200, t => polar(1.0, t)), 0.1), 0.0, 1e12, 0.0))
+  made = symmetrize(ring, 0.5)
+  expect_no_twins(made, ring)
+  expect made.group == :dihedral(31)
 }
 
 test "any exact rosette comes back, whatever its laps" (seed: u64, has_mirrors: Bool) {
