@@ -1,0 +1,19 @@
+// Polygons that are large enough to be sifted, and that many rotations fit about equally well.
+
+import symmetry { Shape, symmetrize }
+import ./figures { polar, shaken, traced }
+
+fn wavy_laps(count: Int, laps: F64, waves: F64, depth: F64, noise: F64) -> Shape {
+  exact = traced(count, u => polar(100.0 - depth + depth * (waves * laps * u).cos(), laps * u))
+  Shape.polygon(shaken(exact, noise))
+}
+
+test "a polygon of 100 laps is averaged by its closest rotation" {
+  made = symmetrize(wavy_laps(2_100, laps: 100.0, waves: 3.0, depth: 3.0, noise: 2.0), 5.0)
+  expect made.group == :dihedral(3) and made.largest_move < 2.12
+}
+
+test "a polygon of 24 laps is averaged by its closest rotation" {
+  made = symmetrize(wavy_laps(2_184, laps: 24.0, waves: 7.0, depth: 1.0, noise: 0.8), 2.0)
+  expect made.group == :dihedral(7) and made.largest_move < 0.895
+}
