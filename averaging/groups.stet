@@ -3,7 +3,7 @@
 // Near symmetries needn't form a group, since the errors of two can add up to more than the
 // tolerance. So this tries the groups that a rotation and a mirror generate, largest first.
 
-part sifting
+part sifting, steps
 
 import math { tau }
 import ../geometry/motion { Vector, turn_by }
@@ -58,7 +58,7 @@ pub fn most_symmetric(shape: Shape, tolerance: F64) -> Candidate {
   offsets = places.map(place => (place - around.center) / around.unit)
   rotations = Search(shape, shape, tolerance, false)
   averager = Averager { shape, tolerance, around, offsets, is_dense: rotations.is_dense() }
-  steps = averager.steps_to_try(averager.rotations_to_try(rotations))
+  steps = averager.steps_for(rotations)
   var mirrors = averager.mirrors_to_try()
 
   var best = symmetrized.check(shape, places, :cyclic(1), no_pairings, tolerance)
@@ -90,18 +90,22 @@ pub fn size_of(group: Group) -> Int {
   }
 }
 
-fn Averager.rotations_to_try(self, take rotations: Search) -> List<Match> {
+fn Averager.steps_for(self, take rotations: Search) -> List<Step> {
   if rotations.needs_sieve() {
-    @sifted_rotations(rotations.sieve())
+    @sifted_steps(rotations.sieve())
   } else {
-    rotations.symmetries()
+    @steps_to_try(rotations.symmetries())
   }
+}
+
+fn Averager.identity_step(self) -> Step {
+  Step { order: 1, partners: List.filled_by(@offsets.size, point => point) }
 }
 
 // A step for each order that some rotation suggests, from the largest down to 1.
 fn Averager.steps_to_try(self, take rotations: List<Match>) -> List<Step> {
   var by_order = Map<Int, List<List<Int>>>()
-  by_order[1] = [List.filled_by(@offsets.size, point => point)]
+  by_order[1] = [@identity_step().partners]
   for rotation in take rotations {
     for step in take @steps_from(rotation) {
       by_order.get_or_insert(step.order, []).push_unique(step.partners)
@@ -172,10 +176,14 @@ fn Averager.largest_miss(self, partners: [Int], turn: Vector) -> F64 {
 }
 
 fn Averager.best_step(self, order: Int, pairings: [List<Int>]) -> Step {
-  turn = turn_by(tau / F64(order))
-  partners = pairings.min_by(pairing => (@drift(pairing, turn), @largest_miss(pairing, turn)))
-    else panic("an order has a pairing")
+  partners = pairings.min_by(pairing => @rank(pairing, order)) else panic("an order has a pairing")
   Step { order, partners }
+}
+
+// Of the steps of one order, the best drifts least, and then misses least.
+fn Averager.rank(self, partners: [Int], order: Int) -> (F64, F64) {
+  turn = turn_by(tau / F64(order))
+  (@drift(partners, turn), @largest_miss(partners, turn))
 }
 
 // Mends the step's pairing, so that repeating it brings each point home.
@@ -199,15 +207,22 @@ fn Averager.cyclic_action(self, step: Step) -> Action? {
 // happen on a dense stroke, and then repeating the pairing never brings a point home.
 fn Averager.drift(self, partners: [Int], turn: Vector) -> F64 {
   var total = 0.0
-  for point, partner in partners {
-    // A point that every turn leaves within the tolerance has no direction to speak of.
-    if 2.0 * @offsets[point].length() <= @reach() + rounding { continue }
-
-    turned = @offsets[point].rotate(turn)
-    total += turned.cross(@offsets[partner]).atan2(turned.dot(@offsets[partner]))
-  }
+  for point, partner in partners { total += @slip(point, partner, turn) }
 
   (total / tau).abs().round()
+}
+
+// The angle from a point, once it's turned, to its partner.
+fn Averager.slip(self, point: Int, partner: Int, turn: Vector) -> F64 {
+  if not @has_direction(point) { return 0.0 }
+
+  turned = @offsets[point].rotate(turn)
+  turned.cross(@offsets[partner]).atan2(turned.dot(@offsets[partner]))
+}
+
+// A point that every turn leaves within the tolerance has no direction to speak of.
+fn Averager.has_direction(self, point: Int) -> Bool {
+  2.0 * @offsets[point].length() > @reach() + rounding
 }
 
 // Shifts each label's points round the ring by a share of their number, which can't drift. It's

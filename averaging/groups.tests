@@ -25,20 +25,32 @@ fn lapped_polygon(edit rng: Rng, tolerance: F64) -> Shape {
   relisted(edit rng, Shape.polygon(points))
 }
 
-test "sifting keeps each step that can be made exact, whatever the laps and the tolerance" (
-  seed: u64,
-) {
+fn expect_keeps_steps(shape: Shape, tolerance: F64) {
+  averager = averager_for(shape, tolerance)
+  sifted = averager.sifted_steps(Search(shape, shape, tolerance, false).sieve())
+  largest = sifted.first_where(step => averager.can_be_exact(step.partners, step.order))
+    else panic("the identity is exact")
+  for step in averager.steps_to_try(search.self_matches(shape, tolerance, false)) {
+    // Even with a mirror, under half as many rotations make a smaller group.
+    could_win = averager.can_be_exact(step.partners, step.order) and 2 * step.order >= largest.order
+    expect sifted.has(step) or not could_win
+  }
+}
+
+test "sifting keeps each step that could win, whatever the laps and the tolerance" (seed: u64) {
   set_time_limit(120s)
   var rng = random.new(seed)
   tolerance = 1e-9 + each(0.4, 1.9) * rng.float().powi(2)
   shape = each(fine_polygon(edit rng, tolerance), lapped_polygon(edit rng, tolerance))
-  averager = averager_for(shape, tolerance)
-  many = Search(shape, shape, tolerance, false).sieve()
-  sifted = averager.steps_to_try(averager.sifted_rotations(many))
-  for step in averager.steps_to_try(search.self_matches(shape, tolerance, false)) {
-    made = averager.average(Action.cyclic(step.order, step.partners), :cyclic(step.order))
-    expect made is none or sifted.has(step)
-  }
+  expect_keeps_steps(shape, tolerance)
+}
+
+test "sifting keeps the half turn of an odd number of vertices" {
+  var rng = random.new(216407761001)
+  tolerance = 1e-9 + 1.9 * rng.float().powi(2)
+  shape = lapped_polygon(edit rng, tolerance)
+  expect shape.points.size == 75
+  expect_keeps_steps(shape, tolerance)
 }
 
 test "sifting finds the mirror that moves the vertices least" (seed: u64) {

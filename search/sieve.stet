@@ -126,6 +126,19 @@ fn Sieve.has_one_near(self, matches: [Match], turn: Vector, distance: F64) -> Bo
 
 fn Sieve.reach(self) -> F64 { @comparison.reach() + rounding }
 
+// The farthest apart that a turn leaves one of a shift's pairs, or none if that's over `limit`.
+pub fn Sieve.miss_within(edit self, limit: F64, shift: Shift, turn: Vector) -> F64? {
+  (from, to) = (@comparison.from.spokes[..], @comparison.to.spokes[..])
+  for pair in @lineup.suspects_in(shift) {
+    if (from[pair.source].offset.rotate(turn) - to[pair.target].offset).length() > limit {
+      return none
+    }
+  }
+
+  miss = @lineup.widest_miss(shift, turn).length
+  if miss <= limit { miss } else { none }
+}
+
 // What `Comparison.fit` would make of a shift, in a small share of the time.
 pub fn Sieve.forecast(edit self, shift: Shift) -> Forecast? {
   var allowed: List<Arc> = [shift.window]

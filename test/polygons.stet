@@ -77,6 +77,16 @@ fn main() {
   run("a stroke out and back", :dihedral(2), 2.0, t => Point(100.0 * t.cos(), 0))
   for noise in [0.5, 0.0] { run_flower(noise) }
 
+  lapped = Shape.polygon(traced(60_000, 0.5, t => flower(100.0 * t)))
+  timed("symmetrize", "100 laps", () => symmetry.symmetrize(lapped, 2.0).group == :dihedral(5))
+
+  small = Shape.polygon(traced(3_000, 0.5, flower))
+  for tolerance in [95.0, 120.0] {
+    timed("symmetrize", "a flower at about its radius", () => {
+      symmetry.symmetrize(small, tolerance).group == :dihedral(3_000)
+    })
+  }
+
   for laps in 1..=2 {
     ring = Shape.polygon(traced(12_000, 0.5, t => polar(100.0, F64(laps) * t)))
     timed(
