@@ -2,6 +2,7 @@
 
 import math { pi, tau }
 import symmetry { Point, Shape }
+import unix { Process }
 
 const time_limit = 10s
 
@@ -45,6 +46,31 @@ fn expect_congruent(count: Int, other: Int, tolerance: F64, is_congruent: Bool) 
   })
 }
 
+// Scripts run side by side, so the processor's time is steadier than the clock's.
+fn micros_worked() -> Int {
+  :ok(user, _, _) = Process.resource_usage() else panic("can't measure time")
+  user
+}
+
+// How long it takes to find each motion of a circle that has one extra vertex.
+fn micros_to_find(vertices: [Point], tolerance: F64, largest_error: F64) -> Int {
+  (start, count) = (micros_worked(), vertices.size - 1)
+  timed("find on a closed path of {count} at {tolerance}", () => {
+    found = symmetry.find(Shape.outline(vertices), tolerance)
+    [found.rotations, found.mirrors].all(listed => {
+      listed.size == count and listed.all(one => one.error <= largest_error)
+    })
+  })
+
+  micros_worked() - start
+}
+
+fn try_closing_by_a_hair() {
+  ring = circle(999).points
+  exact = micros_to_find(ring + [Point(100, 0)], 0.000445, 1e-11)
+  if micros_to_find(ring + [Point(100, 1e-6)], 0.000445, 6e-7) > 2 * exact { panic("too slow") }
+}
+
 // Tries tolerances from near rounding to wider than the circle. The hard ones are just under its
 // sag, which is how far the middle of an edge is from the rim.
 pub fn try_every_tolerance(count: Int) {
@@ -75,6 +101,7 @@ pub fn try_every_tolerance(count: Int) {
 
 fn main() {
   try_every_tolerance(359)  // slow/circles.stet tries the largest.
+  try_closing_by_a_hair()
 
   expect_regular(circle(360), 0.003, 1e-11)
   expect_regular(circle(1_000), 0.0004, 1e-11)
