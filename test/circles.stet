@@ -1,6 +1,7 @@
 // Times each call on fine circles, which nearly fit each other at every angle.
 
 import math { pi, tau }
+import random
 import symmetry { Point, Shape }
 import unix { Process }
 
@@ -71,6 +72,22 @@ fn try_closing_by_a_hair() {
   if micros_to_find(ring + [Point(100, 1e-6)], 0.000445, 6e-7) > 2 * exact { panic("too slow") }
 }
 
+// A hair may point any way, be anywhere on the line, and be far shorter than its circle's noise.
+fn try_any_hair(count: Int, tolerance: F64) {
+  var rng = random.new(1)
+  for decimals in [none, some(6)] {
+    (ring, noise) = (circle(count, decimals).points, if decimals is none { 1e-11 } else { 2e-6 })
+    exact = micros_to_find(ring + ring[..1], tolerance, noise)
+    for share in [1e-6, 1e-4, 1e-3, 0.02] {
+      (at, length, angle) = (rng.below(count), share * tolerance, tau * rng.float())
+      var hairy = copy ring
+      hairy.insert(at, Point(ring[at].x + length * angle.cos(), ring[at].y + length * angle.sin()))
+      took = micros_to_find(hairy, tolerance, noise + 2.0 * length)
+      if took > 2 * exact { panic("too slow") }
+    }
+  }
+}
+
 // Tries tolerances from near rounding to wider than the circle. The hard ones are just under its
 // sag, which is how far the middle of an edge is from the rim.
 pub fn try_every_tolerance(count: Int) {
@@ -97,6 +114,7 @@ pub fn try_every_tolerance(count: Int) {
 
   closed = Shape.outline(circle(count).points + [Point(100, 1e-6)])
   timed("find on a closed path", () => symmetry.find(closed, 0.9 * sag).rotations.size == count)
+  try_any_hair(count, 0.9 * sag)
 }
 
 fn main() {
