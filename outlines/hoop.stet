@@ -53,6 +53,16 @@ pub fn Hoop.of(line: Track, is_mirrored: Bool, grain: F64) -> Hoop? {
   Hoop { corners, laps, stray, slope, inner_radius }
 }
 
+// A *hair* is an edge that was left out, and is tiny beside those that weren't, as when a path is
+// closed just off its start. If the line has any, none is longer than this.
+pub fn Hoop.hair(self) -> F64? {
+  for at, corner in @corners {
+    if (@corners[(at + 1) % @corners.size] - corner).length() < 1000.0 * @stray { return none }
+  }
+
+  if @stray > rounding { @stray } else { none }
+}
+
 // When it's turned by up to `angle`, the line fits where it lay on a leash of this length.
 pub fn Hoop.drift(self, angle: F64) -> F64 { @slope * angle + 2.0 * @stray }
 

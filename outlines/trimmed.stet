@@ -9,13 +9,14 @@ import ../geometry/walk { Place, Stop, Walk }
 // Edge i of `shape` is edge `edges[i]` of the original, whose other edges have no length.
 pub type Trimmed { pub readonly shape: Shape, edges: List<Int>, original_size: Size }
 
-// It's none if the outline has landmarks, since those count even where they're repeated.
-pub fn Trimmed.of(original: Shape) -> Trimmed? {
+// It's none if the outline has landmarks, since those count even where they're repeated. A vertex
+// that's within `hair` of the one before it is dropped too.
+pub fn Trimmed.of(original: Shape, hair: F64 = 0.0) -> Trimmed? {
   points = original.points
   if points.any(point => point.is_landmark()) { return none }
 
   // Measuring from the last vertex that was kept stops tiny edges from adding up to a long one.
-  slack = slack_for(original)
+  slack = max(hair, slack_for(original))
   var kept = copy points[..1], edges = List<Int>()
   for edge in 0..points.size {
     end = points[(edge + 1) % points.size]

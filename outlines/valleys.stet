@@ -5,24 +5,53 @@ import math { pi, tau }
 import ../geometry/ring { rounding }
 import ../search/arcs { Arc }
 import ./angles { Cell, exact_angles, fitting_angle, margin, possible_cells }
+import ./hoop { Hoop }
 import ./overlay { Overlay }
+import ./trimmed { Trimmed }
 
 // Angles that fit are sampled about a reach apart at the rim, within these limits. Loose fits that
 // are closer than that may be taken for one.
 const finest_step = tau / 8192.0
 const coarsest_step = tau / 256.0
 
+// As a share of the reach. A fit that needs three quarters of it still fits without such hairs.
+const longest_hair = 0.1
+
 // The outlines fit at `angle` on a leash of `length`. The angles in `range` are the same fit.
 pub data Fit { angle: F64, length: F64, range: Arc }
 
 type Sample { cell: Cell, length: F64 }
 
-// Every exact fit, and the best fit in each valley that has none.
+// Every exact fit, and the best fit in each valley that has none. The source and the target have to
+// be the same shape.
 pub fn all_fits(pair: Overlay) -> List<Fit> {
-  cells = possible_cells(pair, (pair.reach() / pair.radius()).clamp(finest_step, coarsest_step))
+  hair = Hoop.of(pair.to, false, longest_hair * pair.reach())?.hair()
+    else return fits_in(pair, pair, fine_cells(pair), valley => descend(pair, valley))
+
+  // A hair leaves a hoop's estimates in doubt, so that most angles would take a walk. So this finds
+  // the angles without the hairs, and only then measures the real fits.
+  shaved = Trimmed.of(pair.source, hair * pair.unit) else panic("a hoop has no landmarks")
+  smooth = Overlay(shaved.shape, shaved.shape, pair.tolerance, pair.is_mirrored, pair.is_backward)
+  cells = fine_cells(smooth)
+  exact = exact_angles(smooth, cells).map(angle => exact_fit(smooth, angle))
+  fits_in(pair, smooth, cells, valley => {
+    guess = exact.first_where(fit => valley.range.has(fit.angle)) else try descend(smooth, valley)
+    limit = min(guess.length + hair, pair.reach())
+    length = length_at(pair, guess.angle, limit, limit / 32.0)
+      else return descend(pair, Fit { ..valley, length: rough_length_at(pair, valley.angle) })
+    Fit { ..valley, angle: guess.angle, length }
+  })
+}
+
+fn fine_cells(pair: Overlay) -> List<Cell> {
+  possible_cells(pair, (pair.reach() / pair.radius()).clamp(finest_step, coarsest_step))
+}
+
+// The exact fits of `pair`, and the bottom of each valley of `guide` that has none.
+fn fits_in(pair: Overlay, guide: Overlay, cells: [Cell], bottom_of: fn(Fit) -> Fit?) -> List<Fit> {
   exact = exact_angles(pair, cells)
-  loose = valleys_in(pair, cells).filter(valley => not exact.any(angle => valley.range.has(angle)))
-  exact.map(angle => exact_fit(pair, angle)) + loose.filter_map(valley => descend(pair, valley))
+  loose = valleys_in(guide, cells).filter(valley => not exact.any(angle => valley.range.has(angle)))
+  exact.map(angle => exact_fit(pair, angle)) + loose.filter_map(valley => bottom_of(valley))
 }
 
 // An exact fit, or else the best in the valley that looks deepest.
@@ -56,13 +85,15 @@ fn length_at(pair: Overlay, angle: F64, limit: F64, precision: F64) -> F64? {
     else pair.leash(angle, limit).shortest(precision, too_short: reach)
 }
 
+fn rough_length_at(pair: Overlay, angle: F64) -> F64 {
+  longest = pair.reach() + margin * pair.reach()
+  length_at(pair, angle, longest, pair.reach() / 16.0) else longest
+}
+
 // The lowest sample in each valley. It may need a leash that's longer than the reach.
 fn valleys_in(pair: Overlay, cells: [Cell]) -> List<Fit> {
   reach = pair.reach()
-  samples = cells.map(cell => {
-    length = length_at(pair, cell.arc().middle, reach + margin * reach, reach / 16.0)
-    Sample { cell, length: length else (reach + margin * reach) }
-  })
+  samples = cells.map(cell => Sample { cell, length: rough_length_at(pair, cell.arc().middle) })
 
   // If every angle fits, the valleys are judged by the highest ridge instead of the reach.
   height = min(reach, samples.max_by(sample => sample.length)?.length else return [])

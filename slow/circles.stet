@@ -1,4 +1,5 @@
 // Times each call on circles of up to 1,000 vertices. This takes too long for the gate.
+// Build it with `stet build`, since `stet run` doesn't optimize, and takes twice as long.
 
 import symmetry
 import ../test/circles { circle, timed, try_every_tolerance }

@@ -77,13 +77,13 @@ fn try_any_hair(count: Int, tolerance: F64) {
   var rng = random.new(1)
   for decimals in [none, some(6)] {
     (ring, noise) = (circle(count, decimals).points, if decimals is none { 1e-11 } else { 2e-6 })
-    exact = micros_to_find(ring + ring[..1], tolerance, noise)
-    for share in [1e-6, 1e-4, 1e-3, 0.02] {
+    for share in [1e-6, 1e-4, 1e-3, 0.02, 0.09] {
       (at, length, angle) = (rng.below(count), share * tolerance, tau * rng.float())
-      var hairy = copy ring
-      hairy.insert(at, Point(ring[at].x + length * angle.cos(), ring[at].y + length * angle.sin()))
-      took = micros_to_find(hairy, tolerance, noise + 2.0 * length)
-      if took > 2 * exact { panic("too slow") }
+      tip = Point(ring[at].x + length * angle.cos(), ring[at].y + length * angle.sin())
+      (before, after, error) = (ring[..at] + [tip], ring[at + 1..], noise + 2.0 * length)
+      exact = micros_to_find(before + [tip] + after, tolerance, error)
+      hairy = micros_to_find(before + [ring[at]] + after, tolerance, error)
+      if hairy > 2 * exact { panic("too slow") }
     }
   }
 }
@@ -114,12 +114,12 @@ pub fn try_every_tolerance(count: Int) {
 
   closed = Shape.outline(circle(count).points + [Point(100, 1e-6)])
   timed("find on a closed path", () => symmetry.find(closed, 0.9 * sag).rotations.size == count)
-  try_any_hair(count, 0.9 * sag)
 }
 
 fn main() {
   try_every_tolerance(359)  // slow/circles.stet tries the largest.
   try_closing_by_a_hair()
+  try_any_hair(359, 0.003446)
 
   expect_regular(circle(360), 0.003, 1e-11)
   expect_regular(circle(1_000), 0.0004, 1e-11)

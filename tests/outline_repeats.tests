@@ -63,3 +63,18 @@ test "any round outline gets the result that it would without its repeats" (seed
   expect made.is_upright == plain.is_upright
     and made.largest_move.is_near(plain.largest_move, 3e-13)
 }
+
+test "a hair costs a ring none of its symmetries, and adds little to their errors" (seed: u64) {
+  var rng = random.new(seed)
+  (order, depth) = (2 + rng.below(5), 0.01 + 0.03 * rng.float())
+  ring = traced(order * (4 + rng.below(6)), t => polar(1.0 + depth * (F64(order) * t).cos(), t))
+  tolerance = F64(10).pow(-3.0 - 3.0 * rng.float())
+  hair = tolerance * F64(10).pow(-1.0 - 4.0 * rng.float())
+  hairy = with_repeats(edit rng, moved(ring, tau * rng.float(), 3.0, -1.0), hair)
+  shape = relisted(edit rng, Shape.outline(hairy))
+
+  found = find(shape, tolerance)
+  expect found.rotations.size == order and found.mirrors.size == order
+  expect (found.rotations + found.mirrors).all(one => one.error <= 5.0 * hair)
+  expect tidied(shape, tolerance).group == :dihedral(order)
+}
