@@ -33,7 +33,12 @@ None.
 10. Repeating a vertex never changes what a round outline becomes.
 11. Standing a shape upright never takes it beyond the tolerance. If it would, the shape isn't
     turned.
-12. Speed costs me nothing. However large my shape is, every match is real, and rule 4 holds.
+12. Speed costs me nothing. However large my shape is, every match is real, and rule 4 holds. A
+    large polygon gets as large a group as trying every pairing would give it, and for the same
+    group, as small a move.
+13. A redrawn outline has no unlabeled vertex at the same place as the one before or after it. Its
+    last vertex and its first are neighbors too. Only an outline with no symmetry, or one with
+    landmarks whose points coincide, keeps such vertices.
 
 ## Other rules
 - The center is the mean of the points, for a polygon too. An outline's is the Steiner point of its
@@ -46,7 +51,8 @@ None.
 - Rule 4 holds up to rounding. A match whose error is that near the tolerance may be missed. Between
   outlines, so may one that needs over 99.9% of the tolerance.
 - Rules 5 and 7 hold up to rounding too. A point may miss its partner by 1e-13 of the original's
-  largest coordinate, plus 1e-322.
+  largest coordinate, plus 1e-322. For rule 13, vertices that close are at the same place, and those
+  within twice that may be merged. At a tolerance that's too fine for that, the group may be smaller.
 - Two symmetries count as one if their motions place no point farther apart than twice the larger
   of their errors. The one with the smaller error is listed.
 - A dense set, as README.md defines it, gets its loose motions where it best overlaps itself, and
@@ -63,16 +69,18 @@ None.
 - Of two groups with as many motions, `symmetrize` takes the one that moves the points less. Points
   that coincide are moved to their center, and a point that's off only by rounding isn't moved.
 - Of a dense set's mirrors, `symmetrize` only tries the 100 with the least error.
-- On a large polygon, `symmetrize` only tries the first few of the rotations that repeat into the
-  same cycles of vertices. If it goes round many times, or the tolerance is about as wide as its
-  radius, another might have done better.
+- For each number of rotations, `symmetrize` tries one pairing of a small polygon. Where that one
+  can't be made exact, a large polygon may get another, and so a larger group. That mostly happens
+  at a tolerance of half its radius or more.
 - The group from `symmetrize` is a lower bound, since averaging can happen to add more symmetry.
 - An outline's symmetry fits over a range of angles, and is listed once, at about its best fit. An
   exact one gets its exact angle and no error, up to rounding.
 - An outline is round if it has no landmarks, and fits a circle about its center within half the
   tolerance. It has every rotation, and becomes a regular polygon unless its points coincide.
 - That polygon has as many vertices as I gave, less my repeats, or twice as many if that's too few.
-  An outline whose points coincide loses its repeats too, unless it has landmarks.
+  If rounding leaves no room for that many, it has fewer.
+- An outline without landmarks whose points coincide loses its repeats too. That includes those
+  that come of moving it to its center, so it becomes one vertex.
 - Two best fits of an outline in one range of angles are both listed if the fit gets worse between
   them by half the tolerance, or by less where nearly every angle fits.
 - An outline's group is one that its symmetries generate, so two mirrors that fit can bring a

@@ -114,6 +114,15 @@ are about as good as each other. At a tolerance of 2, a call takes up to 15 seco
 flower of 200,000 with one vertex off by 1.5, or a smooth oval of 200,000, and up to 30 on a flower
 with shallow petals. It takes 5 on a ring of 20,000 with noise of 0.5.
 
+A polygon's size costs it none of its group, and doesn't add to its move. So `symmetrize` is slower
+in two more cases:
+
+- **Many laps.** Time grows with the vertices times the laps. At 2, with noise of 0.5, a flower of
+  200,000 takes 4 seconds if it goes round 100 times, and 20 if it goes round 1,000 times.
+- **A tolerance about as wide as the radius.** From about half the radius, time grows as the square
+  of the vertices. A flower or a thin oval of 10,000 takes up to 10 seconds at 60 or 95. At 120,
+  the flower takes 11 seconds, and the oval about a minute.
+
 ## Dense point sets
 Traced artwork often has its points closer together than the tolerance. A point set is *dense* if
 some point has another within the tolerance, and 16 within eight tolerances. Only points with its
@@ -189,6 +198,10 @@ fn main() {
   and labels, and other vertices may be moved, added or dropped. The result fits your outline where
   it lies, and `largest_move` is the error of that fit. It has its group vertex to vertex, so for
   mirrored editing, `find` on `Shape.polygon(made.shape.points)` gives each vertex's partners.
+- **A redrawn outline has no unlabeled vertex on top of its neighbor,** up to rounding. Landmarks
+  that you gave at one place are all kept, and the line may come back to a place later on. An
+  outline with no symmetry comes back as it was. If its points coincide, it becomes one vertex,
+  unless it has landmarks, and then it keeps all its vertices.
 - **An outline that already has a group vertex to vertex gets one at least as large,** however many
   times it goes round, unless it's nearly round or a scribble.
 - **A round outline becomes a regular polygon,** unless its points coincide. It gets the result that
@@ -198,8 +211,10 @@ fn main() {
 
 On a flower of 5,000 vertices with noise of 0.2, each call takes under half a second at a tolerance
 of 2. On circles of up to 1,000 vertices, each takes under ten seconds at any tolerance. The circle
-of 1,000 takes about 2 seconds at 0.0004, where it just fails to be round. The slowest in trials was
-`symmetrize` on that circle rounded to three decimals, which took 5 to 8 seconds at 0.0009.
+of 1,000 takes about 2 seconds at 0.0004, where it just fails to be round. If it's closed a hair off
+its start, by up to a tenth of the tolerance, `find` takes about 3 and `symmetrize` 4 or 5. The
+slowest in trials was `symmetrize` on that circle rounded to three decimals, which took 5 to 8
+seconds at 0.0009.
 
 The limits are these:
 
@@ -208,8 +223,9 @@ The limits are these:
   about 10 seconds with 100,000 vertices, also at 2.
 - **Other nearly round outlines, and scribbles, may be slower.** A ring of 5,000 vertices with noise
   of 0.2 took about 20 seconds at a tolerance of 0.36. A circle of 5,000 took 25 at 1e-6 and 40 at
-  1.6e-5, with all 10,000 motions listed. A fine ring that doubles back is slower still. A circle of
-  1,000 with an extra vertex that overshoots its start by 0.00002 took over two minutes at 0.0004.
+  1.6e-5, with all 10,000 motions listed. A fine ring that doubles back or steps aside by more than
+  a tenth of the tolerance is slower still. A circle of 1,000 whose last vertex is 0.0001 past its
+  start, or outside it, took over two minutes at 0.0004.
 - **They may also get a sample of their motions, or a smaller group,** since their ranges of angles
   run together. A rough ring that's traced twice round may get just one mirror line. Exact
   symmetries are still listed.
@@ -244,6 +260,9 @@ through a check, and it's proved that nothing is returned unless it meets these 
   than the tolerance. Its `largest_move` is the largest.
 - A symmetrized outline has at most twice the vertices, and the same labels in the same order. Left
   where it lies, it matches your outline by a walk as above, whose error is `largest_move`.
+- Any two neighbors in a symmetrized outline are both landmarks, or else are farther apart than
+  1e-13 of the original's largest coordinate, plus 1e-322. That leaves out one that's unchanged with
+  `cyclic(1)`, and one with landmarks whose group is `every_rotation`.
 - A symmetrized shape has its group's smallest rotation, and a mirror if the group is dihedral,
   point to point and to within 1e-13 of the original's largest coordinate, plus 1e-322. If its group
   is `every_rotation`, its points are at the very same place.
@@ -298,16 +317,23 @@ through a check, and it's proved that nothing is returned unless it meets these 
 - That a dense curve gets just its true motions, to within 0.2°, and its whole group, and that one
   of 8,000 points takes under five seconds at a tolerance of 2. The tests add noise to curves and
   rings whose symmetries are known.
-- That the shortcuts for a closely traced polygon lose nothing. Its matches, its orders of rotation
-  and its least move are compared with trying every pairing. The flower of 200,000 has to take under
-  ten seconds and 1 GB at a tolerance of 2.
+- That the shortcuts for a closely traced polygon lose nothing. Its matches, the rotations that
+  it's averaged by and its least move are compared with trying every pairing. For the rotations,
+  that includes many laps, and tolerances wider than its radius. The flower of 200,000 has to take
+  under ten seconds and 1 GB at a tolerance of 2.
 - That the search of outlines misses nothing. The pens' least gap is compared with a plain search of
   samples. Random outlines that are retraced and bent by a quarter of the tolerance have to be
   congruent, and retraced stars and rosettes have to get each of their symmetries once.
 - That an outline's center is its Steiner point, that the right outlines are round and become
   regular polygons whatever their repeats, and that the others get their whole group whatever their
   laps.
-- That the shortcuts for circles lose nothing. Their bounds are compared with the pens' walks.
+- That merging an outline's doubled vertices costs it none of its group, and that an exact rosette
+  comes back with just its own vertices.
+- That the shortcuts for circles lose nothing. Their bounds are compared with the pens' walks. A ring
+  with a vertex a hair off its neighbor has to keep its symmetries, and a circle with one has to
+  take under twice as long as without.
 - That each call on a traced outline of 5,000 vertices takes under five seconds, at tolerances of
   0.002 to 25, and each on a circle of up to 1,000 under ten, at tolerances from 1.3e-11 to wider
   than the circle. slow/circles.stet has the longest of those runs, and the gate leaves it out.
+  Make it with `stet build`. The times on this page are for such a build, and `stet run` takes about
+  twice as long.
