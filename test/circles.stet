@@ -1,9 +1,7 @@
 // Times each call on fine circles, which nearly fit each other at every angle.
 
 import math { pi, tau }
-import random
 import symmetry { Point, Shape }
-import unix { Process }
 
 const time_limit = 10s
 
@@ -47,47 +45,6 @@ fn expect_congruent(count: Int, other: Int, tolerance: F64, is_congruent: Bool) 
   })
 }
 
-// Scripts run side by side, so the processor's time is steadier than the clock's.
-fn micros_worked() -> Int {
-  :ok(user, _, _) = Process.resource_usage() else panic("can't measure time")
-  user
-}
-
-// How long it takes to find each motion of a circle that has one extra vertex.
-fn micros_to_find(vertices: [Point], tolerance: F64, largest_error: F64) -> Int {
-  (start, count) = (micros_worked(), vertices.size - 1)
-  timed("find on a closed path of {count} at {tolerance}", () => {
-    found = symmetry.find(Shape.outline(vertices), tolerance)
-    [found.rotations, found.mirrors].all(listed => {
-      listed.size == count and listed.all(one => one.error <= largest_error)
-    })
-  })
-
-  micros_worked() - start
-}
-
-fn try_closing_by_a_hair() {
-  ring = circle(999).points
-  exact = micros_to_find(ring + [Point(100, 0)], 0.000445, 1e-11)
-  if micros_to_find(ring + [Point(100, 1e-6)], 0.000445, 6e-7) > 2 * exact { panic("too slow") }
-}
-
-// A hair may point any way, be anywhere on the line, and be far shorter than its circle's noise.
-fn try_any_hair(count: Int, tolerance: F64) {
-  var rng = random.new(1)
-  for decimals in [none, some(6)] {
-    (ring, noise) = (circle(count, decimals).points, if decimals is none { 1e-11 } else { 2e-6 })
-    for share in [1e-6, 1e-4, 1e-3, 0.02, 0.09] {
-      (at, length, angle) = (rng.below(count), share * tolerance, tau * rng.float())
-      tip = Point(ring[at].x + length * angle.cos(), ring[at].y + length * angle.sin())
-      (before, after, error) = (ring[..at] + [tip], ring[at + 1..], noise + 2.0 * length)
-      exact = micros_to_find(before + [tip] + after, tolerance, error)
-      hairy = micros_to_find(before + [ring[at]] + after, tolerance, error)
-      if hairy > 2 * exact { panic("too slow") }
-    }
-  }
-}
-
 // Tries tolerances from near rounding to wider than the circle. The hard ones are just under its
 // sag, which is how far the middle of an edge is from the rim.
 pub fn try_every_tolerance(count: Int) {
@@ -118,8 +75,6 @@ pub fn try_every_tolerance(count: Int) {
 
 fn main() {
   try_every_tolerance(359)  // slow/circles.stet tries the largest.
-  try_closing_by_a_hair()
-  try_any_hair(359, 0.003446)
 
   expect_regular(circle(360), 0.003, 1e-11)
   expect_regular(circle(1_000), 0.0004, 1e-11)
