@@ -1,7 +1,9 @@
 # Notes
 
 ## Open questions
-None.
+1. Should an outline without landmarks whose points coincide become just one vertex? It does, since
+   rule 13 only lets one with landmarks keep its vertices. If "loses its repeats" means only those
+   that I gave, the rest would all lie on top of each other at its center.
 
 ## Rules that must always hold
 1. A symmetry or congruence that I'm given is real. Its motion is rigid. It pairs the points one to
@@ -34,8 +36,8 @@ None.
 11. Standing a shape upright never takes it beyond the tolerance. If it would, the shape isn't
     turned.
 12. Speed costs me nothing. However large my shape is, every match is real, and rule 4 holds. A
-    large polygon gets as large a group as trying every pairing would give it, and for the same
-    group, as small a move.
+    large polygon gets as large a group as it would without the shortcuts for its size, and for the
+    same group, as small a move.
 13. A redrawn outline has no unlabeled vertex at the same place as the one before or after it. Its
     last vertex and its first are neighbors too. Only an outline with no symmetry, or one with
     landmarks whose points coincide, keeps such vertices.
@@ -52,7 +54,7 @@ None.
   outlines, so may one that needs over 99.9% of the tolerance.
 - Rules 5 and 7 hold up to rounding too. A point may miss its partner by 1e-13 of the original's
   largest coordinate, plus 1e-322. For rule 13, vertices that close are at the same place, and those
-  within twice that may be merged. At a tolerance that's too fine for that, the group may be smaller.
+  within twice that may be merged. If the tolerance is too fine for that, the group may be smaller.
 - Two symmetries count as one if their motions place no point farther apart than twice the larger
   of their errors. The one with the smaller error is listed.
 - A dense set, as README.md defines it, gets its loose motions where it best overlaps itself, and

@@ -225,7 +225,8 @@ The limits are these:
   of 0.2 took about 20 seconds at a tolerance of 0.36. A circle of 5,000 took 25 at 1e-6 and 40 at
   1.6e-5, with all 10,000 motions listed. A fine ring that doubles back or steps aside by more than
   a tenth of the tolerance is slower still. A circle of 1,000 whose last vertex is 0.0001 past its
-  start, or outside it, took over two minutes at 0.0004.
+  start, or outside it, took over two minutes at 0.0004. A shorter hair can still slow a near miss:
+  with one of 0.00002, `congruence` took 16 seconds to tell that circle from one of 999.
 - **They may also get a sample of their motions, or a smaller group,** since their ranges of angles
   run together. A rough ring that's traced twice round may get just one mirror line. Exact
   symmetries are still listed.
@@ -329,9 +330,9 @@ through a check, and it's proved that nothing is returned unless it meets these 
   laps.
 - That merging an outline's doubled vertices costs it none of its group, and that an exact rosette
   comes back with just its own vertices.
-- That the shortcuts for circles lose nothing. Their bounds are compared with the pens' walks. A ring
-  with a vertex a hair off its neighbor has to keep its symmetries, and a circle with one has to
-  take under twice as long as without.
+- That the shortcuts for circles lose nothing. Their bounds are compared with the pens' walks. A
+  ring with a vertex a hair off its neighbor has to keep its symmetries, and `find` on such a circle
+  has to take under twice as long as without the hair.
 - That each call on a traced outline of 5,000 vertices takes under five seconds, at tolerances of
   0.002 to 25, and each on a circle of up to 1,000 under ten, at tolerances from 1.3e-11 to wider
   than the circle. slow/circles.stet has the longest of those runs, and the gate leaves it out.
