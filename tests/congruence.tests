@@ -129,3 +129,21 @@ test "a copy that fits within half the tolerance is found, however far its cente
   target = relisted(edit rng, Shape(source.kind, moved(bent, tau * rng.float(), 500.0, 70.0)))
   expect congruence(source, target, tolerance, allow_mirror: false) is not none
 }
+
+test "polygons of one vertex are congruent by a shift, if their labels agree" {
+  dot = Shape.polygon([Point(3, 4, "a")])
+  found = congruence(dot, Shape.polygon([Point(-1, 7, "a")]), 0.0) else panic("no match")
+  expect (found.motion.shift.x, found.motion.shift.y) == (-4.0, 3.0)
+  expect not found.motion.is_mirrored and found.motion.angle() == 0.0 and found.error == 0.0
+  expect congruence(dot, Shape.polygon([Point(-1, 7, "b")]), 0.0) is none
+}
+
+test "a mirrored congruence may also slide along its line" {
+  source = Shape.polygon([Point(0, 0), Point(4, 0), Point(0, 3)])
+  target = Shape.polygon([Point(10, 0), Point(14, 0), Point(10, -3)])
+  found = congruence(source, target, 0.01) else panic("no match")
+  expect found.motion.is_mirrored and found.motion.angle() == 0.0
+  expect found.partners == [0, 1, 2]
+  expect found.motion.apply(Point(1, 1).position()) == Point(11, -1).position()
+  expect congruence(source, target, 0.01, allow_mirror: false) is none
+}

@@ -180,3 +180,19 @@ test "stacked points don't each cost a search" {
   stacks = Shape.point_set(List.filled_by(20_000, i => square[i % 4]))
   expect counts(stacks, 0.01) == (4, 4)
 }
+
+test "a polygon of one vertex has every rotation" {
+  found = find(Shape.polygon([Point(3, 4, "a")]), 0.0)
+  expect found.has_every_rotation and (found.center.x, found.center.y) == (3.0, 4.0)
+}
+
+test "a polygon of two vertices can be turned end for end, unless their labels differ" {
+  found = find(Shape.polygon([Point(0, 0), Point(6, 8)]), 0.01)
+  expect (found.center.x, found.center.y) == (3.0, 4.0)
+  expect degrees(found.rotations) == [0.0, 180.0]
+  expect degrees(found.mirrors) == [53.130102, 143.130102]
+  expect found.mirrors[0].partners == [0, 1] and found.mirrors[1].partners == [1, 0]
+
+  labeled = find(Shape.polygon([Point(0, 0, "a"), Point(6, 8, "b")]), 0.01)
+  expect degrees(labeled.rotations) == [0.0] and degrees(labeled.mirrors) == [53.130102]
+}

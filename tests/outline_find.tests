@@ -169,3 +169,17 @@ test "a smooth, uneven circle is quickly searched at a tolerance that's finer th
   circle = traced(1000, u => polar(100.0, u + 0.6 * (u + 1.0).sin() + 0.1 * (2.0 * u).sin()))
   expect_symmetries(Shape.outline(circle), 0.0002, 1, 0)
 }
+
+test "a vertex partway along an edge moves a polygon's center, but not an outline's" {
+  corners = [Point(0, 0), Point(40, 0), Point(0, 30)]
+  with_extra = [Point(0, 0), Point(20, 0), Point(40, 0), Point(0, 30)]
+  (shape, x, y) = each(
+    (Shape.outline(corners), 15.903, 10.572),
+    (Shape.outline(with_extra), 15.903, 10.572),
+    (Shape.polygon(corners), 13.333, 10.0),
+    (Shape.polygon(with_extra), 15.0, 7.5),
+  )
+
+  center = find(shape, 0.01).center
+  expect center.x.is_near(x, 5e-4) and center.y.is_near(y, 5e-4)
+}

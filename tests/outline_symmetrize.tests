@@ -149,3 +149,12 @@ test "a line on a small grid gets a motion for each symmetry that it has" (
     expect size_of(tidied(shape, 0.001).group) == found.rotations.size + found.mirrors.size
   }
 }
+
+test "a redrawn kite's vertices have partners as a polygon" {
+  kite = [Point(0, 20, "tip"), Point(-10, 0), Point(0, -10), Point(10, 0)]
+  made = tidied(Shape.outline(kite[..2] + [Point(-5, -5)] + kite[2..]), 0.01)
+  expect made.shape.points == kite and made.group == :dihedral(1) and made.largest_move < 1e-12
+
+  [mirror] = find(Shape.polygon(made.shape.points), 1e-9).mirrors else panic("not one mirror")
+  expect mirror.motion.angle().to_degrees().is_near(90.0, 1e-9) and mirror.partners == [0, 3, 2, 1]
+}

@@ -210,3 +210,16 @@ test "an exact shape is only ever moved to give it a larger group" (seed: u32, h
   size = if has_mirrors { 2 * order } else { order }
   expect size_of(made.group) > size or (size_of(made.group) == size and made.shape == shape)
 }
+
+test "a flat triangle is put in line, and collapses at a tolerance over its radius" {
+  shape = Shape.point_set([Point(0, 0), Point(10, 0), Point(5, 0.5)])
+  in_line = symmetrize(shape, 5.0)
+  expect in_line.group == :dihedral(2) and in_line.largest_move.is_near(0.3333, 5e-5)
+  for i, x in [0.0, 10.0, 5.0] {
+    expect apart(in_line.shape.points[i], Point(x, 0.1667)) < 5e-5
+  }
+
+  collapsed = symmetrize(shape, 6.0)
+  expect collapsed.shape.points.all(point => apart(point, Point(5, 0.1667)) < 5e-5)
+  expect collapsed.largest_move.is_near(5.0028, 5e-5)
+}
