@@ -3,42 +3,28 @@
 import math { tau }
 import random
 import symmetry { Group, Point, Shape }
+import ./helpers/curves { flower, polar, shaken, traced }
+import ./helpers/timing { timed }
 
 const count = 8_000
 const tolerance = 2.0
 const time_limit = 5s
 
-fn polar(radius: F64, angle: F64) -> Point { Point(radius * angle.cos(), radius * angle.sin()) }
-
-fn rough(point_at: fn(F64) -> Point) -> List<Point> {
-  List.filled_by(count, i => {
-    (point, nudge) = (point_at(tau * F64(i) / F64(count)), polar(0.5, F64(i * i)))
-    Point(point.x + nudge.x, point.y + nudge.y)
-  })
-}
-
-fn check_time(call: Str, name: Str, took: Duration) {
-  Log.line("{call} on {name} took {took}")
-  if took > time_limit { panic("too slow") }
-}
+fn rough(point_at: fn(F64) -> Point) -> List<Point> { shaken(traced(count, point_at), 0.5) }
 
 fn run(name: Str, group: Group, points: [Point]) {
   shape = Shape.point_set(points)
-  start = Clock.monotonic()
-  _ = symmetry.find(shape, tolerance)
-  middle = Clock.monotonic()
-  check_time("find", name, middle - start)
-
-  made = symmetry.symmetrize(shape, tolerance)
-  check_time("symmetrize", name, Clock.monotonic() - middle)
-  if made.group != group { panic("wrong group") }
+  timed("find on {name}", time_limit, () => not symmetry.find(shape, tolerance).has_every_rotation)
+  timed("symmetrize on {name}", time_limit, () => {
+    symmetry.symmetrize(shape, tolerance).group == group
+  })
 }
 
 fn main() {
-  var flower = rough(t => polar(80.0 + 20.0 * (5.0 * t).cos(), t)), rng = random.new(1)
-  run("a flower", :dihedral(5), flower)
-  rng.shuffle(edit flower)
-  run("a shuffled flower", :dihedral(5), flower)
+  var petals = rough(flower), rng = random.new(1)
+  run("a flower", :dihedral(5), petals)
+  rng.shuffle(edit petals)
+  run("a shuffled flower", :dihedral(5), petals)
 
   run("an oval", :dihedral(2), rough(t => Point(100.0 * t.cos(), 90.0 * t.sin())))
   run("a gear", :dihedral(16), rough(t => polar(95.0 + 5.0 * (16.0 * t).cos(), t)))

@@ -3,6 +3,7 @@
 
 import math { tau }
 import symmetry { Kind, Point, Shape }
+import ./helpers/curves { polar }
 
 const count = 30_000
 const tolerance = 1e-7
@@ -12,8 +13,6 @@ const most_passes = 300
 
 // A `double` lies on its neighbor. A `single` has lost the twin that every other point has.
 type Flaw = mark | dent | bump | slide | gap | double | single
-
-fn polar(radius: F64, angle: F64) -> Point { Point(radius * angle.cos(), radius * angle.sin()) }
 
 fn Flaw.points_at(self, angle: F64) -> List<Point> {
   point = polar(1.0, angle)

@@ -4,7 +4,8 @@ import math { tau }
 import random
 import symmetry { Point, Shape }
 import unix { Process }
-import ./circles { circle, timed }
+import ./helpers/fine_circles { circle, time_limit }
+import ./helpers/timing { timed }
 
 // Scripts run side by side, so the processor's time is steadier than the clock's.
 fn micros_worked() -> Int {
@@ -15,7 +16,7 @@ fn micros_worked() -> Int {
 // How long it takes to find each motion of a circle that has one extra vertex.
 fn micros_to_find(vertices: [Point], tolerance: F64, largest_error: F64) -> Int {
   (start, count) = (micros_worked(), vertices.size - 1)
-  timed("find on a closed path of {count} at {tolerance}", () => {
+  timed("find on a closed path of {count} at {tolerance}", time_limit, () => {
     found = symmetry.find(Shape.outline(vertices), tolerance)
     [found.rotations, found.mirrors].all(listed => {
       listed.size == count and listed.all(one => one.error <= largest_error)

@@ -1,18 +1,9 @@
 // Runs each call on large shapes, including some that a careless search would take quadratic time
 // over, and logs how long they take.
 
-import math { tau }
 import random
 import symmetry { Point, Shape }
-
-fn polar(radius: F64, angle: F64) -> Point { Point(radius * angle.cos(), radius * angle.sin()) }
-
-fn flower(count: Int, petal: F64) -> List<Point> {
-  List.filled_by(count, i => {
-    angle = tau * F64(i) / F64(count)
-    polar(1.0 + petal * (5.0 * angle).cos(), angle)
-  })
-}
+import ./helpers/curves { polar, regular, small_flower }
 
 // The shape should have `order` rotations, and as many mirror lines.
 fn run(name: Str, shape: Shape, tolerance: F64, order: Int) {
@@ -29,7 +20,7 @@ fn run(name: Str, shape: Shape, tolerance: F64, order: Int) {
 
 // Each corner is nudged before it's stacked, so a stack's points are at the very same place.
 fn run_stacked(edit rng: random.Rng, noise: F64) {
-  corners = flower(5, 0.0).map(p => Point(p.x + noise * rng.float(), p.y + noise * rng.float()))
+  corners = regular(5).map(p => Point(p.x + noise * rng.float(), p.y + noise * rng.float()))
   shape = Shape.point_set((corners + [Point(0, 0)]).flat_map(point => List.filled(40_000, point)))
 
   start = Clock.monotonic()
@@ -40,7 +31,7 @@ fn run_stacked(edit rng: random.Rng, noise: F64) {
 }
 
 fn run_leaning() {
-  points = flower(1_000_000, 0.3).map(p => polar(p.x.hypot(p.y), p.y.atan2(p.x) + 1e-10))
+  points = small_flower(1_000_000).map(p => polar(p.x.hypot(p.y), p.y.atan2(p.x) + 1e-10))
   start = Clock.monotonic()
   made = symmetry.symmetrize(Shape.polygon(points), 1e-9, tilt: 0.1)
   if not made.is_upright or made.largest_move < 1e-10 { panic("not stood upright") }
@@ -54,15 +45,15 @@ fn main() {
     Point(F64(i % 400) + 0.01 * rng.float(), F64(i / 400) + 0.01 * rng.float())
   })
 
-  var marked_circle = flower(200_000, 0.0)
+  var marked_circle = regular(200_000)
   marked_circle[777].label = "mark"
 
-  run("an outline", Shape.polygon(flower(1_000_000, 0.3)), 1e-9, 5)
-  run("a stroke", Shape.point_set(flower(200_000, 0.3)), 1e-9, 5)
+  run("an outline", Shape.polygon(small_flower(1_000_000)), 1e-9, 5)
+  run("a stroke", Shape.point_set(small_flower(200_000)), 1e-9, 5)
   run("a noisy grid", Shape.point_set(grid), 0.04, 4)
   run("a marked circle", Shape.point_set(marked_circle), 1e-7, 1)
   run("a line", Shape.point_set(List.filled_by(200_000, i => Point(F64(i), 0))), 0.04, 2)
-  run("a regular polygon", Shape.polygon(flower(2_000, 0.0)), 1e-6, 2_000)
+  run("a regular polygon", Shape.polygon(regular(2_000)), 1e-6, 2_000)
   for noise in [0.0, 0.001] { run_stacked(edit rng, noise) }
   run_leaning()
 }

@@ -2,21 +2,11 @@
 
 import math { tau }
 import symmetry { Group, Point, Shape }
+import ./helpers/curves { flower, polar, shaken, unevenly_traced }
+import ./helpers/timing { timed }
 
 const count = 5_003
 const time_limit = 5s
-
-fn polar(radius: F64, angle: F64) -> Point { Point(radius * angle.cos(), radius * angle.sin()) }
-
-fn flower(t: F64) -> Point { polar(80.0 + 20.0 * (5.0 * t).cos(), t) }
-
-fn traced(size: Int, noise: F64, point_at: fn(F64) -> Point) -> List<Point> {
-  List.filled_by(size, i => {
-    u = tau * F64(i) / F64(size)
-    (point, nudge) = (point_at(u + 0.6 * (u + 1.0).sin()), polar(noise, F64(i * i)))
-    Point(point.x + nudge.x, point.y + nudge.y)
-  })
-}
 
 fn turned(point: Point, angle: F64) -> Point {
   polar(point.x.hypot(point.y), point.y.atan2(point.x) + angle)
@@ -27,43 +17,39 @@ fn turned_and_shifted(point: Point) -> Point {
   Point(x + 500.0, y - 200.0)
 }
 
-fn timed(call: Str, name: Str, is_right: fn() -> Bool fails symmetry.Problem) {
-  start = Clock.monotonic()
-  if not is_right() { panic("wrong answer") }
-
-  took = Clock.monotonic() - start
-  Log.line("{call} on {name} took {took}")
-  if took > time_limit { panic("too slow") }
-}
-
 fn run(name: Str, group: Group, noise: F64, tolerance: F64, point_at: fn(F64) -> Point) {
-  shape = Shape.outline(traced(count, noise, point_at))
-  timed("find", name, () => {
+  shape = Shape.outline(shaken(unevenly_traced(count, point_at), noise))
+  timed("find on {name}", time_limit, () => {
     found = symmetry.find(shape, tolerance)
     found.has_every_rotation == (group == :dihedral(count))
       and (found.has_every_rotation
         or (group == :dihedral(found.rotations.size) and group == :dihedral(found.mirrors.size)))
   })
 
-  timed("symmetrize", name, () => symmetry.symmetrize(shape, tolerance).group == group)
+  timed(
+    "symmetrize on {name}",
+    time_limit,
+    () => symmetry.symmetrize(shape, tolerance).group == group,
+  )
 
   leaning = Shape.outline(shape.points.map(point => turned(point, tolerance / 400.0)))
-  timed("symmetrize with a tilt", name, () => {
+  timed("symmetrize with a tilt on {name}", time_limit, () => {
     made = symmetry.symmetrize(leaning, tolerance, tilt: 0.1)
     made.group == group and made.is_upright
   })
 
-  var other = traced(count - 100, noise, point_at).map(turned_and_shifted).reversed()
+  retraced = shaken(unevenly_traced(count - 100, point_at), noise)
+  var other = retraced.map(turned_and_shifted).reversed()
   timed(
-    "congruence",
-    name,
+    "congruence on {name}",
+    time_limit,
     () => symmetry.congruence(shape, Shape.outline(other), tolerance) is not none,
   )
 
   other[count / 2] = turned_and_shifted(Point(0, 0))
   timed(
-    "congruence with a flaw",
-    name,
+    "congruence with a flaw on {name}",
+    time_limit,
     () => symmetry.congruence(shape, Shape.outline(other), tolerance) is none,
   )
 }

@@ -1,32 +1,23 @@
 // Times each call on polygons whose vertices are far closer together than the tolerance.
 
-import math { tau }
 import symmetry { Group, Match, Point, Shape }
 import unix { Process }
+import ./helpers/curves { flower, polar, shaken, traced }
+import ./helpers/timing { timed }
 
 const count = 200_000
 const time_limit = 10s
 const memory_limit = 1_000_000_000
 
-fn polar(radius: F64, angle: F64) -> Point { Point(radius * angle.cos(), radius * angle.sin()) }
-
-fn flower(t: F64) -> Point { polar(80.0 + 20.0 * (5.0 * t).cos(), t) }
-
-fn traced(size: Int, noise: F64, point_at: fn(F64) -> Point) -> List<Point> {
-  List.filled_by(size, i => {
-    (point, nudge) = (point_at(tau * F64(i) / F64(size)), polar(noise, F64(i * i)))
-    Point(point.x + nudge.x, point.y + nudge.y)
-  })
+fn rough_polygon(size: Int, noise: F64, point_at: fn(F64) -> Point) -> Shape {
+  Shape.polygon(shaken(traced(size, point_at), noise))
 }
 
-fn timed(call: Str, name: Str, is_right: fn() -> Bool fails symmetry.Problem) {
-  start = Clock.monotonic()
-  was_right = is_right()
-  took = Clock.monotonic() - start
+// Holds a call to the limits on both time and memory.
+fn measured(name: Str, is_right: fn() -> Bool fails symmetry.Problem) {
+  timed(name, time_limit, is_right)
   :ok(_, _, peak) = Process.resource_usage() else panic("can't measure memory")
-  Log.line("{call} on {name} took {took}, and the peak is {peak / 1_000_000} MB")
-  if not was_right { panic("wrong answer") }
-  if took > time_limit { panic("too slow") }
+  Log.line("the peak is {peak / 1_000_000} MB")
   if peak > memory_limit { panic("too much memory") }
 }
 
@@ -38,31 +29,31 @@ fn has_five(listed: [Match], step: F64) -> Bool {
 }
 
 fn run_flower(noise: F64) {
-  shape = Shape.polygon(traced(count, noise, flower))
-  timed("find", "a flower", () => {
+  shape = rough_polygon(count, noise, flower)
+  measured("find on a flower", () => {
     found = symmetry.find(shape, 2.0)
     has_five(found.rotations, 72.0) and has_five(found.mirrors, 36.0)
   })
 
-  timed("symmetrize", "a flower", () => symmetry.symmetrize(shape, 2.0).group == :dihedral(5))
+  measured("symmetrize on a flower", () => symmetry.symmetrize(shape, 2.0).group == :dihedral(5))
 }
 
 // Any curve has to be quick, whether it's smooth or rough, and whichever way its motions run.
 fn run(name: Str, group: Group, tolerance: F64, point_at: fn(F64) -> Point) {
   for noise in [0.0, tolerance / 4.0] {
-    shape = Shape.polygon(traced(60_000, noise, point_at))
-    timed("find", name, () => {
+    shape = rough_polygon(60_000, noise, point_at)
+    measured("find on {name}", () => {
       found = symmetry.find(shape, tolerance)
       group == :dihedral(found.rotations.size) and group == :dihedral(found.mirrors.size)
     })
 
-    timed("symmetrize", name, () => symmetry.symmetrize(shape, tolerance).group == group)
+    measured("symmetrize on {name}", () => symmetry.symmetrize(shape, tolerance).group == group)
 
     // Either of these vertices could be matched, but no turn suits both.
     var torn = copy shape.points
     torn[0].y += 1.4 * tolerance
     torn[1].y -= 1.4 * tolerance
-    timed("congruence with a tear", name, () => {
+    measured("congruence with a tear on {name}", () => {
       symmetry.congruence(shape, Shape.polygon(torn), tolerance) is none
     })
   }
@@ -77,21 +68,20 @@ fn main() {
   run("a stroke out and back", :dihedral(2), 2.0, t => Point(100.0 * t.cos(), 0))
   for noise in [0.5, 0.0] { run_flower(noise) }
 
-  lapped = Shape.polygon(traced(60_000, 0.5, t => flower(100.0 * t)))
-  timed("symmetrize", "100 laps", () => symmetry.symmetrize(lapped, 2.0).group == :dihedral(5))
+  lapped = rough_polygon(60_000, 0.5, t => flower(100.0 * t))
+  measured("symmetrize on 100 laps", () => symmetry.symmetrize(lapped, 2.0).group == :dihedral(5))
 
-  small = Shape.polygon(traced(3_000, 0.5, flower))
+  small = rough_polygon(3_000, 0.5, flower)
   for tolerance in [95.0, 120.0] {
-    timed("symmetrize", "a flower at about its radius", () => {
+    measured("symmetrize on a flower at about its radius", () => {
       symmetry.symmetrize(small, tolerance).group == :dihedral(3_000)
     })
   }
 
   for laps in 1..=2 {
-    ring = Shape.polygon(traced(12_000, 0.5, t => polar(100.0, F64(laps) * t)))
-    timed(
-      "symmetrize",
-      "a ring",
+    ring = rough_polygon(12_000, 0.5, t => polar(100.0, F64(laps) * t))
+    measured(
+      "symmetrize on a ring",
       () => symmetry.symmetrize(ring, 2.0).group == :dihedral(12_000 / laps),
     )
   }
