@@ -2,7 +2,8 @@
 
 import random { Rng }
 import ../geometry/shape { Point }
-import ../tests/figures { fine_polygon, jittered, polar, relisted, traced }
+import ../test/helpers/curves { polar, traced }
+import ../tests/figures { fine_polygon, jittered, relisted }
 
 fn averager_for(shape: Shape, tolerance: F64) -> Averager {
   around = Ring(shape, ring.unit_for(shape))

@@ -4,9 +4,8 @@
 import math { tau }
 import random { Rng }
 import symmetry { Match, Point, Shape, Symmetrized, find, symmetrize }
-import ./figures {
-  apart, centered, either_kind, flipped, jittered, moved, regular, relisted, spacing_of,
-}
+import ../test/helpers/curves { regular }
+import ./figures { apart, centered, either_kind, flipped, jittered, moved, relisted, spacing_of }
 import ./group_model { size_of }
 
 // The mean of each point's places in several versions of a shape.

@@ -1,9 +1,9 @@
 import math { tau }
 import random
 import symmetry { Point, Shape, congruence }
+import ../test/helpers/curves { polar, regular }
 import ./figures {
-  either_kind, expect_real, flipped, jittered, letter_l, moved, polar, regular, relisted, rosette,
-  scatter, square,
+  either_kind, expect_real, flipped, jittered, letter_l, moved, relisted, rosette, scatter, square,
 }
 
 test "a moved copy is congruent, by the motion that moved it" {

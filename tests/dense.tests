@@ -3,27 +3,18 @@
 import math { pi, tau }
 import random { Rng }
 import symmetry { Group, Match, Point, Shape, congruence, find, symmetrize }
+import ../test/helpers/curves { petaled, polar, regular, shaken, traced }
 import ./figures {
-  expect_real, expect_well_listed, flipped, jittered, moved, polar, relisted, scatter, spacing_of,
-  traced,
+  expect_real, expect_well_listed, flipped, jittered, moved, relisted, scatter, spacing_of,
 }
 import ./group_model { has_group }
 
 const noise = 0.5
 const tolerance = 2.0
 
-fn rough(points: [Point]) -> List<Point> {
-  List.filled_by(points.size, i => {
-    nudge = polar(noise, F64(i * i))
-    Point(points[i].x + nudge.x, points[i].y + nudge.y)
-  })
+fn rough_flower(count: Int, petals: Int = 5) -> List<Point> {
+  shaken(traced(count, t => petaled(t, petals, radius: 80.0, depth: 20.0)), noise)
 }
-
-fn flower(count: Int, petals: Int = 5) -> List<Point> {
-  traced(count, t => polar(80.0 + 20.0 * (F64(petals) * t).cos(), t))
-}
-
-fn ring(count: Int, radius: F64 = 100.0) -> List<Point> { traced(count, t => polar(radius, t)) }
 
 // Runs the calling test twice, with the points in order and shuffled.
 fn in_any_order(points: [Point]) -> Shape {
@@ -55,22 +46,22 @@ fn expect_just(shape: Shape, order: Int, mirror: F64?) {
 
 test "a rough flower has a rotation and a mirror line for each petal" {
   (count, petals) = each((2_000, 5), (4_000, 5), (2_100, 7))
-  expect_just(in_any_order(rough(flower(count, petals))), petals, 0.0)
+  expect_just(in_any_order(rough_flower(count, petals)), petals, 0.0)
 }
 
 test "a rough flower's mirror lines move with it" {
   angle = F64(30).to_radians()
-  expect_just(in_any_order(moved(rough(flower(2_000)), angle, 500.0, -200.0)), 5, angle)
+  expect_just(in_any_order(moved(rough_flower(2_000), angle, 500.0, -200.0)), 5, angle)
 }
 
 test "a label on a rough flower's tip leaves one mirror line" {
-  var points = rough(flower(2_000))
+  var points = rough_flower(2_000)
   points[0].label = "tip"
   expect_just(in_any_order(points), 1, 0.0)
 }
 
 test "an exact ring keeps every symmetry, though its points are closer than the tolerance" {
-  found = find(in_any_order(ring(500)), tolerance)
+  found = find(in_any_order(regular(500, 100.0)), tolerance)
   expect found.rotations.size == 500 and found.mirrors.size == 500
   expect (found.rotations + found.mirrors).all(one => one.error < 1e-11)
 }
@@ -131,7 +122,7 @@ test "two tracings of any curve are congruent by the motion between them" (
 }
 
 test "a rough flower's errors are about twice its noise, whatever the tolerance" {
-  found = find(Shape.point_set(rough(flower(2_000))), each(tolerance, 10.0))
+  found = find(Shape.point_set(rough_flower(2_000)), each(tolerance, 10.0))
   expect (found.rotations + found.mirrors).all(one => one.error < 3.0 * noise)
 }
 
@@ -169,7 +160,7 @@ test "a dense congruence isn't missed when every point is off by the whole toler
 
 test "a rough ring keeps every symmetry that its noise doesn't blur into the next" {
   var rng = random.new(each(0..3))
-  shape = relisted(edit rng, Shape.point_set(jittered(edit rng, ring(500), 0.2)))
+  shape = relisted(edit rng, Shape.point_set(jittered(edit rng, regular(500, 100.0), 0.2)))
   found = find(shape, tolerance)
   expect_evenly_spaced(found.rotations, 500, 0.0, tau)
   expect_evenly_spaced(found.mirrors, 500, 0.0, pi)
@@ -183,11 +174,11 @@ fn expect_made(shape: Shape, group: Group, most_move: F64) {
 }
 
 test "a rough ring is made regular" {
-  expect_made(in_any_order(rough(ring(2_000))), :dihedral(2_000), 1.0)
+  expect_made(in_any_order(shaken(regular(2_000, 100.0), noise)), :dihedral(2_000), 1.0)
 }
 
 test "a rough flower of 8,000 points has five petals' symmetries, and is given them exactly" {
-  shape = in_any_order(rough(flower(8_000)))
+  shape = in_any_order(rough_flower(8_000))
   expect_just(shape, 5, 0.0)
   expect_made(shape, :dihedral(5), 1.0)
 }
@@ -201,14 +192,14 @@ test "any rough ring gets the whole group that its trimmings allow" (
   set_time_limit(120s)
   var rng = random.new(seed)
   count = if trimming is :plain { 300 + rng.below(300) } else { 6 * (50 + rng.below(50)) }
-  rim = ring(count, 30.0)
+  rim = regular(count, 30.0)
   (points, order) = match trimming {
     :plain => (rim, count)
     :hub => (rim + List.filled(1 + rng.below(5), Point(0, 0)), count)
     :stripes => (List.filled_by(count, i => Point(rim[i].x, rim[i].y, "{i % 2}")), count / 2)
-    :inner_ring => (rim + ring(count / 3, 15.0), count / 3)
-    :close_ring => (rim + ring(count, 27.5), count)
-    :bolts => (rim + ring(6, 20.0), 6)
+    :inner_ring => (rim + regular(count / 3, 15.0), count / 3)
+    :close_ring => (rim + regular(count, 27.5), count)
+    :bolts => (rim + regular(6, 20.0), 6)
   }
 
   expect_made(sketched(edit rng, points, tau * rng.float()), :dihedral(order), 3.0 * noise)
@@ -224,6 +215,6 @@ test "any rough curve gets back the group that it was made with" (seed: u32, cur
 
 test "a rough gear gets a rotation for each of its many teeth" {
   teeth = each(24, 40, 60)
-  gear = traced(4_800, t => polar(80.0 + 4.0 * (F64(teeth) * t).cos(), t))
-  expect_made(Shape.point_set(rough(gear)), :dihedral(teeth), 3.0 * noise)
+  gear = traced(4_800, t => petaled(t, teeth, radius: 80.0, depth: 4.0))
+  expect_made(Shape.point_set(shaken(gear, noise)), :dihedral(teeth), 3.0 * noise)
 }

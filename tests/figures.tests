@@ -3,6 +3,7 @@
 import math { tau }
 import random { Rng }
 import symmetry { Match, Motion, Point, Shape, Symmetries }
+import ../test/helpers/curves { polar, traced }
 
 pub const square = [Point(0, 0), Point(2, 0), Point(2, 2), Point(0, 2)]
 
@@ -14,26 +15,6 @@ pub fn either_kind(points: [Point]) -> Shape { Shape(each(:polygon, :point_set),
 
 pub fn grid(side: Int) -> List<Point> {
   List.filled_by(side * side, i => Point(F64(i % side), F64(i / side)))
-}
-
-pub fn polar(radius: F64, angle: F64, label: Str = "") -> Point {
-  Point(radius * angle.cos(), radius * angle.sin(), label)
-}
-
-pub fn regular(count: Int) -> List<Point> {
-  List.filled_by(count, i => polar(1.0, tau * F64(i) / F64(count)))
-}
-
-// An outline with five petals. `count` should be a multiple of 5.
-pub fn flower(count: Int) -> List<Point> {
-  List
-    .filled_by(count, i => tau * F64(i) / F64(count))
-    .map(angle => polar(1.0 + 0.3 * (5.0 * angle).cos(), angle))
-}
-
-// Points at even steps of a parameter that runs from 0 up to 2π.
-pub fn traced(count: Int, point_at: fn(F64) -> Point) -> List<Point> {
-  List.filled_by(count, i => point_at(tau * F64(i) / F64(count)))
 }
 
 // Random points in the unit square, with two labels.
@@ -83,14 +64,6 @@ pub fn jittered(edit rng: Rng, points: [Point], noise: F64) -> List<Point> {
   points.map(point => {
     nudge = polar(noise * rng.float(), tau * rng.float())
     Point(point.x + nudge.x, point.y + nudge.y, point.label)
-  })
-}
-
-// Moves point i by `noise`, in the direction i².
-pub fn shaken(points: [Point], noise: F64) -> List<Point> {
-  List.filled_by(points.size, i => {
-    nudge = polar(noise, F64(i * i))
-    Point(points[i].x + nudge.x, points[i].y + nudge.y, points[i].label)
   })
 }
 

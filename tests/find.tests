@@ -1,9 +1,10 @@
 import math { tau }
 import random
 import symmetry { Match, Point, Shape, find }
+import ../test/helpers/curves { polar, regular }
 import ./figures {
-  apart, either_kind, expect_well_listed, grid, jittered, letter_l, moved, polar, regular, relisted,
-  rosette, scatter, square,
+  apart, either_kind, expect_well_listed, grid, jittered, letter_l, moved, relisted, rosette,
+  scatter, square,
 }
 
 // Counts the rotations and the mirrors, and checks each of them.

@@ -2,7 +2,8 @@
 
 import math { pi, tau }
 import symmetry { Group, Kind, Point, Shape }
-import ./figures { apart, centered, flipped, letter_l, moved, regular, square }
+import ../test/helpers/curves { regular }
+import ./figures { apart, centered, flipped, letter_l, moved, square }
 
 fn is_near(a: Point, b: Point, slack: F64) -> Bool { a.label == b.label and apart(a, b) <= slack }
 

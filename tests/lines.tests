@@ -1,23 +1,15 @@
 // Outlines to test with, and a plain check of a match that sees only what a caller does.
 
-import math { tau }
 import random { Rng }
 import symmetry { Match, Place, Point, Shape, Symmetrized }
-import ./figures { apart, jittered, polar }
+import ../test/helpers/curves { shaken, unevenly_traced }
+import ./figures { apart, jittered }
 
 pub fn outline(places: [(F64, F64)]) -> Shape { Shape.outline(places.map(((x, y)) => Point(x, y))) }
 
-pub fn traced_flower(count: Int) -> List<Point> {
-  unevenly_traced(count, t => 80.0 + 20.0 * (5.0 * t).cos())
-}
-
-pub fn unevenly_traced(count: Int, radius_at: fn(F64) -> F64) -> List<Point> {
-  List.filled_by(count, i => {
-    u = tau * F64(i) / F64(count)
-    t = u + 0.6 * (u + 1.0).sin()
-    (point, nudge) = (polar(radius_at(t), t), polar(0.2, F64(i * i)))
-    Point(point.x + nudge.x, point.y + nudge.y)
-  })
+// A curve as a hand might trace it, unevenly and with noise of 0.2.
+pub fn hand_traced(count: Int, point_at: fn(F64) -> Point) -> List<Point> {
+  shaken(unevenly_traced(count, point_at), 0.2)
 }
 
 fn between(a: Point, b: Point, fraction: F64) -> Point {

@@ -3,8 +3,9 @@
 
 import random
 import symmetry { Kind, Point, Shape, congruence, find }
+import ../test/helpers/curves { regular }
 import ./figures {
-  apart, centered, either_kind, expect_real, flipped, jittered, moved, regular, relisted, scatter,
+  apart, centered, either_kind, expect_real, flipped, jittered, moved, relisted, scatter,
 }
 
 // The least error of any pairing that begins with `chosen`, or `bound` if none is less than that.

@@ -1,7 +1,8 @@
 // Input that's legal but unlike any drawing. Each call has to end, and give an answer that's real.
 
 import symmetry { Point, Shape, congruence, find, symmetrize }
-import ./figures { either_kind, expect_real, expect_well_listed, flower, grid, regular }
+import ../test/helpers/curves { regular, small_flower }
+import ./figures { either_kind, expect_real, expect_well_listed, grid }
 
 type Digit = Int where 0 <= it <= 4
 
@@ -49,7 +50,7 @@ test "a shape that's tiny beside its coordinates is turned, and not scaled" {
 
 test "dense sets, at every scale and tolerance" {
   (scale, shift) = each((1e-322, 0.0), (1e-160, 1.0), (1e-15, 1.0), (1.0, 1e9), (1e306, 0.0))
-  points = each(flower(100), regular(100), grid(6), regular(50) + regular(50))
+  points = each(small_flower(100), regular(100), grid(6), regular(50) + regular(50))
   shape = Shape.point_set(points.map(p => Point(p.x * scale + shift, p.y * scale)))
   expect_sound(shape, scale * each(0.1, 1.0, 1.9, 5.0))
 }

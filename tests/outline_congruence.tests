@@ -1,8 +1,9 @@
 import math { tau }
 import random
 import symmetry { Point, Shape, congruence }
-import ./figures { flipped, moved, polar, regular, relisted, scatter, square }
-import ./lines { expect_fits, is_at_angle, outline, retraced, traced_flower }
+import ../test/helpers/curves { flower, polar, regular }
+import ./figures { flipped, moved, relisted, scatter, square }
+import ./lines { expect_fits, hand_traced, is_at_angle, outline, retraced }
 
 test "a triangle is congruent to itself with more vertices" {
   triangle = outline([(0, 0), (40, 0), (0, 30)])
@@ -46,8 +47,9 @@ test "a labeled first vertex that's repeated at the end is two landmarks" {
 }
 
 test "two tracings of a flower are congruent, at the true angle" {
-  source = Shape.outline(traced_flower(5003))
-  target = Shape.outline(moved(traced_flower(400), F64(30).to_radians(), 500.0, -200.0).reversed())
+  source = Shape.outline(hand_traced(5003, flower))
+  target =
+    Shape.outline(moved(hand_traced(400, flower), F64(30).to_radians(), 500.0, -200.0).reversed())
   found = congruence(source, target, 2.0) else panic("no match")
   expect_fits(found, source, target, 2.0)
   expect not found.motion.is_mirrored and is_at_angle(found, 30.0, 72.0, 0.2)

@@ -1,8 +1,9 @@
 import math { pi, tau }
 import random
 import symmetry { Match, Point, Shape, find }
-import ./figures { apart, jittered, moved, polar, regular, relisted, rosette, traced }
-import ./lines { expect_fits, is_at_angle, outline, retraced, traced_flower, unevenly_traced }
+import ../test/helpers/curves { flower, petaled, polar, regular, traced }
+import ./figures { apart, jittered, moved, relisted, rosette }
+import ./lines { expect_fits, hand_traced, is_at_angle, outline, retraced }
 
 fn expect_angles(listed: [Match], count: Int, first: F64, period: F64, slack: F64) {
   expect listed.size == count and listed.map(one => one.motion.angle()).is_sorted()
@@ -82,19 +83,19 @@ test "whole numbers need no tolerance" {
 }
 
 test "an unevenly traced flower has just its own symmetries" {
-  expect_symmetries(Shape.outline(traced_flower(5003)), 2.0, 5, 5, slack: 0.2)
+  expect_symmetries(Shape.outline(hand_traced(5003, flower)), 2.0, 5, 5, slack: 0.2)
 }
 
 test "a rough oval's wide ranges are each listed once" {
-  oval = unevenly_traced(600, t => 100.0 + 3.0 * (2.0 * t).cos())
+  oval = hand_traced(600, t => petaled(t, petals: 2, radius: 100.0, depth: 3.0))
   expect_symmetries(Shape.outline(oval), each(0.6, 2.0, 4.0), 2, 2, slack: 0.5)
 }
 
 test "one flaw doesn't tilt the angles" {
-  var flower = traced_flower(400)
-  tip = flower.find_max_by(point => point.x) else panic("no points")
-  flower[tip].x -= 1.5
-  expect_symmetries(Shape.outline(flower), 2.0, 5, 5, slack: 0.2)
+  var flawed = hand_traced(400, flower)
+  tip = flawed.find_max_by(point => point.x) else panic("no points")
+  flawed[tip].x -= 1.5
+  expect_symmetries(Shape.outline(flawed), 2.0, 5, 5, slack: 0.2)
 }
 
 test "symmetries are told apart even if every angle fits" {
@@ -135,7 +136,7 @@ fn is_round(vertices: [Point], tolerance: F64) -> Bool {
 }
 
 test "a traced ring has every rotation, and only the identity is listed" {
-  ring = unevenly_traced(500, _ => 100.0)
+  ring = hand_traced(500, t => polar(100.0, t))
   found = find(Shape.outline(if each(false, true) { ring } else { ring.reversed() }), 2.0)
   expect found.has_every_rotation and found.rotations.size == 1 and found.mirrors.is_empty()
   expect found.center.length() < 0.05

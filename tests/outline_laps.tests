@@ -3,7 +3,8 @@
 import math { tau }
 import random { Rng }
 import symmetry { Point, Shape }
-import ./figures { flipped, moved, polar, relisted, rosette, scatter, shaken, traced }
+import ../test/helpers/curves { polar, shaken, traced }
+import ./figures { flipped, moved, relisted, rosette, scatter }
 import ./group_model { size_of }
 import ./lines { outline, retraced }
 import ./outline_symmetrize { tidied }

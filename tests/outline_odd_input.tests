@@ -1,7 +1,8 @@
 // Outlines that are legal but unlike any drawing. Each call has to end, with an answer that's real.
 
 import symmetry { Point, Shape, congruence, find, symmetrize }
-import ./figures { flower, regular, square }
+import ../test/helpers/curves { regular, small_flower }
+import ./figures { square }
 import ./lines { expect_fits, expect_no_twins }
 
 type Digit = Int where 0 <= it <= 4
@@ -45,7 +46,7 @@ test "ties, duplicates and stacked landmarks, at every scale" (
 test "symmetric outlines, at every scale and tolerance" {
   (scale, shift) =
     each((1e-322, 0.0), (1e-160, 1.0), (1e-15, 1.0), (1e-13, 1.0), (1.0, 1e9), (7e306, 0.0))
-  points = each(flower(20), regular(2), regular(12), regular(5) + regular(5))
+  points = each(small_flower(20), regular(2), regular(12), regular(5) + regular(5))
   shape = Shape.outline(points.map(p => Point(p.x * scale + shift, p.y * scale)))
   expect_sound(shape, scale * each(0.0, 0.01, 0.3, 1.0, 1.9))
 }

@@ -3,7 +3,8 @@
 import math { tau }
 import random { Rng }
 import symmetry { Point, Shape, find }
-import ./figures { apart, jittered, moved, polar, relisted, traced }
+import ../test/helpers/curves { polar, traced }
+import ./figures { apart, jittered, moved, relisted }
 import ./outline_symmetrize { tidied }
 
 test "an octagon with repeats stays an octagon" {

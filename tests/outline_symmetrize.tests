@@ -1,9 +1,10 @@
 import math { tau }
 import random
 import symmetry { Group, Point, Shape, Symmetrized, congruence, find, symmetrize }
-import ./figures { apart, jittered, moved, regular, relisted, rosette, scatter }
+import ../test/helpers/curves { flower, polar, regular }
+import ./figures { apart, jittered, moved, relisted, rosette, scatter }
 import ./group_model { has_group, size_of }
-import ./lines { expect_fits, expect_no_twins, outline, retraced, traced_flower, unevenly_traced }
+import ./lines { expect_fits, expect_no_twins, hand_traced, outline, retraced }
 
 fn labels_of(shape: Shape) -> List<Text> {
   shape.points.map(point => point.label).filter(label => label != "")
@@ -45,7 +46,7 @@ pub fn tidied(shape: Shape, tolerance: F64, tilt: F64 = 0.0) -> Symmetrized {
 }
 
 test "a traced ring becomes a regular polygon" {
-  made = tidied(Shape.outline(unevenly_traced(500, _ => 100.0)), 2.0)
+  made = tidied(Shape.outline(hand_traced(500, t => polar(100.0, t))), 2.0)
   expect made.group == :dihedral(500) and made.shape.points.size == 500
   expect made.largest_move < 0.25
 }
@@ -114,7 +115,7 @@ test "an exact square keeps its corners" {
 }
 
 test "an unevenly traced flower gets five rotations and five mirror lines" {
-  made = tidied(Shape.outline(traced_flower(5003)), 2.0)
+  made = tidied(Shape.outline(hand_traced(5003, flower)), 2.0)
   expect made.group == :dihedral(5) and made.largest_move < 0.4
 }
 

@@ -3,7 +3,8 @@
 import math { tau }
 import random
 import symmetry { Group, Point, Shape, symmetrize }
-import ./figures { apart, flipped, moved, polar, relisted, rosette, shaken, traced }
+import ../test/helpers/curves { polar, shaken, traced }
+import ./figures { apart, flipped, moved, relisted, rosette }
 import ./group_model { size_of }
 import ./lines { expect_no_twins, retraced }
 import ./outline_symmetrize { tidied }

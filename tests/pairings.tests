@@ -4,9 +4,9 @@
 import math { tau }
 import random { Rng }
 import symmetry { Match, Point, Shape, Symmetries, find }
+import ../test/helpers/curves { polar, regular }
 import ./figures {
-  apart, centered, either_kind, expect_well_listed, flipped, jittered, moved, polar, regular,
-  relisted, spacing_of,
+  apart, centered, either_kind, expect_well_listed, flipped, jittered, moved, relisted, spacing_of,
 }
 
 // A pairing, the angle that fits it by least squares, and the error at that angle.

@@ -1,7 +1,7 @@
 // Polygons that are large enough to be sifted, and that many rotations fit about equally well.
 
 import symmetry { Point, Shape, symmetrize }
-import ./figures { polar, shaken, traced }
+import ../test/helpers/curves { polar, shaken, traced }
 
 fn wavy_laps(count: Int, laps: F64, waves: F64, depth: F64, noise: F64) -> Shape {
   exact = traced(count, u => polar(100.0 - depth + depth * (waves * laps * u).cos(), laps * u))

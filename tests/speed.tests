@@ -1,7 +1,8 @@
 // Large shapes that few motions fit. A search that takes quadratic time can't finish these.
 
 import symmetry { Shape, congruence, find, symmetrize }
-import ./figures { either_kind, regular }
+import ../test/helpers/curves { regular }
+import ./figures { either_kind }
 
 test "a circle is quickly told from a marked one" {
   circle = either_kind(regular(60_000))

@@ -1,9 +1,9 @@
 import math { tau }
 import random
 import symmetry { Group, Point, Shape, find, symmetrize }
+import ../test/helpers/curves { regular, small_flower }
 import ./figures {
-  apart, either_kind, flipped, flower, jittered, letter_l, moved, regular, relisted, rosette,
-  scatter, square,
+  apart, either_kind, flipped, jittered, letter_l, moved, relisted, rosette, scatter, square,
 }
 import ./group_model { has_group, size_of }
 
@@ -148,7 +148,7 @@ test "clusters that are tighter than the tolerance keep their whole group" (seed
 
 test "a dense stroke keeps its group, though noise has shuffled its points" {
   var rng = random.new(each(0..5))
-  expect group_of(either_kind(jittered(edit rng, flower(1000), 0.01)), 0.04) == :dihedral(5)
+  expect group_of(either_kind(jittered(edit rng, small_flower(1000), 0.01)), 0.04) == :dihedral(5)
 }
 
 test "a crowded shape that's exactly symmetric isn't disturbed" {

@@ -2,9 +2,10 @@
 
 import random
 import symmetry { Kind, Point, Shape, Symmetrized, find, symmetrize }
-import ./figures { apart, either_kind, jittered, moved, polar, regular, relisted, rosette }
+import ../test/helpers/curves { flower, polar, regular }
+import ./figures { apart, either_kind, jittered, moved, relisted, rosette }
 import ./group_model { has_axis_mirror, has_group }
-import ./lines { is_at_angle, outline, retraced, traced_flower }
+import ./lines { hand_traced, is_at_angle, outline, retraced }
 import ./outline_symmetrize { tidied }
 
 const oblong = [Point(20, 10), Point(-20, 10), Point(-20, -10), Point(20, -10)]
@@ -81,7 +82,7 @@ test "a rough square gets sides that are horizontal and vertical" {
 }
 
 test "a traced flower gets a horizontal mirror line" {
-  made = stood(Shape.outline(turned(traced_flower(400), 0.5)), 2.0, 1.0)
+  made = stood(Shape.outline(turned(hand_traced(400, flower), 0.5)), 2.0, 1.0)
   expect made.group == :dihedral(5) and made.is_upright
 
   mirrors = find(Shape.polygon(made.shape.points), 1e-10).mirrors
