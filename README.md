@@ -338,3 +338,16 @@ through a check, and it's proved that nothing is returned unless it meets these 
   than the circle. slow/circles.stet has the longest of those runs, and the gate leaves it out.
   Make it with `stet build`. The times on this page are for such a build, and `stet run` takes about
   twice as long.
+
+## Working on the package
+symmetry.stet has the three calls. They search point sets and polygons with the code in search/,
+average them with averaging/, and do both for outlines with outlines/. geometry/ has the shapes, the
+motions and the check that every match has to pass.
+
+| Where | What's there | How to run it |
+|-|-|-|
+| tests/ | Tests of what a caller sees, by feature. figures.tests, lines.tests, checks.tests and group_model.tests hold their helpers. | `stet test` |
+| x.tests, beside x.stet | Tests of that one module. | `stet test` |
+| test/ | Scripts that hold large shapes to limits on time and memory. A test can't, since its clock is simulated. | `stet test --scripts` |
+| test/helpers/ | What the scripts share. The tests trace its curves too. | |
+| slow/ | A script that takes too long for .ci/run. | `stet build slow/circles.stet -o tmp/circles && tmp/circles` |

@@ -1,9 +1,10 @@
 // Point sets that lie along curves, at a tolerance of several times their spacing.
 
-import math { pi, tau }
+import math { tau }
 import random { Rng }
-import symmetry { Group, Match, Point, Shape, congruence, find, symmetrize }
+import symmetry { Group, Point, Shape, congruence, find, symmetrize }
 import ../test/helpers/curves { petaled, polar, regular, shaken, traced }
+import ./checks { expect_evenly_spaced }
 import ./figures {
   expect_real, expect_well_listed, flipped, jittered, moved, relisted, scatter, spacing_of,
 }
@@ -11,6 +12,7 @@ import ./group_model { has_group }
 
 const noise = 0.5
 const tolerance = 2.0
+const slack = 0.2  // An angle may be off by this many degrees.
 
 fn rough_flower(count: Int, petals: Int = 5) -> List<Point> {
   shaken(traced(count, t => petaled(t, petals, radius: 80.0, depth: 20.0)), noise)
@@ -23,25 +25,13 @@ fn in_any_order(points: [Point]) -> Shape {
   if each(false, true) { relisted(edit rng, shape) } else { shape }
 }
 
-// Whether an angle is within 0.2° of a multiple of `period`.
-fn is_multiple(angle: F64, period: F64) -> Bool {
-  (angle - period * (angle / period).round()).abs().to_degrees() <= 0.2
-}
-
-fn expect_evenly_spaced(listed: [Match], count: Int, first: F64, period: F64) {
-  expect listed.size == count
-  for at in 0..count {
-    angle = first + period * F64(at) / F64(count)
-    expect listed.any(one => is_multiple(one.motion.angle() - angle, period))
-  }
-}
-
 // The shape should have `order` rotations, and as many mirror lines if one is at `mirror`.
 fn expect_just(shape: Shape, order: Int, mirror: F64?) {
   found = find(shape, tolerance)
   expect_well_listed(found, shape, tolerance)
-  expect_evenly_spaced(found.mirrors, if mirror is none { 0 } else { order }, mirror else 0.0, pi)
-  expect_evenly_spaced(found.rotations, order, 0.0, tau)
+  mirrors = if mirror is none { 0 } else { order }
+  expect_evenly_spaced(found.mirrors, mirrors, (mirror else 0.0).to_degrees(), 180.0, slack)
+  expect_evenly_spaced(found.rotations, order, 0.0, 360.0, slack)
 }
 
 test "a rough flower has a rotation and a mirror line for each petal" {
@@ -118,7 +108,9 @@ test "two tracings of any curve are congruent by the motion between them" (
   found = congruence(source, target, tolerance) else panic("no match")
   expect_real(found, source, target, tolerance)
   expect found.motion.is_mirrored == (curve is :spirals)
-  expect is_multiple(found.motion.turn.y.atan2(found.motion.turn.x) - angle, tau / F64(order))
+
+  (extra, step) = (found.motion.turn.y.atan2(found.motion.turn.x) - angle, tau / F64(order))
+  expect (extra - step * (extra / step).round()).abs().to_degrees() <= slack
 }
 
 test "a rough flower's errors are about twice its noise, whatever the tolerance" {
@@ -162,8 +154,8 @@ test "a rough ring keeps every symmetry that its noise doesn't blur into the nex
   var rng = random.new(each(0..3))
   shape = relisted(edit rng, Shape.point_set(jittered(edit rng, regular(500, 100.0), 0.2)))
   found = find(shape, tolerance)
-  expect_evenly_spaced(found.rotations, 500, 0.0, tau)
-  expect_evenly_spaced(found.mirrors, 500, 0.0, pi)
+  expect_evenly_spaced(found.rotations, 500, 0.0, 360.0, slack)
+  expect_evenly_spaced(found.mirrors, 500, 0.0, 180.0, slack)
 }
 
 fn expect_made(shape: Shape, group: Group, most_move: F64) {

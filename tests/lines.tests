@@ -124,11 +124,6 @@ fn rounding_of(points: [Point]) -> F64 {
   rounding
 }
 
-// The angle is in degrees, and is measured round a circle of `period`.
-pub fn is_at_angle(found: Match, degrees: F64, period: F64, slack: F64) -> Bool {
-  (found.motion.angle().to_degrees() - degrees + slack).floor_mod(period) <= 2.0 * slack
-}
-
 test "the plain check refuses a path that strays or doubles back too far" {
   (start, end) = (Point(0, 0), Point(10, 0))
   expect keeps_up(start, end, [start, Point(6, 0), Point(4.1, 0), end], 1.0)

@@ -1,24 +1,11 @@
 // Input that's legal but unlike any drawing. Each call has to end, and give an answer that's real.
 
-import symmetry { Point, Shape, congruence, find, symmetrize }
+import symmetry { Point, Shape, congruence }
 import ../test/helpers/curves { regular, small_flower }
-import ./figures { either_kind, expect_real, expect_well_listed, grid }
+import ./checks { expect_sound }
+import ./figures { either_kind, expect_real, grid }
 
 type Digit = Int where 0 <= it <= 4
-
-fn expect_sound(shape: Shape, tolerance: F64) {
-  found = find(shape, tolerance)
-  expect_well_listed(found, shape, tolerance)
-
-  backward = Shape(shape.kind, shape.points.reversed())
-  same = congruence(shape, backward, tolerance) else panic("a shape is congruent to itself")
-  expect_real(same, shape, backward, tolerance)
-  plain = symmetrize(shape, tolerance)
-  expect plain.largest_move <= tolerance
-
-  stood = symmetrize(shape, tolerance, tilt: 1.0)
-  expect stood.largest_move <= tolerance and (stood.is_upright or stood == plain)
-}
 
 test "any floats at all" (places: List<(F64, F64)>, tolerance: F64) {
   shape = either_kind(places.map(((x, y)) => Point(x, y))) catch _ { return }

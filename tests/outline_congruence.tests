@@ -2,8 +2,9 @@ import math { tau }
 import random
 import symmetry { Point, Shape, congruence }
 import ../test/helpers/curves { flower, polar, regular }
+import ./checks { is_at_angle }
 import ./figures { flipped, moved, relisted, scatter, square }
-import ./lines { expect_fits, hand_traced, is_at_angle, outline, retraced }
+import ./lines { expect_fits, hand_traced, outline, retraced }
 
 test "a triangle is congruent to itself with more vertices" {
   triangle = outline([(0, 0), (40, 0), (0, 30)])

@@ -2,17 +2,9 @@ import math { pi, tau }
 import random
 import symmetry { Match, Point, Shape, find }
 import ../test/helpers/curves { flower, petaled, polar, regular, traced }
+import ./checks { expect_evenly_spaced }
 import ./figures { apart, jittered, moved, relisted, rosette }
-import ./lines { expect_fits, hand_traced, is_at_angle, outline, retraced }
-
-fn expect_angles(listed: [Match], count: Int, first: F64, period: F64, slack: F64) {
-  expect listed.size == count and listed.map(one => one.motion.angle()).is_sorted()
-  for step in 0..count {
-    expect listed.any(
-      one => is_at_angle(one, first + period * F64(step) / F64(count), period, slack)
-    )
-  }
-}
+import ./lines { expect_fits, hand_traced, outline, retraced }
 
 // The rotations and the mirror lines have to be evenly spread, to within `slack`, with a mirror
 // line at `tilt`. Both are in degrees.
@@ -26,8 +18,8 @@ fn expect_symmetries(
 ) {
   found = find(shape, tolerance)
   expect not found.has_every_rotation
-  expect_angles(found.rotations, rotations, 0.0, 360.0, slack)
-  expect_angles(found.mirrors, mirrors, tilt, 180.0, slack)
+  expect_evenly_spaced(found.rotations, rotations, 0.0, 360.0, slack)
+  expect_evenly_spaced(found.mirrors, mirrors, tilt, 180.0, slack)
   for one in found.rotations + found.mirrors {
     expect_fits(one, shape, shape, tolerance)
     expect (one.motion.apply(found.center) - found.center).length() < 1e-9

@@ -4,10 +4,10 @@ import math { tau }
 import random { Rng }
 import symmetry { Point, Shape }
 import ../test/helpers/curves { polar, shaken, traced }
+import ./checks { tidied }
 import ./figures { flipped, moved, relisted, rosette, scatter }
 import ./group_model { size_of }
 import ./lines { outline, retraced }
-import ./outline_symmetrize { tidied }
 
 fn box() -> Shape { outline([(0, 0), (10, 0), (10, 10), (0, 10)]) }
 

@@ -1,26 +1,12 @@
 // Outlines that are legal but unlike any drawing. Each call has to end, with an answer that's real.
 
-import symmetry { Point, Shape, congruence, find, symmetrize }
+import symmetry { Point, Shape, congruence }
 import ../test/helpers/curves { regular, small_flower }
+import ./checks { expect_sound }
 import ./figures { square }
-import ./lines { expect_fits, expect_no_twins }
+import ./lines { expect_fits }
 
 type Digit = Int where 0 <= it <= 4
-
-fn expect_sound(shape: Shape, tolerance: F64) {
-  found = find(shape, tolerance)
-  for one in found.rotations + found.mirrors { expect_fits(one, shape, shape, tolerance) }
-
-  relisted = Shape.outline((shape.points[1..] + shape.points[..1]).reversed())
-  same = congruence(shape, relisted, tolerance) else panic("a shape is congruent to itself")
-  expect_fits(same, shape, relisted, tolerance)
-  plain = symmetrize(shape, tolerance)
-  expect plain.largest_move <= tolerance
-
-  stood = symmetrize(shape, tolerance, tilt: 1.0)
-  expect stood.largest_move <= tolerance and (stood.is_upright or stood == plain)
-  for made in [plain, stood] { expect_no_twins(made, shape) }
-}
 
 test "any floats at all" (places: List<(F64, F64)>, tolerance: F64) {
   shape = Shape.outline(places.map(((x, y)) => Point(x, y))) catch _ { return }

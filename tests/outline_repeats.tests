@@ -4,8 +4,8 @@ import math { tau }
 import random { Rng }
 import symmetry { Point, Shape, find }
 import ../test/helpers/curves { polar, traced }
+import ./checks { tidied }
 import ./figures { apart, jittered, moved, relisted }
-import ./outline_symmetrize { tidied }
 
 test "an octagon with repeats stays an octagon" {
   corners = traced(8, t => polar(10.0, t))

@@ -1,49 +1,11 @@
 import math { tau }
 import random
-import symmetry { Group, Point, Shape, Symmetrized, congruence, find, symmetrize }
+import symmetry { Group, Point, Shape, find }
 import ../test/helpers/curves { flower, polar, regular }
+import ./checks { tidied }
 import ./figures { apart, jittered, moved, relisted, rosette, scatter }
-import ./group_model { has_group, size_of }
-import ./lines { expect_fits, expect_no_twins, hand_traced, outline, retraced }
-
-fn labels_of(shape: Shape) -> List<Text> {
-  shape.points.map(point => point.label).filter(label => label != "")
-}
-
-// How far the farthest of the points is from a closed line.
-fn farthest_from(line: [Point], points: [Point]) -> F64 {
-  var farthest = 0.0
-  for at in 0..points.size by 1 + points.size / 100 {
-    var nearest = F64.infinity()
-    for i, start in line {
-      along = line[(i + 1) % line.size].position() - start.position()
-      offset = points[at].position() - start.position()
-      fraction = (offset.dot(along) / along.length_squared()).max_ignoring_nan(0.0)
-      nearest = min(nearest, (offset - along * min(fraction, 1.0)).length())
-    }
-
-    farthest = max(farthest, nearest)
-  }
-
-  farthest
-}
-
-// Makes the shape symmetric, and checks what every result has to meet.
-pub fn tidied(shape: Shape, tolerance: F64, tilt: F64 = 0.0) -> Symmetrized {
-  made = symmetrize(shape, tolerance, tilt)
-  expect made.shape.kind == :outline and made.shape.points.size <= 2 * shape.points.size
-  expect labels_of(made.shape) == labels_of(shape)
-  expect_no_twins(made, shape)
-  expect has_group(made.shape, made.group, 1e-10)
-  expect made.largest_move <= tolerance
-  expect farthest_from(shape.points, made.shape.points) <= made.largest_move + 1e-12
-  expect farthest_from(made.shape.points, shape.points) <= made.largest_move + 1e-12
-
-  same =
-    congruence(shape, made.shape, tolerance + 1e-12, allow_mirror: false) else panic("no match")
-  expect_fits(same, shape, made.shape, tolerance + 1e-12)
-  made
-}
+import ./group_model { size_of }
+import ./lines { hand_traced, outline, retraced }
 
 test "a traced ring becomes a regular polygon" {
   made = tidied(Shape.outline(hand_traced(500, t => polar(100.0, t))), 2.0)

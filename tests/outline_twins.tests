@@ -4,10 +4,10 @@ import math { tau }
 import random
 import symmetry { Group, Point, Shape, symmetrize }
 import ../test/helpers/curves { polar, shaken, traced }
+import ./checks { tidied }
 import ./figures { apart, flipped, moved, relisted, rosette }
 import ./group_model { size_of }
 import ./lines { expect_no_twins, retraced }
-import ./outline_symmetrize { tidied }
 
 const parallelogram = [Point(0, 0, "a"), Point(30, 0, "a"), Point(40, 10, "a"), Point(10, 10, "a")]
 

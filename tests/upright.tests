@@ -3,10 +3,10 @@
 import random
 import symmetry { Kind, Point, Shape, Symmetrized, find, symmetrize }
 import ../test/helpers/curves { flower, polar, regular }
+import ./checks { is_at_angle, tidied }
 import ./figures { apart, either_kind, jittered, moved, relisted, rosette }
 import ./group_model { has_axis_mirror, has_group }
-import ./lines { hand_traced, is_at_angle, outline, retraced }
-import ./outline_symmetrize { tidied }
+import ./lines { hand_traced, outline, retraced }
 
 const oblong = [Point(20, 10), Point(-20, 10), Point(-20, -10), Point(20, -10)]
 
