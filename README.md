@@ -130,7 +130,7 @@ label count, and points at the very same place count as one.
 
 Each symmetry of a dense set fits over a range of angles. `find` gives the angle at which the shape
 best overlaps itself, and `congruence` does the same for two shapes. Curves may be open, crossed or
-in several pieces. On a five-petaled outline of 8,000 points, with a radius of 100, noise of 0.5 and
+in several pieces. On a five-petaled curve of 8,000 points, with a radius of 100, noise of 0.5 and
 a tolerance of 2, the angles are true to about 0.01°, and `find` and `symmetrize` take half a second
 each.
 
@@ -149,7 +149,7 @@ These limits remain:
   listed, even if it only slides points along an exact oval.
 - **`symmetrize` may not find the largest group.** It makes rough rings regular, but may not if two
   with the same label come within half the tolerance of each other.
-- **Time grows faster than the number of points.** At a tolerance of 2, that outline takes 4 seconds
+- **Time grows faster than the number of points.** At a tolerance of 2, that curve takes 4 seconds
   with 32,000 points, and about 20 with 100,000, and a gear of 100 teeth and 8,000 points takes
   about 6. A ring of 8,000 with noise of 0.5 took up to 25 at tolerances of 0.7 to 1, where it
   barely fits. If you know the points' order, a polygon is far faster.

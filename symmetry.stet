@@ -150,7 +150,7 @@ pub fn symmetrize(shape: Shape, tolerance: F64, tilt: F64 = 0.0) -> Symmetrized 
   }
 
   claim if succeeds { result.is_near(shape, tolerance) and result.has_group(shape) }
-  claim if succeeds { result.is_clean(shape) }
+  claim if succeeds { result.has_no_stray_twins(shape) }
   claim if succeeds and shape.is_dot() { result.group is :every_rotation }
   claim if succeeds and result.is_upright { result.stands_upright(shape) }
   claim if succeeds and result.group is :every_rotation { result.is_upright }

@@ -20,7 +20,7 @@ pub fn stand(take made: Candidate, original: Shape, tolerance: F64, tilt: F64) -
 
   claim result.is_near(original, tolerance) and result.has_group(original)
   claim result.group == made.group
-  claim if made.is_clean(original) { result.is_clean(original) }
+  claim if made.has_no_stray_twins(original) { result.has_no_stray_twins(original) }
   claim if result.is_upright { result.stands_upright(original) }
   claim if made.group is :every_rotation { result.is_upright }
   claim if tilt == 0.0 { made.is_kept_in(result) }
@@ -53,7 +53,7 @@ fn turned(made: Candidate, rotation: Motion, original: Shape, tolerance: F64) ->
     after.is_near(original, tolerance) and after.has_group(original) and after.group == made.group
   }
 
-  claim if result is some(after) { after.is_clean(original) }
+  claim if result is some(after) { after.has_no_stray_twins(original) }
 
   points = made.shape.points.map(point => point.moved_to(rotation.apply(point.position())))
   evidence = Evidence {

@@ -153,16 +153,17 @@ spec fn is_largest_move(largest: F64, before: [Point], after: [Point]) -> Bool {
     and (largest == 0.0 or any i, point in after { move_of(before[i], point) == largest })
 }
 
-pub spec fn Symmetrized.is_clean(self, original: Shape) -> Bool {
-  is_cleanly_drawn(original, @shape, @group)
+pub spec fn Symmetrized.has_no_stray_twins(self, original: Shape) -> Bool {
+  only_has_allowed_twins(original, @shape, @group)
 }
 
-pub spec fn Candidate.is_clean(self, original: Shape) -> Bool {
-  is_cleanly_drawn(original, @shape, @group)
+pub spec fn Candidate.has_no_stray_twins(self, original: Shape) -> Bool {
+  only_has_allowed_twins(original, @shape, @group)
 }
 
-// An outline only has twins if it comes back as it was, or is a dot with landmarks.
-spec fn is_cleanly_drawn(original: Shape, shape: Shape, group: Group) -> Bool {
+// An outline only has twins if it comes back as it was, or is a dot with landmarks. Any others
+// would be *stray*.
+spec fn only_has_allowed_twins(original: Shape, shape: Shape, group: Group) -> Bool {
   original.kind != :outline
     or (group == :cyclic(1) and shape.points == original.points)
     or (group is :every_rotation and not original.is_plain_outline())
@@ -224,7 +225,7 @@ pub fn check_outline(
 
   claim if result is some(made) { made.is_near(original, tolerance) }
   claim if result is some(made) { made.group == group and made.has_group(original) }
-  claim if result is some(made) { made.is_clean(original) }
+  claim if result is some(made) { made.has_no_stray_twins(original) }
 
   shape = Shape.outline(vertices) catch _ { return none }
   if shape.points.size > 2 * original.points.size { return none }

@@ -2,7 +2,7 @@ import ./shape { Point }
 
 const kite = [Point(10, 23), Point(11, 19), Point(10, 19), Point(9, 19)]
 
-test "a polygon's ring follows its outline" {
+test "a polygon's ring follows its edges" {
   shape = Shape.polygon(kite)
   ring = Ring(shape, unit_for(shape))
   expect ring.center == vec2(10.0, 20.0)

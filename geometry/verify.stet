@@ -133,7 +133,7 @@ pub fn check(
   if not motion.is_rigid() or source.kind != target.kind { return none }
   if source.points.size != partners.size or target.points.size != partners.size { return none }
   if not uses_each_once(partners) { return none }
-  if source.kind != :point_set and not follows_outline(partners) { return none }
+  if source.kind != :point_set and not keeps_neighbors(partners) { return none }
 
   var error = 0.0
   for i, partner in partners {
@@ -220,7 +220,7 @@ fn uses_each_once(partners: [Int]) -> Bool {
   true
 }
 
-fn follows_outline(partners: [Int]) -> Bool {
+fn keeps_neighbors(partners: [Int]) -> Bool {
   claim result == keeps_edges(partners)
 
   for i, partner in partners {

@@ -19,8 +19,8 @@ pub type Hoop {
 }
 
 // The line as a hoop, after a flip over the x axis if `is_mirrored`. Edges that are shorter than
-// `grain` may point any way. It's none if there are landmarks, since those can't slide.
-pub fn Hoop.of(line: Track, is_mirrored: Bool, grain: F64) -> Hoop? {
+// `short_edge` may point any way. It's none if there are landmarks, since those can't slide.
+pub fn Hoop.of(line: Track, is_mirrored: Bool, short_edge: F64) -> Hoop? {
   if not line.landmarks.is_empty() { return none }
 
   first = flip_if(is_mirrored, line.vertex(0))
@@ -28,7 +28,7 @@ pub fn Hoop.of(line: Track, is_mirrored: Bool, grain: F64) -> Hoop? {
   for at in 1..=line.points.size {
     vertex = flip_if(is_mirrored, line.vertex(at))
     gap = (vertex - latest).length()
-    if gap > grain {
+    if gap > short_edge {
       corners.push(replace(edit latest, vertex))
     } else {
       stray = max(stray, 2.0 * gap)

@@ -48,15 +48,15 @@ fn Motif.repeated(self, sector: [Point]) -> List<Point> {
   @steps.flat_map(step => image(step, sector))
 }
 
-// A drawing with no *twin*, which is an unlabeled vertex that's within `grain` of a neighbor. Twins
-// are merged before the sector is repeated, so that rounding can't make its copies differ.
-pub fn Motif.clean_drawing(self, chosen: [Int], grain: F64) -> List<Point> {
-  kept = @without_twins(chosen, grain)
+// A drawing with no *twin*, which is an unlabeled vertex that's within `twin_gap` of a neighbor.
+// Twins are merged before the sector is repeated, so that rounding can't make its copies differ.
+pub fn Motif.drawing_without_twins(self, chosen: [Int], twin_gap: F64) -> List<Point> {
+  kept = @without_twins(chosen, twin_gap)
   var sector = @sector(kept)
 
   // The motif's last point may meet its own image under the fold.
   last = kept.size - 1
-  if sector.size > kept.size and are_twins(sector[last], sector[last + 1], grain) {
+  if sector.size > kept.size and are_twins(sector[last], sector[last + 1], twin_gap) {
     twin = sector.remove(last + 1)
     sector[last] = merged(sector[last], twin)
   }
@@ -64,7 +64,7 @@ pub fn Motif.clean_drawing(self, chosen: [Int], grain: F64) -> List<Point> {
   // The sector before this one ends where it starts.
   loop {
     before = image(@steps[@steps.size - 1], sector.last_items(1))[0]
-    if not are_twins(before, sector[0], grain) { break }
+    if not are_twins(before, sector[0], twin_gap) { break }
     if sector.size == 1 { return sector }  // The whole line is at one place.
 
     sector[0] = merged(before, sector[0])
@@ -75,11 +75,12 @@ pub fn Motif.clean_drawing(self, chosen: [Int], grain: F64) -> List<Point> {
 }
 
 // Of two twins, this keeps the landmark, or else the first.
-fn Motif.without_twins(self, chosen: [Int], grain: F64) -> List<Int> {
+fn Motif.without_twins(self, chosen: [Int], twin_gap: F64) -> List<Int> {
   var kept = List<Int>()
   for at in chosen {
     point = @points[at]
-    apart = kept.find_last_where(earlier => not are_twins(@points[earlier], point, grain)) else -1
+    apart =
+      kept.find_last_where(earlier => not are_twins(@points[earlier], point, twin_gap)) else -1
     if point.is_landmark() { kept.truncate(apart + 1) }
     if kept.size == apart + 1 { kept.push(at) }
   }
@@ -87,8 +88,8 @@ fn Motif.without_twins(self, chosen: [Int], grain: F64) -> List<Int> {
   kept
 }
 
-fn are_twins(a: Point, b: Point, grain: F64) -> Bool {
-  not (a.is_landmark() and b.is_landmark()) and (a.position() - b.position()).length() <= grain
+fn are_twins(a: Point, b: Point, twin_gap: F64) -> Bool {
+  not (a.is_landmark() and b.is_landmark()) and (a.position() - b.position()).length() <= twin_gap
 }
 
 // Going halfway puts twins that are each other's images on their fold.

@@ -38,7 +38,8 @@ test "a spike on a mirror line leaves one vertex when its tip is dropped" {
     steps: [Motion.identity(), about_origin(false, pi)],
   }
 
-  expect spiked.clean_drawing([1, 2], 0.0) == [Point(2, 0), Point(0, 1), Point(-2, 0), Point(0, -1)]
+  expect spiked.drawing_without_twins([1, 2], 0.0)
+    == [Point(2, 0), Point(0, 1), Point(-2, 0), Point(0, -1)]
 }
 
 test "twins give way to a landmark, on either side of it and from the next sector" {
@@ -49,6 +50,6 @@ test "twins give way to a landmark, on either side of it and from the next secto
     steps: [Motion.identity(), about_origin(false, pi)],
   }
 
-  expect stroke.clean_drawing([0, 1, 2, 3], 0.1) == [pin, Point(-1, 0, "pin")]
-  expect stroke.clean_drawing([0, 2, 3], 5.0).size == 1
+  expect stroke.drawing_without_twins([0, 1, 2, 3], 0.1) == [pin, Point(-1, 0, "pin")]
+  expect stroke.drawing_without_twins([0, 2, 3], 5.0).size == 1
 }

@@ -43,7 +43,7 @@ pub fn Overlay.new(
   forward = Track.around(source, from_center, unit)
   from = if is_backward { forward.reversed() } else { forward }
   to = Track.around(target, to_center, unit)
-  grain = max(reach_for(tolerance, unit, from, to) / 32.0, 8.0 * rounding)
+  short_edge = max(reach_for(tolerance, unit, from, to) / 32.0, 8.0 * rounding)
   Overlay {
     source,
     target,
@@ -53,8 +53,8 @@ pub fn Overlay.new(
     unit,
     from_center,
     to_center,
-    from_hoop: Hoop.of(from, is_mirrored, grain),
-    to_hoop: Hoop.of(to, false, grain),
+    from_hoop: Hoop.of(from, is_mirrored, short_edge),
+    to_hoop: Hoop.of(to, false, short_edge),
     from,
     to,
   }

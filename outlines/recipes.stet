@@ -34,7 +34,9 @@ type Recipe {
 pub fn most_symmetric(shape: Shape, tolerance: F64) -> Candidate {
   require shape.kind == :outline, tolerance >= 0.0
 
-  claim result.is_near(shape, tolerance) and result.has_group(shape) and result.is_clean(shape)
+  claim result.is_near(shape, tolerance)
+    and result.has_group(shape)
+    and result.has_no_stray_twins(shape)
   claim if shape.is_dot() { result.group is :every_rotation }
 
   around = Ring(shape, ring.unit_for(shape))

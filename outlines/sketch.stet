@@ -41,11 +41,11 @@ fn Round.of(shape: Shape, tolerance: F64) -> Round? {
 }
 
 pub spec fn Sketch.is_met_by(self, made: Candidate) -> Bool {
-  made.is_near(@shape, @tolerance) and made.has_group(@shape) and made.is_clean(@shape)
+  made.is_near(@shape, @tolerance) and made.has_group(@shape) and made.has_no_stray_twins(@shape)
 }
 
 // Vertices that are drawn farther apart than this are still at different places after rounding.
-fn Sketch.grain(self) -> F64 { 2.0 * symmetrized.slack_for(@shape) / @unit }
+fn Sketch.twin_gap(self) -> F64 { 2.0 * symmetrized.slack_for(@shape) / @unit }
 
 // If the sketch is round, a regular polygon that strays as far inside its circle as outside it. If
 // it can, it has as many vertices as the line.
@@ -56,7 +56,7 @@ pub fn Sketch.made_regular(self) -> Candidate? {
   var counts: List<Int> = [@line.points.size, 2 * @line.points.size]
 
   // A circle that's tiny beside its coordinates may not have room for that many.
-  if (tau * circle.radius / @grain()).floor().to_int(0, counts[1]) is some(room) {
+  if (tau * circle.radius / @twin_gap()).floor().to_int(0, counts[1]) is some(room) {
     counts.push(room)
   }
 
@@ -82,7 +82,8 @@ pub fn Sketch.made_from(self, motif: Motif, group: Group, mirror_angle: F64) -> 
 
   var best: Candidate? = none, least = F64.infinity()
   for chosen in choices {
-    made = @redrawn(motif.clean_drawing(chosen, @grain()), group, mirror_angle) else continue
+    made =
+      @redrawn(motif.drawing_without_twins(chosen, @twin_gap()), group, mirror_angle) else continue
 
     // Twins still count, so that a drawing gains nothing by collapsing.
     cost = max(made.largest_move / @unit, rounding) * F64(motif.sector(chosen).size)

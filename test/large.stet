@@ -48,7 +48,7 @@ fn main() {
   var marked_circle = regular(200_000)
   marked_circle[777].label = "mark"
 
-  run("an outline", Shape.polygon(small_flower(1_000_000)), 1e-9, 5)
+  run("a flower polygon", Shape.polygon(small_flower(1_000_000)), 1e-9, 5)
   run("a stroke", Shape.point_set(small_flower(200_000)), 1e-9, 5)
   run("a noisy grid", Shape.point_set(grid), 0.04, 4)
   run("a marked circle", Shape.point_set(marked_circle), 1e-7, 1)

@@ -30,7 +30,7 @@ test "a mirror image isn't matched by a mirror if a rotation fits too" (seed: u3
   expect congruence(source, target, 0.001)?.motion.is_mirrored == false
 }
 
-test "an outline that's listed backward needs no mirror" {
+test "a polygon that's listed backward needs no mirror" {
   backward = Shape.polygon(letter_l.reversed())
   found = congruence(Shape.polygon(letter_l), backward, 1e-9, allow_mirror: false)
   expect found?.partners == [5, 4, 3, 2, 1, 0]

@@ -19,7 +19,7 @@ fn is_same_set(a: [Point], b: [Point], slack: F64) -> Bool {
   true
 }
 
-fn is_same_outline(a: [Point], b: [Point], slack: F64) -> Bool {
+fn is_same_polygon(a: [Point], b: [Point], slack: F64) -> Bool {
   indexes = List.filled_by(a.size, i => i)
   indexes.any(start => [1, -1].any(step => {
     indexes.all(i => is_near(a[i], b[(start + step * i).floor_mod(b.size)], slack))
@@ -39,7 +39,7 @@ fn fits_each_turn(
     turned = moved(image, angle, 0.0, 0.0)
     match kind {
       :point_set => is_same_set(turned, points, slack)
-      :polygon | :outline => is_same_outline(turned, points, slack)
+      :polygon | :outline => is_same_polygon(turned, points, slack)
     }
   })
 }
