@@ -126,14 +126,14 @@ fn Averager.steps_to_try(self, take rotations: List<Match>) -> List<Step> {
 // On a dense circle, the smallest rotation moves the points less than noise does, so the search
 // leaves it out. This tries each order that the number of points on the rim allows.
 fn Averager.round_steps(self) -> List<Step> {
-  bands = Bands(@around, @reach())
+  bands = Bands(@around, @scaled_tolerance())
   var steps = List<Step>()
   for order in 2..=bands.rim_size {
     if bands.rim_size % order != 0 { continue }
 
     angle = tau / F64(order)
     partners = @around.partners_in(@around, bands.pairing(@around, false, angle))
-    if @largest_miss(partners, turn_by(angle)) > @reach() { continue }
+    if @largest_miss(partners, turn_by(angle)) > @scaled_tolerance() { continue }
 
     // So small a turn fits many curves that aren't round, and regrouping those would be slow to
     // fail.
@@ -161,10 +161,13 @@ fn Averager.steps_from(self, rotation: Match) -> List<Step> {
 }
 
 // The tolerance in the ring's unit.
-fn Averager.reach(self) -> F64 { @tolerance / @around.unit }
+fn Averager.scaled_tolerance(self) -> F64 { @tolerance / @around.unit }
+
+// The same, with room for rounding, so that a search rules out nothing that would pass the check.
+fn Averager.padded_tolerance(self) -> F64 { @scaled_tolerance() + rounding }
 
 // A point may land the tolerance from its partner, and then each may move by as much again.
-fn Averager.leeway(self) -> F64 { 3.0 * @reach() + rounding }
+fn Averager.leeway(self) -> F64 { 3.0 * @scaled_tolerance() + rounding }
 
 fn Averager.largest_miss(self, partners: [Int], turn: Vector) -> F64 {
   var largest = 0.0
@@ -191,7 +194,7 @@ fn Averager.cyclic_action(self, step: Step) -> Action? {
   Step { order, partners } = step
   mended = match @shape.kind {
     :polygon | :outline => partners
-    :point_set if @is_dense => try regroup.rotation_partners(step, @around, @reach() + rounding)
+    :point_set if @is_dense => try regroup.rotation_partners(step, @around, @padded_tolerance())
     :point_set => {
       turn = turn_by(tau / F64(order))
       slides = @drift(partners, turn) > 0.0
@@ -222,7 +225,7 @@ fn Averager.slip(self, point: Int, partner: Int, turn: Vector) -> F64 {
 
 // A point that every turn leaves within the tolerance has no direction to speak of.
 fn Averager.has_direction(self, point: Int) -> Bool {
-  2.0 * @offsets[point].length() > @reach() + rounding
+  2.0 * @offsets[point].length() > @padded_tolerance()
 }
 
 // Shifts each label's points round the ring by a share of their number, which can't drift. It's

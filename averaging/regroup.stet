@@ -16,13 +16,14 @@ import ./untangle
 const settled_share = 0.9
 
 // A pairing like the step's whose cycles each have `step.order` points, or one for the center. It's
-// none if a point that's left over for the center is farther than `reach` from there.
-pub fn rotation_partners(step: Step, around: Ring, reach: F64) -> List<Int>? {
+// none if a point that's left over for the center is farther than `tolerance` from there, in the
+// ring's unit.
+pub fn rotation_partners(step: Step, around: Ring, tolerance: F64) -> List<Int>? {
   spokes = around.by_index()
-  var seats = try first_seats(step, spokes, reach), last_cost = F64.infinity()
+  var seats = try first_seats(step, spokes, tolerance), last_cost = F64.infinity()
   loop {
     seated = seats.map(point => spokes[point])
-    pattern = pattern_for(seated, step.order, reach)
+    pattern = pattern_for(seated, step.order, tolerance)
     themselves = List.filled_by(seats.size, seat => seat)
     cost = themselves.sum(seat => (pattern[seat] - seated[seat].offset).length_squared())
     if not (cost < settled_share * last_cost) { break }
@@ -40,7 +41,7 @@ pub fn rotation_partners(step: Step, around: Ring, reach: F64) -> List<Int>? {
 }
 
 // Lists the points an orbit at a time, leaving out those for the center.
-fn first_seats(step: Step, spokes: [Spoke], reach: F64) -> List<Int>? {
+fn first_seats(step: Step, spokes: [Spoke], tolerance: F64) -> List<Int>? {
   offsets = spokes.map(spoke => spoke.offset)
   var seats = List<Int>(), strays = List<Int>()
   for cycle in cycles_of(untangle.rotation_partners(step.partners, step.order, offsets)) {
@@ -51,7 +52,7 @@ fn first_seats(step: Step, spokes: [Spoke], reach: F64) -> List<Int>? {
   strays.sort_by(point => spokes[point].radius)
   for _, alike in strays.group_by(point => copy spokes[point].label) {
     spare = alike.size % step.order
-    if alike[..spare].any(point => spokes[point].radius > reach) { return none }
+    if alike[..spare].any(point => spokes[point].radius > tolerance) { return none }
     for orbit in alike[spare..].chunks(step.order) {
       seats.append(orbit.sorted_by(point => spokes[point].angle))
     }
@@ -61,7 +62,7 @@ fn first_seats(step: Step, spokes: [Spoke], reach: F64) -> List<Int>? {
 }
 
 // Where each point would be if its orbit were exact.
-fn pattern_for(seated: [Spoke], order: Int, reach: F64) -> List<Vector> {
+fn pattern_for(seated: [Spoke], order: Int, tolerance: F64) -> List<Vector> {
   turns = List.filled_by(order, steps => turn_by(tau * F64(steps) / F64(order)))
   var pattern = List<Vector>()
   for orbit in seated.chunks(order) {
@@ -70,7 +71,7 @@ fn pattern_for(seated: [Spoke], order: Int, reach: F64) -> List<Vector> {
 
     // The mean of strays may be off the curve, where it would never draw any better points.
     mean = total / F64(order)
-    first = if (mean - orbit[0].offset).length() <= reach { mean } else { orbit[0].offset }
+    first = if (mean - orbit[0].offset).length() <= tolerance { mean } else { orbit[0].offset }
     pattern.append(turns.map(turn => first.rotate(turn)))
   }
 

@@ -9,7 +9,7 @@ import ../search/lineup { Lineup }
 import ../search/sieve { Sieve }
 
 // Two vertices that may each move by the tolerance can close a gap of twice that.
-fn Averager.widest_closable(self) -> F64 { 2.0 * (@reach() + rounding) }
+fn Averager.widest_closable(self) -> F64 { 2.0 * @padded_tolerance() }
 
 // Whether moves within the tolerance could close the gap between the anchor and each vertex that's
 // a multiple of `stride` places from it.

@@ -17,7 +17,7 @@ type Rotations {
 
 // Has each step from `steps_to_try` that could give the best group, if every shift were matched.
 fn Averager.sifted_steps(self, take sieve: Sieve) -> List<Step> {
-  if @around.radius() <= @reach() + rounding { return @unsifted_steps(sieve) }
+  if @around.radius() <= @padded_tolerance() { return @unsifted_steps(sieve) }
 
   untried = sieve.shifts.filter(shift => shift.step > 0).group_by(shift => stride_of(shift))
   var many = Rotations { sieve, untried, suggested: Set() }
@@ -76,7 +76,7 @@ fn Averager.best_shift(self, order: Int, edit many: Rotations) -> Shift? {
     if shift.step < 0 {
       // If a half turn fits a reversal, its slips cancel in pairs, apart from those into the hub.
       slips = hub.sum(vertex => @slip(shift.pair_onto(vertex).source, vertex, turns[1]))
-      if miss <= @reach() and (slips / tau).abs() >= least.0 + 1.0 { continue }
+      if miss <= @scaled_tolerance() and (slips / tau).abs() >= least.0 + 1.0 { continue }
       if many.sieve.forecast(shift) is none { continue }
     }
 
@@ -123,7 +123,7 @@ fn Averager.spares_anchor(self, shift: Shift, turns: [Vector]) -> Bool {
   }
 
   // A cycle that comes home partway through a turn is averaged to the center.
-  length % turns.size == 0 and total.length() / F64(length) <= @reach() + 2.0 * rounding
+  length % turns.size == 0 and total.length() / F64(length) <= @scaled_tolerance() + 2.0 * rounding
 }
 
 fn Averager.can_be_exact(self, partners: [Int], order: Int) -> Bool {

@@ -12,14 +12,15 @@ const detail = 8
 // `point` is the mean of the two pens, when they're `spread` edges past the first crease.
 type Mean { spread: F64, point: Point }
 
-// Folds a sector in half, or returns none if the motion doesn't fit its line within `reach`.
+// Folds a sector in half, or returns none if the motion doesn't fit its line within
+// `longest_leash`.
 //
 // The pens go opposite ways. Whenever they're a whole number of sectors apart, their mean is on a
 // *crease*, where the result meets its own image. The new motif runs from one crease to the next.
-pub fn folded(sector: Motif, motion: Motion, reach: F64, given_size: Int) -> Motif? {
+pub fn folded(sector: Motif, motion: Motion, longest_leash: F64, given_size: Int) -> Motif? {
   line = Track(sector.drawing(try sector.choices(detail * given_size).first()))
   backward = line.reversed()
-  var pens = try Leash(backward, line, motion, reach).closest_walk()
+  var pens = try Leash(backward, line, motion, longest_leash).closest_walk()
   pens.reverse_source()
 
   (size, period) = (line.points.size, line.points.size / sector.steps.size)

@@ -60,8 +60,8 @@ pub fn Overlay.new(
   }
 }
 
-// The longest leash whose walks are still within the tolerance after rounding. A leash can't be
-// shorter than rounding, so at a finer tolerance, the check has the last word.
+// The *reach* is the longest leash whose walks are still within the tolerance after rounding. A
+// leash can't be shorter than rounding, so at a finer tolerance, the check has the last word.
 pub fn reach_for(tolerance: F64, unit: F64, from: Track, to: Track) -> F64 {
   always_enough = from.radius() + to.radius() + rounding
   max(rounding, min(tolerance / unit - rounding, always_enough))

@@ -150,17 +150,17 @@ fn Recipe.cuts_like(self, other: Recipe) -> Bool {
 // The line's mean sector, for each way to read it as laps.
 fn Recipe.cut(self, rough: Sketch) -> List<Motif> {
   line = @line(rough)
-  Cutter { line, powers: @powers, reach: reach_along(line, rough) }.motifs()
+  Cutter { line, powers: @powers, longest_leash: leash_between_sectors(line, rough) }.motifs()
 }
 
 fn Recipe.finish(self, cut: [Motif], rough: Sketch) -> Candidate? {
   claim if result is some(made) { rough.is_met_by(made) }
 
   line = @line(rough)
-  reach = reach_along(line, rough)
+  longest_leash = leash_between_sectors(line, rough)
   for sector in cut {
     whole = match @fold {
-      some(fold) => folds.folded(sector, fold, reach, line.points.size) else continue
+      some(fold) => folds.folded(sector, fold, longest_leash, line.points.size) else continue
       none => sector
     }
 
@@ -178,6 +178,6 @@ fn Recipe.line(self, rough: Sketch) -> Track {
 }
 
 // Two stretches that are each within the tolerance of the result may be twice that apart.
-fn reach_along(line: Track, rough: Sketch) -> F64 {
+fn leash_between_sectors(line: Track, rough: Sketch) -> F64 {
   2.0 * reach_for(rough.tolerance, rough.unit, line, line)
 }

@@ -20,13 +20,13 @@ pub fn circle_of(shape: Shape, around: Ring, tolerance: F64) -> Circle? {
   if shape.kind != :outline or shape.points.any(point => point.is_landmark()) { return none }
 
   line = Track.around(shape, around.center, around.unit)
-  reach = tolerance / around.unit / 2.0
-  (smallest, largest) = (line.radius() - reach, line.nearest().length() + reach)
-  if smallest > largest or reach < rounding { return none }
+  half_tolerance = tolerance / around.unit / 2.0
+  (smallest, largest) = (line.radius() - half_tolerance, line.nearest().length() + half_tolerance)
+  if smallest > largest or half_tolerance < rounding { return none }
 
   // The middle radius suits a line that keeps going round. One that doubles back may need another.
-  count = (pi * (largest / (2.0 * flatness * reach)).sqrt()).ceil().to_int()
-    else panic("the reach is finite")
+  count = (pi * (largest / (2.0 * flatness * half_tolerance)).sqrt()).ceil().to_int()
+    else panic("the tolerance is finite")
   for step in List.filled_by(65, i => i - 32).sorted_by(away => away.abs()) {
     for is_clockwise in [false, true] {
       circle = Circle {
@@ -35,7 +35,7 @@ pub fn circle_of(shape: Shape, around: Ring, tolerance: F64) -> Circle? {
       }
 
       rim = Track(circle.polygon(count, 0.0))
-      if Leash(line, rim, Motion.identity(), reach).is_long_enough() { return circle }
+      if Leash(line, rim, Motion.identity(), half_tolerance).is_long_enough() { return circle }
     }
   }
 

@@ -7,9 +7,9 @@ import ./leash { Leash }
 import ./motif { Motif }
 import ./track { Span, Track }
 
-// `powers` has a motion's powers, from the identity on. Each has to fit the line within `reach`,
-// with both pens going the same way.
-pub data Cutter { line: read Track, powers: [Motion], reach: F64 }
+// `powers` has a motion's powers, from the identity on. Each has to fit the line within
+// `longest_leash`, with both pens going the same way.
+pub data Cutter { line: read Track, powers: [Motion], longest_leash: F64 }
 
 // The power `power` takes the lead to `start`, which is in `lap`, on a leash of `length`.
 type Sector { power: Int, lap: Span, length: F64, start: Place }
@@ -27,11 +27,14 @@ pub fn Cutter.motifs(self) -> List<Motif> {
 // leash can show laps that aren't there, or blur those that are, and a short one misses laps that
 // differ. So this offers each way to read the line as laps, with the surest first.
 fn Cutter.readings(self) -> List<List<Span>> {
-  if not @powers.all(power => Leash(@line, @line, power, @reach).is_long_enough()) { return [] }
+  if not @powers.all(power => Leash(@line, @line, power, @longest_leash).is_long_enough()) {
+    return []
+  }
 
   // Noise makes laps differ by about as much as sectors do.
-  noise = @leash(@powers.size / 2, @line.lap(), @reach).shortest() else panic("each power fits")
-  (close, loose) = (@laps(min(3.0 * noise, @reach / 4.0)), @laps(@reach))
+  noise =
+    @leash(@powers.size / 2, @line.lap(), @longest_leash).shortest() else panic("each power fits")
+  (close, loose) = (@laps(min(3.0 * noise, @longest_leash / 4.0)), @laps(@longest_leash))
 
   var readings: List<List<Span>> = [[@line.lap()]]
   if close.size > 1 { readings.insert(0, close) }
@@ -64,7 +67,7 @@ fn Cutter.sectors(self, laps: [Span]) -> List<Sector>? {
   var sectors = List<Sector>()
   for lap in laps {
     for power in 0..@powers.size {
-      length = try @leash(power, lap, @reach).shortest()
+      length = try @leash(power, lap, @longest_leash).shortest()
       pens = try @leash(power, lap, length).walk()
       sectors.push(Sector { power, lap, length, start: pens.stops[0].target })
     }

@@ -8,9 +8,10 @@ import ../geometry/ring { Ring }
 // order of angle. `rim_size` is the size of the one that has the anchor.
 pub type Bands { bands: List<List<Int>>, pub readonly rim_size: Int }
 
-pub fn Bands.new(around: Ring, reach: F64) -> Bands {
+// The tolerance is in the ring's unit.
+pub fn Bands.new(around: Ring, tolerance: F64) -> Bands {
   // Noise of a quarter of the tolerance can't leave a wider gap than this among one circle's radii.
-  widest_gap = reach / 2.0
+  widest_gap = tolerance / 2.0
   spokes = around.spokes
   outward =
     List.filled_by(spokes.size, at => at).sorted_by(at => (spokes[at].label, spokes[at].radius))

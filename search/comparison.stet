@@ -35,7 +35,10 @@ pub spec fn Comparison.is_met_by(self, found: Match) -> Bool {
 }
 
 // The tolerance in the rings' unit.
-pub fn Comparison.reach(self) -> F64 { @tolerance / @from.unit }
+pub fn Comparison.scaled_tolerance(self) -> F64 { @tolerance / @from.unit }
+
+// The same, with room for rounding, so that a search rules out nothing that would pass the check.
+pub fn Comparison.padded_tolerance(self) -> F64 { @scaled_tolerance() + rounding }
 
 // Fits a motion to a pairing, and verifies the two. A pairing gives, for each position in `from`,
 // a position in `to`.
@@ -47,7 +50,7 @@ pub fn Comparison.fit(self, pairing: [Int]) -> Match? {
   if @exact_match(turn, partners) is some(exact) { return exact }
 
   // Least squares can leave one point outside the tolerance when another turn would fit them all.
-  @check(turn, partners) else @check(try @turn_within_reach(pairing), partners)
+  @check(turn, partners) else @check(try @turn_within_tolerance(pairing), partners)
 }
 
 // Verifies a turn that's already chosen. `partners` goes by the shapes' own order of points.
@@ -89,10 +92,10 @@ pub fn turn_toward(total: Vector) -> Vector {
   (total / total.max_abs_component()).normalize() else vec2(1.0, 0.0)
 }
 
-fn Comparison.turn_within_reach(self, pairing: [Int]) -> Vector? {
+fn Comparison.turn_within_tolerance(self, pairing: [Int]) -> Vector? {
   var allowed = List<Arc>()
   for at, spoke in @from.spokes {
-    allowed.push(try arcs.between(spoke, @to.spokes[pairing[at]], @reach()))
+    allowed.push(try arcs.between(spoke, @to.spokes[pairing[at]], @scaled_tolerance()))
   }
 
   motion.turn_by(try arcs.common_angle(allowed))

@@ -28,18 +28,19 @@ const passes_off_peak = 200
 // targets are dense.
 pub fn spacing_if_dense(comparison: Comparison) -> F64? {
   // Points that coincide have no turn to choose.
-  reach = comparison.reach()
-  if 2.0 * comparison.to.radius() <= reach { return none }
+  tolerance = comparison.scaled_tolerance()
+  if 2.0 * comparison.to.radius() <= tolerance { return none }
 
   places = without_stacks(comparison.to.spokes)
   pool = Pool(places)
-  var spacing = reach, is_dense = false
+  var spacing = tolerance, is_dense = false
   for place in places {
     [_, neighbor] = pool.nearest_few(place.label, place.offset, 2) else continue
     gap = (places[neighbor].offset - place.offset).length()
     spacing = min(spacing, gap)
-    if gap < reach and not is_dense {
-      is_dense = pool.all_near(place.label, place.offset, F64(stretch) * reach).size > 2 * stretch
+    if gap < tolerance and not is_dense {
+      is_dense =
+        pool.all_near(place.label, place.offset, F64(stretch) * tolerance).size > 2 * stretch
     }
   }
 
@@ -126,7 +127,7 @@ fn symmetries_if_round(comparison: Comparison, worst: F64, known_angles: [F64]) 
   }
 
   around = comparison.to
-  bands = Bands(around, comparison.reach())
+  bands = Bands(around, comparison.scaled_tolerance())
   partners = around.partners_in(around, bands.pairing(around, comparison.is_mirrored, worst))
   if comparison.check(turn_by(worst), partners) is none { return none }
 

@@ -83,7 +83,7 @@ pub fn Matcher.match_in(edit self, comparison: Comparison, window: Arc) -> Match
 
   // A pairing at the very edge of the tolerance may fail verification and hide one that's safely
   // inside it, so the second try stays clear of the edge.
-  for reach in [comparison.reach() + rounding, comparison.reach() - 2.0 * rounding] {
+  for reach in [comparison.padded_tolerance(), comparison.scaled_tolerance() - 2.0 * rounding] {
     if reach < 0.0 { break }
 
     pairing = try @pair(comparison.from.spokes, comparison.to.spokes, window, reach)

@@ -33,7 +33,7 @@ type Share { direction: Vector, weight: F64 }
 
 pub fn Overlap.new(comparison: Comparison) -> Overlap {
   radius = max(comparison.from.radius(), comparison.to.radius())
-  blur = comparison.reach().clamp(finest_blur * radius, coarsest_blur * radius)
+  blur = comparison.scaled_tolerance().clamp(finest_blur * radius, coarsest_blur * radius)
   targets = circles_of(comparison.to, blur)
 
   var series = List<Vector>()

@@ -56,8 +56,8 @@ pub fn Search.new(source: Shape, target: Shape, tolerance: F64, is_mirrored: Boo
   }
 
   var matcher = Matcher(comparison.from.spokes, comparison.to.spokes)
-  spacing = matcher.spacing(comparison.to.spokes, 4.0 * comparison.reach() + rounding)
-  dense_spacing = if spacing < comparison.reach() {
+  spacing = matcher.spacing(comparison.to.spokes, 4.0 * comparison.scaled_tolerance() + rounding)
+  dense_spacing = if spacing < comparison.scaled_tolerance() {
     dense.spacing_if_dense(comparison)
   } else {
     none
@@ -209,7 +209,7 @@ fn shifts_for(comparison: Comparison) -> List<Shift> {
   size = comparison.to.spokes.size
   var shifts = List<Shift>(), places = Set<(u64, u64)>()
   for landing, spoke in comparison.to.spokes {
-    window = arcs.between(anchor, spoke, comparison.reach() + rounding) else continue
+    window = arcs.between(anchor, spoke, comparison.padded_tolerance()) else continue
 
     // In a point set, points at the same place are interchangeable, so one of them is enough.
     place = (spoke.offset.x.bits(), spoke.offset.y.bits())
@@ -233,8 +233,8 @@ fn shifts_for(comparison: Comparison) -> List<Shift> {
 
 // Going by the rings' order is fast, but it may pair a point with the farther of two partners.
 fn Search.match_at(edit self, shift: Shift) -> Match? {
-  has_two_in_reach = @spacing < 2.0 * @comparison.reach() + rounding
-  in_order = if has_two_in_reach { none } else { @match_in_order(shift) }
+  may_have_two_partners = @spacing < 2.0 * @comparison.scaled_tolerance() + rounding
+  in_order = if may_have_two_partners { none } else { @match_in_order(shift) }
   found = in_order else return @match_by_nearness(shift.window)
 
   // At another turn in the window, there can only be a closer pairing if two targets are within
@@ -278,10 +278,10 @@ fn Search.could_fit(edit self, shift: Shift) -> Bool {
 fn Search.rules_out(self, source: Int, target: Int, turn: Vector, window: Arc) -> Bool {
   spoke = @comparison.from.spokes[source]
   partner = @comparison.to.spokes[target]
-  reach = @comparison.reach() + rounding
+  tolerance = @comparison.padded_tolerance()
   miss = (spoke.offset.rotate(turn) - partner.offset).length()
-  miss > reach + spoke.radius * window.half_width
-    or (spoke.radius - partner.radius).abs() > reach
+  miss > tolerance + spoke.radius * window.half_width
+    or (spoke.radius - partner.radius).abs() > tolerance
     or spoke.label != partner.label
 }
 

@@ -93,7 +93,7 @@ fn is_closer(a: Lead, b: Lead) -> Bool {
 fn Sieve.follow(edit self, lead: Lead, shift: Shift, matches: [Match]) -> Lead? {
   if @lineup.widest_gap(shift) is some(gap) {
     least = max(lead.error, gap.length)
-    if least > @reach() { return none }
+    if least > @comparison.padded_tolerance() { return none }
 
     anchor = shift.pair_from(@comparison.from.anchor)
     if [gap.pair, anchor].any(pair => @shows_repeat(pair, least, matches)) { return none }
@@ -124,8 +124,6 @@ fn Sieve.has_one_near(self, matches: [Match], turn: Vector, distance: F64) -> Bo
   matches.any(found => (found.motion.turn - turn).length_squared() <= limit)
 }
 
-fn Sieve.reach(self) -> F64 { @comparison.reach() + rounding }
-
 // The farthest apart that a turn leaves one of a shift's pairs, or none if that's over `limit`.
 pub fn Sieve.miss_within(edit self, limit: F64, shift: Shift, turn: Vector) -> F64? {
   (from, to) = (@comparison.from.spokes[..], @comparison.to.spokes[..])
@@ -152,7 +150,9 @@ pub fn Sieve.forecast(edit self, shift: Shift) -> Forecast? {
 
   best = @lineup.least_squares_turn(shift)
   var miss = @lineup.widest_miss(shift, best)
-  if miss.length <= @reach() { return Forecast { turn: best, error: miss.length } }
+  if miss.length <= @comparison.padded_tolerance() {
+    return Forecast { turn: best, error: miss.length }
+  }
 
   // The match would have the middle of the turns that fit every pair. A few pairs decide those, so
   // this adds the worst at each end until there's none that misses.
@@ -160,7 +160,9 @@ pub fn Sieve.forecast(edit self, shift: Shift) -> Forecast? {
     count = allowed.size
     for side in [-1.0, 1.0, 0.0] {
       miss = @lineup.widest_miss(shift, turn_by(common.middle + side * common.half_width))
-      if miss.length > @reach() + rounding { allowed.push_unique(try @turns_for(miss.pair)) }
+      if miss.length > @comparison.padded_tolerance() + rounding {
+        allowed.push_unique(try @turns_for(miss.pair))
+      }
     }
 
     if allowed.size == count {
@@ -172,7 +174,11 @@ pub fn Sieve.forecast(edit self, shift: Shift) -> Forecast? {
 }
 
 fn Sieve.turns_for(self, pair: Pair) -> Arc? {
-  arcs.between(@comparison.from.spokes[pair.source], @comparison.to.spokes[pair.target], @reach())
+  arcs.between(
+    @comparison.from.spokes[pair.source],
+    @comparison.to.spokes[pair.target],
+    @comparison.padded_tolerance(),
+  )
 }
 
 fn Sieve.mislabeled(self, shift: Shift) -> Pair? {
