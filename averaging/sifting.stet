@@ -4,8 +4,8 @@
 
 part of groups
 
-import ../search/closest
 import ../search/lineup { Lineup }
+import ../search/shuffle
 import ../search/sieve { Sieve }
 
 // Two vertices that may each move by the tolerance can close a gap of twice that.
@@ -36,7 +36,7 @@ fn Averager.average_with_sifted_mirror(self, cyclic: Action, edit many: Sieve) -
 
   // In a random order, few mirrors are the best so far.
   var best: Candidate? = none, limit = @widest_closable()
-  for at in closest.scattered(many.shifts.size) {
+  for at in shuffle.indexes(many.shifts.size) {
     shift = many.shifts[at]
 
     // Each of the group's mirrors has to undo itself. If a pairing doesn't, it merges vertices.

@@ -68,7 +68,7 @@ fn Averager.best_shift(self, order: Int, edit many: Rotations) -> Shift? {
 
   // In a random order, few shifts are the best so far.
   var tied = List<Shift>(), least = (F64.infinity(), 0.0), limit = @widest_closable()
-  for at in closest.scattered(shifts.size) {
+  for at in shuffle.indexes(shifts.size) {
     shift = shifts[at]
     if not @spares_anchor(shift, turns) { continue }
 

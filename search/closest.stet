@@ -3,10 +3,10 @@
 // Along a dense curve, a loose pairing can slide every point a few places past its true partner. No
 // swap of two partners undoes that, since the whole curve has to slide back at once.
 
-import random
 import ../geometry/motion { Vector }
 import ../geometry/ring { Spoke }
 import ./pool { Pool }
+import ./shuffle
 
 // A source chooses among its own partner and this many targets, so the work for each doesn't grow
 // with the number that are within the tolerance.
@@ -57,17 +57,11 @@ fn cheapest(take offers: List<List<Offer>>) -> List<Int> {
     best_bids: List<Bid?>.filled(size, none),
   }
 
-  for source in scattered(size) { market.add(source) }
+  // Going along a curve would push each shortage of targets ahead of it, and the chains that make
+  // room would get ever longer.
+  for source in shuffle.indexes(size) { market.add(source) }
 
   market.partners
-}
-
-// An order in which to pair sources. Going along a curve would push each shortage of targets ahead
-// of it, and the chains that make room would get ever longer.
-pub fn scattered(count: Int) -> List<Int> {
-  var order = List.filled_by(count, at => at), rng = random.new(0)
-  rng.shuffle(edit order)
-  order
 }
 
 fn Market.add(edit self, source: Int) {

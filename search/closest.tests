@@ -1,4 +1,5 @@
 import graph
+import random
 import vectors { vec2 }
 
 fn target_at(offset: Vector, label: Str = "") -> Spoke {

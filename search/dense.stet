@@ -63,7 +63,7 @@ pub fn other_symmetries(comparison: Comparison, known: [Match]) -> List<Match> {
     return matches
   }
 
-  var matcher = Matcher.scattered(comparison), matches = List<Match>()
+  var matcher = Matcher.shuffled(comparison), matches = List<Match>()
   var visits_left = passes_off_peak * comparison.to.spokes.size
   for hill in overlap.hills() {
     if known_angles.any(angle => hill.extent().has(angle)) { continue }
@@ -80,7 +80,7 @@ pub fn best_match(comparison: Comparison) -> Match? {
   claim if result is some(found) { comparison.is_met_by(found) }
 
   // Unlike a loose symmetry, a loose congruence mustn't be missed, however long it takes to find.
-  var matcher = Matcher.scattered(comparison), visits_left = Int.max_value()
+  var matcher = Matcher.shuffled(comparison), visits_left = Int.max_value()
   for hill in Overlap(comparison).hills() {
     if match_on(hill, comparison, edit matcher, edit visits_left) is some(found) { return found }
   }

@@ -5,9 +5,9 @@ import ../geometry/motion { Vector, turn_by }
 import ../geometry/ring { Spoke, rounding }
 import ../geometry/verify { Match }
 import ./arcs { Arc }
-import ./closest
 import ./comparison { Comparison }
 import ./pool { Pool }
+import ./shuffle
 
 // Spokes are named by their positions in the rings. The state is kept between calls, so that ruling
 // out a turn needn't cost a pass over the ring.
@@ -57,10 +57,11 @@ pub fn Matcher.new(sources: [Spoke], targets: [Spoke]) -> Matcher {
   }
 }
 
-// A matcher for dense sets. For others, the ring's order is faster, since it suits the cache.
-pub fn Matcher.scattered(comparison: Comparison) -> Matcher {
+// A matcher for dense sets, where pairing the sources in order along a curve would make ever longer
+// chains. For others, the ring's order is faster, since it suits the cache.
+pub fn Matcher.shuffled(comparison: Comparison) -> Matcher {
   var matcher = Matcher(comparison.from.spokes, comparison.to.spokes)
-  matcher.waiting = closest.scattered(matcher.waiting.size)
+  matcher.waiting = shuffle.indexes(matcher.waiting.size)
   matcher
 }
 
