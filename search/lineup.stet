@@ -3,6 +3,7 @@
 import ../geometry/motion { Vector, flip_if }
 import ./comparison
 import ./shifts { Pair, Shift }
+import ./suspects { Suspects }
 
 // Enough to hold a suspect from each part of a shape, and few enough to look at for every shift.
 const most_suspects = 32
@@ -18,13 +19,13 @@ pub type Lineup {
   forward: List<Spot>,
   backward: List<Spot>,
 
-  // The worst pairs of the latest passes. Each end of one is likely to be bad in other shifts too.
-  suspects: List<Pair> = [],
+  pub readonly suspects: Suspects,  // These are the worst pairs of the latest passes.
 }
 
 pub fn Lineup.new(sources: [Vector], targets: [Vector]) -> Lineup {
   forward = spots(targets + targets)
-  Lineup { sources: spots(sources), backward: forward.reversed(), forward }
+  suspects = Suspects(most_suspects)
+  Lineup { sources: spots(sources), backward: forward.reversed(), forward, suspects }
 }
 
 fn spots(places: [Vector]) -> List<Spot> {
@@ -40,20 +41,11 @@ fn Lineup.partners(self, shift: Shift) -> [Spot] {
   }
 }
 
-pub fn Lineup.suspect(edit self, pair: Pair) {
-  @suspects.push(pair)
-  if @suspects.size > most_suspects { _ = @suspects.remove(0) }
-}
-
-// The pairs of a shift that are worth a look before the rest.
-pub fn Lineup.suspects_in(self, shift: Shift) -> List<Pair> {
-  @suspects.map(pair => shift.pair_from(pair.source))
-    + @suspects.map(pair => shift.pair_onto(pair.target))
-}
+pub fn Lineup.suspect(edit self, pair: Pair) { @suspects.add(pair) }
 
 // The suspect whose radii differ most. No turn brings it closer than that.
 pub fn Lineup.widest_gap(self, shift: Shift) -> Miss? {
-  @suspects_in(shift)
+  @suspects.pairs_in(shift)
     .map(pair => Miss {
       pair,
       length: (@sources[pair.source].radius - @forward[pair.target].radius).abs(),

@@ -13,8 +13,9 @@ import ./arcs { Arc }
 import ./comparison { Comparison }
 import ./dense
 import ./matcher { Matcher }
-import ./shifts { Shift }
+import ./shifts { Pair, Shift }
 import ./sieve { Sieve }
+import ./suspects { Suspects }
 
 // Up to either of these, it's quick enough to try every shift.
 const few_shifts = 64
@@ -26,12 +27,8 @@ const few_spared = 5
 // Finds the matches from one shape to another. Two of them may have nearly the same motion.
 pub type Search {
   comparison: Comparison,
-  shifts: List<Shift>,  // These haven't been tried yet. The likeliest is last.
-
-  // The two spokes that ended the last walk round the rings. Looking at them first keeps one flaw
-  // in either of two very regular shapes from costing such a walk for every shift.
-  source_suspect: Int = 0,
-  target_suspect: Int = 0,
+  shifts: List<Shift>,               // These haven't been tried yet. The likeliest is last.
+  suspects: Suspects = Suspects(1),  // This is the pair that ended the last walk round the rings.
 
   matcher: Matcher? = none,  // A polygon has none, since its vertices have to stay in order.
 
@@ -254,19 +251,16 @@ fn Search.match_in_order(edit self, shift: Shift) -> Match? {
 fn Search.could_fit(edit self, shift: Shift) -> Bool {
   size = @comparison.from.spokes.size
   turn = turn_by(shift.window.middle)
-
-  onto_suspect = shift.pair_onto(@target_suspect).source
-  if @rules_out(onto_suspect, @target_suspect, turn, shift.window) { return false }
+  if @suspects.rule_out(shift, pair => @is_hopeless(pair, turn, shift.window)) { return false }
 
   // A flaw that spoils a run of pairs spoils nearly the same run at the next shift, so the walk
   // goes out from the suspect in both directions.
+  start = @suspects.latest()?.source else 0
   for count in 0..size {
     away = if count % 2 == 0 { count / 2 } else { size - (count + 1) / 2 }
-    at = (@source_suspect + away) % size
-    partner = shift.pair_from(at).target
-    if @rules_out(at, partner, turn, shift.window) {
-      if count > 0 { @target_suspect = partner }
-      @source_suspect = at
+    pair = shift.pair_from((start + away) % size)
+    if @is_hopeless(pair, turn, shift.window) {
+      @suspects.add(pair)
       return false
     }
   }
@@ -275,9 +269,9 @@ fn Search.could_fit(edit self, shift: Shift) -> Bool {
 }
 
 // `turn` is the middle of the window.
-fn Search.rules_out(self, source: Int, target: Int, turn: Vector, window: Arc) -> Bool {
-  spoke = @comparison.from.spokes[source]
-  partner = @comparison.to.spokes[target]
+fn Search.is_hopeless(self, pair: Pair, turn: Vector, window: Arc) -> Bool {
+  spoke = @comparison.from.spokes[pair.source]
+  partner = @comparison.to.spokes[pair.target]
   tolerance = @comparison.padded_tolerance()
   miss = (spoke.offset.rotate(turn) - partner.offset).length()
   miss > tolerance + spoke.radius * window.half_width

@@ -127,11 +127,11 @@ fn Sieve.has_one_near(self, matches: [Match], turn: Vector, distance: F64) -> Bo
 // The farthest apart that a turn leaves one of a shift's pairs, or none if that's over `limit`.
 pub fn Sieve.miss_within(edit self, limit: F64, shift: Shift, turn: Vector) -> F64? {
   (from, to) = (@comparison.from.spokes[..], @comparison.to.spokes[..])
-  for pair in @lineup.suspects_in(shift) {
-    if (from[pair.source].offset.rotate(turn) - to[pair.target].offset).length() > limit {
-      return none
-    }
-  }
+  is_ruled_out = @lineup.suspects.rule_out(shift, pair => {
+    (from[pair.source].offset.rotate(turn) - to[pair.target].offset).length() > limit
+  })
+
+  if is_ruled_out { return none }
 
   miss = @lineup.widest_miss(shift, turn).length
   if miss <= limit { miss } else { none }
@@ -140,7 +140,7 @@ pub fn Sieve.miss_within(edit self, limit: F64, shift: Shift, turn: Vector) -> F
 // What `Comparison.fit` would make of a shift, in a small share of the time.
 pub fn Sieve.forecast(edit self, shift: Shift) -> Forecast? {
   var allowed: List<Arc> = [shift.window]
-  for pair in @lineup.suspects_in(shift) { allowed.push(try @turns_for(pair)) }
+  for pair in @lineup.suspects.pairs_in(shift) { allowed.push(try @turns_for(pair)) }
 
   var common = try arcs.common(allowed)
   if @mislabeled(shift) is some(pair) {
