@@ -57,7 +57,7 @@ pub fn most_symmetric(shape: Shape, tolerance: F64) -> Candidate {
   places = shape.points.map(point => point.position())
   offsets = places.map(place => (place - around.center) / around.unit)
   rotations = Search(shape, shape, tolerance, false)
-  averager = Averager { shape, tolerance, around, offsets, is_dense: rotations.is_dense() }
+  averager = Averager { shape, tolerance, around, offsets, is_dense: rotations is :dense_set(_) }
   steps = averager.steps_for(rotations)
   var mirrors = averager.mirrors_to_try()
 
@@ -91,10 +91,9 @@ pub fn size_of(group: Group) -> Int {
 }
 
 fn Averager.steps_for(self, take rotations: Search) -> List<Step> {
-  if rotations.needs_sieve() {
-    @sifted_steps(rotations.sieve())
-  } else {
-    @steps_to_try(rotations.symmetries())
+  match take rotations {
+    :sieved_polygon(scan) => @sifted_steps(scan.into_sieve())
+    other => @steps_to_try(other.symmetries())
   }
 }
 
@@ -244,16 +243,17 @@ fn Averager.ring_shift(self, order: Int, turn: Vector) -> List<Int>? {
 }
 
 fn Averager.mirrors_to_try(self) -> Mirrors {
-  flips = Search(@shape, @shape, @tolerance, true)
-  if flips.needs_sieve() { return :unsifted(flips.sieve()) }
-
-  var mirrors = flips.symmetries()
-  if @is_dense {
-    mirrors.sort_by(mirror => mirror.error)
-    mirrors.truncate(most_dense_mirrors)
+  match Search(@shape, @shape, @tolerance, true) {
+    :plain_polygon(scan) => :listed(scan.all_matches())
+    :sieved_polygon(scan) => :unsifted(scan.into_sieve())
+    :sparse_set(sparse) => :listed(sparse.all_matches())
+    :dense_set(dense) => {
+      var closest = dense.symmetries()
+      closest.sort_by(mirror => mirror.error)
+      closest.truncate(most_dense_mirrors)
+      :listed(closest)
+    }
   }
-
-  :listed(mirrors)
 }
 
 // Adds a mirror to a cyclic action. Of those that work, it takes the one that moves points least.

@@ -2,6 +2,8 @@
 
 import random { Rng }
 import ../geometry/shape { Point }
+import ../search/comparison { Comparison }
+import ../search/scan { Scan }
 import ../test/helpers/curves { polar, traced }
 import ../tests/figures { fine_polygon, jittered, relisted }
 
@@ -28,7 +30,7 @@ fn lapped_polygon(edit rng: Rng, tolerance: F64) -> Shape {
 
 fn expect_keeps_steps(shape: Shape, tolerance: F64) {
   averager = averager_for(shape, tolerance)
-  sifted = averager.sifted_steps(Search(shape, shape, tolerance, false).sieve())
+  sifted = averager.sifted_steps(Scan(Comparison(shape, shape, tolerance, false)).into_sieve())
   largest = sifted.first_where(step => averager.can_be_exact(step.partners, step.order))
     else panic("the identity is exact")
   for step in averager.steps_to_try(search.self_matches(shape, tolerance, false)) {
@@ -62,7 +64,7 @@ test "sifting finds the mirror that moves the vertices least" (seed: u64) {
   averager = averager_for(shape, tolerance)
   steps = averager.steps_to_try(search.self_matches(shape, tolerance, false))
   mirrors = search.self_matches(shape, tolerance, true)
-  var many = Search(shape, shape, tolerance, true).sieve()
+  var many = Scan(Comparison(shape, shape, tolerance, true)).into_sieve()
   for step in steps {
     action = Action.cyclic(step.order, step.partners)
     if averager.average(action, :cyclic(step.order)) is none { continue }

@@ -30,6 +30,19 @@ pub fn Comparison.new(
   Comparison { source, target, tolerance, is_mirrored, from, to: Ring(target, unit) }
 }
 
+pub spec fn Comparison.is_for(
+  self,
+  source: Shape,
+  target: Shape,
+  tolerance: F64,
+  is_mirrored: Bool,
+) -> Bool {
+  identical(@source, source)
+    and identical(@target, target)
+    and identical(@tolerance, tolerance)
+    and @is_mirrored == is_mirrored
+}
+
 pub spec fn Comparison.is_met_by(self, found: Match) -> Bool {
   found.pairs_points(@source, @target, @tolerance) and found.motion.is_mirrored == @is_mirrored
 }

@@ -6,7 +6,7 @@
 
 import math { tau }
 import ../geometry/motion { angle_of, turn_by }
-import ../geometry/ring { Spoke }
+import ../geometry/ring { Spoke, rounding }
 import ../geometry/verify { Match }
 import ./arcs { Arc }
 import ./bands { Bands }
@@ -15,6 +15,7 @@ import ./comparison { Comparison }
 import ./matcher { Matcher }
 import ./overlap { Hill, Overlap }
 import ./pool { Pool }
+import ./sparse { Sparse }
 
 // A set is dense if somewhere it's as crowded as a curve that has a point every tolerance, for this
 // many tolerances each way. Sets that are less crowded can afford a search from each landing.
@@ -23,6 +24,38 @@ const stretch = 8
 // An unevenly spaced circle nearly fits at every turn, and ruling each one out would take minutes.
 // So after this many passes over the points, loose symmetries are only looked for at the peaks.
 const passes_off_peak = 200
+
+// `spacing` is the least distance between targets with the same label, with a stack counted as one.
+pub data Dense { comparison: Comparison, spacing: F64 }
+
+pub fn Dense.any_match(self) -> Match? {
+  claim if result is some(found) { @comparison.is_met_by(found) }
+
+  var close = @close_search()
+  close.any_match() else best_match(@comparison)
+}
+
+// The source and the target have to be the same shape.
+pub fn Dense.symmetries(self) -> List<Match> {
+  claim every found in result { @comparison.is_met_by(found) }
+
+  var close = @close_search()
+  var matches = close.all_matches()
+  matches.append(other_symmetries(@comparison, matches))
+  matches
+}
+
+// The search for matches whose error is under an eighth of the spacing. The set isn't dense at that
+// tolerance, so none of those is missed.
+fn Dense.close_search(self) -> Sparse {
+  claim every found: Match {
+    if result.scan.comparison.is_met_by(found) { @comparison.is_met_by(found) }
+  }
+
+  close = (@spacing / 8.0 + 2.0 * rounding) * @comparison.to.unit
+  tolerance = if close < @comparison.tolerance { close } else { @comparison.tolerance }
+  Sparse(Comparison(@comparison.source, @comparison.target, tolerance, @comparison.is_mirrored))
+}
 
 // The least distance between two places that have targets with the same label. It's none unless the
 // targets are dense.
@@ -54,7 +87,7 @@ fn without_stacks(spokes: [Spoke]) -> List<Spoke> {
 }
 
 // A set's symmetries other than the `known` ones, which need no second search.
-pub fn other_symmetries(comparison: Comparison, known: [Match]) -> List<Match> {
+fn other_symmetries(comparison: Comparison, known: [Match]) -> List<Match> {
   claim every found in result { comparison.is_met_by(found) }
 
   known_angles = known.map(one => angle_of(one.motion.turn))
@@ -76,7 +109,7 @@ pub fn other_symmetries(comparison: Comparison, known: [Match]) -> List<Match> {
 }
 
 // A match from the highest hill that has one.
-pub fn best_match(comparison: Comparison) -> Match? {
+fn best_match(comparison: Comparison) -> Match? {
   claim if result is some(found) { comparison.is_met_by(found) }
 
   // Unlike a loose symmetry, a loose congruence mustn't be missed, however long it takes to find.

@@ -3,7 +3,7 @@
 import random
 import ../geometry/shape { Shape }
 import ../tests/figures { fine_polygon, jittered, moved }
-import ./search { Search }
+import ./scan { Scan }
 
 test "a shift that fits is only left out as a repeat of a closer one" (
   seed: u64,
@@ -12,7 +12,7 @@ test "a shift that fits is only left out as a repeat of a closer one" (
   var rng = random.new(seed)
   tolerance = 1e-9 + rng.float().powi(2)
   shape = fine_polygon(edit rng, tolerance)
-  var many = Search(shape, shape, tolerance, is_mirrored).sieve()
+  var many = Scan(Comparison(shape, shape, tolerance, is_mirrored)).into_sieve()
   kept = many.closest_matches(many.shifts)
   radius = many.comparison.to.radius() * many.comparison.to.unit
   for found in many.shifts.filter_map(shift => many.comparison.fit(shift.pairing())) {
@@ -29,7 +29,7 @@ test "a forecast has the turn and the error of its match" (seed: u64, is_mirrore
   source = fine_polygon(edit rng, tolerance)
   bent = jittered(edit rng, source.points, 1.1 * tolerance * rng.float())
   target = Shape.polygon(moved(bent, rng.float(), 2.0, 5.0))
-  var many = Search(source, target, tolerance, is_mirrored).sieve()
+  var many = Scan(Comparison(source, target, tolerance, is_mirrored)).into_sieve()
   for shift in copy many.shifts {
     (forecast, found) = (many.forecast(shift), many.comparison.fit(shift.pairing()))
     expect (forecast is none) == (found is none)
