@@ -15,7 +15,7 @@ import ../search/search { Search }
 import ./cycles { Step }
 import ./orbits { Action, Element, Generator }
 import ./regroup
-import ./symmetrized { Candidate, Evidence, Group }
+import ./symmetrized { Candidate, Evidence, Group, size_of }
 import ./tighten
 import ./untangle
 
@@ -74,20 +74,10 @@ pub fn most_symmetric(shape: Shape, tolerance: F64) -> Candidate {
     }
 
     made = dihedral else cyclic
-    if (size_of(made.group), -made.largest_move) > (size_of(best.group), -best.largest_move) {
-      best = made
-    }
+    if made.is_better_than(best) { best = made }
   }
 
   best
-}
-
-pub fn size_of(group: Group) -> Int {
-  match group {
-    :cyclic(order) => order
-    :dihedral(order) => 2 * order
-    :every_rotation => Int.max_value()
-  }
 }
 
 fn Averager.steps_for(self, take rotations: Search) -> List<Step> {

@@ -11,6 +11,15 @@ import ../geometry/walk { Walk }
 // `cyclic(n)` has n rotations, counting the identity, and `dihedral(n)` has n mirror lines as well.
 pub type Group = cyclic(Int) | dihedral(Int) | every_rotation
 
+// The number of motions in a group.
+pub fn size_of(group: Group) -> Int {
+  match group {
+    :cyclic(order) => order
+    :dihedral(order) => 2 * order
+    :every_rotation => Int.max_value()
+  }
+}
+
 // `shape` has all the symmetries of `group`, up to rounding.
 pub type Symmetrized {
   pub readonly shape: Shape,
@@ -28,6 +37,11 @@ pub type Candidate {
   pub readonly group: Group,
   pub readonly largest_move: F64,
   pub readonly evidence: Evidence,
+}
+
+// A larger group is better. Of two that are the same size, the one with the smaller move is.
+pub fn Candidate.is_better_than(self, other: Candidate) -> Bool {
+  (size_of(@group), -@largest_move) > (size_of(other.group), -other.largest_move)
 }
 
 // How a group is meant to pair a shape's points: by its smallest rotation about `center`, and by a

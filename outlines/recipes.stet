@@ -1,8 +1,7 @@
 // Chooses the group to give an outline, and how that group acts on its line.
 
 import math { pi, tau }
-import ../averaging/groups { size_of }
-import ../averaging/symmetrized { Candidate, Evidence, Group }
+import ../averaging/symmetrized { Candidate, Evidence, Group, size_of }
 import ../geometry/motion { Motion }
 import ../geometry/ring { Ring }
 import ../geometry/shape { Shape }
@@ -74,9 +73,7 @@ pub fn most_symmetric(shape: Shape, tolerance: F64) -> Candidate {
       if at == 0 or not recipe.cuts_like(recipes[at - 1]) { motifs = recipe.cut(rough) }
 
       made = recipe.finish(motifs, rough) else continue
-      if (size_of(made.group), -made.largest_move) > (size_of(best.group), -best.largest_move) {
-        best = made
-      }
+      if made.is_better_than(best) { best = made }
     }
   }
 
