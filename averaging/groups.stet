@@ -3,7 +3,7 @@
 // Near symmetries needn't form a group, since the errors of two can add up to more than the
 // tolerance. So this tries the groups that a rotation and a mirror generate, largest first.
 
-part sifting, steps
+part steps
 
 import math { tau }
 import ../geometry/motion { Vector, turn_by }
@@ -13,18 +13,15 @@ import ../geometry/verify { Match }
 import ../search/bands { Bands }
 import ../search/search { Search }
 import ./cycles { Step }
-import ./orbits { Action, Element, Generator }
+import ./mirrors { Mirrors }
+import ./orbits { Action }
 import ./regroup
 import ./symmetrized { Candidate, Evidence, Group, size_of }
 import ./tighten
 import ./untangle
 
-// A dense ring has thousands of mirrors that give much the same average, so only the closest are
-// tried.
-const most_dense_mirrors = 100
-
 // `offsets` has the points in the shape's order, measured from the center in the ring's unit.
-type Averager {
+pub data Averager {
   shape: read Shape,
   tolerance: F64,
   around: Ring,
@@ -32,11 +29,9 @@ type Averager {
   is_dense: Bool,
 }
 
-spec fn Averager.is_met_by(self, made: Candidate) -> Bool {
+pub spec fn Averager.is_met_by(self, made: Candidate) -> Bool {
   made.is_near(@shape, @tolerance) and made.has_group(@shape)
 }
-
-type Mirrors = listed(List<Match>) | unsifted(Sieve)
 
 // Averages over the largest group that moves no point too far. Of two that are the same size, it
 // takes the one that moves the points less.
@@ -59,7 +54,7 @@ pub fn most_symmetric(shape: Shape, tolerance: F64) -> Candidate {
   rotations = Search(shape, shape, tolerance, false)
   averager = Averager { shape, tolerance, around, offsets, is_dense: rotations is :dense_set(_) }
   steps = averager.steps_for(rotations)
-  var mirrors = averager.mirrors_to_try()
+  var mirrors = Mirrors.of(shape, tolerance)
 
   var best = symmetrized.check(shape, places, :cyclic(1), no_pairings, tolerance)
     else panic("no point moved")
@@ -68,12 +63,7 @@ pub fn most_symmetric(shape: Shape, tolerance: F64) -> Candidate {
 
     action = averager.cyclic_action(step) else continue
     cyclic = averager.average(action, :cyclic(action.order)) else continue
-    dihedral = match edit mirrors {
-      :listed(listed) => averager.average_with_mirror(action, listed)
-      :unsifted(many) => averager.average_with_sifted_mirror(action, edit many)
-    }
-
-    made = dihedral else cyclic
+    made = mirrors.best_average(averager, action) else cyclic
     if made.is_better_than(best) { best = made }
   }
 
@@ -150,13 +140,16 @@ fn Averager.steps_from(self, rotation: Match) -> List<Step> {
 }
 
 // The tolerance in the ring's unit.
-fn Averager.scaled_tolerance(self) -> F64 { @tolerance / @around.unit }
+pub fn Averager.scaled_tolerance(self) -> F64 { @tolerance / @around.unit }
 
 // The same, with room for rounding, so that a search rules out nothing that would pass the check.
-fn Averager.padded_tolerance(self) -> F64 { @scaled_tolerance() + rounding }
+pub fn Averager.padded_tolerance(self) -> F64 { @scaled_tolerance() + rounding }
+
+// Two vertices that may each move by the tolerance can close a gap of twice that.
+pub fn Averager.widest_closable(self) -> F64 { 2.0 * @padded_tolerance() }
 
 // A point may land the tolerance from its partner, and then each may move by as much again.
-fn Averager.leeway(self) -> F64 { 3.0 * @scaled_tolerance() + rounding }
+pub fn Averager.leeway(self) -> F64 { 3.0 * @scaled_tolerance() + rounding }
 
 fn Averager.largest_miss(self, partners: [Int], turn: Vector) -> F64 {
   var largest = 0.0
@@ -232,44 +225,7 @@ fn Averager.ring_shift(self, order: Int, turn: Vector) -> List<Int>? {
   partners
 }
 
-fn Averager.mirrors_to_try(self) -> Mirrors {
-  match Search(@shape, @shape, @tolerance, true) {
-    :plain_polygon(scan) => :listed(scan.all_matches())
-    :sieved_polygon(scan) => :unsifted(scan.into_sieve())
-    :sparse_set(sparse) => :listed(sparse.all_matches())
-    :dense_set(dense) => {
-      var closest = dense.symmetries()
-      closest.sort_by(mirror => mirror.error)
-      closest.truncate(most_dense_mirrors)
-      :listed(closest)
-    }
-  }
-}
-
-// Adds a mirror to a cyclic action. Of those that work, it takes the one that moves points least.
-fn Averager.average_with_mirror(self, cyclic: Action, mirrors: [Match]) -> Candidate? {
-  claim if result is some(made) { @is_met_by(made) }
-
-  turned = cyclic.generators[0].partners
-  var best: Candidate? = none
-  for mirror in mirrors {
-    partners = match @shape.kind {
-      :polygon | :outline => mirror.partners
-      :point_set => untangle.mirror_partners(mirror, turned, @offsets)
-    }
-
-    element = Element { steps: 0, is_mirrored: true }
-    generators = cyclic.generators + [Generator { element, partners }]
-    action = Action { order: cyclic.order, generators, mirror_turn: mirror.motion.turn }
-    made = @average(action, :dihedral(action.order)) else continue
-    if made.largest_move == 0.0 { return made }
-    if made.largest_move < (best?.largest_move else F64.infinity()) { best = made }
-  }
-
-  best
-}
-
-fn Averager.average(self, action: Action, group: Group) -> Candidate? {
+pub fn Averager.average(self, action: Action, group: Group) -> Candidate? {
   var places = List<Vector>()
   for i, offset in action.average(@offsets) {
     // A point that's off only by rounding stays put, so a symmetric shape comes back unchanged.

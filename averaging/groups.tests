@@ -63,14 +63,14 @@ test "sifting finds the mirror that moves the vertices least" (seed: u64) {
   shape = fine_polygon(edit rng, tolerance)
   averager = averager_for(shape, tolerance)
   steps = averager.steps_to_try(search.self_matches(shape, tolerance, false))
-  mirrors = search.self_matches(shape, tolerance, true)
-  var many = Scan(Comparison(shape, shape, tolerance, true)).into_sieve()
+  var listed = Mirrors.listed(search.self_matches(shape, tolerance, true))
+  var in_sieve = Mirrors.in_sieve(Scan(Comparison(shape, shape, tolerance, true)).into_sieve())
   for step in steps {
     action = Action.cyclic(step.order, step.partners)
     if averager.average(action, :cyclic(step.order)) is none { continue }
 
-    plain = averager.average_with_mirror(action, mirrors)
-    sifted = averager.average_with_sifted_mirror(action, edit many)
+    plain = listed.best_average(averager, action)
+    sifted = in_sieve.best_average(averager, action)
     expect (sifted?.largest_move else -1.0).is_near(plain?.largest_move else -1.0, 1e-11)
   }
 }

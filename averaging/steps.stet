@@ -7,6 +7,8 @@ part of groups
 
 import ../search/arcs { Arc }
 import ../search/shifts { Shift }
+import ../search/shuffle
+import ../search/sieve { Sieve }
 
 // A *slide* is a shift that isn't a reversal. Slides with the same *stride* have the same cycles.
 type Rotations {
