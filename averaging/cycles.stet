@@ -1,10 +1,13 @@
 // The cycles of a pairing, which say what comes of repeating it.
 
 import math { tau }
+import ../geometry/motion { Vector, turn_by }
 import ../geometry/verify { Match }
 
 // A pairing that's meant for a turn by 1/`order` of a circle.
 pub data Step { order: Int, partners: List<Int> }
+
+pub fn Step.turn(self) -> Vector { turn_by(tau / F64(@order)) }
 
 // The smallest turn that comes of repeating a rotation, going by the cycle of the point `leader`.
 // Noise can bend a rotation's angle toward another order's, but it can't change a cycle's length.

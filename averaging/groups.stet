@@ -13,12 +13,11 @@ import ../geometry/verify { Match }
 import ../search/bands { Bands }
 import ../search/search { Search }
 import ./cycles { Step }
+import ./mending { Mending }
 import ./mirrors { Mirrors }
 import ./orbits { Action }
-import ./regroup
+import ./ranks { Rank }
 import ./symmetrized { Candidate, Evidence, Group, size_of }
-import ./tighten
-import ./untangle
 
 // `offsets` has the points in the shape's order, measured from the center in the ring's unit.
 pub data Averager {
@@ -53,15 +52,17 @@ pub fn most_symmetric(shape: Shape, tolerance: F64) -> Candidate {
   offsets = places.map(place => (place - around.center) / around.unit)
   rotations = Search(shape, shape, tolerance, false)
   averager = Averager { shape, tolerance, around, offsets, is_dense: rotations is :dense_set(_) }
+  mending = Mending.after(rotations)
   steps = averager.steps_for(rotations)
   var mirrors = Mirrors.of(shape, tolerance)
 
   var best = symmetrized.check(shape, places, :cyclic(1), no_pairings, tolerance)
     else panic("no point moved")
-  for step in steps {
+  for step in take steps {
     if 2 * step.order < size_of(best.group) { break }
 
-    action = averager.cyclic_action(step) else continue
+    mended = mending.apply(averager, step) else continue
+    action = Action.cyclic(mended.order, mended.partners)
     cyclic = averager.average(action, :cyclic(action.order)) else continue
     made = mirrors.best_average(averager, action) else cyclic
     if made.is_better_than(best) { best = made }
@@ -83,23 +84,32 @@ fn Averager.identity_step(self) -> Step {
 
 // A step for each order that some rotation suggests, from the largest down to 1.
 fn Averager.steps_to_try(self, take rotations: List<Match>) -> List<Step> {
-  var by_order = Map<Int, List<List<Int>>>()
-  by_order[1] = [@identity_step().partners]
+  var by_order = Map<Int, List<Step>>()
+  by_order[1] = [@identity_step()]
   for rotation in take rotations {
     for step in take @steps_from(rotation) {
-      by_order.get_or_insert(step.order, []).push_unique(step.partners)
+      by_order.get_or_insert(step.order, []).push_unique(step)
     }
   }
 
   if @is_dense {
-    for step in take @round_steps() {
-      by_order.get_or_insert(step.order, []).push_unique(step.partners)
-    }
+    for step in take @round_steps() { by_order.get_or_insert(step.order, []).push_unique(step) }
   }
 
-  var steps = by_order.map((order, pairings) => @best_step(order, pairings))
+  var steps = by_order.map((_, rivals) => best_of(self, rivals))
   steps.sort_by(step => -step.order)
   steps
+}
+
+// Of two that tie, it's the first.
+fn best_of(averager: Averager, rivals: [Step]) -> Step {
+  var best = 0, best_rank = Rank.of(averager, rivals[0])
+  for at in 1..rivals.size {
+    rank = Rank.of(averager, rivals[at])
+    if rank.is_better_than(best_rank) { (best, best_rank) = (at, rank) }
+  }
+
+  rivals[best]
 }
 
 // On a dense circle, the smallest rotation moves the points less than noise does, so the search
@@ -110,15 +120,13 @@ fn Averager.round_steps(self) -> List<Step> {
   for order in 2..=bands.rim_size {
     if bands.rim_size % order != 0 { continue }
 
-    angle = tau / F64(order)
-    partners = @around.partners_in(@around, bands.pairing(@around, false, angle))
-    if @largest_miss(partners, turn_by(angle)) > @scaled_tolerance() { continue }
+    pairing = bands.pairing(@around, false, tau / F64(order))
+    step = Step { order, partners: @around.partners_in(@around, pairing) }
+    if ranks.largest_miss(self, step) > @scaled_tolerance() { continue }
 
     // So small a turn fits many curves that aren't round, and regrouping those would be slow to
     // fail.
-    if @average(Action.cyclic(order, partners), :cyclic(order)) is not none {
-      steps.push(Step { order, partners })
-    }
+    if @can_be_exact(step.partners, order) { steps.push(step) }
   }
 
   steps
@@ -133,7 +141,7 @@ fn Averager.steps_from(self, rotation: Match) -> List<Step> {
   }
 
   steps.retain(step => {
-    step.order > 1 and @largest_miss(step.partners, turn_by(tau / F64(step.order))) <= @leeway()
+    step.order > 1 and ranks.largest_miss(self, step) <= @leeway()
   })
 
   steps
@@ -150,80 +158,6 @@ pub fn Averager.widest_closable(self) -> F64 { 2.0 * @padded_tolerance() }
 
 // A point may land the tolerance from its partner, and then each may move by as much again.
 pub fn Averager.leeway(self) -> F64 { 3.0 * @scaled_tolerance() + rounding }
-
-fn Averager.largest_miss(self, partners: [Int], turn: Vector) -> F64 {
-  var largest = 0.0
-  for point, partner in partners {
-    largest = max(largest, (@offsets[point].rotate(turn) - @offsets[partner]).length())
-  }
-
-  largest
-}
-
-fn Averager.best_step(self, order: Int, pairings: [List<Int>]) -> Step {
-  partners = pairings.min_by(pairing => @rank(pairing, order)) else panic("an order has a pairing")
-  Step { order, partners }
-}
-
-// Of the steps of one order, the best drifts least, and then misses least.
-fn Averager.rank(self, partners: [Int], order: Int) -> (F64, F64) {
-  turn = turn_by(tau / F64(order))
-  (@drift(partners, turn), @largest_miss(partners, turn))
-}
-
-// Mends the step's pairing, so that repeating it brings each point home.
-fn Averager.cyclic_action(self, step: Step) -> Action? {
-  Step { order, partners } = step
-  mended = match @shape.kind {
-    :polygon | :outline => partners
-    :point_set if @is_dense => try regroup.rotation_partners(step, @around, @padded_tolerance())
-    :point_set => {
-      turn = turn_by(tau / F64(order))
-      slides = @drift(partners, turn) > 0.0
-      start = if slides { @ring_shift(order, turn) else partners } else { partners }
-      untangle.rotation_partners(tighten.partners_for(turn, start, @around), order, @offsets)
-    }
-  }
-
-  Action.cyclic(order, mended)
-}
-
-// How many places a pairing slides round the center, beyond what `turn` accounts for. That can
-// happen on a dense stroke, and then repeating the pairing never brings a point home.
-fn Averager.drift(self, partners: [Int], turn: Vector) -> F64 {
-  var total = 0.0
-  for point, partner in partners { total += @slip(point, partner, turn) }
-
-  (total / tau).abs().round()
-}
-
-// The angle from a point, once it's turned, to its partner.
-fn Averager.slip(self, point: Int, partner: Int, turn: Vector) -> F64 {
-  if not @has_direction(point) { return 0.0 }
-
-  turned = @offsets[point].rotate(turn)
-  turned.cross(@offsets[partner]).atan2(turned.dot(@offsets[partner]))
-}
-
-// A point that every turn leaves within the tolerance has no direction to speak of.
-fn Averager.has_direction(self, point: Int) -> Bool {
-  2.0 * @offsets[point].length() > @padded_tolerance()
-}
-
-// Shifts each label's points round the ring by a share of their number, which can't drift. It's
-// none if that leaves a point far from its partner.
-fn Averager.ring_shift(self, order: Int, turn: Vector) -> List<Int>? {
-  var partners = List.filled(@offsets.size, 0)
-  for _, spokes in @around.spokes.group_by(spoke => copy spoke.label) {
-    for at, spoke in spokes {
-      partner = spokes[(at + spokes.size / order) % spokes.size]
-      if (spoke.offset.rotate(turn) - partner.offset).length() > @leeway() { return none }
-      partners[spoke.index] = partner.index
-    }
-  }
-
-  partners
-}
 
 pub fn Averager.average(self, action: Action, group: Group) -> Candidate? {
   var places = List<Vector>()

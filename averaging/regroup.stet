@@ -15,10 +15,10 @@ import ./untangle
 // It stops once a round leaves more than this share of the squared moves.
 const settled_share = 0.9
 
-// A pairing like the step's whose cycles each have `step.order` points, or one for the center. It's
+// A step like this one whose cycles each have `step.order` points, or one for the center. It's
 // none if a point that's left over for the center is farther than `tolerance` from there, in the
 // ring's unit.
-pub fn rotation_partners(step: Step, around: Ring, tolerance: F64) -> List<Int>? {
+pub fn into_orbits(step: Step, around: Ring, tolerance: F64) -> Step? {
   spokes = around.by_index()
   var seats = try first_seats(step, spokes, tolerance), last_cost = F64.infinity()
   loop {
@@ -37,14 +37,14 @@ pub fn rotation_partners(step: Step, around: Ring, tolerance: F64) -> List<Int>?
     for at, point in orbit { partners[point] = orbit[(at + 1) % orbit.size] }
   }
 
-  partners
+  Step { order: step.order, partners }
 }
 
 // Lists the points an orbit at a time, leaving out those for the center.
 fn first_seats(step: Step, spokes: [Spoke], tolerance: F64) -> List<Int>? {
   offsets = spokes.map(spoke => spoke.offset)
   var seats = List<Int>(), strays = List<Int>()
-  for cycle in cycles_of(untangle.rotation_partners(step.partners, step.order, offsets)) {
+  for cycle in cycles_of(untangle.rotation_partners(step, offsets)) {
     if cycle.size == step.order { seats.extend(cycle) } else { strays.extend(cycle) }
   }
 

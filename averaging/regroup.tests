@@ -13,13 +13,12 @@ fn shifted(count: Int, places: Int) -> List<Int> {
 test "a pairing that slides along a curve is brought back to a fifth of it" {
   shape = five_petals(400)
   step = Step { order: 5, partners: shifted(400, each(80, 84, 85, 75)) }
-  partners = rotation_partners(step, Ring(shape, 1.0), 0.1) else panic("no pairing")
+  partners = into_orbits(step, Ring(shape, 1.0), 0.1)?.partners else panic("no pairing")
   expect cycles_of(partners).all(cycle => cycle.size == 5)
   for point, partner in partners { expect 79 <= (partner - point).floor_mod(400) <= 81 }
 }
 
 test "a point that's left over has to be near the center" {
   shape = five_petals(401)
-  expect rotation_partners(Step { order: 5, partners: shifted(401, 80) }, Ring(shape, 1.0), 0.1)
-    is none
+  expect into_orbits(Step { order: 5, partners: shifted(401, 80) }, Ring(shape, 1.0), 0.1) is none
 }

@@ -48,13 +48,13 @@ fn Averager.sifted_steps(self, take sieve: Sieve) -> List<Step> {
 // At a tolerance that's as wide as the radius, any step can be made exact by collapsing the shape.
 // So this matches every shift, but only keeps the best step of each order.
 fn Averager.unsifted_steps(self, take sieve: Sieve) -> List<Step> {
-  var best = Map<Int, ((F64, F64), Step)>()
+  var best = Map<Int, (Rank, Step)>()
   for shift in copy sieve.shifts {
     for step in take @steps_from(sieve.match_of(shift) else continue) {
       if best.get(step.order) is some((_, known)) and known == step { continue }
 
-      rank = @rank(step.partners, step.order)
-      if best.get(step.order) is some((least, _)) and least <= rank { continue }
+      rank = Rank.of(self, step)
+      if best.get(step.order) is some((least, _)) and not rank.is_better_than(least) { continue }
       best[step.order] = (rank, step)
     }
   }
@@ -69,7 +69,9 @@ fn Averager.best_shift(self, order: Int, edit many: Rotations) -> Shift? {
   hub = if order == 2 { @hub() } else { [] }
 
   // In a random order, few shifts are the best so far.
-  var tied = List<Shift>(), least = (F64.infinity(), 0.0), limit = @widest_closable()
+  var tied = List<Shift>()
+  var least = Rank { drift: F64.infinity(), miss: 0.0 }
+  var limit = @widest_closable()
   for at in shuffle.indexes(shifts.size) {
     shift = shifts[at]
     if not @spares_anchor(shift, turns) { continue }
@@ -77,17 +79,17 @@ fn Averager.best_shift(self, order: Int, edit many: Rotations) -> Shift? {
     miss = many.sieve.miss_within(limit, shift, turns[1]) else continue
     if shift.step < 0 {
       // If a half turn fits a reversal, its slips cancel in pairs, apart from those into the hub.
-      slips = hub.sum(vertex => @slip(shift.pair_onto(vertex).source, vertex, turns[1]))
-      if miss <= @scaled_tolerance() and (slips / tau).abs() >= least.0 + 1.0 { continue }
+      slips = hub.sum(vertex => ranks.slip(self, shift.pair_onto(vertex).source, vertex, turns[1]))
+      if miss <= @scaled_tolerance() and (slips / tau).abs() >= least.drift + 1.0 { continue }
       if many.sieve.forecast(shift) is none { continue }
     }
 
-    rank = @rank(shift.pairing(), order)
+    rank = Rank.of(self, Step { order, partners: shift.pairing() })
     if rank == least {
       tied.push(shift)
-    } else if rank < least and @is_suggested(shift, order, edit many) {
+    } else if rank.is_better_than(least) and @is_suggested(shift, order, edit many) {
       (tied, least) = ([shift], rank)
-      if rank.0 == 0.0 { limit = rank.1 + rounding }
+      if rank.drift == 0.0 { limit = rank.miss + rounding }
     }
   }
 
@@ -109,7 +111,9 @@ fn Averager.slides_near(self, order: Int) -> List<Shift> {
 
 // The vertices that have no direction.
 fn Averager.hub(self) -> List<Int> {
-  List.filled_by(@offsets.size, vertex => vertex).filter(vertex => not @has_direction(vertex))
+  List
+    .filled_by(@offsets.size, vertex => vertex)
+    .filter(vertex => not ranks.has_direction(self, vertex))
 }
 
 // Whether averaging by a shift would keep the anchor within the tolerance. `turns` has the powers

@@ -6,11 +6,11 @@
 import graph
 import ../geometry/motion { Vector, flip_if }
 import ../geometry/verify { Match }
-import ./cycles { cycles_of }
+import ./cycles { Step, cycles_of }
 
-// A pairing like a rotation's whose cycles each have `order` points, or one for the center.
-pub fn rotation_partners(partners: [Int], order: Int, offsets: [Vector]) -> List<Int> {
-  shorten_cycles(partners, order, point => offsets[point].length())
+// A pairing like the step's whose cycles each have `step.order` points, or one for the center.
+pub fn rotation_partners(step: Step, offsets: [Vector]) -> List<Int> {
+  shorten_cycles(step.partners, step.order, point => offsets[point].length())
 }
 
 // A pairing like the mirror's that's its own inverse, and takes whole cycles of `turned` to whole
