@@ -1,8 +1,8 @@
 // Mends a step's pairing, so that repeating it brings each point home.
 
 import ../search/search { Search }
+import ./averager { Averager }
 import ./cycles { Step }
-import ./groups { Averager }
 import ./ranks
 import ./regroup
 import ./tighten

@@ -8,7 +8,7 @@ import ../search/lineup { Lineup }
 import ../search/search { Search }
 import ../search/shuffle
 import ../search/sieve { Sieve }
-import ./groups { Averager }
+import ./averager { Averager }
 import ./orbits { Action, Element, Generator }
 import ./symmetrized { Candidate }
 import ./untangle

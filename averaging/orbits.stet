@@ -4,6 +4,7 @@
 import math { tau }
 import vectors { vec2 }
 import ../geometry/motion { Vector, flip_if, turn_by }
+import ./cycles { Step }
 
 // One of a group's motions: its mirror if `is_mirrored`, and then `steps` of its smallest rotation.
 pub data Element { steps: Int, is_mirrored: Bool }
@@ -21,10 +22,10 @@ type Pin = free | on_mirror(Element) | at_center
 
 const identity = Element { steps: 0, is_mirrored: false }
 
-// The rotations alone, given the pairing of the smallest.
-pub fn Action.cyclic(order: Int, take partners: List<Int>) -> Action {
+// The rotations alone, given the smallest.
+pub fn Action.cyclic(take step: Step) -> Action {
   element = Element { steps: 1, is_mirrored: false }
-  Action { order, generators: [Generator { element, partners }] }
+  Action { order: step.order, generators: [Generator { element, partners: step.partners }] }
 }
 
 // The places nearest to `offsets`, by least squares, that satisfy every generator.

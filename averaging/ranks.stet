@@ -2,8 +2,8 @@
 
 import math { tau }
 import ../geometry/motion { Vector }
+import ./averager { Averager }
 import ./cycles { Step }
-import ./groups { Averager }
 
 pub data Rank { drift: F64, miss: F64 }
 

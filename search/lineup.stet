@@ -34,7 +34,7 @@ fn spots(places: [Vector]) -> List<Spot> {
 
 fn Lineup.partners(self, shift: Shift) -> [Spot] {
   size = @sources.size
-  if shift.step > 0 {
+  if shift.direction > 0 {
     @forward[shift.first..][..size]
   } else {
     @backward[size - 1 - shift.first..][..size]

@@ -5,26 +5,26 @@ import ../geometry/ring { rounding }
 import ./arcs { Arc }
 import ./comparison { Comparison }
 
-// Pairs position 0 with position `first`, and goes round from there by `step`, which is -1 for a
-// reversal. `window` has the turns that keep the anchor near enough.
-pub data Shift { size: Size, first: Int, step: Int, window: Arc }
+// Pairs position 0 with position `first`, and goes round from there by `direction`, which is -1 for
+// a reversal. `window` has the turns that keep the anchor near enough.
+pub data Shift { size: Size, first: Int, direction: Int, window: Arc }
 
 // A position in each ring.
 pub data Pair { source: Int, target: Int }
 
 pub fn Shift.pair_from(self, source: Int) -> Pair {
-  Pair { source, target: (@first + @step * source).floor_mod(@size) }
+  Pair { source, target: (@first + @direction * source).floor_mod(@size) }
 }
 
 pub fn Shift.pair_onto(self, target: Int) -> Pair {
-  Pair { source: (@step * (target - @first)).floor_mod(@size), target }
+  Pair { source: (@direction * (target - @first)).floor_mod(@size), target }
 }
 
 pub fn Shift.pairing(self) -> List<Int> { List.filled_by(@size, at => @pair_from(at).target) }
 
 // The shifts that could match, with the closest lengths first, and then the smallest turns.
 pub fn candidates(comparison: Comparison) -> List<Shift> {
-  steps: List<Int> = match comparison.source.kind {
+  directions: List<Int> = match comparison.source.kind {
     :polygon | :outline => [1, -1]  // It may be listed in either direction, or cross itself.
     :point_set => [if comparison.is_mirrored { -1 } else { 1 }]
   }
@@ -40,9 +40,9 @@ pub fn candidates(comparison: Comparison) -> List<Shift> {
     if comparison.source.kind == :point_set and places.has(place) { continue }
     places.add(place)
 
-    for step in steps {
-      first = (landing - step * comparison.from.anchor).floor_mod(size)
-      shifts.push(Shift { size, first, step, window })
+    for direction in directions {
+      first = (landing - direction * comparison.from.anchor).floor_mod(size)
+      shifts.push(Shift { size, first, direction, window })
     }
   }
 

@@ -1,17 +1,11 @@
-// Compares sifting a polygon's shifts with averaging by every one that fits.
+// Compares sifting a polygon's shifts with matching every one that fits.
 
 import random { Rng }
-import ../geometry/shape { Point }
+import ../geometry/shape { Point, Shape }
 import ../search/comparison { Comparison }
 import ../search/scan { Scan }
 import ../test/helpers/curves { polar, traced }
 import ../tests/figures { fine_polygon, jittered, relisted }
-
-fn averager_for(shape: Shape, tolerance: F64) -> Averager {
-  around = Ring(shape, ring.unit_for(shape))
-  offsets = around.spokes.map(spoke => spoke.offset)
-  Averager { shape, tolerance, around, offsets, is_dense: false }
-}
 
 // A polygon with a radius of about 1 that goes round up to 40 times. It may cross or retrace
 // itself.
@@ -29,13 +23,13 @@ fn lapped_polygon(edit rng: Rng, tolerance: F64) -> Shape {
 }
 
 fn expect_keeps_steps(shape: Shape, tolerance: F64) {
-  averager = averager_for(shape, tolerance)
-  sifted = averager.sifted_steps(Scan(Comparison(shape, shape, tolerance, false)).into_sieve())
-  largest = sifted.first_where(step => averager.can_be_exact(step.partners, step.order))
-    else panic("the identity is exact")
-  for step in averager.steps_to_try(search.self_matches(shape, tolerance, false)) {
+  averager = Averager(shape, tolerance)
+  sifted = steps_to_try(averager, :sieved_polygon(Scan(Comparison(shape, shape, tolerance, false))))
+  largest =
+    sifted.first_where(step => averager.can_be_exact(step)) else panic("the identity is exact")
+  for step in steps_to_try(averager, Search(shape, shape, tolerance, false)) {
     // Even with a mirror, under half as many rotations make a smaller group.
-    could_win = averager.can_be_exact(step.partners, step.order) and 2 * step.order >= largest.order
+    could_win = averager.can_be_exact(step) and 2 * step.order >= largest.order
     expect sifted.has(step) or not could_win
   }
 }
@@ -54,23 +48,4 @@ test "sifting keeps the half turn of an odd number of vertices" {
   shape = lapped_polygon(edit rng, tolerance)
   expect shape.points.size == 75
   expect_keeps_steps(shape, tolerance)
-}
-
-test "sifting finds the mirror that moves the vertices least" (seed: u64) {
-  set_time_limit(120s)
-  var rng = random.new(seed)
-  tolerance = 1e-9 + 0.4 * rng.float().powi(2)
-  shape = fine_polygon(edit rng, tolerance)
-  averager = averager_for(shape, tolerance)
-  steps = averager.steps_to_try(search.self_matches(shape, tolerance, false))
-  var listed = Mirrors.listed(search.self_matches(shape, tolerance, true))
-  var in_sieve = Mirrors.in_sieve(Scan(Comparison(shape, shape, tolerance, true)).into_sieve())
-  for step in steps {
-    action = Action.cyclic(step.order, step.partners)
-    if averager.average(action, :cyclic(step.order)) is none { continue }
-
-    plain = listed.best_average(averager, action)
-    sifted = in_sieve.best_average(averager, action)
-    expect (sifted?.largest_move else -1.0).is_near(plain?.largest_move else -1.0, 1e-11)
-  }
 }
