@@ -4,7 +4,7 @@
 import math { tau }
 import vectors { vec2 }
 import ../geometry/motion { Motion, Vector, distance, turn_by }
-import ../geometry/shape { Point, Shape }
+import ../geometry/shape { Point, Shape, has_landmark }
 import ../geometry/verify { Match }
 import ../geometry/walk { Walk }
 
@@ -246,7 +246,7 @@ pub fn check_outline(
   if landmark_labels(shape.points) != landmark_labels(original.points) { return none }
 
   may_have_twins = (group == :cyclic(1) and shape.points == original.points)
-    or (group is :every_rotation and original.points.any(point => point.is_landmark()))
+    or (group is :every_rotation and has_landmark(original.points))
   if not may_have_twins and has_twins(shape.points, slack_for(original)) { return none }
 
   fit = try verify.check_walk(original, shape, tolerance, Motion.identity(), pens)

@@ -22,6 +22,8 @@ pub fn Point.moved_to(self, place: Vector) -> Point { Point(place.x, place.y, @l
 // On an outline, only these vertices have to land on vertices.
 pub fn Point.is_landmark(self) -> Bool { not @label.is_empty() }
 
+pub fn has_landmark(vertices: [Point]) -> Bool { vertices.any(vertex => vertex.is_landmark()) }
+
 // `bad_coordinate` holds the index of the point.
 pub type Problem = no_points | bad_coordinate(Int) | bad_tolerance | bad_tilt
 

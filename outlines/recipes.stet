@@ -2,9 +2,9 @@
 
 import math { pi, tau }
 import ../averaging/symmetrized { Candidate, Evidence, Group, size_of }
-import ../geometry/motion { Motion }
+import ../geometry/motion { Motion, Vector }
 import ../geometry/ring { Ring }
-import ../geometry/shape { Shape }
+import ../geometry/shape { Shape, has_landmark }
 import ../geometry/walk { Walk }
 import ../search/arcs { Arc }
 import ./folds
@@ -38,30 +38,13 @@ pub fn most_symmetric(shape: Shape, tolerance: F64) -> Candidate {
     and result.has_no_stray_twins(shape)
   claim if shape.is_dot() { result.group is :every_rotation }
 
-  around = Ring(shape, ring.unit_for(shape))
-  (in_step, no_pairings) = (Walk.in_step(shape.points.size), Evidence { center: around.center })
-  if ring.coincides_at(shape, around.center, tolerance) {
-    var dot = shape.points.map(point => point.moved_to(around.center)), pens = in_step
-    if not shape.points.any(point => point.is_landmark()) {
-      dot.truncate(1)
-      pens = Walk.round_dot(shape.points.size)
-    }
-
-    return symmetrized.check_outline(shape, dot, pens, :every_rotation, no_pairings, tolerance)
-      else panic("points that coincide are near their center")
-  }
+  center = Ring(shape, ring.unit_for(shape)).center
+  if ring.coincides_at(shape, center, tolerance) { return as_dot(shape, center, tolerance) }
 
   rough = Sketch(shape, tolerance)
   if rough.made_regular() is some(made) { return made }
 
-  var best = symmetrized.check_outline(
-    shape,
-    shape.points,
-    in_step,
-    :cyclic(1),
-    no_pairings,
-    tolerance,
-  ) else panic("no point moved")
+  var best = unchanged(shape, center, tolerance)
   (rotations, mirrors) = (fits_of(shape, tolerance, false), fits_of(shape, tolerance, true))
   for order in orders.suggested_by(rotations, mirrors, shape.points.size) {
     if 2 * order < size_of(best.group) { break }
@@ -78,6 +61,25 @@ pub fn most_symmetric(shape: Shape, tolerance: F64) -> Candidate {
   }
 
   best
+}
+
+// Moves points that coincide to their center. Without landmarks, they become one vertex.
+fn as_dot(shape: Shape, center: Vector, tolerance: F64) -> Candidate {
+  (kept, pens) = if has_landmark(shape.points) {
+    (shape.points[..], Walk.in_step(shape.points.size))
+  } else {
+    (shape.points[..1], Walk.round_dot(shape.points.size))
+  }
+
+  dot = kept.map(point => point.moved_to(center))
+  symmetrized.check_outline(shape, dot, pens, :every_rotation, Evidence { center }, tolerance)
+    else panic("points that coincide are near their center")
+}
+
+fn unchanged(shape: Shape, center: Vector, tolerance: F64) -> Candidate {
+  pens = Walk.in_step(shape.points.size)
+  symmetrized.check_outline(shape, shape.points, pens, :cyclic(1), Evidence { center }, tolerance)
+    else panic("no point moved")
 }
 
 fn fits_of(shape: Shape, tolerance: F64, is_mirrored: Bool) -> List<Fit> {

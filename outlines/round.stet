@@ -3,7 +3,7 @@
 import math { pi, tau }
 import ../geometry/motion { Motion, turn_by }
 import ../geometry/ring { Ring, rounding }
-import ../geometry/shape { Point, Shape }
+import ../geometry/shape { Point, Shape, has_landmark }
 import ./leash { Leash }
 import ./track { Track }
 
@@ -17,7 +17,7 @@ pub data Circle { radius: F64, is_clockwise: Bool }
 pub fn circle_of(shape: Shape, around: Ring, tolerance: F64) -> Circle? {
   claim if result is not none { shape.is_plain_outline() }
 
-  if shape.kind != :outline or shape.points.any(point => point.is_landmark()) { return none }
+  if shape.kind != :outline or has_landmark(shape.points) { return none }
 
   line = Track.around(shape, around.center, around.unit)
   half_tolerance = tolerance / around.unit / 2.0

@@ -3,7 +3,7 @@
 
 import ../averaging/symmetrized { slack_for }
 import ../geometry/motion { distance }
-import ../geometry/shape { Shape }
+import ../geometry/shape { Shape, has_landmark }
 import ../geometry/walk { Place, Stop, Walk }
 
 // Edge i of `shape` is edge `edges[i]` of the original, whose other edges have no length.
@@ -13,7 +13,7 @@ pub type Trimmed { pub readonly shape: Shape, edges: List<Int>, original_size: S
 // that's within `hair` of the one before it is dropped too.
 pub fn Trimmed.of(original: Shape, hair: F64 = 0.0) -> Trimmed? {
   points = original.points
-  if points.any(point => point.is_landmark()) { return none }
+  if has_landmark(points) { return none }
 
   // Measuring from the last vertex that was kept stops tiny edges from adding up to a long one.
   slack = max(hair, slack_for(original))
