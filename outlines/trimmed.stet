@@ -1,34 +1,20 @@
 // An outline without its repeats. A *repeat* is a vertex at the same place as the one before it, up
 // to rounding, or a last vertex at the place of the first.
 
-import ../averaging/symmetrized { slack_for }
-import ../geometry/motion { distance }
 import ../geometry/shape { Shape, has_landmark }
 import ../geometry/walk { Place, Stop, Walk }
+import ./edges { edges_over, with_just }
 
-// Edge i of `shape` is edge `edges[i]` of the original, whose other edges have no length.
+// Edge i of `shape` is edge `edges[i]` of the original, whose other edges have no length, up to
+// rounding.
 pub type Trimmed { pub readonly shape: Shape, edges: List<Int>, original_size: Size }
 
-// It's none if the outline has landmarks, since those count even where they're repeated. A vertex
-// that's within `hair` of the one before it is dropped too.
-pub fn Trimmed.of(original: Shape, hair: F64 = 0.0) -> Trimmed? {
-  points = original.points
-  if has_landmark(points) { return none }
+// It's none if the outline has landmarks, since those count even where they're repeated.
+pub fn Trimmed.of(original: Shape) -> Trimmed? {
+  if has_landmark(original.points) { return none }
 
-  // Measuring from the last vertex that was kept stops tiny edges from adding up to a long one.
-  slack = max(hair, slack_for(original))
-  var kept = copy points[..1], edges = List<Int>()
-  for edge in 0..points.size {
-    end = points[(edge + 1) % points.size]
-    if distance(kept[kept.size - 1].position(), end.position()) > slack {
-      kept.push(end)
-      edges.push(edge)
-    }
-  }
-
-  if edges.is_empty() { edges.push(0) }  // A dot keeps one vertex.
-  shape = Shape.outline(kept[..edges.size]) catch _ { panic("the vertices are from a shape") }
-  Trimmed { shape, edges, original_size: points.size }
+  kept = edges_over(0.0, original)
+  Trimmed { shape: with_just(kept, original), edges: kept, original_size: original.points.size }
 }
 
 // Takes a forward walk whose source is `shape`, and gives the same walk from the original. The

@@ -5,9 +5,9 @@ import math { pi, tau }
 import ../geometry/ring { rounding }
 import ../search/arcs { Arc }
 import ./angles { Cell, exact_angles, fitting_angle, margin, possible_cells }
+import ./edges { edges_over, with_just }
 import ./hoop { Hoop }
 import ./overlay { Overlay }
-import ./trimmed { Trimmed }
 
 // Angles that fit are sampled about a reach apart at the rim, within these limits. Loose fits that
 // are closer than that may be taken for one.
@@ -25,22 +25,9 @@ type Sample { cell: Cell, length: F64 }
 // Every exact fit, and the best fit in each valley that has none. The source and the target have to
 // be the same shape.
 pub fn all_fits(pair: Overlay) -> List<Fit> {
-  hair = Hoop.of(pair.to, false, longest_hair * pair.reach())?.hair()
-    else return fits_in(pair, pair, fine_cells(pair), valley => descend(pair, valley))
+  if hair_of(pair) is some(hair) { return fits_despite_hairs(pair, hair) }
 
-  // A hair leaves a hoop's estimates in doubt, so that most angles would take a walk. So this finds
-  // the angles without the hairs, and only then measures the real fits.
-  shaved = Trimmed.of(pair.source, hair * pair.unit) else panic("a hoop has no landmarks")
-  smooth = Overlay(shaved.shape, shaved.shape, pair.tolerance, pair.is_mirrored, pair.is_backward)
-  cells = fine_cells(smooth)
-  exact = exact_angles(smooth, cells).map(angle => exact_fit(smooth, angle))
-  fits_in(pair, smooth, cells, valley => {
-    guess = exact.first_where(fit => valley.range.has(fit.angle)) else try descend(smooth, valley)
-    limit = min(guess.length + hair, pair.reach())
-    length = length_at(pair, guess.angle, limit, limit / 32.0)
-      else return descend(pair, Fit { ..valley, length: rough_length_at(pair, valley.angle) })
-    Fit { ..valley, angle: guess.angle, length }
-  })
+  fits_in(pair, pair, fine_cells(pair), valley => descend(pair, valley))
 }
 
 fn fine_cells(pair: Overlay) -> List<Cell> {
@@ -52,6 +39,25 @@ fn fits_in(pair: Overlay, guide: Overlay, cells: [Cell], bottom_of: fn(Fit) -> F
   exact = exact_angles(pair, cells)
   loose = valleys_in(guide, cells).filter(valley => not exact.any(angle => valley.range.has(angle)))
   exact.map(angle => exact_fit(pair, angle)) + loose.filter_map(valley => bottom_of(valley))
+}
+
+// If the target is a hoop with hairs, none of them is longer than this.
+fn hair_of(pair: Overlay) -> F64? { Hoop.of(pair.to, false, longest_hair * pair.reach())?.hair() }
+
+// A hair leaves a hoop's estimates in doubt, so that most angles would take a walk. So this finds
+// the angles without the hairs, and only then measures the real fits.
+fn fits_despite_hairs(pair: Overlay, hair: F64) -> List<Fit> {
+  shaved = with_just(edges_over(hair * pair.unit, pair.source), pair.source)
+  smooth = Overlay(shaved, shaved, pair.tolerance, pair.is_mirrored, pair.is_backward)
+  cells = fine_cells(smooth)
+  exact = exact_angles(smooth, cells).map(angle => exact_fit(smooth, angle))
+  fits_in(pair, smooth, cells, valley => {
+    guess = exact.first_where(fit => valley.range.has(fit.angle)) else try descend(smooth, valley)
+    limit = min(guess.length + hair, pair.reach())
+    length = length_at(pair, guess.angle, limit, limit / 32.0)
+      else return descend(pair, Fit { ..valley, length: rough_length_at(pair, valley.angle) })
+    Fit { ..valley, angle: guess.angle, length }
+  })
 }
 
 // An exact fit, or else the best in the valley that looks deepest.
