@@ -11,6 +11,7 @@ import ./folds
 import ./motif { Motif }
 import ./orders
 import ./overlay { Overlay, about_origin, reach_for }
+import ./regular
 import ./sectors { Cutter }
 import ./sketch { Sketch }
 import ./track { Track }
@@ -42,7 +43,9 @@ pub fn most_symmetric(shape: Shape, tolerance: F64) -> Candidate {
   if ring.coincides_at(shape, center, tolerance) { return as_dot(shape, center, tolerance) }
 
   rough = Sketch(shape, tolerance)
-  if rough.made_regular() is some(made) { return made }
+  if rough.circle is some(circle) and regular.polygon_for(rough, circle) is some(made) {
+    return made
+  }
 
   var best = unchanged(shape, center, tolerance)
   (rotations, mirrors) = (fits_of(shape, tolerance, false), fits_of(shape, tolerance, true))

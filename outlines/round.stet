@@ -6,12 +6,22 @@ import ../geometry/ring { Ring, rounding }
 import ../geometry/shape { Point, Shape, has_landmark }
 import ./leash { Leash }
 import ./track { Track }
+import ./trimmed { Trimmed }
 
 // The circle is drawn as a polygon that's off by at most this share of the leash.
 const flatness = 0.001
 
 // The radius is in the ring's unit.
 pub data Circle { radius: F64, is_clockwise: Bool }
+
+// An outline that fits `circle`, once its repeats are left out.
+pub data Round { circle: Circle, trimmed: Trimmed }
+
+pub fn Round.of(shape: Shape, tolerance: F64) -> Round? {
+  trimmed = try Trimmed.of(shape)
+  around = Ring(trimmed.shape, ring.unit_for(trimmed.shape))
+  Round { circle: try circle_of(trimmed.shape, around, tolerance), trimmed }
+}
 
 // A circle about the center that an outline without landmarks fits within half the tolerance.
 pub fn circle_of(shape: Shape, around: Ring, tolerance: F64) -> Circle? {

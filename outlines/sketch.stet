@@ -1,43 +1,36 @@
 // An outline that's to be made symmetric, and how a new drawing of it is put to the check.
 
-import math { pi, tau }
+import math { tau }
 import ../averaging/symmetrized { Candidate, Evidence, Group }
-import ../geometry/motion { Motion, Vector, angle_of }
+import ../geometry/motion { Motion, Vector }
 import ../geometry/ring { Ring, rounding }
 import ../geometry/shape { Point, Shape }
 import ../geometry/walk { Walk }
 import ./leash { Leash }
 import ./motif { Motif }
 import ./overlay { about_origin, reach_for }
-import ./round { Circle }
+import ./round { Circle, Round }
 import ./track { Track }
 import ./trimmed { Trimmed }
 
-// `line` is the shape, measured from `center` in `unit`, and so is every drawing of it.
 pub data Sketch {
   shape: read Shape,
   tolerance: F64,
+  circle: Circle?,  // The circle that it fits, if it's round.
+  kept: Trimmed,    // Only the check sees any vertices that this leaves out.
   center: Vector,
   unit: F64,
-  line: Track,
-  round: Round?,
+  line: Track,  // This is `kept`, measured from `center` in `unit`, as every drawing of it is.
 }
 
-// A round sketch is measured and drawn without its repeats. Only the check sees those.
-pub type Round { circle: Circle, trimmed: Trimmed }
-
+// A round outline's repeats are left out, so that they can't change what it becomes.
 pub fn Sketch.new(shape: Shape, tolerance: F64) -> Sketch {
   as_round = Round.of(shape, tolerance)
-  measured = as_round?.trimmed.shape else shape
-  around = Ring(measured, ring.unit_for(measured))
-  line = Track.around(measured, around.center, around.unit)
-  Sketch { shape, tolerance, center: around.center, unit: around.unit, line, round: as_round }
-}
-
-fn Round.of(shape: Shape, tolerance: F64) -> Round? {
-  trimmed = try Trimmed.of(shape)
-  around = Ring(trimmed.shape, ring.unit_for(trimmed.shape))
-  Round { circle: try round.circle_of(trimmed.shape, around, tolerance), trimmed }
+  kept = as_round?.trimmed else Trimmed.whole(shape)
+  unit = ring.unit_for(kept.shape)
+  center = Ring(kept.shape, unit).center
+  line = Track.around(kept.shape, center, unit)
+  Sketch { shape, tolerance, circle: as_round?.circle, kept, center, unit, line }
 }
 
 pub spec fn Sketch.is_met_by(self, made: Candidate) -> Bool {
@@ -45,33 +38,7 @@ pub spec fn Sketch.is_met_by(self, made: Candidate) -> Bool {
 }
 
 // Vertices that are drawn farther apart than this are still at different places after rounding.
-fn Sketch.twin_gap(self) -> F64 { 2.0 * symmetrized.slack_for(@shape) / @unit }
-
-// If the sketch is round, a regular polygon that strays as far inside its circle as outside it. If
-// it can, it has as many vertices as the line.
-pub fn Sketch.made_regular(self) -> Candidate? {
-  claim if result is some(made) { @is_met_by(made) }
-
-  circle = try @round?.circle
-  var counts: List<Int> = [@line.points.size, 2 * @line.points.size]
-
-  // A circle that's tiny beside its coordinates may not have room for that many.
-  if (tau * circle.radius / @twin_gap()).floor().to_int(0, counts[1]) is some(room) {
-    counts.push(room)
-  }
-
-  for count in counts {
-    if count < 3 { continue }
-
-    outer = Circle { ..circle, radius: 2.0 * circle.radius / (1.0 + (pi / F64(count)).cos()) }
-    start = angle_of(@line.farthest)
-    if @redrawn(outer.polygon(count, start), :dihedral(count), 2.0 * start) is some(made) {
-      return made
-    }
-  }
-
-  none
-}
+pub fn Sketch.twin_gap(self) -> F64 { 2.0 * symmetrized.slack_for(@shape) / @unit }
 
 // The best drawing of a motif that fits. Twice the vertices have to halve the move to be worth it.
 pub fn Sketch.made_from(self, motif: Motif, group: Group, mirror_angle: F64) -> Candidate? {
@@ -95,7 +62,7 @@ pub fn Sketch.made_from(self, motif: Motif, group: Group, mirror_angle: F64) -> 
 
 // Returns the drawing as a result, if it fits the sketch and has the group. It has to go the same
 // way round. `mirror_angle` is twice the angle of one of its mirror lines, if it has any.
-fn Sketch.redrawn(self, drawing: [Point], group: Group, mirror_angle: F64) -> Candidate? {
+pub fn Sketch.redrawn(self, drawing: [Point], group: Group, mirror_angle: F64) -> Candidate? {
   claim if result is some(made) { @is_met_by(made) }
 
   var pens = try @walk_with(Track(drawing))
@@ -138,8 +105,7 @@ fn Sketch.check(
 ) -> Candidate? {
   claim if result is some(made) { @is_met_by(made) and made.group == group }
 
-  if @round is some(as_round) { pens = as_round.trimmed.with_repeats(pens) }
-  symmetrized.check_outline(@shape, vertices, pens, group, evidence, @tolerance)
+  symmetrized.check_outline(@shape, vertices, @kept.with_repeats(pens), group, evidence, @tolerance)
 }
 
 // About the closest walk round the sketch and a drawing, where they lie.
@@ -162,14 +128,13 @@ fn Sketch.first_vertex(self, pens: Walk) -> Int {
 
 // The points in the shape's own coordinates. A vertex that's off only by rounding stays put.
 fn Sketch.in_place(self, points: [Point], pens: Walk) -> List<Point> {
-  given = @round?.trimmed.shape else @shape
   var placed = points.map(point => point.moved_to(@center + point.position() * @unit))
   for i, visit in pens.visits {
     place = pens.stops[visit].target
     for vertex in [place.edge, place.next_vertex()] {
       at = vertex.floor_mod(points.size)
       if (points[at].position() - @line.vertex(i)).length() <= rounding {
-        placed[at] = points[at].moved_to(given.points[i].position())
+        placed[at] = points[at].moved_to(@kept.shape.points[i].position())
       }
     }
   }

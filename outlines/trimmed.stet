@@ -17,9 +17,17 @@ pub fn Trimmed.of(original: Shape) -> Trimmed? {
   Trimmed { shape: with_just(kept, original), edges: kept, original_size: original.points.size }
 }
 
+// An outline with nothing left out, not even its repeats.
+pub fn Trimmed.whole(original: Shape) -> Trimmed {
+  original_size = original.points.size
+  Trimmed { shape: original, edges: List.filled_by(original_size, edge => edge), original_size }
+}
+
 // Takes a forward walk whose source is `shape`, and gives the same walk from the original. The
 // other pen waits while this one passes the repeats.
-pub fn Trimmed.with_repeats(self, pens: Walk) -> Walk {
+pub fn Trimmed.with_repeats(self, take pens: Walk) -> Walk {
+  if @edges.size == @original_size { return pens }
+
   var stops = List<Stop>(), visits = List.filled(@original_size, 0)
   for stop in pens.stops {
     (lap, at) = (stop.source.edge / @edges.size, stop.source.edge % @edges.size)
