@@ -10,6 +10,12 @@ import ../geometry/ring { rounding }
 import ./leash { Estimate }
 import ./track { Track }
 
+// Short edges only count as hairs if every other edge is this many times the hoop's `stray`.
+// Shaving one then tilts its neighbor by under a thousandth of a radian, and the short edges of a
+// finely traced line are left alone. It's a rule of thumb, and no trials of other values are on
+// record.
+const hairs_per_edge = 1000.0
+
 pub type Hoop {
   corners: List<Vector>,  // These go counterclockwise, whichever way the line does.
   laps: Int,              // This is negative if the line goes clockwise.
@@ -57,7 +63,9 @@ pub fn Hoop.of(line: Track, is_mirrored: Bool, short_edge: F64) -> Hoop? {
 // closed just off its start. If the line has any, none is longer than this.
 pub fn Hoop.hair(self) -> F64? {
   for at, corner in @corners {
-    if (@corners[(at + 1) % @corners.size] - corner).length() < 1000.0 * @stray { return none }
+    if (@corners[(at + 1) % @corners.size] - corner).length() < hairs_per_edge * @stray {
+      return none
+    }
   }
 
   if @stray > rounding { @stray } else { none }

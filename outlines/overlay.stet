@@ -14,6 +14,15 @@ import ./track { Track }
 // samples to find the motions that barely fit.
 const hoop_angle = pi / 8000.0
 
+// A hoop leaves out edges that are under this share of the reach. That adds up to four times as
+// much to its drift, which is half of the `margin` that `possible_cells` has to get the slack
+// under.
+const short_edge_share = 1.0 / 32.0
+
+// It always leaves out edges that are this short, since rounding could point them the wrong way. On
+// a longer one, rounding at both ends tilts it by under 15°, of the 45° that a hoop allows.
+const least_short_edge = 8.0 * rounding
+
 // `from` is the source's track, which is reversed if `is_backward`. The motions take `from_center`
 // to `to_center`.
 pub data Overlay {
@@ -43,7 +52,7 @@ pub fn Overlay.new(
   forward = Track.around(source, from_center, unit)
   from = if is_backward { forward.reversed() } else { forward }
   to = Track.around(target, to_center, unit)
-  short_edge = max(reach_for(tolerance, unit, from, to) / 32.0, 8.0 * rounding)
+  short_edge = max(short_edge_share * reach_for(tolerance, unit, from, to), least_short_edge)
   Overlay {
     source,
     target,

@@ -11,6 +11,12 @@ import ./trimmed { Trimmed }
 // The circle is drawn as a polygon that's off by at most this share of the leash.
 const flatness = 0.001
 
+// This many radii are tried on each side of the middle one. They span no more than the tolerance,
+// so they're at most 1/65 of it apart, and only an outline that's barely round can fall between
+// them. More would cost more walks for each outline that just fails to be round.
+const radii_each_side = 32
+const radius_count = 2 * radii_each_side + 1
+
 // The radius is in the ring's unit.
 pub data Circle { radius: F64, is_clockwise: Bool }
 
@@ -37,10 +43,11 @@ pub fn circle_of(shape: Shape, around: Ring, tolerance: F64) -> Circle? {
   // The middle radius suits a line that keeps going round. One that doubles back may need another.
   count = (pi * (largest / (2.0 * flatness * half_tolerance)).sqrt()).ceil().to_int()
     else panic("the tolerance is finite")
-  for step in List.filled_by(65, i => i - 32).sorted_by(away => away.abs()) {
+  steps = List.filled_by(radius_count, i => i - radii_each_side)
+  for step in steps.sorted_by(away => away.abs()) {
     for is_clockwise in [false, true] {
       circle = Circle {
-        radius: smallest + (largest - smallest) * (0.5 + F64(step) / 65.0),
+        radius: smallest + (largest - smallest) * (0.5 + F64(step) / F64(radius_count)),
         is_clockwise,
       }
 

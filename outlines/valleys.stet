@@ -17,6 +17,32 @@ const coarsest_step = tau / 256.0
 // As a share of the reach. A fit that needs three quarters of it still fits without such hairs.
 const longest_hair = 0.1
 
+// The numbers from here on trade walks for accuracy in `descend`. They're rules of thumb, and no
+// trials of other values are on record.
+
+// A valley's *floor* is the angles that need up to this many times the best leash so far. It has to
+// be high enough to span bumps of noise, and low enough that its middle is near the bottom.
+const floor_level = 1.2
+
+// A leash is measured to this share of its length. That takes five halvings, and is fine enough
+// beside the fifth that `floor_level` adds.
+const leash_precision = 1.0 / 32.0
+
+// Each end of a floor is found by this many walks, to 1/64 of the way to its last end. That's fine
+// enough to show a floor that has shrunk by `gainful_narrowing`.
+const floor_halvings = 6
+
+// A round costs about twenty walks, so there's only another if it cut the leash or the floor's
+// width to under one of these shares. Until it fits, it's worth going on for a smaller gain, since
+// stopping would lose the valley.
+const gainful_shortening = 0.7
+const gainful_narrowing = 0.125
+const gainful_narrowing_until_fit = 0.9
+
+// A floor is narrow enough once its width at the rim goes into the leash this many times. No angle
+// on it could then gain over a hundredth, and `Leash.shortest` may be off by that anyway.
+const floors_per_leash = 100.0
+
 // The outlines fit at `angle` on a leash of `length`. The angles in `range` are the same fit.
 pub data Fit { angle: F64, length: F64, range: Arc }
 
@@ -54,7 +80,7 @@ fn fits_despite_hairs(pair: Overlay, hair: F64) -> List<Fit> {
   fits_in(pair, smooth, cells, valley => {
     guess = exact.first_where(fit => valley.range.has(fit.angle)) else try descend(smooth, valley)
     limit = min(guess.length + hair, pair.reach())
-    length = length_at(pair, guess.angle, limit, limit / 32.0)
+    length = length_at(pair, guess.angle, limit, leash_precision * limit)
       else return descend(pair, Fit { ..valley, length: rough_length_at(pair, valley.angle) })
     Fit { ..valley, angle: guess.angle, length }
   })
@@ -150,21 +176,21 @@ fn descend(pair: Overlay, valley: Fit) -> Fit? {
   var best = valley, floor = valley.range
   loop {
     (old_length, old_width) = (best.length, floor.width())
-    level = max(best.length, min(1.2 * best.length, reach))
+    level = max(best.length, min(floor_level * best.length, reach))
     floor = arcs.from_to(
       first_miss(pair, level, best.angle, floor.start()),
       first_miss(pair, level, best.angle, floor.start() + floor.width()),
     )
 
-    if length_at(pair, floor.middle, level, if level <= reach { level / 32.0 } else { rounding })
-        is some(length) {
+    precision = if level <= reach { leash_precision * level } else { rounding }
+    if length_at(pair, floor.middle, level, precision) is some(length) {
       best = Fit { ..best, angle: floor.middle, length }
     }
 
-    // Until it fits, it's worth going on for a smaller gain.
-    narrowing = if best.length <= reach { 0.125 } else { 0.9 }
-    is_gaining = best.length < 0.7 * old_length or floor.width() < narrowing * old_width
-    if not is_gaining or pair.radius() * floor.width() <= best.length / 100.0 {
+    narrowing = if best.length <= reach { gainful_narrowing } else { gainful_narrowing_until_fit }
+    is_gaining =
+      best.length < gainful_shortening * old_length or floor.width() < narrowing * old_width
+    if not is_gaining or pair.radius() * floor.width() <= best.length / floors_per_leash {
       return if best.length <= reach { best } else { none }
     }
   }
@@ -173,7 +199,7 @@ fn descend(pair: Overlay, valley: Fit) -> Fit? {
 // An angle that's just past the last one to fit, on the way from `inside` to `outside`.
 fn first_miss(pair: Overlay, length: F64, inside: F64, outside: F64) -> F64 {
   var hit = inside, miss = outside
-  for _ in 0..6 {
+  for _ in 0..floor_halvings {
     angle = (hit + miss) / 2.0
     if pair.leash(angle, length).is_long_enough() { hit = angle } else { miss = angle }
   }
