@@ -112,12 +112,10 @@ fn best_sifted(averager: Averager, cyclic: Action, edit sieve: Sieve) -> Candida
 // Whether moves within the tolerance could close the gap between the anchor and each vertex that's
 // a multiple of `stride` places from it.
 fn can_close(averager: Averager, stride: Int) -> Bool {
-  period = stride.gcd(averager.offsets.size)
-  for at in averager.around.anchor % period..averager.offsets.size by period {
-    if (averager.offsets[averager.around.anchor] - averager.offsets[at]).length()
-        > averager.widest_closable() {
-      return false
-    }
+  (offsets, anchor) = (averager.offsets[..], averager.around.anchor)
+  period = stride.gcd(offsets.size)
+  for at in anchor % period..offsets.size by period {
+    if (offsets[anchor] - offsets[at]).length() > averager.widest_closable() { return false }
   }
 
   true

@@ -44,7 +44,13 @@ pub fn slip(averager: Averager, point: Int, partner: Int, turn: Vector) -> F64 {
   turned.cross(target).atan2(turned.dot(target))
 }
 
+// The points that have no direction.
+pub fn hub(averager: Averager) -> List<Int> {
+  points = List.filled_by(averager.offsets.size, point => point)
+  points.filter(point => not has_direction(averager, point))
+}
+
 // A point that every turn leaves within the tolerance has no direction to speak of.
-pub fn has_direction(averager: Averager, point: Int) -> Bool {
+fn has_direction(averager: Averager, point: Int) -> Bool {
   2.0 * averager.offsets[point].length() > averager.padded_tolerance()
 }

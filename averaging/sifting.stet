@@ -57,7 +57,7 @@ pub fn best_steps(averager: Averager, take sieve: Sieve) -> List<Step> {
 fn Sifter.best_step(edit self, order: Int) -> Step? {
   turns = List.filled_by(order, power => turn_by(tau * F64(power) / F64(order)))
   shifts = @slides_near(order) + (if order == 2 { @reversals() } else { [] })
-  hub = if order == 2 { @hub() } else { [] }
+  hub = if order == 2 { ranks.hub(@averager) } else { [] }
 
   // In a random order, few shifts are the best so far.
   var tied = List<Shift>()
@@ -103,13 +103,6 @@ fn Sifter.slides_near(self, order: Int) -> List<Shift> {
   }
 
   slides
-}
-
-// The vertices that have no direction.
-fn Sifter.hub(self) -> List<Int> {
-  List
-    .filled_by(@averager.offsets.size, vertex => vertex)
-    .filter(vertex => not ranks.has_direction(@averager, vertex))
 }
 
 // Whether averaging by a shift would keep the anchor within the tolerance. `turns` has the powers

@@ -31,16 +31,14 @@ pub data Dense { comparison: Comparison, spacing: F64 }
 pub fn Dense.any_match(self) -> Match? {
   claim if result is some(found) { @comparison.is_met_by(found) }
 
-  var close = @close_search()
-  close.any_match() else best_match(@comparison)
+  @close_search().any_match() else best_match(@comparison)
 }
 
 // The source and the target have to be the same shape.
 pub fn Dense.symmetries(self) -> List<Match> {
   claim every found in result { @comparison.is_met_by(found) }
 
-  var close = @close_search()
-  var matches = close.all_matches()
+  var matches = @close_search().all_matches()
   matches.append(other_symmetries(@comparison, matches))
   matches
 }

@@ -13,7 +13,7 @@ pub type Sparse {
   matcher: Matcher,
 
   // No two targets are closer than this, unless their labels differ.
-  pub readonly spacing: F64,
+  spacing: F64,
 }
 
 pub fn Sparse.new(take comparison: Comparison) -> Sparse {
