@@ -13,7 +13,7 @@
    its points are listed. Nor is a symmetry, at a tolerance under a quarter of the spacing, which is
    the least distance between points with the same label. Above that, those whose error is under an
    eighth of the spacing are listed, and looser ones may not be. No symmetry is listed twice. An
-   outline has no spacing, and README.md says which of its symmetries may be left out. For outlines,
+   outline has no spacing, and LIMITS.md says which of its symmetries may be left out. For outlines,
    however they were sampled and wherever they lie, a congruence that fits within a quarter of my
    tolerance is never missed.
 5. A shape that was made symmetric really has the symmetry that I'm told it has. An outline has it
